@@ -1,0 +1,24 @@
+import ./samples { arrived, choosing, exact_extremes, random_mdp, stranded }
+
+test "each outlook is found" {
+  mdp = Mdp([
+    arrived(),
+    stranded(),
+    choosing([[(0, 1)], [(1, 1)]]),
+    choosing([[(0, 1), (1, 1)]]),
+    choosing([[(4, 999_999), (1, 1)]]),  // A tiny risk that's run again and again is a certainty.
+  ])
+  expect classify(mdp) == [:impossible, :certain, :avoidable, :at_risk, :certain]
+}
+
+test "outlooks agree with the exact chances" {
+  for seed in 0..500 {
+    mdp = random_mdp(seed)
+    for at, found in classify(mdp) {
+      (best, worst) = exact_extremes(mdp.nodes, at)
+      expect (found == :certain) == (best.part == best.whole)
+      expect (found == :avoidable) == (best.part == 0 and worst.part > 0)
+      expect (found == :impossible) == (worst.part == 0)
+    }
+  }
+}
