@@ -1,0 +1,149 @@
+// Interval iteration: closes in on each node's chance of being stranded, from above and from below.
+// Lower bounds are always rounded down and upper bounds up, so it's safe to stop at any point.
+import ./bounds { Bounds, Chance }
+import ./mdp { Choice, Node, Outcome }
+
+pub type Case = best | worst
+
+// Exact chances, for proofs. The chance at a node is `parts[node] / whole`, in steps of 10^-18.
+pub spec data Exact { parts: List<Int>, whole: Int }
+
+spec fn part_at(exact: Exact, at: Int) -> Int { exact.parts.get(at) else 0 }
+
+// How the chance changes on average over these outcomes, times their total weight.
+spec fn drift(exact: Exact, at: Int, outcomes: [Outcome]) -> Int {
+  outcomes.sum(outcome => outcome.weight * (part_at(exact, outcome.target) - part_at(exact, at)))
+}
+
+// Bellman's equation, which the true chances satisfy: a node's chance is the average over the
+// outcomes of its safest choice in the best case, and of its riskiest in the worst.
+spec fn solves_at(exact: Exact, at: Int, choices: [Choice], case: Case) -> Bool {
+  drifts = choices.map(choice => drift(exact, at, choice.outcomes))
+  drifts.has(0) and every each in drifts {
+    if case == :best { each >= 0 } else { each <= 0 }
+  }
+}
+
+spec fn solves(exact: Exact, nodes: [Node], case: Case) -> Bool {
+  every at, node in nodes {
+    node.choices.size == 0 or solves_at(exact, at, node.choices, case)
+  }
+}
+
+spec fn encloses_at(bounds: Bounds, exact: Exact, at: Int) -> Bool {
+  bounds.lower * exact.whole <= part_at(exact, at) <= bounds.upper * exact.whole
+}
+
+spec fn encloses(risks: [Bounds], exact: Exact) -> Bool {
+  exact.whole > 0 and every at, bounds in risks { encloses_at(bounds, exact, at) }
+}
+
+// Tightens the bounds of each group of nodes in turn, until they stop moving or the sweeps run out.
+// A group should come after all those that it leads to.
+pub fn tighten(
+  edit risks: [Bounds],
+  nodes: [Node],
+  case: Case,
+  groups: [List<Int>],
+  max_sweeps: Size,
+) {
+  // Exact chances that start within the bounds stay within them.
+  claim every exact: Exact {
+    if solves(exact, nodes, case) and encloses(old risks, exact) { encloses(risks, exact) }
+  }
+
+  for group in groups {
+    for _ in 0..max_sweeps {
+      if not sweep(edit risks, nodes, case, group) { break }
+    }
+  }
+}
+
+// Returns whether any bound moved.
+fn sweep(edit risks: [Bounds], nodes: [Node], case: Case, group: [Int]) -> Bool {
+  claim every exact: Exact {
+    if solves(exact, nodes, case) and encloses(old risks, exact) { encloses(risks, exact) }
+  }
+
+  var has_moved = false
+  for at in group {
+    risk = risk_of_node(risks, at, nodes[at].choices, case)
+    if risk != risks[at] { has_moved = true }
+    risks[at] = risk
+  }
+
+  has_moved
+}
+
+fn risk_of_node(risks: [Bounds], at: Int, choices: [Choice], case: Case) -> Bounds {
+  require choices.size > 0
+  claim every exact: Exact {
+    if solves_at(exact, at, choices, case) and encloses(risks, exact) {
+      encloses_at(result, exact, at)
+    }
+  }
+
+  var risk = risk_of_choice(risks, at, choices[0])
+  for index in 1..choices.size {
+    invariant every exact: Exact {
+      if solves_at(exact, at, choices, case) and encloses(risks, exact) {
+        (case == :worst or part_at(exact, at) <= risk.upper * exact.whole)
+          and (case == :best or risk.lower * exact.whole <= part_at(exact, at))
+          and every earlier in 0..index {
+            if drift(exact, at, choices[earlier].outcomes) == 0 { encloses_at(risk, exact, at) }
+          }
+      }
+    }
+
+    other = risk_of_choice(risks, at, choices[index])
+    risk = Bounds {
+      lower: case.pick(risk.lower, other.lower),
+      upper: case.pick(risk.upper, other.upper),
+    }
+  }
+
+  risk
+}
+
+fn Case.pick(self, a: Chance, b: Chance) -> Chance {
+  match self {
+    :best => min(a, b)
+    :worst => max(a, b)
+  }
+}
+
+// The risk of making this choice until it leads somewhere else. Leaving out the outcomes that stay
+// put settles a retry loop in one step, however unlikely each try is to succeed.
+pub fn risk_of_choice(risks: [Bounds], at: Int, choice: Choice) -> Bounds {
+  claim every exact: Exact {
+    if encloses(risks, exact) and drift(exact, at, choice.outcomes) <= 0 {
+      result.lower * exact.whole <= part_at(exact, at)
+    }
+  }
+
+  claim every exact: Exact {
+    if encloses(risks, exact) and drift(exact, at, choice.outcomes) >= 0 {
+      part_at(exact, at) <= result.upper * exact.whole
+    }
+  }
+
+  var weight: i128 = 0, lower: i128 = 0, upper: i128 = 0
+  for index, outcome in choice.outcomes {
+    invariant weight >= 0 and lower >= 0 and upper >= 0
+    invariant every exact: Exact {
+      if encloses(risks, exact) {
+        lower * exact.whole
+          <= drift(exact, at, choice.outcomes[..index]) + weight * part_at(exact, at)
+          <= upper * exact.whole
+      }
+    }
+
+    if outcome.target == at { continue }
+    weight += outcome.weight
+    lower += i128(outcome.weight) * risks[outcome.target].lower
+    upper += i128(outcome.weight) * risks[outcome.target].upper
+  }
+
+  if weight == 0 { return risks[at] }
+  Bounds { lower: Int(lower / weight), upper: Int((upper + weight - 1) / weight) }
+}
