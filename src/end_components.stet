@@ -1,0 +1,88 @@
+// An end component is a set of nodes in which a driver can stay forever, and get from any one to
+// any other, as by waiting at a depot. In the worst case its nodes would hold each other's upper
+// bounds at one. They all have the risk of its riskiest way out, so each component is merged into
+// one node.
+import graph { Components }
+import ./mdp { Choice, ChoiceFlags, ChoiceId, Mdp, Node, Outcome, Strategy }
+
+pub type Collapsed {
+  pub readonly mdp: Mdp,                // It has no end components, so every trip in it ends.
+  pub readonly merged_into: List<u32>,  // for each original node, its node in `mdp`
+  exits: List<List<ChoiceId>>,          // for each choice in `mdp`, the original one
+  stays_inside: ChoiceFlags,
+}
+
+pub fn collapse(original: Mdp) -> Collapsed {
+  (components, stays_inside) = find_components(original)
+  labels = components.labels
+  var nodes = List.filled(components.count, Node {})
+  var exits = List.filled(components.count, List<ChoiceId>())
+  for at, node in original.nodes {
+    merged = labels[at]
+    if node.is_stranded { nodes[merged] = node }
+    for index, choice in node.choices {
+      if not may_leave(choice, merged, labels) { continue }
+      outcomes =
+        choice.outcomes.map(outcome => Outcome { ..outcome, target: labels[outcome.target] })
+      nodes[merged].choices.push(Choice { action: choice.action, outcomes })
+      exits[merged].push(ChoiceId { node: at, index })
+    }
+  }
+
+  Collapsed { mdp: Mdp(nodes), merged_into: labels, exits, stays_inside }
+}
+
+// Turns a strategy for the collapsed graph into one for the original, with the same risk. Inside a
+// component, the driver heads for the exit that was picked.
+pub fn Collapsed.expand(self, original: Mdp, strategy: Strategy) -> Strategy {
+  var picked: Strategy = List.filled(original.nodes.size, none)
+  for merged, pick in strategy {
+    exit = @exits[merged][pick else continue]
+    picked[exit.node] = exit.index
+  }
+
+  approach = original.head_for(picked.map(pick => pick is not none), @stays_inside)
+  List.filled_by(original.nodes.size, at => {
+    if original.nodes[at].choices.is_empty() { return none }
+    has_no_exit = @exits[@merged_into[at]].is_empty()  // Then one choice is as good as another.
+    if has_no_exit { 0 } else { picked[at] else approach[at] }
+  })
+}
+
+// Returns the largest end components, with each other node as a component of its own, and the
+// choices that move about inside them.
+fn find_components(mdp: Mdp) -> (Components, ChoiceFlags) {
+  // A choice that only stays put joins no nodes. Leaving it out lets `cut_off` go further in a
+  // round.
+  var stays_inside = List.filled_by(mdp.nodes.size, at => {
+    mdp.nodes[at].choices.map(choice => choice.outcomes.any(outcome => outcome.target != at))
+  })
+
+  loop {
+    components =
+      mdp.graph_of((at, index) => stays_inside[at][index]).strongly_connected_components()
+    if not drop_leaving_choices(mdp, components.labels, edit stays_inside) {
+      return (components, stays_inside)
+    }
+  }
+}
+
+// Returns whether there were any.
+fn drop_leaving_choices(mdp: Mdp, labels: [u32], edit stays_inside: ChoiceFlags) -> Bool {
+  var has_dropped = false, cannot_stay = List<Size>()
+  for at, node in mdp.nodes {
+    for index, choice in node.choices {
+      if not stays_inside[at][index] or not may_leave(choice, labels[at], labels) { continue }
+      stays_inside[at][index] = false
+      has_dropped = true
+      if not stays_inside[at].has(true) { cannot_stay.push(at) }
+    }
+  }
+
+  mdp.cut_off(cannot_stay, edit stays_inside)
+  has_dropped
+}
+
+fn may_leave(choice: Choice, component: u32, labels: [u32]) -> Bool {
+  choice.outcomes.any(outcome => labels[outcome.target] != component)
+}
