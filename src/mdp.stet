@@ -104,3 +104,19 @@ pub fn Mdp.head_for(self, is_target: [Bool], allowed: ChoiceFlags) -> Strategy {
 
   strategy
 }
+
+// Flags the nodes that a driver who follows the strategy may come to.
+pub fn Mdp.visited_by(self, strategy: Strategy) -> List<Bool> {
+  @graph_following(strategy).reached([start])
+}
+
+// Whether a driver who follows the strategy has some chance of neither arriving nor being stranded.
+pub fn Mdp.may_never_end(self, strategy: Strategy) -> Bool {
+  moves = @graph_following(strategy)
+  can_end = moves.ancestors(@nodes.map(node => node.choices.is_empty()))
+  moves.shortest_path(start, at => not can_end[at]) is not none
+}
+
+fn Mdp.graph_following(self, strategy: Strategy) -> Graph {
+  @graph_of((at, index) => strategy[at] == index)
+}

@@ -1,0 +1,90 @@
+// Finds the best and worst chance of being stranded on a trip, and a strategy that produces each.
+// The graph settles the nodes whose chance is exactly 0 or 1, and iteration bounds the rest.
+import ./bounds { Bounds, certainty }
+import ./end_components
+import ./iteration { Case }
+import ./mdp { Mdp, Strategy, start }
+import ./outlook { Outlook }
+
+pub data Solution { risk: Bounds, strategy: Strategy }
+pub data Analysis { outlooks: List<Outlook>, best: Solution, worst: Solution }
+
+pub fn analyze(mdp: Mdp, max_sweeps: Size) -> Analysis {
+  outlooks = outlook.classify(mdp)
+  best = best_case(mdp, outlooks, max_sweeps)
+  Analysis { outlooks, best, worst: worst_case(mdp, max_sweeps) }
+}
+
+// A driver can stay safe in an end component, so none is left among the nodes that are at risk.
+fn best_case(mdp: Mdp, outlooks: [Outlook], max_sweeps: Size) -> Solution {
+  settled = outlooks.map(each => settle(each is :avoidable | :impossible, each == :certain))
+  risks = bound_the_rest(mdp, settled, :best, max_sweeps)
+  var strategy = pick_choices(mdp, risks, :best)
+  prefer_arriving(mdp, edit strategy)
+  Solution { risk: risks[start], strategy }
+}
+
+fn worst_case(original: Mdp, max_sweeps: Size) -> Solution {
+  collapsed = end_components.collapse(original)
+  mdp = collapsed.mdp
+  is_safe = mdp.can_reach(mdp.nodes.map(node => node.is_stranded)).map(can => not can)
+
+  // Every trip in this graph ends, so a driver who never becomes safe is sure to be stranded.
+  is_lost = mdp.can_avoid(is_safe)
+  settled = List.filled_by(mdp.nodes.size, at => settle(is_safe[at], is_lost[at]))
+  risks = bound_the_rest(mdp, settled, :worst, max_sweeps)
+  Solution {
+    risk: risks[collapsed.merged_into[start]],
+    strategy: collapsed.expand(original, pick_choices(mdp, risks, :worst)),
+  }
+}
+
+fn settle(is_safe: Bool, is_lost: Bool) -> Bounds {
+  if is_safe { return Bounds.exactly(0) }
+  if is_lost { Bounds.exactly(certainty) } else { Bounds.unknown() }
+}
+
+// Works back from the end of the trip, so that only the nodes on a loop need many sweeps.
+fn bound_the_rest(
+  mdp: Mdp,
+  take risks: List<Bounds>,
+  case: Case,
+  max_sweeps: Size,
+) -> List<Bounds> {
+  is_open = risks.map(risk => risk.lower < risk.upper)
+  var groups = mdp.graph_of((at, _) => is_open[at]).strongly_connected_components().to_lists()
+  groups.retain(group => is_open[group[0]])
+  iteration.tighten(edit risks, mdp.nodes, case, groups, max_sweeps)
+  risks
+}
+
+// The best case goes by upper bounds and the worst by lower bounds. That keeps the strategy's own
+// risk within the bounds, even if they're still far apart.
+fn pick_choices(mdp: Mdp, risks: [Bounds], case: Case) -> Strategy {
+  List.filled_by(mdp.nodes.size, at => {
+    options = mdp.nodes[at].choices.map(choice => iteration.risk_of_choice(risks, at, choice))
+    match case {
+      :best => options.find_min_by(risk => risk.upper)
+      :worst => options.find_max_by(risk => risk.lower)
+    }
+  })
+}
+
+// Waiting forever is as safe as arriving, but it's poor advice. So where there's no need to run any
+// risk, this picks a safe choice that's sure to arrive, or failing that, one that may.
+fn prefer_arriving(mdp: Mdp, edit strategy: Strategy) {
+  has_arrived = mdp.nodes.map(node => node.has_arrived())
+  var is_shunned = mdp.nodes.map(node => node.is_stranded), has_grown = true
+  while has_grown {
+    has_grown = false
+    way_home = mdp.head_for(has_arrived, mdp.choices_avoiding(is_shunned))
+    for at, pick in way_home {
+      if pick is not none {
+        strategy[at] = pick
+      } else if not has_arrived[at] and not is_shunned[at] {
+        is_shunned[at] = true
+        has_grown = true
+      }
+    }
+  }
+}

@@ -1,0 +1,58 @@
+import ./samples {
+  ExactChance, arrived, choosing, exact_chance, exact_extremes, random_mdp, stranded,
+}
+
+const plenty = 1_000_000
+
+fn encloses(risk: Bounds, chance: ExactChance) -> Bool {
+  chance.compare(risk.lower, certainty) >= 0 and chance.compare(risk.upper, certainty) <= 0
+}
+
+fn check(mdp: Mdp, solution: Solution, exact: ExactChance, max_sweeps: Size) {
+  expect encloses(solution.risk, exact)
+  for at, node in mdp.nodes {
+    expect (solution.strategy[at] is none) == node.choices.is_empty()
+  }
+
+  expect encloses(solution.risk, exact_chance(mdp.nodes, solution.strategy, start))
+  if exact.part == 0 { expect solution.risk == Bounds.exactly(0) }
+  if exact.part == exact.whole { expect solution.risk == Bounds.exactly(certainty) }
+  if max_sweeps == plenty { expect solution.risk.upper - solution.risk.lower < 1000 }
+}
+
+test "the bounds hold the exact chances and the strategies' own, however early iteration stops" {
+  for seed in 0..2000 {
+    mdp = random_mdp(seed)
+    (best, worst) = exact_extremes(mdp.nodes, start)
+    for max_sweeps in [0, 1, 2, 5, plenty] {
+      analysis = analyze(mdp, max_sweeps)
+      check(mdp, analysis.best, best, max_sweeps)
+      check(mdp, analysis.worst, worst, max_sweeps)
+    }
+  }
+}
+
+test "if any driver is sure to arrive, the best case's driver is" {
+  for seed in 0..1000 {
+    mdp = random_mdp(seed)
+
+    // With the two ends swapped, the exact solver gives the chance of arriving.
+    var swapped = copy mdp.nodes
+    swapped.swap(swapped.size - 2, swapped.size - 1)
+    (_, likeliest) = exact_extremes(swapped, start)
+    strategy = analyze(mdp, plenty).best.strategy
+    arrival = exact_chance(swapped, strategy, start)
+    expect (arrival.part == arrival.whole) == (likeliest.part == likeliest.whole)
+
+    risk = exact_chance(mdp.nodes, strategy, start)
+    expect mdp.may_never_end(strategy) == (arrival.compare(risk.whole - risk.part, risk.whole) < 0)
+  }
+}
+
+test "a fair walk among 100 levels has the odds of the gambler's ruin" {
+  walk = List.filled_by(99, step => choosing([[(step + 1, 1), (step + 3, 1)], [(step + 2, 1)]]))
+  mdp = Mdp([choosing([[(31, 1)]]), stranded()] + walk + [arrived()])
+  analysis = analyze(mdp, plenty)
+  expect "{analysis.worst.risk.rounded(12)}" == "69.9999999999% to 70.0000000001%"
+  expect analysis.best.risk == Bounds.exactly(0) and mdp.may_never_end(analysis.best.strategy)
+}
