@@ -9,6 +9,11 @@ pub data Token { kind: Kind, text: Text, position: Position }
 // The tokens of a text, which always close with an `end`, and how many have been read.
 pub type Tokens { all: List<Token>, read_count: Size = 0 }
 
+const keywords = """
+  let var arrived stranded action when use charge nothing policy forbid claim under safe
+  if then else and or not min max floor ceil
+  """
+
 const long_symbols: List<Text> = ["..", "==", "!=", "<=", ">="]
 const short_symbols = `+-*/<>=(){},:;`
 
@@ -51,6 +56,12 @@ pub fn Tokens.demand_kind(edit self, kind: Kind, wanted: Str) -> Text {
   if token.kind != kind { fail @unexpected(wanted) }
   @advance()
   token.text
+}
+
+// Reads a word that isn't a keyword.
+pub fn Tokens.demand_name(edit self, wanted: Str) -> Text {
+  if keywords.words().has(@peek().text) { fail @unexpected(wanted) }
+  @demand_kind(:word, wanted)
 }
 
 pub fn Tokens.unexpected(self, wanted: Str) -> Mistake {

@@ -1,0 +1,69 @@
+import ./fraction { Fraction }
+
+// Evaluates in a state where x is 6, and the light, which is one of {red, green}, is green.
+fn evaluate(text: Str) -> Text {
+  {
+    var parser = Parser(text)
+    parser.names["x"] = Definition { value: :number(:variable(0)), is_constant: false }
+    parser.names["light"] = Definition { value: :label("light", :variable(1)), is_constant: false }
+    parser.names["red"] = Definition {
+      value: :label("light", :literal(Fraction.whole(0))),
+      is_constant: true,
+    }
+
+    match parser.expression().value {
+      :number(number) | :label(_, number) => "{number.value([6, 1])}"
+      :condition(condition) => "{condition.holds([6, 1])}"
+    }
+  } catch mistake {
+    "{mistake}"
+  }
+}
+
+test "arithmetic is exact, and has the usual precedence" {
+  expect evaluate("1 + 2 * x - 4 - 3") == "6"
+  expect evaluate("-(1 + 2) / x / 2") == "-1/4"
+  expect evaluate("0.1 + 0.2 == 30%") == "true"
+  expect evaluate("floor(x / 4) + 10 * ceil(x / 4)") == "21"
+  expect evaluate("min(x, 2) + 10 * max(x, 2)") == "62"
+  expect evaluate("1 + if x > 5 then 10 else 20 + 1") == "11"
+}
+
+test "each relation is right below, at and above a number" {
+  answers = Relation.all.map(relation => {
+    [5, 6, 7].map(n => evaluate("{n} {relation.symbol} x").first_bytes(1) + "").join("")
+  })
+
+  expect answers == ["ftf", "tft", "tff", "ttf", "fft", "ftt"]
+}
+
+test "`not` binds tighter than `and`, and `and` than `or`" {
+  expect evaluate("x == 6 or x == 1 and x == 2") == "true"
+  expect evaluate("not x == 6 and x == 1") == "false"
+}
+
+test "a part that isn't needed isn't evaluated" {
+  expect evaluate("x == 6 or 1 / 0 > 1") == "true"
+  expect evaluate("if 0 > 0 then 1 / 0 else 2") == "2"
+  expect evaluate("1 / (x - 6)") == "1:3: this divides by zero"
+}
+
+test "labels compare in the order of their list, and don't mix with numbers" {
+  expect evaluate("light > red") == "true"
+  expect evaluate("(if x > 0 then red else light) == red") == "true"
+  expect evaluate("light == 1") == "1:10: expected a label of `light` here"
+  expect evaluate("light + 1") == "1:1: expected a number here"
+  expect evaluate("x and x") == "1:1: expected a condition here, such as `a == b`"
+}
+
+test "a malformed expression is refused" {
+  expect evaluate("y") == "1:1: `y` isn't declared above this line"
+  expect evaluate("1 + when") == "1:5: expected a number or a name, but found `when`"
+  expect evaluate("(1") == "1:3: expected `)`, but found the end of the model"
+}
+
+test "no expression overflows the stack" {
+  expect evaluate(each("(", "-", "not ", "if ").repeat(10_000)).ends_with("nested too deeply")
+  expect evaluate("x" + "+x".repeat(max_operands - 1)) == "{6 * max_operands}"
+  expect evaluate("x" + "+x".repeat(max_operands)).ends_with("this expression is too long")
+}
