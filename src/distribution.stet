@@ -26,9 +26,7 @@ pub fn weights_of(probabilities: [Fraction]) -> List<Weight> {
   denominator = common_denominator(probabilities)
   var weights = List<Weight>(), total: i128 = 0
   for probability in probabilities {
-    if not 0 <= probability.numerator <= probability.denominator {
-      fail DistributionError.not_a_probability(probability)
-    }
+    if not probability.is_probability() { fail DistributionError.not_a_probability(probability) }
 
     weight = probability.numerator * (denominator / probability.denominator)
     weights.push(weight)

@@ -63,6 +63,15 @@ pub fn Fraction.is_below(self, other: Fraction) -> Bool {
   i128(@numerator) * other.denominator < i128(other.numerator) * @denominator
 }
 
+pub fn Fraction.is_probability(self) -> Bool { 0 <= @numerator <= @denominator }
+
+// One minus this probability.
+pub fn Fraction.complement(self) -> Fraction {
+  require @is_probability()
+
+  Fraction { ..self, numerator: @denominator - @numerator }
+}
+
 pub Fraction is Shown {
   fn text(self) -> Text {
     if @denominator == 1 { "{@numerator}" } else { "{@numerator}/{@denominator}" }

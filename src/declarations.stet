@@ -1,0 +1,204 @@
+// Parses a model, one declaration at a time. README.md describes the language.
+import ./expression { Condition }
+import ./fraction { Fraction, Whole }
+import ./mistake { Position }
+import ./model { Action, Branch, Change, Claim, Effect, Model, Variable, battery_name }
+import ./terms { Definition, Parser }
+import ./verdict { Threshold }
+
+pub fn parse(text: Str) -> Model {
+  var parser = Parser(text), model = Model {}
+  while parser.tokens.peek().kind != :end { read_declaration(edit parser, edit model) }
+
+  if model.slot_of(battery_name) is none {
+    fail parser.tokens.unexpected("a line such as `battery: 0..100 = 80`")
+  }
+
+  model
+}
+
+fn read_declaration(edit parser: Parser, edit model: Model) {
+  if parser.tokens.eat("let") {
+    name = read_name(edit parser)
+    parser.tokens.demand("=")
+    definition = parser.definition()
+    declare(edit parser, name, definition)
+  } else if parser.tokens.eat("var") or parser.tokens.peek().text == battery_name {
+    model.variables.push(read_variable(edit parser, model.variables))
+  } else if parser.tokens.eat("action") {
+    model.actions.push(read_action(edit parser, model))
+  } else if parser.tokens.eat("arrived") {
+    model.arrived_when.push(read_when(edit parser) else fail parser.tokens.unexpected("`when`"))
+  } else if parser.tokens.eat("stranded") {
+    model.stranded_when.push(read_when(edit parser) else fail parser.tokens.unexpected("`when`"))
+  } else if parser.tokens.eat("claim") {
+    model.claims.push(read_claim(edit parser))
+  } else {
+    fail parser.tokens.unexpected("a declaration, such as `var`, `action` or `claim`")
+  }
+}
+
+data Name { text: Text, position: Position }
+
+fn read_name(edit parser: Parser) -> Name {
+  Name { position: parser.tokens.position(), text: parser.tokens.demand_name("a name") }
+}
+
+fn declare(edit parser: Parser, name: Name, take definition: Definition) {
+  if parser.names.has(name.text) {
+    fail name.position.mistake("`{name.text}` is already declared")
+  }
+
+  parser.names[name.text] = definition
+}
+
+fn read_when(edit parser: Parser) -> Condition? {
+  if parser.tokens.eat("when") { parser.expression().condition() } else { none }
+}
+
+fn read_constant(edit parser: Parser) -> Fraction {
+  term = parser.expression()
+  :literal(number) =
+    term.number() else fail term.position.mistake("this can't depend on a variable")
+  number
+}
+
+fn read_whole(edit parser: Parser) -> Whole {
+  position = parser.tokens.position()
+  number = read_constant(edit parser)
+  number.to_whole() else fail position.mistake("{number} isn't a whole number")
+}
+
+fn read_variable(edit parser: Parser, earlier: [Variable]) -> Variable {
+  name = read_name(edit parser)
+  parser.tokens.demand(":")
+  if name.text != battery_name and parser.tokens.eat("\{") {
+    return read_labeled(edit parser, name, earlier)
+  }
+
+  low = read_whole(edit parser)
+  parser.tokens.demand("..")
+  high = read_whole(edit parser)
+  parser.tokens.demand("=")
+  initial = read_whole(edit parser)
+  if not low <= initial <= high {
+    fail name.position.mistake("`{name.text}` starts at {initial}, outside its range {low}..{high}")
+  }
+
+  declare(edit parser, name, Definition {
+    value: :number(:variable(earlier.size)),
+    is_constant: false,
+  })
+
+  Variable { name: name.text, low, high, initial }
+}
+
+// Variables that list the same labels in the same order share them.
+fn read_labeled(edit parser: Parser, name: Name, earlier: [Variable]) -> Variable {
+  var names: List<Name> = [read_name(edit parser)]
+  while parser.tokens.eat(",") { names.push(read_name(edit parser)) }
+  parser.tokens.demand("}")
+  parser.tokens.demand("=")
+
+  labels = names.map(label => label.text)
+  owner = earlier.first_where(other => other.labels == labels)?.name else name.text
+  declare(edit parser, name, Definition {
+    value: :label(owner, :variable(earlier.size)),
+    is_constant: false,
+  })
+
+  if owner == name.text {
+    for index, label in names {
+      declare(edit parser, label, Definition {
+        value: :label(owner, :literal(Fraction.whole(index))),
+        is_constant: true,
+      })
+    }
+  }
+
+  first = read_name(edit parser)
+  initial = labels.find(first.text)
+    else fail first.position.mistake("expected a label of `{name.text}` here")
+  Variable { name: name.text, low: 0, high: labels.size - 1, initial, labels }
+}
+
+fn read_action(edit parser: Parser, model: Model) -> Action {
+  position = parser.tokens.position()
+  name = parser.tokens.demand_kind(:word, "the action's name")
+  var action = Action { name, condition: read_when(edit parser), branches: [], position }
+  parser.tokens.demand("\{")
+  while not parser.tokens.eat("}") {
+    action.branches.push(read_branch(edit parser, model))
+    _ = parser.tokens.eat(";")
+  }
+
+  // Checking these now finds a wrong total even in an action that no trip comes to.
+  if action.branches.all(branch => branch.probability is :literal(_)) {
+    action.fixed_weights = action.weights([])
+  }
+
+  action
+}
+
+fn read_branch(edit parser: Parser, model: Model) -> Branch {
+  probability = parser.expression().number()
+  parser.tokens.demand(":")
+  if parser.tokens.eat("nothing") { return Branch { probability, effects: [] } }
+
+  var effects: List<Effect> = [read_effect(edit parser, model)]
+  while parser.tokens.eat(",") { effects.push(read_effect(edit parser, model)) }
+  Branch { probability, effects }
+}
+
+fn read_effect(edit parser: Parser, model: Model) -> Effect {
+  position = parser.tokens.position()
+  (change, name) = read_change(edit parser)
+  slot = model.slot_of(name)
+    else fail position.mistake("`{name}` isn't a variable that's declared above this line")
+  term = parser.expression()
+  amount = if parser.names[name].value is :label(owner, _) {
+    term.label(owner)
+  } else {
+    term.number()
+  }
+
+  Effect { slot, change, amount, position }
+}
+
+// Reads an effect as far as its amount, and also returns the name of the variable that it changes.
+fn read_change(edit parser: Parser) -> (Change, Text) {
+  if parser.tokens.eat("use") { return (:use, battery_name) }
+  if parser.tokens.eat("charge") { return (:charge, battery_name) }
+
+  name = parser.tokens.demand_name("`use`, `charge`, `nothing` or a variable")
+  parser.tokens.demand("=")
+  (:assign, name)
+}
+
+fn read_claim(edit parser: Parser) -> Claim {
+  title = parser.tokens.demand_kind(:quoted, "a title in quotes")
+  parser.tokens.demand(":")
+  Claim { title, threshold: read_threshold(edit parser) }
+}
+
+// `safe >= 99%` is another way to write `stranded <= 1%`.
+fn read_threshold(edit parser: Parser) -> Threshold {
+  is_about_safety = parser.tokens.eat("safe")
+  if not is_about_safety and not parser.tokens.eat("stranded") {
+    fail parser.tokens.unexpected("`stranded` or `safe`")
+  }
+
+  symbol = if is_about_safety { ">" } else { "<" }
+  is_strict = parser.tokens.eat(symbol)
+  if not is_strict and not parser.tokens.eat("{symbol}=") {
+    fail parser.tokens.unexpected("`{symbol}=` or `{symbol}`")
+  }
+
+  position = parser.tokens.position()
+  written = read_constant(edit parser)
+  if not written.is_probability() {
+    fail position.mistake("a threshold has to be from 0% to 100%")
+  }
+
+  Threshold { limit: if is_about_safety { written.complement() } else { written }, is_strict }
+}

@@ -1,0 +1,66 @@
+const battery = "battery: 0..9 = 5\n"
+
+// What's wrong with these lines, which follow a battery.
+fn mistake_in(lines: Str) -> Text {
+  _ = parse(battery + lines) catch mistake { return "{mistake}" }
+  "nothing"
+}
+
+test "variables have ranges or labels" {
+  model = parse(battery + `let n = 2 var hour: -n..n * 3 = n var at: {a, b, c} = b`)
+  expect model.variables == [
+    Variable { name: "battery", low: 0, high: 9, initial: 5 },
+    Variable { name: "hour", low: -2, high: 6, initial: 2 },
+    Variable { name: "at", low: 0, high: 2, initial: 1, labels: ["a", "b", "c"] },
+  ]
+}
+
+test "a variable starts at a whole number within its range" {
+  expect mistake_in("var n: 0..3 = 4") == "2:5: `n` starts at 4, outside its range 0..3"
+  expect mistake_in("var n: 3..0 = 1") == "2:5: `n` starts at 1, outside its range 3..0"
+  expect mistake_in("var n: 0..2.5 = 1") == "2:11: 5/2 isn't a whole number"
+  expect mistake_in("var n: 0..battery = 1") == "2:11: this can't depend on a variable"
+  expect mistake_in(`var at: {a} = b`) == "2:15: expected a label of `at` here"
+}
+
+test "a model has exactly one battery, and it's a number" {
+  expect parse(each("", "let battery = 1", `battery: {a} = a`)) fails _
+  expect mistake_in(battery) == "2:1: `battery` is already declared"
+}
+
+test "a name means one thing, but a whole list of labels can be shared" {
+  expect mistake_in(`var p: {a, b} = a var q: {a, b} = b arrived when p == q`) == "nothing"
+  expect mistake_in(`var p: {a, b} = a var q: {b, a} = b`) == "2:27: `b` is already declared"
+  expect mistake_in(`var p: {a, a} = a`) == "2:12: `a` is already declared"
+  expect mistake_in("let use = 1") == "2:5: expected a name, but found `use`"
+}
+
+test "fixed probabilities have to add up to one, even if the action is never open" {
+  expect mistake_in(`action go { 0.1: use 1; 20%: nothing; 7/10: use 2, charge 1 }`) == "nothing"
+  expect mistake_in(`action go when 1 > 2 { 0.333: use 1; 2/3: use 2 }`)
+    == "2:8: in `go`, the probabilities add up to 2999/3000, and have to add up to exactly 1"
+  expect mistake_in(`action go {}`).contains("add up to 0,")
+  expect mistake_in(`action go { 70: use 1 }`)
+    == "2:8: in `go`, the probability 70 isn't between 0 and 1"
+}
+
+test "an effect changes a variable, by a value of its kind" {
+  expect mistake_in(`let n = 1 action go { 1: n = 2 }`)
+    == "2:26: `n` isn't a variable that's declared above this line"
+  expect mistake_in(`var at: {a} = a action go { 1: at = 0 }`)
+    == "2:37: expected a label of `at` here"
+  expect mistake_in(`var at: {a} = a action go { 1: use a }`) == "2:36: expected a number here"
+}
+
+test "a claim limits the chance of being stranded" {
+  claims = parse(battery + `claim "a": safe > 99% claim "b": stranded <= 1/3`).claims
+  expect claims[0].threshold == Threshold { limit: Fraction(1, 100), is_strict: true }
+  expect claims[1].threshold == Threshold { limit: Fraction(1, 3), is_strict: false }
+  expect mistake_in(`claim "a": stranded >= 1%`) == "2:21: expected `<=` or `<`, but found `>=`"
+  expect mistake_in(`claim "a": stranded <= 5`) == "2:24: a threshold has to be from 0% to 100%"
+}
+
+test "names that double an expression again and again are refused" {
+  lines = List.filled_by(60, n => "let a{n + 1} = a{n} + a{n}\n")
+  expect mistake_in("let a0 = battery\n" + lines.join("")).ends_with("this expression is too long")
+}
