@@ -57,9 +57,9 @@ fn read_when(edit parser: Parser) -> Condition? {
 }
 
 fn read_constant(edit parser: Parser) -> Fraction {
-  term = parser.expression()
+  position = parser.tokens.position()
   :literal(number) =
-    term.number() else fail term.position.mistake("this can't depend on a variable")
+    parser.expression().number() else fail position.mistake("this can't depend on a variable")
   number
 }
 

@@ -107,7 +107,7 @@ pub fn Mdp.head_for(self, is_target: [Bool], allowed: ChoiceFlags) -> Strategy {
 
 // Flags the nodes that a driver who follows the strategy may come to.
 pub fn Mdp.visited_by(self, strategy: Strategy) -> List<Bool> {
-  @graph_following(strategy).reached([start])
+  @graph_following(strategy).descendants(List.filled_by(@nodes.size, at => at == start))
 }
 
 // Whether a driver who follows the strategy has some chance of neither arriving nor being stranded.

@@ -99,6 +99,7 @@ fn Parser.negation(edit self) -> Term {
 }
 
 fn Parser.comparison(edit self) -> Term {
+  position = @tokens.position()
   left = @sum()
   relation = Relation.all.first_where(each => @tokens.eat(each.symbol)) else return left
   right = @sum()
@@ -107,7 +108,7 @@ fn Parser.comparison(edit self) -> Term {
     else => (left.number(), right.number())
   }
 
-  Term { value: :condition(:comparison(relation, a, b)), position: left.position }
+  Term { value: :condition(:comparison(relation, a, b)), position }
 }
 
 fn Parser.sum(edit self) -> Term {

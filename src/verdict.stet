@@ -3,7 +3,7 @@ import ./bounds { Bounds, Chance, certainty }
 import ./fraction { Fraction }
 
 // The chance of being stranded has to be at most `limit`, or below it if `is_strict`.
-pub data Threshold { limit: Fraction, is_strict: Bool }
+pub data Threshold { limit: Fraction, is_strict: Bool } where limit.is_probability()
 
 pub table Verdict | label: Str {
   passed          | "PASS"
@@ -47,4 +47,13 @@ fn Threshold.allows(self, chance: Chance) -> Bool {
   scaled_chance = i128(chance) * @limit.denominator
   scaled_limit = i128(@limit.numerator) * certainty
   if @is_strict { scaled_chance < scaled_limit } else { scaled_chance <= scaled_limit }
+}
+
+// A limit that no percentage gives exactly, such as 1/3, is shown as a fraction.
+pub Threshold is Shown {
+  fn text(self) -> Text {
+    relation = if @is_strict { "<" } else { "<=" }
+    if certainty % @limit.denominator != 0 { return "stranded {relation} {@limit}" }
+    "stranded {relation} {Bounds.exactly(certainty / @limit.denominator * @limit.numerator)}"
+  }
 }

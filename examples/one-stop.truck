@@ -1,0 +1,24 @@
+# Shanghai to Nanjing, past one charger at Wuxi. Energy is in kWh.
+battery: 0..280 = 260
+var at: {shanghai, wuxi, nanjing} = shanghai
+var tries: 0..2 = 0
+
+action drive when at == shanghai {
+  70%: use 100, at = wuxi
+  30%: use 130, at = wuxi
+}
+
+action plug_in when at == wuxi and tries < 2 and battery < 280 {
+  60%: charge 280
+  40%: use 5, tries = tries + 1  # The charger is busy.
+}
+
+action drive when at == wuxi {
+  80%: use 120, at = nanjing
+  20%: use 150, at = nanjing
+}
+
+arrived when at == nanjing
+
+claim "9 trips in 10 get through": safe >= 90%
+claim "At most 1 trip in 100 strands": stranded <= 1%

@@ -1,0 +1,122 @@
+// Builds the graph of all the states that a trip can come to.
+import ./fraction { Whole }
+import ./mdp { Choice, Mdp, Node, Outcome, start }
+import ./mistake { Mistake }
+import ./model { Action, Model, Variable }
+import ./state { State, fits, is_in_range }
+
+const max_steps_shown = 20
+
+// Each state has the position of its node.
+pub data StateSpace { states: Set<State>, mdp: Mdp }
+
+// The search is breadth first, so a mistake comes with a shortest trip that meets it.
+pub fn explore(model: Model) -> StateSpace {
+  // In every state, the battery and each other variable are within their declared ranges.
+  claim if succeeds { all_in_range(result.states, model.variables) }
+
+  var states = Set<State>(), nodes = List<Node>()
+  states.put(State.initial(model.variables))
+  while nodes.size < states.size {
+    invariant all_in_range(states, model.variables)
+
+    state = copy states.key_at(nodes.size)
+    node = expand(model, state, edit states) catch mistake {
+      fail Mistake { ..mistake, trip: describe_trip(model, states, nodes) }
+    }
+
+    nodes.push(node)
+  }
+
+  StateSpace { states, mdp: Mdp(nodes) }
+}
+
+spec fn all_in_range(states: Set<State>, variables: [Variable]) -> Bool {
+  every state in states { is_in_range(state, variables) }
+}
+
+// Makes a state's node, and adds the states that it leads to.
+fn expand(model: Model, state: State, edit states: Set<State>) -> Node {
+  claim if is_in_range(state, model.variables) and all_in_range(old states, model.variables) {
+    all_in_range(states, model.variables)
+  }
+
+  :running(values) = state else return Node { is_stranded: true }
+  if model.stranded_when.any(each => each.holds(values)) { return Node { is_stranded: true } }
+  if model.arrived_when.any(each => each.holds(values)) { return Node {} }
+
+  var choices = List<Choice>()
+  for action in open_actions(model, values) {
+    outcomes = outcomes_of(model.actions[action], values, model.variables, edit states)
+    choices.push(Choice { action, outcomes })
+  }
+
+  Node { choices }
+}
+
+// The positions of the actions that the driver can choose from.
+fn open_actions(model: Model, values: [Whole]) -> List<Size> {
+  var open = List<Size>()
+  for index, action in model.actions {
+    if action.condition is some(condition) and not condition.holds(values) { continue }
+    if open.any(other => model.actions[other].name == action.name) {
+      fail action.position.mistake("two actions named `{action.name}` are open at once")
+    }
+
+    open.push(index)
+  }
+
+  // To count a dead end as safe would let a forgotten action pass a claim.
+  if open.is_empty() {
+    fail Mistake { message: "no action is open to a truck that hasn't arrived and isn't stranded" }
+  }
+
+  open
+}
+
+fn outcomes_of(
+  action: Action,
+  values: [Whole],
+  variables: [Variable],
+  edit states: Set<State>,
+) -> List<Outcome> {
+  claim if fits(values, variables) and all_in_range(old states, variables) {
+    all_in_range(states, variables)
+  }
+
+  var outcomes = List<Outcome>()
+  for index, weight in action.weights(values) {
+    if weight == 0 { continue }
+    next = State.after(values, action.branches[index].effects, variables)
+    target = states.position(next) else states.size
+    if target == states.size { states.put(next) }
+    outcomes.push(Outcome { target, weight })
+  }
+
+  outcomes
+}
+
+// The last steps of a shortest trip to the first state that has no node yet.
+fn describe_trip(model: Model, states: Set<State>, nodes: [Node]) -> List<Text> {
+  var at = nodes.size
+  var steps: List<Text> = [states.key_at(at).describe(model.variables)]
+  while at != start and steps.size < max_steps_shown {
+    (from, action) = first_step_to(at, nodes)
+    steps.push("{states.key_at(from).describe(model.variables)}, then {model.actions[action].name}")
+    at = from
+  }
+
+  if at != start { steps.push("...") }
+  steps.reversed()
+}
+
+// The node and the action by which the search first came to a state.
+fn first_step_to(target: Size, nodes: [Node]) -> (Size, Size) {
+  for at, node in nodes {
+    for choice in node.choices {
+      if choice.outcomes.any(outcome => outcome.target == target) { return (at, choice.action) }
+    }
+  }
+
+  panic("each state but the first was found from an earlier one")
+}

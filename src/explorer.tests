@@ -1,0 +1,71 @@
+import ./declarations
+
+// The states of a model with a battery of 2..9 that starts at 5, or else its mistake.
+fn states_of(lines: Str) -> Text {
+  {
+    model = declarations.parse("battery: 2..9 = 5\n" + lines)
+    explore(model).states.map(state => state.describe(model.variables)).join("; ")
+  } catch mistake {
+    "{mistake}"
+  }
+}
+
+test "the last unit of energy can be used, and needing more strands the truck" {
+  expect states_of(`action go { 1: use 3 }`) == "battery = 5; battery = 2; out of energy"
+  expect states_of(`action go { 1: use 4, charge 4 }`) == "battery = 5; out of energy"
+  expect states_of(`action go { 1: charge 4, use 4 }`) == "battery = 5"
+}
+
+test "charging stops at a full battery" {
+  expect states_of(`action go { 1: charge 3 }`) == "battery = 5; battery = 8; battery = 9"
+  expect states_of(`action go { 1: charge 9223372036854775807 }`) == "battery = 5; battery = 9"
+}
+
+test "an outcome that has no chance doesn't happen" {
+  expect states_of(`action go { 0: battery = 99; 1: nothing }`) == "battery = 5"
+}
+
+test "a trip ends on arrival, and being stranded comes first" {
+  model =
+    declarations.parse("battery: 0..1 = 0 arrived when battery == 0 stranded when battery < 1")
+  expect explore(model).mdp.nodes == [Node { is_stranded: true }]
+  expect states_of(`action go { 1: use 1 } arrived when battery == 4`) == "battery = 5; battery = 4"
+}
+
+test "a level outside the range is refused, with a shortest trip to it" {
+  expect states_of(`action idle { 1: use 1 } action swap { 1: battery = battery + 2 }`) == """
+    2:43: this sets `battery` to 11, outside its range 2..9
+    A trip that comes to this:
+      battery = 5, then swap
+      battery = 7, then swap
+      battery = 9
+    """
+  expect states_of(`action go { 1: battery = 1 }`).contains("to 1, outside its range")
+}
+
+test "an amount of energy is whole, and isn't negative" {
+  expect states_of(`action go { 1: use battery / 2 }`).starts_with("2:16: 5/2 isn't a whole number")
+  expect states_of(`action go { 1: use -1 }`).starts_with("2:16: can't use a negative amount")
+  expect states_of(`action go { 1: charge -1 }`).starts_with("2:16: can't charge a negative amount")
+}
+
+test "probabilities that depend on the state are checked in each state" {
+  expect states_of(`action go { battery / 10: use 1; 50%: nothing }`) == """
+    2:8: in `go`, the probabilities add up to 9/10, and have to add up to exactly 1
+    A trip that comes to this:
+      battery = 5, then go
+      battery = 4
+    """
+}
+
+test "a dead end is refused, and so is a decision that could mean two things" {
+  expect states_of(`action go when battery > 4 { 1: use 1 }`).starts_with("no action is open")
+  expect states_of(`action go { 1: use 1 } action go when battery < 4 { 1: use 2 }`)
+    .starts_with("2:31: two actions named `go` are open at once")
+}
+
+test "only the end of a long trip is shown" {
+  lines = states_of(`var n: 0..99 = 0 action go { 1: n = n + 1 }`).lines().map(line => "{line}")
+  expect lines.size == max_steps_shown + 3 and lines[2] == "  ..."
+  expect lines.last() == "  battery = 5, n = 99"
+}

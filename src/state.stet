@@ -1,0 +1,71 @@
+// Where a truck stands at one moment of its trip, and how an action's effects change that.
+import ./fraction { Whole }
+import ./model { Effect, Variable }
+
+// A truck that's running has a value for each of the model's variables.
+pub type State = running(List<Whole>) | out_of_energy
+
+pub spec fn fits(values: [Whole], variables: [Variable]) -> Bool {
+  values.size == variables.size
+    and every slot, variable in variables { variable.low <= values[slot] <= variable.high }
+}
+
+pub spec fn is_in_range(state: State, variables: [Variable]) -> Bool {
+  if state is :running(values) { fits(values, variables) } else { true }
+}
+
+pub fn State.initial(variables: [Variable]) -> State {
+  claim is_in_range(result, variables)
+
+  :running(variables.map(variable => variable.initial))
+}
+
+// Applies the effects in order, so that each sees the changes before it.
+pub fn State.after(before: [Whole], effects: [Effect], variables: [Variable]) -> State {
+  claim if succeeds and fits(before, variables) { is_in_range(result, variables) }
+
+  var values = copy before
+  for effect in effects {
+    exact = effect.amount.value(values)
+    amount = exact.to_whole() else fail effect.position.mistake(
+      "{exact} isn't a whole number, so round it with `floor` or `ceil`"
+    )
+    values[effect.slot] = changed(values[effect.slot], effect, amount, variables[effect.slot])
+      else return :out_of_energy
+  }
+
+  :running(values)
+}
+
+// Returns a variable's next value, or none if the truck runs out of energy.
+fn changed(value: Whole, effect: Effect, amount: Whole, variable: Variable) -> Whole? {
+  // A truck is stranded exactly when it needs more energy than it has, and otherwise pays in full.
+  claim if effect.change == :use and amount >= 0 {
+    succeeds
+      and if result is some(left) {
+        left == value - amount and left >= variable.low
+      } else {
+        amount > value - variable.low
+      }
+  }
+
+  if effect.change != :assign and amount < 0 {
+    fail effect.position.mistake("can't {effect.change.name} a negative amount, {amount}")
+  }
+
+  match effect.change {
+    :use => if i128(value) - amount < variable.low { none } else { value - amount }
+    :charge => Int(min(i128(value) + amount, variable.high))  // A charger stops at a full battery.
+    :assign if variable.low <= amount <= variable.high => amount
+    :assign => fail effect.position.mistake(
+      "this sets `{variable.name}` to {amount}, outside its range {variable.low}..{variable.high}"
+    )
+  }
+}
+
+pub fn State.describe(self, variables: [Variable]) -> Text {
+  :running(values) = self else return "out of energy"
+  List
+    .filled_by(values.size, slot => "{variables[slot].name} = {variables[slot].show(values[slot])}")
+    .join(", ")
+}
