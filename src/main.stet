@@ -14,6 +14,7 @@ const lost_output = 4
 // Exits with 0 if they all pass, 1 if one fails, 3 if one is undecided, and 2 for a bad model.
 data Options {
   model: cli.FileOrDash,       // the model's file, or - for standard input
+  brief: Bool,                 // leave out the decisions
   max_sweeps: Size = 100_000,  // tighten the bounds on each loop of states at most N times
 }
 
@@ -37,7 +38,7 @@ fn main() -> u8 {
     }
   }
 
-  io.with_stdout(print => print(report.render(findings))) catch e {
+  io.with_stdout(print => print(report.render(findings, options.brief))) catch e {
     return io.report(lost_output, "stranded: the report is incomplete: {e}")
   }
 

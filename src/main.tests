@@ -27,9 +27,13 @@ test "the example's report" with scenarios {
         4  where it isn't certain, but no driver can rule it out
         0  where it's avoidable, by the right decisions
         5  where it can't happen
-      Chance of being stranded
-        best case   0.96%
-        worst case  6%
+      Best case: 0.96% chance of being stranded
+        at    tries  battery  decision
+        wuxi  0      130      plug_in
+        wuxi  1      125      plug_in
+      Worst case: 6% chance of being stranded
+        at    tries  battery  decision
+        wuxi  0      130      drive
 
     Claims: 1 passed, 1 failed, 0 undecided
       PASS: 9 trips in 10 get through
@@ -44,6 +48,21 @@ test "the example's report" with scenarios {
     """
   with_tool(() => {
     expect run_command("one-stop.truck") == CommandResult { exit_code: 1, stdout: expected }
+  })
+}
+
+test "a brief report leaves out the decisions" with scenarios {
+  with_tool(() => {
+    expect run_command("one-stop.truck --brief").stdout.contains("being stranded\n  Worst case: 6%")
+  })
+}
+
+test "a best case that's only safe because the driver waits forever gets a warning" with scenarios {
+  waiting = circuit + `action wait { 1: nothing } `
+  with_tool(() => {
+    expect run_command("-", input: waiting).stdout.contains("this driver may never arrive")
+    expect not run_command("-", input: waiting + `action tow { 1: at = home }`).stdout
+      .contains("Warning")
   })
 }
 

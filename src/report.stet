@@ -3,28 +3,52 @@ import printf
 import unicode
 import ./bounds { Bounds }
 import ./checker { Findings, Study }
-import ./model { Claim }
+import ./decisions { Decision }
+import ./mdp { Strategy }
+import ./model { Claim, Model, battery_name }
 import ./outlook { Outlook }
+import ./solver { Solution }
 import ./verdict { Threshold, Verdict, judge }
 
 const usual_digits = 6
 
-pub fn render(findings: Findings) -> Text {
-  [study_section(findings.study), claims_section(findings)].join("\n")
+pub fn render(findings: Findings, is_brief: Bool) -> Text {
+  [study_section(findings.model, findings.study, is_brief), claims_section(findings)].join("\n")
 }
 
-fn study_section(study: Study) -> Text {
-  chances = unicode.format_table(
-    [
-      ["best case", "{study.analysis.best.risk.rounded(usual_digits)}"],
-      ["worst case", "{study.analysis.worst.risk.rounded(usual_digits)}"],
-    ],
-    [],
-  )
+fn study_section(model: Model, study: Study, is_brief: Bool) -> Text {
+  best = case_section("Best", study.analysis.best, model, study, is_brief)
+  worst = case_section("Worst", study.analysis.worst, model, study, is_brief)
+  warning = if study.space.mdp.may_never_end(study.analysis.best.strategy) {
+    "  Warning: this driver may never arrive, and a trip that never ends counts as safe.\n"
+  } else {
+    ""
+  }
+
+  section("Drivers who choose freely", "{outlook_section(study)}{best}{warning}{worst}")
+}
+
+fn case_section(name: Str, solution: Solution, model: Model, study: Study, is_brief: Bool) -> Text {
   section(
-    "Drivers who choose freely",
-    outlook_section(study) + section("Chance of being stranded", chances),
+    "{name} case: {solution.risk.rounded(usual_digits)} chance of being stranded",
+    if is_brief { "" } else { decision_table(model, study, solution.strategy) },
   )
+}
+
+fn decision_table(model: Model, study: Study, strategy: Strategy) -> Text {
+  battery = model.slot_of(battery_name) else panic("a model without a battery is refused")
+  listed = decisions.list(study.space, battery, study.analysis.outlooks, strategy)
+  if listed.is_empty() { return "No decision makes a difference." }
+
+  others = model.variables[..battery] + model.variables[battery + 1..]
+  var rows: List<List<Text>> = [others.map(variable => variable.name) + [battery_name, "decision"]]
+  for Decision { situation, lowest, highest, action } in listed {
+    levels = if lowest == highest { "{lowest}" } else { "{lowest}..{highest}" }
+    cells = List.filled_by(others.size, column => others[column].show(situation[column]))
+    rows.push(cells + [levels, model.actions[action].name])
+  }
+
+  unicode.format_table(rows, [])
 }
 
 // Leaves out the states in which the trip is already over.

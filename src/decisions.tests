@@ -1,0 +1,29 @@
+import ./checker
+import ./declarations
+
+// Each decision as (lowest, highest, action), for a truck that comes to a fork with 1 to 6 units.
+fn at_fork(actions: Str, is_best: Bool) -> List<(Int, Int, Text)> {
+  model = declarations.parse(
+    `var at: {yard, fork, home} = yard battery: 0..6 = 6 arrived when at == home `
+      + "action leave when at == yard \{"
+      + List.filled_by(6, used => "1/6: use {used}, at = fork;").join("")
+      + "}{actions}"
+  )
+  study = checker.check(model, 100).study
+  solution = if is_best { study.analysis.best } else { study.analysis.worst }
+  list(study.space, 1, study.analysis.outlooks, solution.strategy)
+    .map(each => (each.lowest, each.highest, model.actions[each.action].name))
+}
+
+test "neighboring levels share a row, and levels where nothing can change are left out" {
+  actions = `action flat when at == fork { 1: use 2, at = home }`
+    + `action hill when at == fork { 1: use 5, at = home }`
+  expect at_fork(actions, is_best: true) == [(2, 4, "flat")]
+  expect at_fork(actions, is_best: false) == [(2, 4, "hill")]
+}
+
+test "a row doesn't span a level at which its action isn't open" {
+  actions = `action flat when at == fork { 1: at = home }`
+    + `action hill when at == fork and battery != 3 { 1: use 9 }`
+  expect at_fork(actions, is_best: false) == [(1, 2, "hill"), (4, 6, "hill")]
+}
