@@ -20,5 +20,9 @@ action drive when at == wuxi {
 
 arrived when at == nanjing
 
-claim "9 trips in 10 get through": safe >= 90%
-claim "At most 1 trip in 100 strands": stranded <= 1%
+policy top_up {
+  forbid drive when at == wuxi and battery < 150 and tries < 2
+}
+
+claim "Drivers can be left to choose": stranded <= 1%
+claim "Topping up is enough" under top_up: safe >= 99%

@@ -1,20 +1,26 @@
-// Checks a model: builds its state graph, solves it and judges its claims.
+// Checks a model: builds and solves a state graph for each policy, and judges the claims.
 import ./explorer { StateSpace }
-import ./model { Claim, Model }
+import ./model { Claim, Model, Policy }
 import ./solver { Analysis }
 import ./verdict { Verdict, judge }
 
-pub data Study { space: StateSpace, analysis: Analysis }
-pub data Findings { model: Model, study: Study }
+pub data Study { policy: Policy, space: StateSpace, analysis: Analysis }
+
+// There's a study for each of the model's policies, in the same order.
+pub data Findings { model: Model, studies: List<Study> }
 
 pub fn check(take model: Model, max_sweeps: Size) -> Findings {
-  space = explorer.explore(model)
-  analysis = solver.analyze(space.mdp, max_sweeps)
-  Findings { model, study: Study { space, analysis } }
+  studies = model.policies.map(policy => {
+    space = explorer.explore(model, policy)
+    analysis = solver.analyze(space.mdp, max_sweeps)
+    Study { policy, space, analysis }
+  })
+
+  Findings { model, studies }
 }
 
 pub fn Findings.verdict_on(self, asked: Claim) -> Verdict {
-  judge(@study.analysis.worst.risk, asked.threshold)
+  judge(@studies[asked.policy].analysis.worst.risk, asked.threshold)
 }
 
 pub fn Findings.overall(self) -> Verdict {

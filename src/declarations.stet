@@ -2,7 +2,9 @@
 import ./expression { Condition }
 import ./fraction { Fraction, Whole }
 import ./mistake { Position }
-import ./model { Action, Branch, Change, Claim, Effect, Model, Variable, battery_name }
+import ./model {
+  Action, Ban, Branch, Change, Claim, Effect, Model, Policy, Variable, battery_name, free_choice,
+}
 import ./terms { Definition, Parser }
 import ./verdict { Threshold }
 
@@ -31,8 +33,10 @@ fn read_declaration(edit parser: Parser, edit model: Model) {
     model.arrived_when.push(read_when(edit parser) else fail parser.tokens.unexpected("`when`"))
   } else if parser.tokens.eat("stranded") {
     model.stranded_when.push(read_when(edit parser) else fail parser.tokens.unexpected("`when`"))
+  } else if parser.tokens.eat("policy") {
+    model.policies.push(read_policy(edit parser, model))
   } else if parser.tokens.eat("claim") {
-    model.claims.push(read_claim(edit parser))
+    model.claims.push(read_claim(edit parser, model))
   } else {
     fail parser.tokens.unexpected("a declaration, such as `var`, `action` or `claim`")
   }
@@ -175,10 +179,46 @@ fn read_change(edit parser: Parser) -> (Change, Text) {
   (:assign, name)
 }
 
-fn read_claim(edit parser: Parser) -> Claim {
+fn read_policy(edit parser: Parser, model: Model) -> Policy {
+  name = read_name(edit parser)
+  if model.policies.any(other => other.name == name.text) {
+    fail name.position.mistake("there's already a policy named `{name.text}`")
+  }
+
+  var bans = List<Ban>()
+  parser.tokens.demand("\{")
+  while not parser.tokens.eat("}") {
+    bans.push(read_ban(edit parser, model))
+    _ = parser.tokens.eat(";")
+  }
+
+  Policy { name: name.text, bans }
+}
+
+fn read_ban(edit parser: Parser, model: Model) -> Ban {
+  parser.tokens.demand("forbid")
+  position = parser.tokens.position()
+  action = parser.tokens.demand_kind(:word, "an action's name")
+  if not model.actions.any(each => each.name == action) {
+    fail position.mistake("`{action}` isn't an action that's declared above this line")
+  }
+
+  Ban { action, condition: read_when(edit parser) }
+}
+
+fn read_under(edit parser: Parser, model: Model) -> Size {
+  if not parser.tokens.eat("under") { return free_choice }
+
+  name = read_name(edit parser)
+  model.policies.find_where(policy => policy.name == name.text)
+    else fail name.position.mistake("`{name.text}` isn't a policy that's declared above this line")
+}
+
+fn read_claim(edit parser: Parser, model: Model) -> Claim {
   title = parser.tokens.demand_kind(:quoted, "a title in quotes")
+  policy = read_under(edit parser, model)
   parser.tokens.demand(":")
-  Claim { title, threshold: read_threshold(edit parser) }
+  Claim { title, policy, threshold: read_threshold(edit parser) }
 }
 
 // `safe >= 99%` is another way to write `stranded <= 1%`.

@@ -64,3 +64,11 @@ test "names that double an expression again and again are refused" {
   lines = List.filled_by(60, n => "let a{n + 1} = a{n} + a{n}\n")
   expect mistake_in("let a0 = battery\n" + lines.join("")).ends_with("this expression is too long")
 }
+
+test "a misspelled action or policy is refused" {
+  expect mistake_in(`policy p { forbid go }`)
+    == "2:19: `go` isn't an action that's declared above this line"
+  expect mistake_in(`claim "a" under p: safe > 0`)
+    == "2:17: `p` isn't a policy that's declared above this line"
+  expect mistake_in(`policy p {} policy p {}`) == "2:20: there's already a policy named `p`"
+}

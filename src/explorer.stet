@@ -2,7 +2,7 @@
 import ./fraction { Whole }
 import ./mdp { Choice, Mdp, Node, Outcome, start }
 import ./mistake { Mistake }
-import ./model { Action, Model, Variable }
+import ./model { Action, Model, Policy, Variable }
 import ./state { State, fits, is_in_range }
 
 const max_steps_shown = 20
@@ -11,7 +11,7 @@ const max_steps_shown = 20
 pub data StateSpace { states: Set<State>, mdp: Mdp }
 
 // The search is breadth first, so a mistake comes with a shortest trip that meets it.
-pub fn explore(model: Model) -> StateSpace {
+pub fn explore(model: Model, policy: Policy) -> StateSpace {
   // In every state, the battery and each other variable are within their declared ranges.
   claim if succeeds { all_in_range(result.states, model.variables) }
 
@@ -21,7 +21,7 @@ pub fn explore(model: Model) -> StateSpace {
     invariant all_in_range(states, model.variables)
 
     state = copy states.key_at(nodes.size)
-    node = expand(model, state, edit states) catch mistake {
+    node = expand(model, policy, state, edit states) catch mistake {
       fail Mistake { ..mistake, trip: describe_trip(model, states, nodes) }
     }
 
@@ -36,7 +36,7 @@ spec fn all_in_range(states: Set<State>, variables: [Variable]) -> Bool {
 }
 
 // Makes a state's node, and adds the states that it leads to.
-fn expand(model: Model, state: State, edit states: Set<State>) -> Node {
+fn expand(model: Model, policy: Policy, state: State, edit states: Set<State>) -> Node {
   claim if is_in_range(state, model.variables) and all_in_range(old states, model.variables) {
     all_in_range(states, model.variables)
   }
@@ -46,7 +46,7 @@ fn expand(model: Model, state: State, edit states: Set<State>) -> Node {
   if model.arrived_when.any(each => each.holds(values)) { return Node {} }
 
   var choices = List<Choice>()
-  for action in open_actions(model, values) {
+  for action in allowed_actions(model, policy, values) {
     outcomes = outcomes_of(model.actions[action], values, model.variables, edit states)
     choices.push(Choice { action, outcomes })
   }
@@ -55,20 +55,31 @@ fn expand(model: Model, state: State, edit states: Set<State>) -> Node {
 }
 
 // The positions of the actions that the driver can choose from.
+fn allowed_actions(model: Model, policy: Policy, values: [Whole]) -> List<Size> {
+  // A dead end would count as a safe arrival, so a forgotten action could make a claim pass.
+  claim if succeeds { result.size > 0 }
+
+  var allowed = open_actions(model, values)
+  allowed.retain(action => not policy.forbids(model.actions[action], values))
+  if allowed.is_empty() {
+    culprit = if policy.name is some(name) { "policy `{name}`" } else { "the model" }
+    fail Mistake {
+      message: "{culprit} leaves no action to a truck that hasn't arrived and isn't stranded",
+    }
+  }
+
+  allowed
+}
+
 fn open_actions(model: Model, values: [Whole]) -> List<Size> {
   var open = List<Size>()
   for index, action in model.actions {
-    if action.condition is some(condition) and not condition.holds(values) { continue }
+    if not action.is_open(values) { continue }
     if open.any(other => model.actions[other].name == action.name) {
       fail action.position.mistake("two actions named `{action.name}` are open at once")
     }
 
     open.push(index)
-  }
-
-  // To count a dead end as safe would let a forgotten action pass a claim.
-  if open.is_empty() {
-    fail Mistake { message: "no action is open to a truck that hasn't arrived and isn't stranded" }
   }
 
   open

@@ -4,7 +4,7 @@ import ./declarations
 fn states_of(lines: Str) -> Text {
   {
     model = declarations.parse("battery: 2..9 = 5\n" + lines)
-    explore(model).states.map(state => state.describe(model.variables)).join("; ")
+    explore(model, Policy {}).states.map(state => state.describe(model.variables)).join("; ")
   } catch mistake {
     "{mistake}"
   }
@@ -28,7 +28,7 @@ test "an outcome that has no chance doesn't happen" {
 test "a trip ends on arrival, and being stranded comes first" {
   model =
     declarations.parse("battery: 0..1 = 0 arrived when battery == 0 stranded when battery < 1")
-  expect explore(model).mdp.nodes == [Node { is_stranded: true }]
+  expect explore(model, Policy {}).mdp.nodes == [Node { is_stranded: true }]
   expect states_of(`action go { 1: use 1 } arrived when battery == 4`) == "battery = 5; battery = 4"
 }
 
@@ -59,7 +59,8 @@ test "probabilities that depend on the state are checked in each state" {
 }
 
 test "a dead end is refused, and so is a decision that could mean two things" {
-  expect states_of(`action go when battery > 4 { 1: use 1 }`).starts_with("no action is open")
+  expect states_of(`action go when battery > 4 { 1: use 1 }`)
+    .starts_with("the model leaves no action")
   expect states_of(`action go { 1: use 1 } action go when battery < 4 { 1: use 2 }`)
     .starts_with("2:31: two actions named `go` are open at once")
 }

@@ -35,14 +35,25 @@ test "the example's report" with scenarios {
         at    tries  battery  decision
         wuxi  0      130      drive
 
+    Drivers who follow top_up
+      States on the road: 9
+        0  where stranding is certain, whatever the driver does
+        4  where it isn't certain, but no driver can rule it out
+        0  where it's avoidable, by the right decisions
+        5  where it can't happen
+      Best case: 0.96% chance of being stranded
+        No decision makes a difference.
+      Worst case: 0.96% chance of being stranded
+        No decision makes a difference.
+
     Claims: 1 passed, 1 failed, 0 undecided
-      PASS: 9 trips in 10 get through
-        claimed     stranded <= 10%
-        worst case  6%, which meets the threshold
-        best case   0.96%, which meets the threshold
-      FAIL: At most 1 trip in 100 strands
-        claimed     stranded <= 1%
+      FAIL: Drivers can be left to choose
+        claimed     stranded <= 1%, for drivers who choose freely
         worst case  6%, which breaks the threshold
+        best case   0.96%, which meets the threshold
+      PASS: Topping up is enough
+        claimed     stranded <= 1%, for drivers who follow top_up
+        worst case  0.96%, which meets the threshold
         best case   0.96%, which meets the threshold
 
     """
@@ -105,5 +116,19 @@ test "a model that's wrong or unreadable gets no report" with scenarios {
       == CommandResult { exit_code: 2, stderr: "stranded: \"x\": no such file or folder\n" }
     scenarios.write_file("gbk", [0xc9, 0xcf, 0xba, 0xa3])
     expect run_command("gbk").stderr.starts_with("gbk: this isn't UTF-8 text")
+  })
+}
+
+test "a policy can't pass a claim by forbidding everything" with scenarios {
+  input = circuit + `policy idle { forbid drive } claim "a" under idle: stranded <= 0`
+  expected = """
+    -: policy `idle` leaves no action to a truck that hasn't arrived and isn't stranded
+    A trip that comes to this:
+      battery = 1, at = yard, then leave
+      battery = 1, at = road
+
+    """
+  with_tool(() => {
+    expect run_command("-", input: input) == CommandResult { exit_code: 2, stderr: expected }
   })
 }

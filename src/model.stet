@@ -23,13 +23,20 @@ pub data Action {
   fixed_weights: List<Weight>? = none,  // if no probability depends on the state
 }
 
-pub data Claim { title: Text, threshold: Threshold }
+// Forbids the actions that have this name, wherever the condition holds.
+pub data Ban { action: Text, condition: Condition? }
+pub data Policy { name: Text? = none, bans: List<Ban> = [] }
+
+pub const free_choice = 0  // The first policy has no name, and forbids nothing.
+
+pub data Claim { title: Text, policy: Size, threshold: Threshold }
 
 pub data Model {
   variables: List<Variable> = [],
   actions: List<Action> = [],
   arrived_when: List<Condition> = [],
   stranded_when: List<Condition> = [],
+  policies: List<Policy> = [Policy {}],
   claims: List<Claim> = [],
 }
 
@@ -41,6 +48,17 @@ pub fn Variable.show(self, value: Whole) -> Text {
 
 pub fn Model.slot_of(self, name: Str) -> Size? {
   @variables.find_where(variable => variable.name == name)
+}
+
+pub fn Action.is_open(self, values: [Whole]) -> Bool { applies(@condition, values) }
+
+pub fn Policy.forbids(self, action: Action, values: [Whole]) -> Bool {
+  @bans.any(ban => ban.action == action.name and applies(ban.condition, values))
+}
+
+// An action or a ban that has no `when` applies in every state.
+fn applies(when: Condition?, values: [Whole]) -> Bool {
+  if when is some(condition) { condition.holds(values) } else { true }
 }
 
 // The weight of each branch in a state. It fails unless their probabilities add up to one there.

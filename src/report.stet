@@ -5,7 +5,7 @@ import ./bounds { Bounds }
 import ./checker { Findings, Study }
 import ./decisions { Decision }
 import ./mdp { Strategy }
-import ./model { Claim, Model, battery_name }
+import ./model { Claim, Model, Policy, battery_name }
 import ./outlook { Outlook }
 import ./solver { Solution }
 import ./verdict { Threshold, Verdict, judge }
@@ -13,7 +13,12 @@ import ./verdict { Threshold, Verdict, judge }
 const usual_digits = 6
 
 pub fn render(findings: Findings, is_brief: Bool) -> Text {
-  [study_section(findings.model, findings.study, is_brief), claims_section(findings)].join("\n")
+  studies = findings.studies.map(study => study_section(findings.model, study, is_brief))
+  (studies + [claims_section(findings)]).join("\n")
+}
+
+fn who(policy: Policy) -> Text {
+  if policy.name is some(name) { "who follow {name}" } else { "who choose freely" }
 }
 
 fn study_section(model: Model, study: Study, is_brief: Bool) -> Text {
@@ -25,7 +30,7 @@ fn study_section(model: Model, study: Study, is_brief: Bool) -> Text {
     ""
   }
 
-  section("Drivers who choose freely", "{outlook_section(study)}{best}{warning}{worst}")
+  section("Drivers {who(study.policy)}", "{outlook_section(study)}{best}{warning}{worst}")
 }
 
 fn case_section(name: Str, solution: Solution, model: Model, study: Study, is_brief: Bool) -> Text {
@@ -87,10 +92,10 @@ fn claims_section(findings: Findings) -> Text {
 }
 
 fn claim_section(findings: Findings, asked: Claim) -> Text {
-  analysis = findings.study.analysis
+  Study { policy, analysis, .. } = findings.studies[asked.policy]
   verdict = findings.verdict_on(asked)
   rows: List<List<Text>> = [
-    ["claimed", "{asked.threshold}"],
+    ["claimed", "{asked.threshold}, for drivers {who(policy)}"],
     case_row("worst case", analysis.worst.risk, asked.threshold),
     case_row("best case", analysis.best.risk, asked.threshold),
   ]
