@@ -54,6 +54,10 @@ fn bound_the_rest(
   is_open = risks.map(risk => risk.lower < risk.upper)
   var groups = mdp.graph_of((at, _) => is_open[at]).strongly_connected_components().to_lists()
   groups.retain(group => is_open[group[0]])
+
+  // Nodes are numbered as the trip comes to them, so this order carries a bound furthest in a
+  // sweep.
+  for edit group in groups { group.sort_by_int(at => -at) }
   iteration.tighten(edit risks, mdp.nodes, case, groups, max_sweeps)
   risks
 }
