@@ -52,12 +52,7 @@ pub fn Collapsed.expand(self, original: Mdp, strategy: Strategy) -> Strategy {
 // Returns the largest end components, with each other node as a component of its own, and the
 // choices that move about inside them.
 fn find_components(mdp: Mdp) -> (Components, ChoiceFlags) {
-  // A choice that only stays put joins no nodes. Leaving it out lets `cut_off` go further in a
-  // round.
-  var stays_inside = List.filled_by(mdp.nodes.size, at => {
-    mdp.nodes[at].choices.map(choice => choice.outcomes.any(outcome => outcome.target != at))
-  })
-
+  var stays_inside = mdp.moving_choices()
   loop {
     components =
       mdp.graph_of((at, index) => stays_inside[at][index]).strongly_connected_components()

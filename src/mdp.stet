@@ -56,14 +56,6 @@ pub fn Mdp.can_reach(self, is_target: [Bool]) -> List<Bool> { @graph().ancestors
 
 // Flags the nodes from which some driver is sure never to reach a target.
 pub fn Mdp.can_avoid(self, is_target: [Bool]) -> List<Bool> {
-  allowed = @choices_avoiding(is_target)
-  List.filled_by(@nodes.size, at => {
-    not is_target[at] and (allowed[at].is_empty() or allowed[at].has(true))
-  })
-}
-
-// Flags the choices after which a driver can still be sure never to reach a target.
-pub fn Mdp.choices_avoiding(self, is_target: [Bool]) -> ChoiceFlags {
   var allowed = List<List<Bool>>(), targets = List<Size>()
   for at, node in @nodes {
     allowed.push(List.filled(node.choices.size, not is_target[at]))
@@ -71,7 +63,17 @@ pub fn Mdp.choices_avoiding(self, is_target: [Bool]) -> ChoiceFlags {
   }
 
   @cut_off(targets, edit allowed)
-  allowed
+  List.filled_by(@nodes.size, at => {
+    not is_target[at] and (allowed[at].is_empty() or allowed[at].has(true))
+  })
+}
+
+// Flags every choice but those that only stay put. With those left out, `cut_off` can follow a
+// chain of nodes to its end, even if a driver could wait at each of them.
+pub fn Mdp.moving_choices(self) -> ChoiceFlags {
+  List.filled_by(@nodes.size, at => {
+    @nodes[at].choices.map(choice => choice.outcomes.any(outcome => outcome.target != at))
+  })
 }
 
 // Disallows each choice that may lead to one of these nodes. A node that loses its last choice is

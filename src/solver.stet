@@ -74,21 +74,23 @@ fn pick_choices(mdp: Mdp, risks: [Bounds], case: Case) -> Strategy {
   })
 }
 
-// Waiting forever is as safe as arriving, but it's poor advice. So where there's no need to run any
-// risk, this picks a safe choice that's sure to arrive, or failing that, one that may.
+// Waiting forever is as safe as arriving, but it's poor advice. So wherever a driver can be sure to
+// arrive, this picks the choices that do. Each round cuts off the nodes that have no way home left.
 fn prefer_arriving(mdp: Mdp, edit strategy: Strategy) {
   has_arrived = mdp.nodes.map(node => node.has_arrived())
-  var is_shunned = mdp.nodes.map(node => node.is_stranded), has_grown = true
-  while has_grown {
-    has_grown = false
-    way_home = mdp.head_for(has_arrived, mdp.choices_avoiding(is_shunned))
+  var allowed = mdp.moving_choices()
+  var way_home = mdp.head_for(has_arrived, allowed)
+  loop {
+    var stuck = List<Size>()
     for at, pick in way_home {
-      if pick is not none {
-        strategy[at] = pick
-      } else if not has_arrived[at] and not is_shunned[at] {
-        is_shunned[at] = true
-        has_grown = true
-      }
+      if pick is none and not has_arrived[at] { stuck.push(at) }
     }
+
+    mdp.cut_off(stuck, edit allowed)
+    narrower = mdp.head_for(has_arrived, allowed)
+    if narrower == way_home { break }
+    way_home = narrower
   }
+
+  for at, pick in way_home { strategy[at] = pick else strategy[at] }
 }
