@@ -1,0 +1,65 @@
+import ./bounds { Bounds, certainty }
+import ./declarations
+
+const capacity = 9
+
+type Energy = Int where 0 <= it <= capacity
+type Tenths = Int where 0 <= it <= 10
+
+// A leg starts at a charger, which the driver may try once.
+data Leg { busy: Tenths, gain: Energy, heavy: Tenths, light_use: Energy, heavy_use: Energy }
+
+// Each leg adds two decimal places to a chance, so nine legs still come out exact.
+type Route = List<Leg> where it.size <= 9
+
+fn model_text(route: [Leg], level: Energy) -> Text {
+  var text = "battery: 0..{capacity} = {level} var leg: 0..9 = 0 var tried: 0..1 = 0\n"
+  for at, leg in route {
+    text += """
+      action plug when leg == {at} and tried == 0 \{
+        {leg.busy}/10: tried = 1, use 1
+        1 - {leg.busy}/10: tried = 1, charge {leg.gain}
+      }
+      action drive when leg == {at} \{
+        {10 * leg.heavy}%: use {leg.heavy_use}, leg = leg + 1, tried = 0
+        {100 - 10 * leg.heavy}%: use {leg.light_use}, leg = leg + 1, tried = 0
+      }
+
+      """
+  }
+
+  "{text}arrived when leg == {route.size}\n"
+}
+
+// The least and the greatest risk from each battery level, worked back from the end of the route.
+fn plain_risks(route: [Leg]) -> List<(Int, Int)> {
+  leg = route.first() else return List.filled(capacity + 1, (0, 0))
+  later = plain_risks(route[1..])
+  driving = List.filled_by(capacity + 1, level => {
+    mix(later, leg.heavy, level - leg.heavy_use, level - leg.light_use)
+  })
+
+  List.filled_by(capacity + 1, level => {
+    plugging = mix(driving, leg.busy, level - 1, min(level + leg.gain, capacity))
+    (min(driving[level].0, plugging.0), max(driving[level].1, plugging.1))
+  })
+}
+
+fn mix(risks: [(Int, Int)], tenths: Tenths, level: Int, other_level: Int) -> (Int, Int) {
+  a = if level < 0 { (certainty, certainty) } else { risks[level] }
+  b = if other_level < 0 { (certainty, certainty) } else { risks[other_level] }
+  (a.0 / 10 * tenths + b.0 / 10 * (10 - tenths), a.1 / 10 * tenths + b.1 / 10 * (10 - tenths))
+}
+
+test "a route's chances and verdict match a plain calculation" (
+  route: Route,
+  level: Energy,
+  limit: Tenths,
+) {
+  text = model_text(route, level) + "claim \"a\": stranded <= {limit}/10"
+  findings = check(declarations.parse(text), 1)
+  (best, worst) = plain_risks(route)[level]
+  expect findings.studies[0].analysis.best.risk == Bounds.exactly(best)
+  expect findings.studies[0].analysis.worst.risk == Bounds.exactly(worst)
+  expect findings.overall() == if worst <= certainty / 10 * limit { :passed } else { :failed }
+}
