@@ -2,6 +2,7 @@
 import server/scenarios { CommandResult, run_command }
 
 const one_stop: [u8] = embed "../examples/one-stop.truck"
+const winter: [u8] = embed "../examples/jinghu-winter.truck"
 
 // A third of the trips strand in the end, which iteration can only close in on.
 const circuit = """
@@ -59,6 +60,16 @@ test "the example's report" with scenarios {
     """
   with_tool(() => {
     expect run_command("one-stop.truck") == CommandResult { exit_code: 1, stdout: expected }
+  })
+}
+
+test "a model in Chinese gets its verdicts, and its tables line up" with scenarios {
+  scenarios.run(main, autostart: false, files: [("winter.truck", winter)], () => {
+    report = run_command("winter.truck").stdout
+    expect report.contains("FAIL: 按需充电") and report.contains("PASS: 逢站必充")
+    expect report.contains(
+      "位置  天气  排队  battery   decision\n    天津  温和  0     216..240  充电\n"
+    )
   })
 }
 
