@@ -160,6 +160,7 @@ fn read_effect(edit parser: Parser, model: Model) -> Effect {
   slot = model.slot_of(name)
     else fail position.mistake("`{name}` isn't a variable that's declared above this line")
   term = parser.expression()
+  term.refuse_percentage()
   amount = if parser.names[name].value is :label(owner, _) {
     term.label(owner)
   } else {

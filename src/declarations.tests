@@ -72,3 +72,10 @@ test "a misspelled action or policy is refused" {
     == "2:17: `p` isn't a policy that's declared above this line"
   expect mistake_in(`policy p {} policy p {}`) == "2:20: there's already a policy named `p`"
 }
+
+test "a percentage can't be mistaken for a share of the battery" {
+  line =
+    each("stranded when battery < 20%", "arrived when 20% < battery", `action a { 1: charge 100% }`)
+  expect mistake_in(line).contains("a percentage isn't a level")
+  expect mistake_in(`action a when battery < 20% * 9 { 1: charge 100% * 9 }`) == "nothing"
+}

@@ -12,7 +12,7 @@ pub type Value =
   | condition(Condition)
   | label(Text, Number)  // the variable that first listed the labels, and a position in its list
 
-pub data Term { value: Value, position: Position }
+pub data Term { value: Value, position: Position, is_percentage: Bool = false }
 
 // What a name stands for. It's written out wherever the name is used.
 pub data Definition { value: Value, is_constant: Bool, operand_count: Size = 1 }
@@ -41,6 +41,15 @@ pub fn Term.condition(take self) -> Condition {
 pub fn Term.label(take self, wanted: Str) -> Number {
   if @value is :label(owner, index) and owner == wanted { return index }
   fail @position.mistake("expected a label of `{wanted}` here")
+}
+
+// `battery < 20%` and `charge 100%` look like shares of the battery, but would mean 0.2 and 1 unit.
+pub fn Term.refuse_percentage(self) {
+  if @is_percentage {
+    fail @position.mistake(
+      "a percentage isn't a level. Say what it's a share of, as in `20% * 400`"
+    )
+  }
 }
 
 // Reads a whole expression. A number that doesn't depend on the state comes back as a literal.
@@ -103,6 +112,8 @@ fn Parser.comparison(edit self) -> Term {
   left = @sum()
   relation = Relation.all.first_where(each => @tokens.eat(each.symbol)) else return left
   right = @sum()
+  if left.value is :number(:variable(_)) { right.refuse_percentage() }
+  if right.value is :number(:variable(_)) { left.refuse_percentage() }
   (a, b) = match left.value {
     :label(owner, index) => (index, right.label(owner))
     else => (left.number(), right.number())
@@ -146,7 +157,8 @@ fn Parser.operand(edit self) -> Term {
 
   position = @tokens.position()
   @count_operands(1)
-  Term { value: @operand_value(), position }
+  is_percentage = @tokens.peek().text.ends_with("%")
+  Term { value: @operand_value(), position, is_percentage }
 }
 
 fn Parser.operand_value(edit self) -> Value {
