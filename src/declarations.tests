@@ -39,6 +39,7 @@ test "fixed probabilities have to add up to one, even if the action is never ope
   expect mistake_in(`action go { 0.1: use 1; 20%: nothing; 7/10: use 2, charge 1 }`) == "nothing"
   expect mistake_in(`action go when 1 > 2 { 0.333: use 1; 2/3: use 2 }`)
     == "2:8: in `go`, the probabilities add up to 2999/3000, and have to add up to exactly 1"
+  expect mistake_in(`action go { 1/9999999967: use 1; 1/9999999943: use 2 }`).contains("too fine")
   expect mistake_in(`action go {}`).contains("add up to 0,")
   expect mistake_in(`action go { 70: use 1 }`)
     == "2:8: in `go`, the probability 70 isn't between 0 and 1"

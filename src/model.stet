@@ -69,7 +69,7 @@ pub fn Action.weights(self, values: [Whole]) -> List<Weight> {
   distribution.weights_of(probabilities) catch problem {
     reason = match problem {
       DistributionError(wrong) => wrong.message()
-      ArithmeticError(_) => "the probabilities have no common denominator that fits in 64 bits"
+      ArithmeticError(_) => "the probabilities are too fine to be added exactly in 64 bits"
     }
 
     fail @position.mistake("in `{@name}`, {reason}")
