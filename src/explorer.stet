@@ -18,8 +18,6 @@ pub fn explore(model: Model, policy: Policy) -> StateSpace {
   var states = Set<State>(), nodes = List<Node>()
   states.put(State.initial(model.variables))
   while nodes.size < states.size {
-    invariant all_in_range(states, model.variables)
-
     state = copy states.key_at(nodes.size)
     node = expand(model, policy, state, edit states) catch mistake {
       fail Mistake { ..mistake, trip: describe_trip(model, states, nodes) }

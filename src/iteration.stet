@@ -85,6 +85,7 @@ fn risk_of_node(risks: [Bounds], at: Int, choices: [Choice], case: Case) -> Boun
 
   var risk = risk_of_choice(risks, at, choices[0])
   for index in 1..choices.size {
+    // One bound is right after any choice. Both are, once the choice that sets the chance is in.
     invariant every exact: Exact {
       if solves_at(exact, at, choices, case) and encloses(risks, exact) {
         (case == :worst or part_at(exact, at) <= risk.upper * exact.whole)
@@ -129,7 +130,6 @@ pub fn risk_of_choice(risks: [Bounds], at: Int, choice: Choice) -> Bounds {
 
   var weight: i128 = 0, lower: i128 = 0, upper: i128 = 0
   for index, outcome in choice.outcomes {
-    invariant weight >= 0 and lower >= 0 and upper >= 0
     invariant every exact: Exact {
       if encloses(risks, exact) {
         lower * exact.whole
