@@ -16,3 +16,26 @@
 5. If I'm told that stranding is certain, no driver can escape it. If I'm told that it's avoidable,
    some driver is never stranded.
 6. A driver who follows the decisions shown for a case runs the risk shown for that case.
+
+## Other rules
+- A battery at the bottom of its range hasn't stranded the truck. Only needing more does.
+- If a state is both arrived and stranded, it's stranded. Of several `arrived` or `stranded` lines,
+  any one is enough.
+- A model is refused if a trip can come to a state that isn't an end and has no open action, even if
+  it's a policy that forbids them all. Mistakes like this come with the end of a shortest trip there.
+- Actions may share a name, and `forbid` then covers them all, but two can't be open at once.
+- Probabilities that depend on the state are checked in each state where a trip finds their action
+  open. Fixed ones are always checked. An outcome whose probability is 0 never happens.
+- An amount of energy has to be whole, and can't be negative. A bare percentage can't be an effect's
+  value or be compared with a variable, since `battery < 20%` wouldn't mean a fifth of the battery.
+- The decisions listed are those that the case's driver may come to, where there's more than one
+  action and stranding is neither certain nor impossible. A row's battery range covers only the levels
+  that this driver can have there. If actions tie, one of them is shown.
+- Where a driver can be sure to arrive, the best case's driver does, and doesn't wait forever.
+- Bounds have 18 decimal places. So a worst case that's on its threshold, or too near to tell apart,
+  is undecided unless its bounds come out exact. They're shown to six significant digits, or more if
+  a verdict needs them.
+- A number's numerator and denominator have to fit in 64 bits, and so does the common denominator of
+  an action's probabilities. An expression may have 5,000 operands, with its names written out, and
+  about 200 levels of nesting. Beyond those, a model is refused and never rounded.
+- A model with no claims gets its report, and exits with 0.
