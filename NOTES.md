@@ -6,6 +6,8 @@
   breaks fails, and the report says that the best case would meet it.
 - **Is a driver who waits forever safe?** We say yes, since that truck never runs out of energy. The
   report warns when the best case leaves a trip unfinished.
+- **Is `2 * 10%` a level?** We say yes, 0.2 units, since it can't be told from `400 * 10%`, which is
+  how a planner says what a percentage is a share of. So `battery < 2 * 10%` is accepted.
 
 ## Rules that must always hold
 1. The probabilities of an action's outcomes add up to exactly one, or my model is refused.
@@ -26,8 +28,10 @@
 - Actions may share a name, and `forbid` then covers them all, but two can't be open at once.
 - Probabilities that depend on the state are checked in each state where a trip finds their action
   open. Fixed ones are always checked. An outcome whose probability is 0 never happens.
-- An amount of energy has to be whole, and can't be negative. A bare percentage can't be an effect's
-  value or be compared with a variable, since `battery < 20%` wouldn't mean a fifth of the battery.
+- An amount of energy has to be whole, and can't be negative.
+- A bare percentage can't be an effect's value, or a variable's start or limit, or be compared with a
+  level, since `battery < 20%` wouldn't mean a fifth of the battery. That holds through names and
+  arithmetic, as in `battery - 1 < low`. A share, such as `battery / 400`, can be compared with one.
 - The decisions listed are those that the case's driver may come to, where there's more than one
   action and stranding is neither certain nor impossible. A row's battery range covers only the levels
   that this driver can have there. If actions tie, one of them is shown.

@@ -60,16 +60,11 @@ fn read_when(edit parser: Parser) -> Condition? {
   if parser.tokens.eat("when") { parser.expression().condition() } else { none }
 }
 
-fn read_constant(edit parser: Parser) -> Fraction {
-  position = parser.tokens.position()
-  :literal(number) =
-    parser.expression().number() else fail position.mistake("this can't depend on a variable")
-  number
-}
-
 fn read_whole(edit parser: Parser) -> Whole {
   position = parser.tokens.position()
-  number = read_constant(edit parser)
+  term = parser.expression()
+  term.refuse_percentage()
+  number = term.constant()
   number.to_whole() else fail position.mistake("{number} isn't a whole number")
 }
 
@@ -92,6 +87,7 @@ fn read_variable(edit parser: Parser, earlier: [Variable]) -> Variable {
   declare(edit parser, name, Definition {
     value: :number(:variable(earlier.size)),
     is_constant: false,
+    measure: :level,
   })
 
   Variable { name: name.text, low, high, initial }
@@ -236,7 +232,7 @@ fn read_threshold(edit parser: Parser) -> Threshold {
   }
 
   position = parser.tokens.position()
-  written = read_constant(edit parser)
+  written = parser.expression().constant()
   if not written.is_probability() {
     fail position.mistake("a threshold has to be from 0% to 100%")
   }

@@ -80,3 +80,61 @@ test "a percentage can't be mistaken for a share of the battery" {
   expect mistake_in(line).contains("a percentage isn't a level")
   expect mistake_in(`action a when battery < 20% * 9 { 1: charge 100% * 9 }`) == "nothing"
 }
+
+const names = "let low = 20% let lower = low - 5% let left = battery - 1 let full = 9\n"
+
+test "a percentage can't hide behind a name or arithmetic" {
+  share = each(
+    "20%",
+    "low",
+    "lower",
+    "(20%)",
+    "-20%",
+    "1 - 80%",
+    "40% / 2",
+    "50% * 40%",
+    "min(low, 1)",
+    "ceil(low)",
+    "(if battery > 3 then low else 2)",
+  )
+  level = each(
+    "battery",
+    "battery - 1",
+    "left",
+    "-battery",
+    "2 * battery",
+    "max(battery, 1)",
+    "floor(battery * 0.9)",
+    "(if battery > 3 then 0 else battery)",
+  )
+  for line in [
+    "stranded when {level} < {share}",
+    "stranded when {share} >= {level}",
+    "stranded when 2 * ({level} - {share}) / 3 < 0",
+    "action a \{ 1: use {share} }",
+    "action a \{ 1: battery = {level} + {share} }",
+  ] {
+    expect mistake_in(names + line).contains("a percentage isn't a level")
+  }
+}
+
+test "a percentage can't be a variable's start, or an end of its range" {
+  line = each("var n: 0..400 = 100%", "var n: 0..100% = 1", "let all = 100% var n: all..400 = 9")
+  expect mistake_in(line).contains("a percentage isn't a level")
+}
+
+test "a percentage of something is a level, and a share can be compared with a percentage" {
+  line = each(
+    "stranded when battery < low * full",
+    "stranded when battery - 1 < (1 - low) * 9",
+    "stranded when battery / full < low",
+    "stranded when battery * 10% + 5% < low",
+    "stranded when (if battery > 3 then low else lower) > 18%",
+    `action a { 1: use ceil(3 * (1 + low)), charge floor(4 / 90%) }`,
+    `action a { low: nothing; 1 - low: use 1 }`,
+    `var busy: 0..1 = 0 action a { busy: nothing; 100% - busy: use 1 }`,
+    `claim "a": stranded <= low`,
+    "var n: 0..400 = low * 400",
+  )
+  expect mistake_in(names + line) == "nothing"
+}

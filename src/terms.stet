@@ -1,5 +1,7 @@
 // Parses expressions, and checks that numbers, conditions and labels aren't mixed up in them.
 import ./expression { Condition, Number, Operator, Relation }
+import ./fraction { Fraction }
+import ./measure { Measure, rounded, side_by_side }
 import ./mistake { Mistake, Position }
 import ./tokens { Tokens }
 
@@ -12,10 +14,15 @@ pub type Value =
   | condition(Condition)
   | label(Text, Number)  // the variable that first listed the labels, and a position in its list
 
-pub data Term { value: Value, position: Position, is_percentage: Bool = false }
+pub data Term { value: Value, position: Position, measure: Measure = :other }
 
 // What a name stands for. It's written out wherever the name is used.
-pub data Definition { value: Value, is_constant: Bool, operand_count: Size = 1 }
+pub data Definition {
+  value: Value,
+  is_constant: Bool,
+  measure: Measure = :other,
+  operand_count: Size = 1,
+}
 
 pub type Parser {
   pub tokens: Tokens,
@@ -31,6 +38,12 @@ pub fn Term.number(take self) -> Number {
   number
 }
 
+pub fn Term.constant(take self) -> Fraction {
+  position = @position
+  :literal(number) = @number() else fail position.mistake("this can't depend on a variable")
+  number
+}
+
 pub fn Term.condition(take self) -> Condition {
   :condition(condition) =
     take @value else fail @position.mistake("expected a condition here, such as `a == b`")
@@ -43,9 +56,9 @@ pub fn Term.label(take self, wanted: Str) -> Number {
   fail @position.mistake("expected a label of `{wanted}` here")
 }
 
-// `battery < 20%` and `charge 100%` look like shares of the battery, but would mean 0.2 and 1 unit.
+// For a term that stands where a level belongs.
 pub fn Term.refuse_percentage(self) {
-  if @is_percentage {
+  if @measure is :percentage | :mixed {
     fail @position.mistake(
       "a percentage isn't a level. Say what it's a share of, as in `20% * 400`"
     )
@@ -69,9 +82,9 @@ pub fn Parser.expression(edit self) -> Term {
 
 // Reads an expression that's to be given a name.
 pub fn Parser.definition(edit self) -> Definition {
-  value = @expression().value
+  Term { value, measure, .. } = @expression()
   operand_count = if value is :number(:literal(_)) { 1 } else { @operand_count }
-  Definition { value, is_constant: @is_constant, operand_count }
+  Definition { value, is_constant: @is_constant, measure, operand_count }
 }
 
 fn Parser.disjunction(edit self) -> Term {
@@ -112,8 +125,11 @@ fn Parser.comparison(edit self) -> Term {
   left = @sum()
   relation = Relation.all.first_where(each => @tokens.eat(each.symbol)) else return left
   right = @sum()
-  if left.value is :number(:variable(_)) { right.refuse_percentage() }
-  if right.value is :number(:variable(_)) { left.refuse_percentage() }
+  if side_by_side(left.measure, right.measure) == :mixed {
+    left.refuse_percentage()
+    right.refuse_percentage()
+  }
+
   (a, b) = match left.value {
     :label(owner, index) => (index, right.label(owner))
     else => (left.number(), right.number())
@@ -143,6 +159,7 @@ fn Parser.product(edit self) -> Term {
 fn calculation(take left: Term, operator: Operator, take right: Term, position: Position) -> Term {
   Term {
     position: left.position,
+    measure: left.measure.after(operator, right.measure),
     value: :number(:arithmetic(operator, left.number(), right.number(), position)),
   }
 }
@@ -157,27 +174,41 @@ fn Parser.operand(edit self) -> Term {
 
   position = @tokens.position()
   @count_operands(1)
-  is_percentage = @tokens.peek().text.ends_with("%")
-  Term { value: @operand_value(), position, is_percentage }
+  (value, measure) = @operand_value()
+  Term { value, position, measure }
 }
 
-fn Parser.operand_value(edit self) -> Value {
+fn Parser.operand_value(edit self) -> (Value, Measure) {
   if @tokens.peek().kind is :number(number) {
+    measure = Measure.of_literal(@tokens.peek().text, number)
     @tokens.advance()
-    return :number(:literal(number))
+    return (:number(:literal(number)), measure)
   }
 
-  if @tokens.eat("-") { return :number(:negated(@operand().number())) }
   if @tokens.eat("if") { return @conditional() }
-  if @tokens.eat("floor") { return :number(:floor(@parenthesized().number())) }
-  if @tokens.eat("ceil") { return :number(:ceil(@parenthesized().number())) }
+  if @tokens.eat("-") {
+    inner = @operand()
+    measure = inner.measure
+    return (:number(:negated(inner.number())), measure)
+  }
+
+  is_floor = @tokens.eat("floor")
+  if is_floor or @tokens.eat("ceil") {
+    inner = @parenthesized()
+    (measure, number) = (rounded(inner.measure), inner.number())
+    return (:number(if is_floor { :floor(number) } else { :ceil(number) }), measure)
+  }
+
   if @eat_operator([:least, :greatest]) is some((operator, position)) {
     @tokens.demand("(")
-    first = @followed_by(",").number()
-    return :number(:arithmetic(operator, first, @followed_by(")").number(), position))
+    first = @followed_by(",")
+    term = calculation(first, operator, @followed_by(")"), position)
+    return (term.value, term.measure)
   }
 
-  if @tokens.eat("(") { @followed_by(")").value } else { @named_value() }
+  if not @tokens.eat("(") { return @named_value() }
+  inner = @followed_by(")")
+  (inner.value, inner.measure)
 }
 
 fn Parser.parenthesized(edit self) -> Term {
@@ -191,24 +222,27 @@ fn Parser.followed_by(edit self, closer: Str) -> Term {
   term
 }
 
-fn Parser.conditional(edit self) -> Value {
+fn Parser.conditional(edit self) -> (Value, Measure) {
   condition = @followed_by("then").condition()
   if_true = @followed_by("else")
   if_false = @disjunction()
-  match if_true.value {
+  measure = side_by_side(if_true.measure, if_false.measure)
+  value: Value = match if_true.value {
     :label(owner, index) => :label(owner, :conditional(condition, index, if_false.label(owner)))
     else => :number(:conditional(condition, if_true.number(), if_false.number()))
   }
+
+  (value, measure)
 }
 
-fn Parser.named_value(edit self) -> Value {
+fn Parser.named_value(edit self) -> (Value, Measure) {
   position = @tokens.position()
   name = @tokens.demand_name("a number or a name")
   definition =
     copy @names.get(name) else fail position.mistake("`{name}` isn't declared above this line")
   @count_operands(definition.operand_count - 1)
   @is_constant = @is_constant and definition.is_constant
-  definition.value
+  (definition.value, definition.measure)
 }
 
 fn Parser.count_operands(edit self, more: Size) {
