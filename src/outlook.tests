@@ -1,3 +1,4 @@
+import ./oracle { extreme_chances, large_mdp }
 import ./samples { arrived, choosing, exact_extremes, random_mdp, stranded }
 
 test "each outlook is found" {
@@ -19,6 +20,18 @@ test "outlooks agree with the exact chances" {
       expect (found == :certain) == (best.part == best.whole)
       expect (found == :avoidable) == (best.part == 0 and worst.part > 0)
       expect (found == :impossible) == (worst.part == 0)
+    }
+  }
+}
+
+test "outlooks agree with the exact chances on large graphs" {
+  for seed in 0..200 {
+    mdp = large_mdp(seed)
+    (best, worst) = (extreme_chances(mdp.nodes, :best), extreme_chances(mdp.nodes, :worst))
+    for at, found in classify(mdp) {
+      expect (found == :certain) == (best.compare(at, 1, 1) == 0)
+      expect (found is :avoidable | :impossible) == (best.compare(at, 0, 1) == 0)
+      expect (found == :impossible) == (worst.compare(at, 0, 1) == 0)
     }
   }
 }

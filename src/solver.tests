@@ -1,3 +1,4 @@
+import ./oracle { chances_under, extreme_chances, large_mdp }
 import ./samples {
   ExactChance, arrived, choosing, exact_chance, exact_extremes, random_mdp, stranded,
 }
@@ -55,4 +56,25 @@ test "a fair walk among 100 levels has the odds of the gambler's ruin" {
   analysis = analyze(mdp, plenty)
   expect "{analysis.worst.risk.rounded(12)}" == "69.9999999999% to 70.0000000001%"
   expect analysis.best.risk == Bounds.exactly(0) and mdp.may_never_end(analysis.best.strategy)
+}
+
+test "on large graphs too, the bounds hold the exact chances and the strategies' own" {
+  case = each(Case.all)
+  var unsettled_count = 0
+  for seed in 0..1000 {
+    mdp = large_mdp(seed)
+    exact = extreme_chances(mdp.nodes, case)
+    is_settled = exact.compare(start, 0, 1) == 0 or exact.compare(start, 1, 1) == 0
+    if not is_settled { unsettled_count += 1 }
+    for max_sweeps in [0, 2, 300] {
+      analysis = analyze(mdp, max_sweeps)
+      Solution { risk, strategy } = if case == :best { analysis.best } else { analysis.worst }
+      expect exact.is_within(start, risk)
+      expect chances_under(mdp.nodes, strategy).is_within(start, risk)
+      if is_settled { expect risk.lower == risk.upper }
+    }
+  }
+
+  // The samples have to need iteration often enough to try it.
+  expect unsettled_count >= 200
 }
