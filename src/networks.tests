@@ -1,0 +1,146 @@
+// Random models of a small road network, with loops, weather and policies. Each can be written as a
+// planner's text, and turned into a plain graph without the parser or the explorer.
+import random { Rng }
+import ./mdp { Choice, Node, Outcome }
+import ./samples { arrived, stranded }
+
+pub const places: List<Text> = ["yard", "ridge", "ford", "home"]
+pub const weathers: List<Text> = ["mild", "cold"]
+pub const action_names: List<Text> = ["drive", "plug", "detour"]
+pub const policy_names: List<Text> = ["", "careful", "hasty"]
+
+const home = 3
+const level_count = 6
+
+pub data Spot { place: Int, weather: Int, level: Int }
+
+// A way for an action to turn out. Its probability depends on the weather, and a negative gain is
+// energy that's used.
+data Turn { tenths: List<Int>, gain: Int, place: Int, weather: Int? }
+data Move { place: Int, action: Int, least_level: Int, turns: List<Turn> }
+data Rule { action: Int, below_level: Int }
+
+pub data Network {
+  low: Int,
+  start: Spot,
+  columns: List<Text>,  // the variables, in the order that they're declared
+  moves: List<Move>,
+  frozen_below: Int,  // In the cold, a truck with less than this is stranded.
+  policies: List<List<Rule>>,
+}
+
+// `drive` is always open and never forbidden, so there are no dead ends.
+pub fn random_network(edit rng: Rng) -> Network {
+  low = rng.between(-2, 2)
+  var columns: List<Text> = ["battery", "at", "weather"], moves = List<Move>()
+  rng.shuffle(edit columns)
+  for place in 0..home {
+    for action in 0..action_names.size {
+      least_level = if action == 0 { low } else { low + rng.between(-2, 3) }
+      moves.push(Move { place, action, least_level, turns: random_turns(edit rng, place) })
+    }
+  }
+
+  rng.shuffle(edit moves)
+  policies = policy_names.map(name => List.filled_by(if name == "" { 0 } else { 2 }, _ => {
+    Rule { action: rng.between(1, 2), below_level: low + rng.between(1, level_count) }
+  }))
+
+  start = Spot { place: 0, weather: rng.below(2), level: low + rng.between(2, level_count - 1) }
+  Network { low, start, columns, moves, frozen_below: low + rng.below(2), policies }
+}
+
+fn random_turns(edit rng: Rng, place: Int) -> List<Turn> {
+  count = if rng.below(10) == 0 { 1 } else { 3 }
+  mild = split_ten(edit rng, count)
+  cold = if rng.below(2) == 0 { copy mild } else { split_ten(edit rng, count) }
+  List.filled_by(count, index => Turn {
+    tenths: [mild[index], cold[index]],
+    gain: rng.between(-3, 2),
+    place: if rng.below(2) == 0 { place + 1 } else { rng.below(places.size) },
+    weather: if rng.below(4) == 0 { rng.below(2) } else { none },
+  })
+}
+
+fn split_ten(edit rng: Rng, count: Int) -> List<Int> {
+  cuts = (List.filled_by(count - 1, _ => rng.below(11)) + [0, 10]).sorted()
+  List.filled_by(count, index => cuts[index + 1] - cuts[index])
+}
+
+pub fn Network.text(self) -> Text {
+  var lines = @columns.map(column => match column {
+    "battery" => "battery: {@low}..{@low + level_count - 1} = {@start.level}"
+    "at" => "var at: \{{places.join(", ")}} = {places[@start.place]}"
+    else => "var weather: \{{weathers.join(", ")}} = {weathers[@start.weather]}"
+  })
+
+  for Move { place, action, least_level, turns } in @moves {
+    condition = "at == {places[place]} and battery >= {least_level}"
+    outcomes = turns.map(turn => turn.text()).join("; ")
+    lines.push("action {action_names[action]} when {condition} \{ {outcomes} }")
+  }
+
+  lines.push("arrived when at == home")
+  lines.push("stranded when weather == cold and battery < {@frozen_below}")
+  for policy in 1..@policies.size {
+    bans = @policies[policy].map(rule => {
+      "forbid {action_names[rule.action]} when battery < {rule.below_level}"
+    })
+
+    lines.push("policy {policy_names[policy]} \{ {bans.join("; ")} }")
+  }
+
+  lines.join("\n") + "\n"
+}
+
+fn Turn.text(self) -> Text {
+  (mild, cold) = (@tenths[0], @tenths[1])
+  var text = "{10 * mild}%: "
+  if cold != mild { text = "if weather == cold then {cold}/10 else {text}" }
+  text += if @gain < 0 { "use {-@gain}" } else { "charge {@gain}" }
+  if @weather is some(weather) { text += ", weather = {weathers[weather]}" }
+  "{text}, at = {places[@place]}"
+}
+
+// Every spot, whether or not a trip can come to it, in the order of their nodes.
+pub fn Network.spots(self) -> List<Spot> {
+  List.filled_by(places.size * weathers.size * level_count, at => Spot {
+    place: at / level_count / weathers.size,
+    weather: at / level_count % weathers.size,
+    level: @low + at % level_count,
+  })
+}
+
+pub fn Network.node_of(self, spot: Spot) -> Int {
+  if spot.level < @low { return places.size * weathers.size * level_count }
+  (spot.place * weathers.size + spot.weather) * level_count + spot.level - @low
+}
+
+// A node for each spot, and then one for a truck that has run out. A choice's action is its
+// position in `action_names`.
+pub fn Network.nodes(self, policy: Int) -> List<Node> {
+  @spots().map(spot => @node(spot, @policies[policy])) + [stranded()]
+}
+
+fn Network.node(self, spot: Spot, rules: [Rule]) -> Node {
+  if weathers[spot.weather] == "cold" and spot.level < @frozen_below { return stranded() }
+  if spot.place == home { return arrived() }
+
+  var choices = List<Choice>()
+  for Move { place, action, least_level, turns } in @moves {
+    if place != spot.place or spot.level < least_level { continue }
+    if rules.any(rule => rule.action == action and spot.level < rule.below_level) { continue }
+    choices.push(Choice { action, outcomes: turns.filter_map(turn => @outcome(spot, turn)) })
+  }
+
+  Node { choices }
+}
+
+fn Network.outcome(self, spot: Spot, turn: Turn) -> Outcome? {
+  weight = turn.tenths[spot.weather]
+  if weight == 0 { return none }
+
+  level = min(spot.level + turn.gain, @low + level_count - 1)
+  next = Spot { place: turn.place, weather: turn.weather else spot.weather, level }
+  Outcome { target: @node_of(next), weight }
+}
