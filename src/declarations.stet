@@ -6,7 +6,7 @@ import ./model {
   Action, Ban, Branch, Change, Claim, Effect, Model, Policy, Variable, battery_name, free_choice,
 }
 import ./terms { Definition, Parser }
-import ./verdict { Threshold }
+import ./verdict { Subject, Threshold }
 
 pub fn parse(text: Str) -> Model {
   var parser = Parser(text), model = Model {}
@@ -218,14 +218,10 @@ fn read_claim(edit parser: Parser, model: Model) -> Claim {
   Claim { title, policy, threshold: read_threshold(edit parser) }
 }
 
-// `safe >= 99%` is another way to write `stranded <= 1%`.
 fn read_threshold(edit parser: Parser) -> Threshold {
-  is_about_safety = parser.tokens.eat("safe")
-  if not is_about_safety and not parser.tokens.eat("stranded") {
-    fail parser.tokens.unexpected("`stranded` or `safe`")
-  }
-
-  symbol = if is_about_safety { ">" } else { "<" }
+  subject = Subject.all.first_where(each => parser.tokens.eat(each.name))
+    else fail parser.tokens.unexpected("`stranded` or `safe`")
+  symbol = if subject == :safe { ">" } else { "<" }
   is_strict = parser.tokens.eat(symbol)
   if not is_strict and not parser.tokens.eat("{symbol}=") {
     fail parser.tokens.unexpected("`{symbol}=` or `{symbol}`")
@@ -237,5 +233,5 @@ fn read_threshold(edit parser: Parser) -> Threshold {
     fail position.mistake("a threshold has to be from 0% to 100%")
   }
 
-  Threshold { limit: if is_about_safety { written.complement() } else { written }, is_strict }
+  Threshold.on(subject, written, is_strict)
 }

@@ -24,6 +24,27 @@ spec fn meets(chance: Ratio, threshold: Threshold) -> Bool {
   margin > 0 or (margin == 0 and not threshold.is_strict)
 }
 
+// What a claim's number is the chance of.
+pub type Subject = stranded | safe
+
+pub fn Threshold.on(subject: Subject, written: Fraction, is_strict: Bool) -> Threshold {
+  require written.is_probability()
+
+  // `stranded <= X` is met by just the risks that are at most X, and `safe >= X` by just those that
+  // leave at least X as the chance of being safe. With `<` or `>`, a tie isn't enough.
+  claim every risk: Ratio {
+    x = written.numerator * risk.whole
+    stranded = risk.part * written.denominator
+    safe = (risk.whole - risk.part) * written.denominator
+    meets(risk, result) == match subject {
+      :stranded => if is_strict { stranded < x } else { stranded <= x }
+      :safe => if is_strict { safe > x } else { safe >= x }
+    }
+  }
+
+  Threshold { limit: if subject == :safe { written.complement() } else { written }, is_strict }
+}
+
 pub fn judge(risk: Bounds, threshold: Threshold) -> Verdict {
   spec upper_meets = meets(Ratio { part: risk.upper, whole: certainty }, threshold)
   spec lower_meets = meets(Ratio { part: risk.lower, whole: certainty }, threshold)
