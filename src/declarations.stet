@@ -125,19 +125,15 @@ fn read_labeled(edit parser: Parser, name: Name, earlier: [Variable]) -> Variabl
 fn read_action(edit parser: Parser, model: Model) -> Action {
   position = parser.tokens.position()
   name = parser.tokens.demand_kind(:word, "the action's name")
-  var action = Action { name, condition: read_when(edit parser), branches: [], position }
+  condition = read_when(edit parser)
+  var branches = List<Branch>()
   parser.tokens.demand("\{")
   while not parser.tokens.eat("}") {
-    action.branches.push(read_branch(edit parser, model))
+    branches.push(read_branch(edit parser, model))
     _ = parser.tokens.eat(";")
   }
 
-  // Checking these now finds a wrong total even in an action that no trip comes to.
-  if action.branches.all(branch => branch.probability is :literal(_)) {
-    action.fixed_weights = action.weights([])
-  }
-
-  action
+  Action(name, condition, branches, position)
 }
 
 fn read_branch(edit parser: Parser, model: Model) -> Branch {

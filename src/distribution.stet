@@ -11,6 +11,10 @@ pub fn DistributionError.message(self) -> Text {
   }
 }
 
+pub spec fn is_share(weight: Int, total: Int, probability: Fraction) -> Bool {
+  weight * probability.denominator == probability.numerator * total
+}
+
 // Returns a weight for each probability, such as [1, 3] for 25% and 75%.
 pub fn weights_of(probabilities: [Fraction]) -> List<Weight> {
   // Each probability is exactly its weight's share of the total. The shares of a total add up to
@@ -18,9 +22,7 @@ pub fn weights_of(probabilities: [Fraction]) -> List<Weight> {
   claim if succeeds {
     result.size == probabilities.size
       and result.sum() > 0
-      and every i, probability in probabilities {
-        result[i] * probability.denominator == probability.numerator * result.sum()
-      }
+      and every i, probability in probabilities { is_share(result[i], result.sum(), probability) }
   }
 
   denominator = common_denominator(probabilities)

@@ -1,8 +1,9 @@
 // Builds the graph of all the states that a trip can come to.
+import ./distribution { is_share }
 import ./fraction { Whole }
 import ./mdp { Choice, Mdp, Node, Outcome, start }
 import ./mistake { Mistake }
-import ./model { Action, Model, Policy, Variable }
+import ./model { Action, Branch, Model, Policy, Variable }
 import ./state { State, fits, is_in_range }
 
 const max_steps_shown = 20
@@ -15,9 +16,15 @@ pub fn explore(model: Model, policy: Policy) -> StateSpace {
   // In every state, the battery and each other variable are within their declared ranges.
   claim if succeeds { all_in_range(result.states, model.variables) }
 
+  // Each choice has its action's exact probabilities.
+  claim if succeeds { is_graph_of(result, model) }
+
   var states = Set<State>(), nodes = List<Node>()
   states.put(State.initial(model.variables))
   while nodes.size < states.size {
+    invariant nodes.size <= states.size
+    invariant every at, node in nodes { is_node_for(node, states.key_at(at), model) }
+
     state = copy states.key_at(nodes.size)
     node = expand(model, policy, state, edit states) catch mistake {
       fail Mistake { ..mistake, trip: describe_trip(model, states, nodes) }
@@ -29,8 +36,43 @@ pub fn explore(model: Model, policy: Policy) -> StateSpace {
   StateSpace { states, mdp: Mdp(nodes) }
 }
 
+spec fn extends(states: Set<State>, earlier: Set<State>) -> Bool {
+  earlier.size <= states.size
+    and every at in 0..earlier.size { states.key_at(at) == earlier.key_at(at) }
+}
+
 spec fn all_in_range(states: Set<State>, variables: [Variable]) -> Bool {
   every state in states { is_in_range(state, variables) }
+}
+
+pub spec fn is_graph_of(space: StateSpace, model: Model) -> Bool {
+  space.mdp.nodes.size == space.states.size
+    and every at, node in space.mdp.nodes { is_node_for(node, space.states.key_at(at), model) }
+}
+
+spec fn is_node_for(node: Node, state: State, model: Model) -> Bool {
+  :running(values) = state else return node.is_stranded
+  every choice in node.choices {
+    model.actions.get(choice.action) is some(action)
+      and has_odds_of(choice.outcomes, action, values)
+  }
+}
+
+spec fn possible_branches(branches: [Branch], values: [Whole]) -> [Branch] {
+  branches.filter(branch => branch.probability_in(values) is some(exact) and exact.numerator != 0)
+}
+
+// There's an outcome for each branch that can happen, and its share of the total weight is exactly
+// that branch's probability. So those probabilities add up to one.
+spec fn has_odds_of(outcomes: [Outcome], action: Action, values: [Whole]) -> Bool {
+  total = outcomes.sum(outcome => outcome.weight)
+  total > 0 and has_shares(outcomes, possible_branches(action.branches, values), values, total)
+}
+
+spec fn has_shares(outcomes: [Outcome], branches: [Branch], values: [Whole], total: Int) -> Bool {
+  outcomes.size == branches.size and every i, branch in branches {
+    branch.probability_in(values) is some(exact) and is_share(outcomes[i].weight, total, exact)
+  }
 }
 
 // Makes a state's node, and adds the states that it leads to.
@@ -38,6 +80,9 @@ fn expand(model: Model, policy: Policy, state: State, edit states: Set<State>) -
   claim if is_in_range(state, model.variables) and all_in_range(old states, model.variables) {
     all_in_range(states, model.variables)
   }
+
+  claim if succeeds { is_node_for(result, state, model) }
+  claim extends(states, old states)
 
   :running(values) = state else return Node { is_stranded: true }
   if model.stranded_when.any(each => each.holds(values)) { return Node { is_stranded: true } }
@@ -93,8 +138,20 @@ fn outcomes_of(
     all_in_range(states, variables)
   }
 
+  claim if succeeds { has_odds_of(result, action, values) }
+  claim extends(states, old states)
+
   var outcomes = List<Outcome>()
-  for index, weight in action.weights(values) {
+  weights = action.weights(values)
+  for index, weight in weights {
+    invariant outcomes.sum(outcome => outcome.weight) == weights[..index].sum()
+    invariant has_shares(
+      outcomes,
+      possible_branches(action.branches[..index], values),
+      values,
+      weights.sum(),
+    )
+
     if weight == 0 { continue }
     next = State.after(values, action.branches[index].effects, variables)
     target = states.position(next) else states.size

@@ -36,6 +36,8 @@ pub table Relation | symbol: Str {
 }
 
 pub fn Number.value(self, values: [Whole]) -> Fraction fails Mistake {
+  claim if self is :literal(number) { succeeds and result == number }
+
   match self {
     :literal(number) => number
     :variable(slot) => Fraction.whole(values[slot])

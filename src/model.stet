@@ -1,7 +1,7 @@
 // A planner's model of a route, once it has been parsed.
-import ./distribution { DistributionError, Weight }
+import ./distribution { DistributionError, Weight, is_share }
 import ./expression { Condition, Number }
-import ./fraction { ArithmeticError, Whole }
+import ./fraction { ArithmeticError, Fraction, Whole }
 import ./mistake { Position }
 import ./verdict { Threshold }
 
@@ -15,13 +15,18 @@ pub data Effect { slot: Size, change: Change, amount: Number, position: Position
 // One of the ways that an action may turn out.
 pub data Branch { probability: Number, effects: List<Effect> }
 
-pub data Action {
-  name: Text,
+pub type Action {
+  pub readonly name: Text,
   condition: Condition?,
-  branches: List<Branch>,
-  position: Position,
+  pub readonly branches: List<Branch>,
+  pub readonly position: Position,
   fixed_weights: List<Weight>? = none,  // if no probability depends on the state
 }
+  claim if @fixed_weights is some(weights) {
+    weights.size == @branches.size and weights.sum() > 0 and every i, branch in @branches {
+      branch.probability is :literal(exact) and is_share(weights[i], weights.sum(), exact)
+    }
+  }
 
 // Forbids the actions that have this name, wherever the condition holds.
 pub data Ban { action: Text, condition: Condition? }
@@ -50,6 +55,22 @@ pub fn Model.slot_of(self, name: Str) -> Size? {
   @variables.find_where(variable => variable.name == name)
 }
 
+pub fn Action.new(
+  take name: Text,
+  take condition: Condition?,
+  take branches: List<Branch>,
+  position: Position,
+) -> Action {
+  var action = Action { name, condition, branches, position }
+
+  // Checking these now finds a wrong total even in an action that no trip comes to.
+  if action.branches.all(branch => branch.probability is :literal(_)) {
+    action.fixed_weights = action.weights([])
+  }
+
+  action
+}
+
 pub fn Action.is_open(self, values: [Whole]) -> Bool { applies(@condition, values) }
 
 pub fn Policy.forbids(self, action: Action, values: [Whole]) -> Bool {
@@ -61,8 +82,20 @@ fn applies(when: Condition?, values: [Whole]) -> Bool {
   if when is some(condition) { condition.holds(values) } else { true }
 }
 
+// For claims. It's none if the probability can't be worked out in this state.
+pub fn Branch.probability_in(self, values: [Whole]) -> Fraction? {
+  if @probability is :literal(exact) { return exact }
+  @probability.value(values) catch _ { return none }
+}
+
 // The weight of each branch in a state. It fails unless their probabilities add up to one there.
 pub fn Action.weights(self, values: [Whole]) -> List<Weight> {
+  claim if succeeds {
+    result.size == @branches.size and result.sum() > 0 and every i, branch in @branches {
+      branch.probability_in(values) is some(exact) and is_share(result[i], result.sum(), exact)
+    }
+  }
+
   if @fixed_weights is some(weights) { return weights }
 
   probabilities = @branches.map(branch => branch.probability.value(values))
