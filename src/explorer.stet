@@ -1,9 +1,12 @@
 // Builds the graph of all the states that a trip can come to.
-import ./distribution { is_share }
 import ./fraction { Whole }
 import ./mdp { Choice, Mdp, Node, Outcome, start }
+import ./meaning {
+  are_allowed, follow, has_odds_of, has_right_targets, has_shares, is_graph_of, is_node_for,
+  possible_branches,
+}
 import ./mistake { Mistake }
-import ./model { Action, Branch, Model, Policy, Variable }
+import ./model { Action, Branch, Model, Policy, Variable, any_holds, is_banned, is_met }
 import ./state { State, fits, is_in_range }
 
 const max_steps_shown = 20
@@ -16,14 +19,18 @@ pub fn explore(model: Model, policy: Policy) -> StateSpace {
   // In every state, the battery and each other variable are within their declared ranges.
   claim if succeeds { all_in_range(result.states, model.variables) }
 
-  // Each choice has its action's exact probabilities.
-  claim if succeeds { is_graph_of(result, model) }
+  // The graph has just the choices that the policy allows, each with its action's exact
+  // probabilities and effects.
+  claim if succeeds { is_graph_of(result.mdp.nodes, result.states, model, policy) }
 
   var states = Set<State>(), nodes = List<Node>()
   states.put(State.initial(model.variables))
   while nodes.size < states.size {
     invariant nodes.size <= states.size
-    invariant every at, node in nodes { is_node_for(node, states.key_at(at), model) }
+    invariant every at, node in nodes { is_node_for(node, states.key_at(at), model, policy) }
+    invariant every at, node in nodes {
+      has_right_targets(node.choices, states.key_at(at), model, states)
+    }
 
     state = copy states.key_at(nodes.size)
     node = expand(model, policy, state, edit states) catch mistake {
@@ -45,51 +52,29 @@ spec fn all_in_range(states: Set<State>, variables: [Variable]) -> Bool {
   every state in states { is_in_range(state, variables) }
 }
 
-pub spec fn is_graph_of(space: StateSpace, model: Model) -> Bool {
-  space.mdp.nodes.size == space.states.size
-    and every at, node in space.mdp.nodes { is_node_for(node, space.states.key_at(at), model) }
-}
-
-spec fn is_node_for(node: Node, state: State, model: Model) -> Bool {
-  :running(values) = state else return node.is_stranded
-  every choice in node.choices {
-    model.actions.get(choice.action) is some(action)
-      and has_odds_of(choice.outcomes, action, values)
-  }
-}
-
-spec fn possible_branches(branches: [Branch], values: [Whole]) -> [Branch] {
-  branches.filter(branch => branch.probability_in(values) is some(exact) and exact.numerator != 0)
-}
-
-// There's an outcome for each branch that can happen, and its share of the total weight is exactly
-// that branch's probability. So those probabilities add up to one.
-spec fn has_odds_of(outcomes: [Outcome], action: Action, values: [Whole]) -> Bool {
-  total = outcomes.sum(outcome => outcome.weight)
-  total > 0 and has_shares(outcomes, possible_branches(action.branches, values), values, total)
-}
-
-spec fn has_shares(outcomes: [Outcome], branches: [Branch], values: [Whole], total: Int) -> Bool {
-  outcomes.size == branches.size and every i, branch in branches {
-    branch.probability_in(values) is some(exact) and is_share(outcomes[i].weight, total, exact)
-  }
-}
-
 // Makes a state's node, and adds the states that it leads to.
 fn expand(model: Model, policy: Policy, state: State, edit states: Set<State>) -> Node {
   claim if is_in_range(state, model.variables) and all_in_range(old states, model.variables) {
     all_in_range(states, model.variables)
   }
 
-  claim if succeeds { is_node_for(result, state, model) }
+  claim if succeeds { is_node_for(result, state, model, policy) }
+  claim if succeeds { has_right_targets(result.choices, state, model, states) }
   claim extends(states, old states)
 
   :running(values) = state else return Node { is_stranded: true }
-  if model.stranded_when.any(each => each.holds(values)) { return Node { is_stranded: true } }
-  if model.arrived_when.any(each => each.holds(values)) { return Node {} }
+  if any_holds(model.stranded_when, values) { return Node { is_stranded: true } }
+  if any_holds(model.arrived_when, values) { return Node {} }
 
   var choices = List<Choice>()
-  for action in allowed_actions(model, policy, values) {
+  allowed = allowed_actions(model, policy, values)
+  for index, action in allowed {
+    invariant choices.map(choice => choice.action) == allowed[..index]
+    invariant every choice in choices {
+      model.actions.get(choice.action) is some(taken)
+        and has_odds_of(choice.outcomes, taken, values)
+    }
+
     outcomes = outcomes_of(model.actions[action], values, model.variables, edit states)
     choices.push(Choice { action, outcomes })
   }
@@ -101,9 +86,18 @@ fn expand(model: Model, policy: Policy, state: State, edit states: Set<State>) -
 fn allowed_actions(model: Model, policy: Policy, values: [Whole]) -> List<Size> {
   // A dead end would count as a safe arrival, so a forgotten action could make a claim pass.
   claim if succeeds { result.size > 0 }
+  claim if succeeds { are_allowed(result, model, policy, values) }
 
-  var allowed = open_actions(model, values)
-  allowed.retain(action => not policy.forbids(model.actions[action], values))
+  var allowed = List<Size>()
+  open = open_actions(model, values)
+  for done, at in open {
+    invariant every index, action in model.actions {
+      allowed.has(index) == (open[..done].has(index) and not is_banned(action, policy, values))
+    }
+
+    if not policy.forbids(model.actions[at], values) { allowed.push(at) }
+  }
+
   if allowed.is_empty() {
     culprit = if policy.name is some(name) { "policy `{name}`" } else { "the model" }
     fail Mistake {
@@ -115,6 +109,10 @@ fn allowed_actions(model: Model, policy: Policy, values: [Whole]) -> List<Size> 
 }
 
 fn open_actions(model: Model, values: [Whole]) -> List<Size> {
+  claim if succeeds {
+    every index, action in model.actions { result.has(index) == is_met(action.condition, values) }
+  }
+
   var open = List<Size>()
   for index, action in model.actions {
     if not action.is_open(values) { continue }
@@ -139,18 +137,20 @@ fn outcomes_of(
   }
 
   claim if succeeds { has_odds_of(result, action, values) }
+  claim if succeeds {
+    follow(result, possible_branches(action.branches, values), values, variables, states)
+  }
+
   claim extends(states, old states)
 
   var outcomes = List<Outcome>()
   weights = action.weights(values)
   for index, weight in weights {
+    spec done = possible_branches(action.branches[..index], values)
+
     invariant outcomes.sum(outcome => outcome.weight) == weights[..index].sum()
-    invariant has_shares(
-      outcomes,
-      possible_branches(action.branches[..index], values),
-      values,
-      weights.sum(),
-    )
+    invariant has_shares(outcomes, done, values, weights.sum())
+    invariant follow(outcomes, done, values, variables, states)
 
     if weight == 0 { continue }
     next = State.after(values, action.branches[index].effects, variables)

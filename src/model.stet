@@ -17,7 +17,7 @@ pub data Branch { probability: Number, effects: List<Effect> }
 
 pub type Action {
   pub readonly name: Text,
-  condition: Condition?,
+  pub readonly condition: Condition?,
   pub readonly branches: List<Branch>,
   pub readonly position: Position,
   fixed_weights: List<Weight>? = none,  // if no probability depends on the state
@@ -74,12 +74,47 @@ pub fn Action.new(
 pub fn Action.is_open(self, values: [Whole]) -> Bool { applies(@condition, values) }
 
 pub fn Policy.forbids(self, action: Action, values: [Whole]) -> Bool {
-  @bans.any(ban => ban.action == action.name and applies(ban.condition, values))
+  claim if succeeds { result == is_banned(action, self, values) }
+
+  for ban in @bans {
+    if ban.action == action.name and applies(ban.condition, values) { return true }
+  }
+
+  false
 }
 
 // An action or a ban that has no `when` applies in every state.
 fn applies(when: Condition?, values: [Whole]) -> Bool {
+  claim if succeeds { result == is_met(when, values) }
+
   if when is some(condition) { condition.holds(values) } else { true }
+}
+
+pub fn any_holds(conditions: [Condition], values: [Whole]) -> Bool {
+  claim if succeeds { result == is_any_met(conditions, values) }
+
+  for condition in conditions {
+    if condition.holds(values) { return true }
+  }
+
+  false
+}
+
+pub spec fn is_banned(action: Action, policy: Policy, values: [Whole]) -> Bool {
+  any ban in policy.bans { ban.action == action.name and is_met(ban.condition, values) }
+}
+
+pub spec fn is_met(when: Condition?, values: [Whole]) -> Bool {
+  if when is some(condition) { truth_of(condition, values) == true } else { true }
+}
+
+pub spec fn is_any_met(conditions: [Condition], values: [Whole]) -> Bool {
+  any condition in conditions { truth_of(condition, values) == true }
+}
+
+// For claims. It's none if the condition can't be worked out in this state.
+fn truth_of(condition: Condition, values: [Whole]) -> Bool? {
+  condition.holds(values) catch _ { return none }
 }
 
 // For claims. It's none if the probability can't be worked out in this state.
