@@ -1,19 +1,10 @@
 // Interval iteration: closes in on each node's chance of being stranded, from above and from below.
 // Lower bounds are always rounded down and upper bounds up, so it's safe to stop at any point.
 import ./bounds { Bounds, Chance }
-import ./mdp { Choice, Node, Outcome }
+import ./mdp { Choice, Node }
+import ./truth { Exact, drift, part_at }
 
 pub type Case = best | worst
-
-// Exact chances, for proofs. The chance at a node is `parts[node] / whole`, in steps of 10^-18.
-pub spec data Exact { parts: List<Int>, whole: Int }
-
-spec fn part_at(exact: Exact, at: Int) -> Int { exact.parts.get(at) else 0 }
-
-// How the chance changes on average over these outcomes, times their total weight.
-spec fn drift(exact: Exact, at: Int, outcomes: [Outcome]) -> Int {
-  outcomes.sum(outcome => outcome.weight * (part_at(exact, outcome.target) - part_at(exact, at)))
-}
 
 // Bellman's equation, which the true chances satisfy: a node's chance is the average over the
 // outcomes of its safest choice in the best case, and of its riskiest in the worst.

@@ -1,5 +1,7 @@
 // The state graph, as a Markov decision process: at each node the driver makes a choice, and then
 // chance picks one of that choice's outcomes. The searches here ignore how likely an outcome is.
+part mdp_terms
+
 import graph { Graph }
 import ./fraction { Positive }
 
@@ -25,14 +27,83 @@ pub type Mdp {
   pub readonly nodes: List<Node>,
   sources: List<List<ChoiceId>>,  // for each node, the choices that may lead to it
 }
+  claim @sources.size == @nodes.size and are_sources(@sources, @nodes)
+  claim every at, node in @nodes { lists_choices(@sources, at, node.choices) }
+
+// A region is a flag for each node.
+pub spec fn is_in(region: [Bool], at: Int) -> Bool { region.get(at) == true }
+
+pub spec fn stranded_in(nodes: [Node]) -> [Bool] { nodes.map(node => node.is_stranded) }
+
+pub spec fn is_part_of(region: [Bool], larger: [Bool]) -> Bool {
+  every at, flag in larger { flag or not is_in(region, at) }
+}
+
+pub spec fn keeps_to(choice: Choice, region: [Bool]) -> Bool {
+  every outcome in choice.outcomes { is_in(region, outcome.target) }
+}
+
+// Where a strategy has no pick, the driver may make any choice.
+pub spec fn permits(strategy: [Size?], at: Int, index: Int) -> Bool {
+  if strategy.get(at) is some(some(pick)) { pick == index } else { true }
+}
+
+// A region that has no target in it, and that no driver who follows the strategy can leave.
+pub spec fn is_trap(region: [Bool], nodes: [Node], is_target: [Bool], strategy: [Size?]) -> Bool {
+  every at, node in nodes {
+    if is_in(region, at) {
+      not is_in(is_target, at) and every index, choice in node.choices {
+        if permits(strategy, at, index) { keeps_to(choice, region) }
+      }
+    }
+  }
+}
+
+// A region that has no target in it, and that some driver never leaves.
+pub spec fn is_haven(region: [Bool], nodes: [Node], is_target: [Bool]) -> Bool {
+  every at, node in nodes {
+    if is_in(region, at) {
+      not is_in(is_target, at)
+        and (node.choices.size == 0 or any choice in node.choices { keeps_to(choice, region) })
+    }
+  }
+}
+
+pub spec fn is_largest_trap(
+  trap: [Bool],
+  nodes: [Node],
+  is_target: [Bool],
+  strategy: [Size?],
+) -> Bool {
+  trap.size == nodes.size
+    and is_trap(trap, nodes, is_target, strategy)
+    and every other: List<Bool> {
+      if is_trap(other, nodes, is_target, strategy) { is_part_of(other, trap) }
+    }
+}
+
+pub spec fn is_largest_haven(haven: [Bool], nodes: [Node], is_target: [Bool]) -> Bool {
+  haven.size == nodes.size and is_haven(haven, nodes, is_target) and every other: List<Bool> {
+    if is_haven(other, nodes, is_target) { is_part_of(other, haven) }
+  }
+}
 
 pub fn Node.has_arrived(self) -> Bool { @choices.is_empty() and not @is_stranded }
 
 pub fn Mdp.new(take nodes: List<Node>) -> Mdp {
   var sources = List.filled(nodes.size, List<ChoiceId>())
   for at, node in nodes {
+    invariant sources.size == nodes.size and are_sources(sources, nodes)
+    invariant every done in 0..at { lists_choices(sources, done, nodes[done].choices) }
+
     for index, choice in node.choices {
-      for outcome in choice.outcomes { sources[outcome.target].push(ChoiceId { node: at, index }) }
+      invariant lists_choices(sources, at, node.choices[..index])
+
+      for count, outcome in choice.outcomes {
+        invariant every done in choice.outcomes[..count] { lists(sources, done.target, at, index) }
+
+        sources[outcome.target].push(ChoiceId { node: at, index })
+      }
     }
   }
 
@@ -49,20 +120,89 @@ pub fn Mdp.graph_of(self, should_keep: fn(Int, Int) -> Bool) -> Graph {
   })
 }
 
-pub fn Mdp.graph(self) -> Graph { @graph_of((_, _) => true) }
+// Flags the nodes from which no driver who follows the strategy has any chance of reaching a
+// target.
+pub fn Mdp.cannot_reach(self, is_target: [Bool], strategy: [Size?] = []) -> List<Bool> {
+  require is_target.size == @nodes.size
+  claim is_largest_trap(result, @nodes, is_target, strategy)
 
-// Flags the nodes from which some driver has some chance of reaching a target.
-pub fn Mdp.can_reach(self, is_target: [Bool]) -> List<Bool> { @graph().ancestors(is_target) }
+  var is_clear = List.filled(@nodes.size, true), pending = List<Size>()
+  for at in 0..@nodes.size {
+    invariant every done in 0..at {
+      if is_target[done] { pending.has(done) }
+    }
+
+    invariant every each in pending { is_in(is_target, each) }
+
+    if is_target[at] { pending.push(at) }
+  }
+
+  while pending.pop() is some(target) {
+    invariant every at, flag in is_target {
+      if flag { is_due(at, is_clear, pending) }
+    }
+
+    invariant every at, ids in @sources {
+      is_clear[at] or are_due(ids, strategy, is_clear, pending)
+    }
+
+    invariant every region: List<Bool> {
+      if is_trap(region, @nodes, is_target, strategy) {
+        is_part_of(region, is_clear) and every each in pending { not is_in(region, each) }
+      }
+    }
+
+    if not is_clear[target] { continue }
+    is_clear[target] = false
+    for count, source in @sources[target] {
+      invariant every at, ids in @sources {
+        at == target or is_clear[at] or are_due(ids, strategy, is_clear, pending)
+      }
+
+      invariant are_due(@sources[target][..count], strategy, is_clear, pending)
+
+      if strategy.get(source.node) is some(some(pick)) and pick != source.index { continue }
+      if is_clear[source.node] { pending.push(source.node) }
+    }
+  }
+
+  is_clear
+}
 
 // Flags the nodes from which some driver is sure never to reach a target.
 pub fn Mdp.can_avoid(self, is_target: [Bool]) -> List<Bool> {
+  claim is_largest_haven(result, @nodes, is_target)
+
   var allowed = List<List<Bool>>(), targets = List<Size>()
   for at, node in @nodes {
+    invariant allowed.size == at
+    invariant every done, flags in allowed {
+      flags.size == @nodes[done].choices.size
+        and every flag in flags { flag != is_in(is_target, done) }
+    }
+
+    invariant every done in 0..at {
+      if is_in(is_target, done) { targets.has(done) }
+    }
+
+    invariant every target in targets { target < at and is_in(is_target, target) }
+
     allowed.push(List.filled(node.choices.size, not is_target[at]))
     if is_target[at] { targets.push(at) }
   }
 
   @cut_off(targets, edit allowed)
+  prove every at, node in @nodes {
+    every index, choice in node.choices {
+      if is_allowed(allowed, at, index) {
+        every outcome in choice.outcomes {
+          not is_in(is_target, outcome.target)
+            and (@nodes[outcome.target].choices.size == 0 or has_choice(allowed, outcome.target))
+        }
+      }
+    }
+  }
+
   List.filled_by(@nodes.size, at => {
     not is_target[at] and (allowed[at].is_empty() or allowed[at].has(true))
   })
@@ -79,8 +219,37 @@ pub fn Mdp.moving_choices(self) -> ChoiceFlags {
 // Disallows each choice that may lead to one of these nodes. A node that loses its last choice is
 // cut off in turn.
 pub fn Mdp.cut_off(self, take pending: List<Size>, edit allowed: ChoiceFlags) {
+  claim is_narrower(allowed, old allowed)
+  claim every at, ids in @sources {
+    if is_cut(at, old pending, old allowed, allowed) { are_barred(ids, allowed) }
+  }
+
+  claim every region: List<Bool> {
+    if can_stay(region, @nodes, old pending, old allowed) { can_stay(region, @nodes, [], allowed) }
+  }
+
   while pending.pop() is some(target) {
-    for source in @sources[target] {
+    invariant is_narrower(allowed, old allowed)
+    invariant every at, ids in @sources {
+      if is_cut(at, old pending, old allowed, allowed) {
+        pending.has(at) or are_barred(ids, allowed)
+      }
+    }
+
+    invariant every region: List<Bool> {
+      if can_stay(region, @nodes, old pending, old allowed) {
+        can_stay(region, @nodes, pending, allowed)
+      }
+    }
+
+    for count, source in @sources[target] {
+      invariant are_barred(@sources[target][..count], allowed)
+      invariant every at, ids in @sources {
+        if at != target and is_cut(at, old pending, old allowed, allowed) {
+          pending.has(at) or are_barred(ids, allowed)
+        }
+      }
+
       if not allowed[source.node][source.index] { continue }
       allowed[source.node][source.index] = false
       if not allowed[source.node].has(true) { pending.push(source.node) }

@@ -27,7 +27,7 @@ fn best_case(mdp: Mdp, outlooks: [Outlook], max_sweeps: Size) -> Solution {
 fn worst_case(original: Mdp, max_sweeps: Size) -> Solution {
   collapsed = end_components.collapse(original)
   mdp = collapsed.mdp
-  is_safe = mdp.can_reach(mdp.nodes.map(node => node.is_stranded)).map(can => not can)
+  is_safe = mdp.cannot_reach(mdp.nodes.map(node => node.is_stranded))
 
   // Every trip in this graph ends, so a driver who never becomes safe is sure to be stranded.
   is_lost = mdp.can_avoid(is_safe)
