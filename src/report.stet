@@ -1,13 +1,13 @@
 // Words the findings for a planner.
 import printf
 import unicode
+import ./audit { Solution }
 import ./bounds { Bounds }
 import ./checker { Findings, Study }
 import ./decisions { Decision }
 import ./mdp { Strategy }
 import ./model { Claim, Model, Policy, battery_name }
 import ./outlook { Outlook }
-import ./solver { Solution }
 import ./verdict { Threshold, Verdict, judge }
 
 const usual_digits = 6

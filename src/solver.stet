@@ -1,15 +1,25 @@
 // Finds the best and worst chance of being stranded on a trip, and a strategy that produces each.
 // The graph settles the nodes whose chance is exactly 0 or 1, and iteration bounds the rest.
+import ./audit { Solution, is_right }
 import ./bounds { Bounds, certainty }
 import ./end_components
 import ./iteration { Case }
-import ./mdp { Mdp, Strategy, start }
-import ./outlook { Outlook }
+import ./mdp { Mdp, Node, Strategy }
+import ./outlook { Outlook, are_outlooks_of }
 
-pub data Solution { risk: Bounds, strategy: Strategy }
 pub data Analysis { outlooks: List<Outlook>, best: Solution, worst: Solution }
 
+pub spec fn is_analysis_of(analysis: Analysis, nodes: [Node]) -> Bool {
+  are_outlooks_of(analysis.outlooks, nodes)
+    and is_right(analysis.best, nodes, :best)
+    and is_right(analysis.worst, nodes, :worst)
+}
+
 pub fn analyze(mdp: Mdp, max_sweeps: Size) -> Analysis {
+  // The outlooks are proved outright. The two cases are right because each is audited on every
+  // call.
+  claim is_analysis_of(result, mdp.nodes)
+
   outlooks = outlook.classify(mdp)
   best = best_case(mdp, outlooks, max_sweeps)
   Analysis { outlooks, best, worst: worst_case(mdp, max_sweeps) }
@@ -17,14 +27,18 @@ pub fn analyze(mdp: Mdp, max_sweeps: Size) -> Analysis {
 
 // A driver can stay safe in an end component, so none is left among the nodes that are at risk.
 fn best_case(mdp: Mdp, outlooks: [Outlook], max_sweeps: Size) -> Solution {
+  claim is_right(result, mdp.nodes, :best)
+
   settled = outlooks.map(each => settle(each is :avoidable | :impossible, each == :certain))
   risks = bound_the_rest(mdp, settled, :best, max_sweeps)
   var strategy = pick_choices(mdp, risks, :best)
   prefer_arriving(mdp, edit strategy)
-  Solution { risk: risks[start], strategy }
+  audited(mdp, :best, risks, strategy)
 }
 
 fn worst_case(original: Mdp, max_sweeps: Size) -> Solution {
+  claim is_right(result, original.nodes, :worst)
+
   collapsed = end_components.collapse(original)
   mdp = collapsed.mdp
   is_safe = mdp.cannot_reach(mdp.nodes.map(node => node.is_stranded))
@@ -33,10 +47,12 @@ fn worst_case(original: Mdp, max_sweeps: Size) -> Solution {
   is_lost = mdp.can_avoid(is_safe)
   settled = List.filled_by(mdp.nodes.size, at => settle(is_safe[at], is_lost[at]))
   risks = bound_the_rest(mdp, settled, :worst, max_sweeps)
-  Solution {
-    risk: risks[collapsed.merged_into[start]],
-    strategy: collapsed.expand(original, pick_choices(mdp, risks, :worst)),
-  }
+  strategy = collapsed.expand(original, pick_choices(mdp, risks, :worst))
+  audited(original, :worst, collapsed.merged_into.map(merged => risks[merged]), strategy)
+}
+
+fn audited(mdp: Mdp, case: Case, risks: [Bounds], take strategy: Strategy) -> Solution {
+  audit.confirm(mdp, case, risks, strategy) else panic("the solver's answer failed its audit")
 }
 
 fn settle(is_safe: Bool, is_lost: Bool) -> Bounds {

@@ -1,3 +1,4 @@
+import ./mdp { start }
 import ./oracle { chances_under, extreme_chances, large_mdp }
 import ./samples {
   ExactChance, arrived, choosing, exact_chance, exact_extremes, random_mdp, stranded,

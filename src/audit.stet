@@ -1,0 +1,172 @@
+// Checks the solver's answer against the original graph, in time that's linear in its size. The
+// check is proved, so a slip in the solver can stop a run, but can't give a wrong chance.
+import ./bounds { Bounds, certainty }
+import ./iteration { Case }
+import ./mdp {
+  Choice, Mdp, Node, Strategy, is_largest_haven, is_largest_trap, is_part_of, is_trap, start,
+  stranded_in,
+}
+import ./truth {
+  Exact, ceiling_is_above, drift, floor_is_below, guess, is_complete, is_risk_of, part_at, picked,
+  trap_is_haven,
+}
+
+pub data Solution { risk: Bounds, strategy: Strategy }
+
+// A driver who follows the strategy runs a risk that's within the bounds. No driver's risk is below
+// the best case's bounds, or above the worst case's. So they hold the true best or worst chance.
+pub spec fn is_right(solution: Solution, nodes: [Node], case: Case) -> Bool {
+  is_complete(solution.strategy, nodes) and every driver: Strategy {
+    every exact: Exact {
+      if is_risk_of(exact, nodes, driver) {
+        (if case == :best or driver == solution.strategy {
+          solution.risk.lower * exact.whole <= part_at(exact, start)
+        })
+          and if case == :worst or driver == solution.strategy {
+            part_at(exact, start) <= solution.risk.upper * exact.whole
+          }
+      }
+    }
+  }
+}
+
+// Takes the bounds on every node's chance as evidence, and returns none unless they bear out the
+// bounds at the start.
+pub fn confirm(mdp: Mdp, case: Case, risks: [Bounds], take strategy: Strategy) -> Solution? {
+  require risks.size == mdp.nodes.size, strategy.size == mdp.nodes.size
+  claim if result is some(solution) { is_right(solution, mdp.nodes, case) }
+
+  is_stranded = mdp.nodes.map(node => node.is_stranded)
+  is_safe = match case {
+    :best => mdp.can_avoid(is_stranded)
+    :worst => mdp.cannot_reach(is_stranded, strategy)
+  }
+
+  for at, node in mdp.nodes {
+    invariant every done in 0..at {
+      holds_at(risks, done, mdp.nodes[done], strategy, case)
+        and (risks[done].lower == 0 or not is_safe[done])
+    }
+
+    if is_safe[at] and risks[at].lower > 0 { return none }
+    if not check_node(risks, at, node, strategy, case) { return none }
+  }
+
+  prove is_stranded == stranded_in(mdp.nodes)
+  prove every driver: Strategy {
+    every exact: Exact {
+      if is_risk_of(exact, mdp.nodes, driver) and (case == :best or driver == strategy) {
+        every at, risk in risks { risk.lower * exact.whole <= part_at(exact, at) }
+      }
+    }
+  } by {
+    lower_bounds_hold(mdp, case, risks, strategy, is_safe, driver, exact)
+  }
+
+  prove every driver: Strategy {
+    every exact: Exact {
+      if is_risk_of(exact, mdp.nodes, driver) and (case == :worst or driver == strategy) {
+        every at, risk in risks { part_at(exact, at) <= risk.upper * exact.whole }
+      }
+    }
+  } by {
+    upper_bounds_hold(mdp, case, risks, strategy, driver, exact)
+  }
+
+  Solution { risk: risks[start], strategy }
+}
+
+spec fn lowers(risks: [Bounds]) -> [Int] { risks.map(risk => Int(risk.lower)) }
+
+spec fn uppers(risks: [Bounds]) -> [Int] { risks.map(risk => Int(risk.upper)) }
+
+// On average, the picked choice neither lowers the lower bound nor raises the upper one. No other
+// choice does the first in the best case, or the second in the worst.
+spec fn holds_at(risks: [Bounds], at: Int, node: Node, strategy: [Size?], case: Case) -> Bool {
+  (not node.is_stranded or part_at(guess(uppers(risks)), at) == certainty)
+    and (not node.has_arrived() or part_at(guess(lowers(risks)), at) == 0)
+    and (node.choices.size == 0 or picked(strategy, at, node) is not none)
+    and every index, choice in node.choices {
+      is_picked = strategy.get(at) is some(some(pick)) and pick == index
+      (if is_picked or case == :best { drift(guess(lowers(risks)), at, choice.outcomes) >= 0 })
+        and if is_picked or case == :worst { drift(guess(uppers(risks)), at, choice.outcomes) <= 0 }
+    }
+}
+
+fn check_node(risks: [Bounds], at: Int, node: Node, strategy: [Size?], case: Case) -> Bool {
+  claim if result { holds_at(risks, at, node, strategy, case) }
+
+  if node.is_stranded { return risks[at].upper == certainty }
+  if node.has_arrived() { return risks[at].lower == 0 }
+
+  pick = strategy[at] else return false
+  for index, choice in node.choices {
+    (lower, upper) = drifts(risks, at, choice)
+    if lower < 0 and (index == pick or case == :best) { return false }
+    if upper > 0 and (index == pick or case == :worst) { return false }
+  }
+
+  pick < node.choices.size
+}
+
+// How a choice changes the lower and the upper bound on average, times its total weight.
+fn drifts(risks: [Bounds], at: Int, choice: Choice) -> (i128, i128) {
+  claim result.0 == drift(guess(lowers(risks)), at, choice.outcomes)
+  claim result.1 == drift(guess(uppers(risks)), at, choice.outcomes)
+
+  var lower: i128 = 0, upper: i128 = 0
+  for index, outcome in choice.outcomes {
+    invariant lower == drift(guess(lowers(risks)), at, choice.outcomes[..index])
+    invariant upper == drift(guess(uppers(risks)), at, choice.outcomes[..index])
+
+    lower += i128(outcome.weight) * (risks[outcome.target].lower - risks[at].lower)
+    upper += i128(outcome.weight) * (risks[outcome.target].upper - risks[at].upper)
+  }
+
+  (lower, upper)
+}
+
+proof fn lower_bounds_hold(
+  mdp: Mdp,
+  case: Case,
+  risks: [Bounds],
+  strategy: [Size?],
+  is_safe: [Bool],
+  driver: [Size?],
+  exact: Exact,
+) {
+  require is_risk_of(exact, mdp.nodes, driver), case == :best or driver == strategy
+  require risks.size == mdp.nodes.size, is_safe.size == mdp.nodes.size
+  require every at, node in mdp.nodes { holds_at(risks, at, node, strategy, case) }
+  require every at, risk in risks { risk.lower == 0 or not is_safe[at] }
+  require match case {
+    :best => is_largest_haven(is_safe, mdp.nodes, stranded_in(mdp.nodes))
+    :worst => is_largest_trap(is_safe, mdp.nodes, stranded_in(mdp.nodes), strategy)
+  }
+
+  claim every at, risk in risks { risk.lower * exact.whole <= part_at(exact, at) }
+
+  prove every region: List<Bool> {
+    if is_trap(region, mdp.nodes, stranded_in(mdp.nodes), driver) { is_part_of(region, is_safe) }
+  } by {
+    trap_is_haven(region, exact, mdp.nodes, driver)
+  }
+
+  floor_is_below(lowers(risks), exact, mdp, driver)
+}
+
+proof fn upper_bounds_hold(
+  mdp: Mdp,
+  case: Case,
+  risks: [Bounds],
+  strategy: [Size?],
+  driver: [Size?],
+  exact: Exact,
+) {
+  require is_risk_of(exact, mdp.nodes, driver), case == :worst or driver == strategy
+  require risks.size == mdp.nodes.size
+  require every at, node in mdp.nodes { holds_at(risks, at, node, strategy, case) }
+  claim every at, risk in risks { part_at(exact, at) <= risk.upper * exact.whole }
+
+  ceiling_is_above(uppers(risks), exact, mdp, driver)
+}
