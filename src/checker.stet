@@ -1,26 +1,79 @@
 // Checks a model: builds and solves a state graph for each policy, and judges the claims.
+import ./bounds { certainty }
 import ./explorer { StateSpace }
+import ./mdp { Strategy, start }
+import ./meaning { is_graph_of }
 import ./model { Claim, Model, Policy }
-import ./solver { Analysis }
-import ./verdict { Verdict, judge }
+import ./solver { Analysis, is_analysis_of }
+import ./truth { Exact, is_risk_of, part_at }
+import ./verdict { Ratio, Verdict, judge, meets, pass_covers_lower_risks, verdict_never_misleads }
 
 pub data Study { policy: Policy, space: StateSpace, analysis: Analysis }
 
-// There's a study for each of the model's policies, in the same order.
-pub data Findings { model: Model, studies: List<Study> }
+pub type Findings { pub readonly model: Model, pub readonly studies: List<Study> }
+  // There's a study for each of the model's policies, in the same order.
+  claim @studies.size == @model.policies.size
+  claim every index, study in @studies { is_study_of(study, @model, @model.policies[index]) }
+
+// The study has this policy's graph, and that graph's analysis.
+spec fn is_study_of(study: Study, model: Model, policy: Policy) -> Bool {
+  identical(study.policy, policy)
+    and is_graph_of(study.space.mdp.nodes, study.space.states, model, policy)
+    and is_analysis_of(study.analysis, study.space.mdp.nodes)
+}
 
 pub fn check(take model: Model, max_sweeps: Size) -> Findings {
-  studies = model.policies.map(policy => {
-    space = explorer.explore(model, policy)
-    analysis = solver.analyze(space.mdp, max_sweeps)
-    Study { policy, space, analysis }
-  })
+  claim if succeeds { identical(result.model, old model) }
 
+  var studies = List<Study>()
+  for policy in model.policies { studies.push(study_of(model, policy, max_sweeps)) }
   Findings { model, studies }
 }
 
+fn study_of(model: Model, policy: Policy, max_sweeps: Size) -> Study {
+  claim if succeeds { is_study_of(result, model, policy) }
+
+  space = explorer.explore(model, policy)
+  analysis = solver.analyze(space.mdp, max_sweeps)
+  Study { policy, space, analysis }
+}
+
 pub fn Findings.verdict_on(self, asked: Claim) -> Verdict {
+  // The verdict comes from the worst case, in the graph of the policy that the claim names.
+  claim any study in @studies {
+    is_study_of(study, @model, @model.policies[asked.policy])
+      and result == judge(study.analysis.worst.risk, asked.threshold)
+  }
+
   judge(@studies[asked.policy].analysis.worst.risk, asked.threshold)
+}
+
+// If a claim passes, no driver under its policy breaks its threshold. If it fails, the worst case's
+// driver does.
+pub proof fn verdict_holds_for_drivers(
+  findings: Findings,
+  asked: Claim,
+  driver: Strategy,
+  exact: Exact,
+) {
+  require asked.policy < findings.studies.size
+  require is_risk_of(exact, findings.studies[asked.policy].space.mdp.nodes, driver)
+
+  spec worst = findings.studies[asked.policy].analysis.worst
+  spec risk = Ratio { part: part_at(exact, start), whole: exact.whole * certainty }
+  claim if findings.verdict_on(asked) == :passed { meets(risk, asked.threshold) }
+  claim if findings.verdict_on(asked) == :failed and driver == worst.strategy {
+    not meets(risk, asked.threshold)
+  }
+
+  prove is_study_of(
+    findings.studies[asked.policy],
+    findings.model,
+    findings.model.policies[asked.policy],
+  )
+  prove part_at(exact, start) <= worst.risk.upper * exact.whole
+  pass_covers_lower_risks(risk, worst.risk, asked.threshold)
+  if driver == worst.strategy { verdict_never_misleads(risk, worst.risk, asked.threshold) }
 }
 
 pub fn Findings.overall(self) -> Verdict {

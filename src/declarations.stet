@@ -200,9 +200,14 @@ fn read_ban(edit parser: Parser, model: Model) -> Ban {
 }
 
 fn read_under(edit parser: Parser, model: Model) -> Size {
-  if not parser.tokens.eat("under") { return free_choice }
+  if parser.tokens.eat("under") { find_policy(model, read_name(edit parser)) } else { free_choice }
+}
 
-  name = read_name(edit parser)
+fn find_policy(model: Model, name: Name) -> Size {
+  claim if succeeds {
+    result < model.policies.size and model.policies[result].name == name.text
+  }
+
   model.policies.find_where(policy => policy.name == name.text)
     else fail name.position.mistake("`{name.text}` isn't a policy that's declared above this line")
 }

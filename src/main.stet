@@ -27,6 +27,11 @@ table exit_code(verdict: Verdict) -> u8 {
 }
 
 fn main() -> u8 {
+  // Once a model has been checked, the exit code is 0 only if all its claims pass.
+  claim every checker.check(_, _) returned findings {
+    if result == 0 { findings.overall() == :passed }
+  }
+
   options = cli.read<Options>("stranded") catch e { return cli.report(e) }
   findings = checker.check(
     declarations.parse(read_text(options.model)),

@@ -19,7 +19,7 @@ spec fn lies_within(chance: Ratio, bounds: Bounds) -> Bool {
     and bounds.lower * chance.whole <= chance.part * certainty <= bounds.upper * chance.whole
 }
 
-spec fn meets(chance: Ratio, threshold: Threshold) -> Bool {
+pub spec fn meets(chance: Ratio, threshold: Threshold) -> Bool {
   margin = threshold.limit.numerator * chance.whole - chance.part * threshold.limit.denominator
   margin > 0 or (margin == 0 and not threshold.is_strict)
 }
@@ -62,6 +62,13 @@ pub proof fn verdict_never_misleads(truth: Ratio, risk: Bounds, threshold: Thres
 
   claim if judge(risk, threshold) == :passed { meets(truth, threshold) }
   claim if judge(risk, threshold) == :failed { not meets(truth, threshold) }
+}
+
+// A pass holds for a driver who's safer than the worst, too.
+pub proof fn pass_covers_lower_risks(truth: Ratio, risk: Bounds, threshold: Threshold) {
+  require truth.whole > 0, truth.part * certainty <= risk.upper * truth.whole
+
+  claim if judge(risk, threshold) == :passed { meets(truth, threshold) }
 }
 
 fn Threshold.allows(self, chance: Chance) -> Bool {
