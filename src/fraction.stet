@@ -14,7 +14,13 @@ pub table ArithmeticError | message: Str {
 
 pub fn Fraction.whole(number: Whole) -> Fraction { Fraction { numerator: number, denominator: 1 } }
 
+spec fn Fraction.equals(self, top: Int, bottom: Int) -> Bool {
+  bottom != 0 and @numerator * bottom == top * @denominator
+}
+
 pub fn Fraction.new(numerator: i128, denominator: i128) -> Fraction {
+  claim if succeeds { result.equals(numerator, denominator) }
+
   if denominator == 0 { fail ArithmeticError.division_by_zero }
 
   var top = numerator, bottom = denominator
@@ -22,6 +28,8 @@ pub fn Fraction.new(numerator: i128, denominator: i128) -> Fraction {
     divisor = gcd(numerator.abs(), denominator.abs()) * denominator.sign()
     top /= divisor
     bottom /= divisor
+    prove top * divisor == numerator
+    prove bottom * divisor == denominator
   }
 
   Fraction {
@@ -31,6 +39,8 @@ pub fn Fraction.new(numerator: i128, denominator: i128) -> Fraction {
 }
 
 fn gcd(a: i128, b: i128) -> i128 {
+  claim if a >= 0 and b >= 0 and a + b > 0 { result > 0 and a % result == 0 and b % result == 0 }
+
   if b == 0 { a } else { gcd(b, a % b) }
 }
 
@@ -41,6 +51,9 @@ pub fn Fraction.to_whole(self) -> Whole? {
 pub fn Fraction.negated(self) -> Fraction { Fraction { ..self, numerator: -@numerator } }
 
 pub fn Fraction.plus(self, other: Fraction) -> Fraction {
+  spec top = @numerator * other.denominator + other.numerator * @denominator
+  claim if succeeds { result.equals(top, @denominator * other.denominator) }
+
   Fraction(
     i128(@numerator) * other.denominator + i128(other.numerator) * @denominator,
     i128(@denominator) * other.denominator,
@@ -48,10 +61,18 @@ pub fn Fraction.plus(self, other: Fraction) -> Fraction {
 }
 
 pub fn Fraction.times(self, other: Fraction) -> Fraction {
+  claim if succeeds {
+    result.equals(@numerator * other.numerator, @denominator * other.denominator)
+  }
+
   Fraction(i128(@numerator) * other.numerator, i128(@denominator) * other.denominator)
 }
 
 pub fn Fraction.divided_by(self, other: Fraction) -> Fraction {
+  claim if succeeds {
+    result.equals(@numerator * other.denominator, @denominator * other.numerator)
+  }
+
   Fraction(i128(@numerator) * other.denominator, i128(@denominator) * other.numerator)
 }
 

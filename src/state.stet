@@ -49,6 +49,15 @@ fn changed(value: Whole, effect: Effect, amount: Whole, variable: Variable) -> W
       }
   }
 
+  // A charger gives what's asked, or fills the battery, and an assignment is never adjusted to fit.
+  claim if effect.change == :charge and amount >= 0 {
+    succeeds and result is some(level) and level == min(value + amount, variable.high)
+  }
+
+  claim if effect.change == :assign {
+    if variable.low <= amount <= variable.high { succeeds and result == amount } else { fails }
+  }
+
   if effect.change != :assign and amount < 0 {
     fail effect.position.mistake("can't {effect.change.name} a negative amount, {amount}")
   }
