@@ -19,11 +19,11 @@ pub fn Chances.is_within(self, at: Int, risk: Bounds) -> Bool {
   @compare(at, risk.lower, certainty) >= 0 and @compare(at, risk.upper, certainty) <= 0
 }
 
-// From 6 to 30 nodes, with ends of both kinds anywhere among them, and odds as long as 10^18 to 1.
+// At least 6 nodes, with ends of both kinds anywhere among them, and odds as long as 10^18 to 1.
 // Most outcomes lead to a node nearby, which makes chains of loops.
-pub fn large_mdp(seed: Int) -> Mdp {
+pub fn large_mdp(seed: Int, max_size: Size = 30) -> Mdp {
   var rng = random.new(u64.wrap(seed))
-  size = rng.between(6, 30)
+  size = rng.between(6, max_size)
   heaviest = [4, 100, 1_000_000, 1_000_000_000_000_000_000][rng.below(4)]
   Mdp(List.filled_by(size, at => {
     if at > 0 and rng.below(5) == 0 {

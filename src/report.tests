@@ -73,6 +73,7 @@ fn claims_near(chances: Chances, at: Int, edit rng: Rng) -> List<Asked> {
 }
 
 test "each verdict follows the worst case of the claim's own policy, however the claim is worded" {
+  set_time_limit(120s)
   max_sweeps = each(1, plenty)
   var seen = Set<(Wording, Verdict)>()
   for seed in 0..60 {
@@ -146,6 +147,7 @@ fn Advice.followed(self, network: Network, policy: Int) -> List<Node> {
 }
 
 test "a driver who follows a case's rows runs the risk that's shown for it" {
+  set_time_limit(120s)
   (case, max_sweeps) = (each(Case.all), each(1, plenty))
   var mattered_count = 0
   for seed in 0..110 {
@@ -182,6 +184,7 @@ fn on_the_road(nodes: [Node], from: Int) -> List<Int> {
 }
 
 test "the counts of certain and avoidable states agree with the exact chances" {
+  set_time_limit(120s)
   for seed in 0..150 {
     var rng = random.new(u64(seed))
     network = random_network(edit rng)

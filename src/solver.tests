@@ -79,3 +79,14 @@ test "on large graphs too, the bounds hold the exact chances and the strategies'
   // The samples have to need iteration often enough to try it.
   expect unsettled_count >= 200
 }
+
+// A failed audit panics, so this tries the solver on graphs that are too large to solve exactly.
+test "answers pass their audit on graphs of up to 2,000 nodes, and more sweeps only tighten them" {
+  for seed in 0..25 {
+    mdp = large_mdp(seed, 2000)
+    (early, late) = (analyze(mdp, 1), analyze(mdp, 20))
+    for (wide, narrow) in [(early.best.risk, late.best.risk), (early.worst.risk, late.worst.risk)] {
+      expect wide.lower <= narrow.lower <= narrow.upper <= wide.upper
+    }
+  }
+}

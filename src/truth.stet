@@ -193,3 +193,17 @@ proof fn falls_from_peak(low: Exact, high: Exact, at: Int, outcomes: [Outcome]) 
     falls_from_peak(low, high, at, outcomes[..outcomes.size - 1])
   }
 }
+
+// Claims about true chances would say nothing if no chances could meet `is_risk_of`. So here's one
+// that does: a driver who retries a road that's twice as likely to arrive as to strand risks a
+// third.
+pub proof fn a_retry_has_a_risk(nodes: [Node], retry: Choice) {
+  require nodes.size == 3, nodes[0].choices == [retry], nodes[1].has_arrived(), nodes[2].is_stranded
+  require retry.outcomes == [
+    Outcome { target: 0, weight: 7 },
+    Outcome { target: 1, weight: 2 },
+    Outcome { target: 2, weight: 1 },
+  ]
+
+  claim is_risk_of(Exact { parts: [certainty, 0, 3 * certainty], whole: 3 }, nodes, [some(0)])
+}
