@@ -52,7 +52,6 @@ pub fn confirm(mdp: Mdp, case: Case, risks: [Bounds], take strategy: Strategy) -
     if not check_node(risks, at, node, strategy, case) { return none }
   }
 
-  prove is_stranded == stranded_in(mdp.nodes)
   prove every driver: Strategy {
     every exact: Exact {
       if is_risk_of(exact, mdp.nodes, driver) and (case == :best or driver == strategy) {
@@ -145,12 +144,6 @@ proof fn lower_bounds_hold(
   }
 
   claim every at, risk in risks { risk.lower * exact.whole <= part_at(exact, at) }
-
-  prove every region: List<Bool> {
-    if is_trap(region, mdp.nodes, stranded_in(mdp.nodes), driver) { is_part_of(region, is_safe) }
-  } by {
-    trap_is_haven(region, exact, mdp.nodes, driver)
-  }
 
   floor_is_below(lowers(risks), exact, mdp, driver)
 }

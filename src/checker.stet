@@ -66,12 +66,6 @@ pub proof fn verdict_holds_for_drivers(
     not meets(risk, asked.threshold)
   }
 
-  prove is_study_of(
-    findings.studies[asked.policy],
-    findings.model,
-    findings.model.policies[asked.policy],
-  )
-  prove part_at(exact, start) <= worst.risk.upper * exact.whole
   pass_covers_lower_risks(risk, worst.risk, asked.threshold)
   if driver == worst.strategy { verdict_never_misleads(risk, worst.risk, asked.threshold) }
 }

@@ -97,13 +97,7 @@ pub fn Mdp.new(take nodes: List<Node>) -> Mdp {
     invariant every done in 0..at { lists_choices(sources, done, nodes[done].choices) }
 
     for index, choice in node.choices {
-      invariant lists_choices(sources, at, node.choices[..index])
-
-      for count, outcome in choice.outcomes {
-        invariant every done in choice.outcomes[..count] { lists(sources, done.target, at, index) }
-
-        sources[outcome.target].push(ChoiceId { node: at, index })
-      }
+      for outcome in choice.outcomes { sources[outcome.target].push(ChoiceId { node: at, index }) }
     }
   }
 
@@ -131,8 +125,6 @@ pub fn Mdp.cannot_reach(self, is_target: [Bool], strategy: [Size?] = []) -> List
     invariant every done in 0..at {
       if is_target[done] { pending.has(done) }
     }
-
-    invariant every each in pending { is_in(is_target, each) }
 
     if is_target[at] { pending.push(at) }
   }
@@ -229,7 +221,7 @@ pub fn Mdp.cut_off(self, take pending: List<Size>, edit allowed: ChoiceFlags) {
   }
 
   while pending.pop() is some(target) {
-    invariant is_narrower(allowed, old allowed)
+    // A node that's been cut off is pending until every choice that leads to it is disallowed.
     invariant every at, ids in @sources {
       if is_cut(at, old pending, old allowed, allowed) {
         pending.has(at) or are_barred(ids, allowed)

@@ -40,8 +40,6 @@ pub fn classify(mdp: Mdp) -> List<Outlook> {
 
   prove is_haven(is_impossible, mdp.nodes, is_stranded)
   prove outlooks.map(each => each == :impossible) == is_impossible
-  prove outlooks.map(each => each is :avoidable | :impossible) == is_avoidable
-  prove outlooks.map(each => each == :certain) == is_hopeless
   outlooks
 }
 

@@ -177,6 +177,7 @@ proof fn stays_below(low: Exact, high: Exact, mdp: Mdp, driver: [Size?]) {
       }
     }
 
+    // But `low` is never above `high` in a trap, so there's no such gap.
     prove is_trap(peak, mdp.nodes, stranded_in(mdp.nodes), driver)
   }
 }
