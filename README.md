@@ -73,7 +73,8 @@ Effects happen from left to right, and each sees the changes before it. Numbers 
 `40%` and `1/3` are exact. Expressions have `+ - * /`, `== != < <= > >=`, `and`, `or`, `not`,
 `if … then … else …`, `min(a, b)`, `max(a, b)`, `floor(a)` and `ceil(a)`. A model is UTF-8 text, and
 may have Chinese names and full-width punctuation. `#` starts a comment, and `;` may end an outcome
-or a `forbid`.
+or a `forbid`. A percentage is just a number, so `battery < 20%` is refused. Write
+`battery < 20% * 280`, or `battery / 280 < 20%`.
 
 ## The report
 
@@ -105,22 +106,51 @@ times are slower: 20,000 states on a route of about 100 laps take some 10 second
 
 ## What's proved and what's tested
 
+The proofs start from the parsed model, and end at the findings that the report prints. In them, a
+*driver* makes the same choice whenever the truck is in the same state, and a driver's *risk* is the
+exact solution of the equations in src/truth.stet. They take two textbook results for granted: those
+equations always have a solution, and remembering the past or tossing coins can't beat the best case
+or the worst.
+
 Proved:
-- The check on an action's probabilities accepts them only if they add up to exactly one, and keeps
-  each one exact. That it's run on every action, and accepts good ones, is only tested.
-- In every state of the graph, the battery and each other variable are within their declared ranges.
-- Given bounds on a chance, the verdict is a pass exactly when the upper bound meets the threshold,
-  and undecided exactly when only the lower one does. So if the true chance is within the bounds, a
-  pass or a failure is right. That it's given the worst case's bounds is only tested.
-- A model as a whole passes exactly when all its claims do, and fails exactly when one does.
-- Tightening the bounds never loses the true chances. Any exact solution of the graph's equations
-  that starts within them stays within them, despite rounding, and however early the sweeps stop.
-  Rounding them for the report only widens them.
+- **Probabilities.** Each choice in the graph has an outcome for each of its action's that can
+  happen, with exactly that probability, and they add up to one. That good models are accepted, and
+  that an action is checked even if no driver may take it, is only tested.
+- **The graph.** It starts at the declared values, ends just where the model says, and elsewhere
+  offers just the actions that are open and that the policy doesn't forbid. Each outcome leads to the
+  state that its effects make. A single `use`, `charge` or `=` does what the table above says, and
+  sums, products and quotients of fractions are exact. Working out a whole expression, and applying
+  several effects in order, are only tested.
+- **Ranges.** In every state of the graph, the battery and each other variable are within their
+  declared ranges.
+- **Certain and avoidable.** Where stranding is found to be certain, every driver is stranded. Where
+  it's avoidable, some driver runs no risk, and where it can't happen, none does.
+- **Verdicts.** A verdict comes from the worst case's bounds in the graph of the claim's policy. It's
+  a pass exactly when the upper bound meets the threshold, and undecided exactly when only the lower
+  one does. `safe >= X` is met by just the risks of at most 1 - X, and likewise for the other three
+  wordings.
+- A model as a whole passes exactly when all its claims do, and fails exactly when one does. Once a
+  model has been checked, the exit code is 0 only if it passes.
+- Tightening the bounds never loses an exact solution that starts within them, however early the
+  sweeps stop. Rounding them for the report only widens them.
+
+Checked on every run, by an audit that's itself proved (src/audit.stet):
+- No driver's risk is below the best case's lower bound, or above the worst case's upper bound. Each
+  case's own driver runs a risk within that case's bounds.
+- So if a claim passes, no driver under its policy breaks the threshold, and if it fails, the worst
+  case's driver does.
+
+The audit covers the bounds that tightening starts from, the merging of states that a driver can
+circle among, and the picking of decisions. If it ever refused an answer, the command would stop with
+exit code 101 and no report.
 
 Only tested:
-- Which states are certain or avoidable, the bounds that tightening starts from, the merging of
-  states that a driver can circle among, that the bounds close in, and that the decisions produce the
-  chances shown. These are compared with an exact solver that tries every strategy, on up to 2,000
-  small random graphs.
-- Reading a model, building its graph, and the report's tables and wording. These have examples, and
-  generated routes are compared with a plain calculation.
+- That the audit accepts the solver's answers, on random graphs of up to 2,000 states. On those of
+  up to 30, with odds as long as 10^18 to 1, the answers are also compared with an exact solver's.
+- That the bounds close in, and that the best case's driver arrives if any can be sure to. These are
+  tried on random graphs of up to seven states.
+- Reading a model's text, including which policy and wording a claim has, and the refusal of a
+  percentage as a level.
+- The printed report. On random models with loops and policies, its verdicts, bounds and counts of
+  states are compared with exact chances. A driver who follows its rows, and does anything at all
+  where they're silent, has to run the risk that it shows.
