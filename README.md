@@ -113,9 +113,9 @@ equations always have a solution, and remembering the past or tossing coins can'
 or the worst.
 
 Proved:
-- **Probabilities.** Each choice in the graph has an outcome for each of its action's that can
-  happen, with exactly that probability, and they add up to one. That good models are accepted, and
-  that an action is checked even if no driver may take it, is only tested.
+- **Probabilities.** Each choice in the graph has all of its action's outcomes that can happen, with
+  exactly their probabilities, and those add up to one. That good models are accepted, and that an
+  action is checked even if no driver may take it, is only tested.
 - **The graph.** It starts at the declared values, ends just where the model says, and elsewhere
   offers just the actions that are open and that the policy doesn't forbid. Each outcome leads to the
   state that its effects make. A single `use`, `charge` or `=` does what the table above says, and

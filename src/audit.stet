@@ -2,13 +2,9 @@
 // check is proved, so a slip in the solver can stop a run, but can't give a wrong chance.
 import ./bounds { Bounds, certainty }
 import ./iteration { Case }
-import ./mdp {
-  Choice, Mdp, Node, Strategy, is_largest_haven, is_largest_trap, is_part_of, is_trap, start,
-  stranded_in,
-}
+import ./mdp { Choice, Mdp, Node, Strategy, is_largest_haven, is_largest_trap, start, stranded_in }
 import ./truth {
   Exact, ceiling_is_above, drift, floor_is_below, guess, is_complete, is_risk_of, part_at, picked,
-  trap_is_haven,
 }
 
 pub data Solution { risk: Bounds, strategy: Strategy }

@@ -6,7 +6,7 @@ import ./meaning {
   possible_branches,
 }
 import ./mistake { Mistake }
-import ./model { Action, Branch, Model, Policy, Variable, any_holds, is_banned, is_met }
+import ./model { Action, Model, Policy, Variable, any_holds, is_banned, is_met }
 import ./state { State, fits, is_in_range }
 
 const max_steps_shown = 20

@@ -1,8 +1,7 @@
 // What the shape of the state graph says about stranding, before any probability is worked out.
 import ./bounds { certainty }
 import ./mdp {
-  Mdp, Node, Strategy, is_haven, is_in, is_largest_haven, is_largest_trap, is_trap, keeps_to,
-  stranded_in,
+  Mdp, Node, Strategy, is_haven, is_largest_haven, is_largest_trap, is_trap, keeps_to, stranded_in,
 }
 import ./truth {
   Exact, drift, floor_is_below, guess, is_complete, is_risk_of, part_at, picked, trap_is_haven,

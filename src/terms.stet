@@ -2,7 +2,7 @@
 import ./expression { Condition, Number, Operator, Relation }
 import ./fraction { Fraction }
 import ./measure { Measure, rounded, side_by_side }
-import ./mistake { Mistake, Position }
+import ./mistake { Position }
 import ./tokens { Tokens }
 
 // These keep parsing and evaluation, which both recurse, well within the stack.
