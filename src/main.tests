@@ -143,3 +143,8 @@ test "a policy can't pass a claim by forbidding everything" with scenarios {
     expect run_command("-", input: input) == CommandResult { exit_code: 2, stderr: expected }
   })
 }
+
+test "a comment that ends with a lone CR doesn't hide the next line" with scenarios {
+  input = "{circuit}# The road is closed.\rstranded when at == road\nclaim \"a\": stranded <= 40%"
+  with_tool(() => { expect run_command("-", input: input).exit_code == 1 })
+}
