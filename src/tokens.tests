@@ -25,3 +25,24 @@ test "a mistake has its line and column" {
   expect texts_of("0.0000000000000000001") == "1:1: this number has too many digits"
   expect texts_of("9223372036854775808") == "1:1: this number has too many digits"
 }
+
+table Piece | text: Str {
+  word      | "苏州"
+  number    | "12%"
+  gap       | " "
+  comment   | "# note"
+  title     | `"no #1"`
+  quote     | `"`
+}
+
+fn placed_tokens(text: Str) -> Text {
+  tokens = Tokens(text) catch mistake { return "{mistake}" }
+  tokens.all.map(token => "{token.position} {token.text}").join("\n")
+}
+
+test "lines read the same, whichever of Unicode's line ends they have" (lines: List<List<Piece>>) {
+  texts = lines.map(line => line.map(piece => piece.text).join(""))
+  for ending in ["\r\n", "\r", "\u{b}", "\u{c}", "\u{85}", "\u{2028}", "\u{2029}"] {
+    expect placed_tokens(texts.join(ending)) == placed_tokens(texts.join("\n"))
+  }
+}
