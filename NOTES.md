@@ -42,4 +42,5 @@
 - A number's numerator and denominator have to fit in 64 bits, and so does the common denominator of
   an action's probabilities. An expression may have 5,000 operands, with its names written out, and
   about 200 levels of nesting. Beyond those, a model is refused and never rounded.
+- A line, and so a comment, ends at any of Unicode's line ends, such as LF, CR LF, CR or U+2028.
 - A model with no claims gets its report, and exits with 0.

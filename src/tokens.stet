@@ -17,9 +17,24 @@ const keywords = """
 const long_symbols: List<Text> = ["..", "==", "!=", "<=", ">="]
 const short_symbols = `+-*/<>=(){},:;`
 
+// Unicode's line ends, besides LF. An editor may show any of them as a new line, so a comment that
+// ran on past one would hide a part of the model.
+const other_line_ends: List<Text> = [
+  "\r\n",
+  "\r",
+  "\u{b}",
+  "\u{c}",
+  "\u{85}",
+  "\u{2028}",
+  "\u{2029}",
+]
+
 pub fn Tokens.new(text: Str) -> Tokens {
+  var plain: Text = text.trim_prefix("\u{feff}")
+  for ending in other_line_ends { plain = plain.replace(ending, "\n") }
+
   var all = List<Token>(), end = Position { line: 1, column: 1 }
-  for index, line in text.trim_prefix("\u{feff}").lines() {
+  for index, line in plain.lines() {
     add_line(edit all, line.char_list(), index + 1)
     end = Position { line: index + 1, column: line.char_count() + 1 }
   }
