@@ -148,3 +148,18 @@ test "a comment that ends with a lone CR doesn't hide the next line" with scenar
   input = "{circuit}# The road is closed.\rstranded when at == road\nclaim \"a\": stranded <= 40%"
   with_tool(() => { expect run_command("-", input: input).exit_code == 1 })
 }
+
+test "the worst case takes the risky decision, even if that risk is only 10^-20" with scenarios {
+  input = """
+    battery: 0..400 = 290
+    var leg: 0..10 = 0
+    action plug_in when leg == 0 and battery < 400 \{ 1: charge 400 }
+    action drive \{ 99%: use 20, leg = leg + 1; 1%: use 30, leg = leg + 1 }
+    arrived when leg == 10
+    """
+  with_tool(() => {
+    expect run_command("-", input: input).stdout.cut_text("Worst case") is (best, some(worst))
+      and best.contains("290      plug_in")
+      and worst.contains("290      drive")
+  })
+}
