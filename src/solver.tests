@@ -90,3 +90,36 @@ test "answers pass their audit on graphs of up to 2,000 nodes, and more sweeps o
     }
   }
 }
+
+// Each choice has one outcome that's all but sure, so a chance may be nearer to 0 or 1 than bounds
+// can show.
+fn lopsided(seed: Int) -> Mdp {
+  var nodes = copy large_mdp(seed, 12).nodes
+  for edit node in nodes {
+    node = Node {
+      ..node,
+      choices: node.choices.map(choice => {
+        var changed = copy choice
+        changed.outcomes[0].weight = 5 * certainty
+        changed
+      }),
+    }
+  }
+
+  Mdp(nodes)
+}
+
+test "a case's driver is sure to be safe, or to be stranded, just where that's true of the case" {
+  (case, max_sweeps) = (each(Case.all), each(300, 2, 0))
+  for seed in 0..300 {
+    mdp = lopsided(seed)
+    analysis = analyze(mdp, max_sweeps)
+    strategy = if case == :best { analysis.best.strategy } else { analysis.worst.strategy }
+    (own, exact) = (chances_under(mdp.nodes, strategy), extreme_chances(mdp.nodes, case))
+    for at in 0..mdp.nodes.size {
+      for chance in [0, 1] {
+        expect own.compare(at, chance, 1) == exact.compare(at, chance, 1)
+      }
+    }
+  }
+}
