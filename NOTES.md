@@ -34,7 +34,8 @@
   arithmetic, as in `battery - 1 < low`. A share, such as `battery / 400`, can be compared with one.
 - The decisions listed are those that the case's driver may come to, where there's more than one
   action and stranding is neither certain nor impossible. A row's battery range covers only the levels
-  that this driver can have there. If actions tie, one of them is shown.
+  that this driver can have there. If actions tie, or the bounds can't tell them apart, one of them
+  is shown. But the worst case never passes up a risk for none, nor the best case a hope for none.
 - Where a driver can be sure to arrive, the best case's driver does, and doesn't wait forever.
 - Bounds have 18 decimal places. So a worst case that's on its threshold, or too near to tell apart,
   is undecided unless its bounds come out exact. They're shown to six significant digits, or more if

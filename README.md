@@ -149,6 +149,8 @@ Only tested:
   up to 30, with odds as long as 10^18 to 1, the answers are also compared with an exact solver's.
 - That the bounds close in, and that the best case's driver arrives if any can be sure to. These are
   tried on random graphs of up to seven states.
+- That the worst case's driver runs a risk wherever any can, and the best case's has a hope wherever
+  any does, even if it's too small for the bounds to show.
 - Reading a model's text, including which policy and wording a claim has, and the refusal of a
   percentage as a level.
 - The printed report. On random models with loops and policies, its verdicts, bounds and counts of
