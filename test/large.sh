@@ -27,3 +27,15 @@ END
 grep -F "300,300  where it's avoidable" waiting
 grep -F 'this driver may never arrive' waiting
 grep -F 'Worst case: 100% chance' waiting
+
+# While the driver waits, the charger comes free and gets busy again.
+timeout 60 "$PROGRAM" - --brief > flickering <<'END'
+battery: 0..60000 = 60000
+var stop: 0..2 = 0
+var charger: {free, busy} = free
+action wait { 50%: charger = free; 50%: charger = busy }
+action drive { 60%: use 30000, stop = stop + 1; 40%: use 40000, stop = stop + 1 }
+action plug when charger == free { 60%: charge 20000; 40%: use 1 }
+arrived when stop == 2
+END
+grep -F "240,004  where it's avoidable" flickering
