@@ -49,6 +49,18 @@ pub fn Collapsed.expand(self, original: Mdp, strategy: Strategy) -> Strategy {
   })
 }
 
+// Flags the original nodes from which some driver is sure to arrive. Every trip in the collapsed
+// graph ends, so it's enough to avoid being stranded, or caught in a component that has no exit.
+pub fn Collapsed.can_surely_arrive(self, original: Mdp) -> List<Bool> {
+  var is_bad_end = @mdp.nodes.map(node => node.choices.is_empty())
+  for at, node in original.nodes {
+    if node.has_arrived() { is_bad_end[@merged_into[at]] = false }
+  }
+
+  is_sure = @mdp.can_avoid(is_bad_end)
+  @merged_into.map(merged => is_sure[merged])
+}
+
 // Returns the largest end components, with each other node as a component of its own, and the
 // choices that move about inside them.
 fn find_components(mdp: Mdp) -> (Components, ChoiceFlags) {

@@ -2,7 +2,7 @@
 // The graph settles the nodes whose chance is exactly 0 or 1, and iteration bounds the rest.
 import ./audit { Solution, is_right }
 import ./bounds { Bounds, certainty }
-import ./end_components
+import ./end_components { Collapsed }
 import ./iteration { Case }
 import ./mdp { Mdp, Node, Strategy }
 import ./outlook { Outlook, are_outlooks_of }
@@ -21,25 +21,25 @@ pub fn analyze(mdp: Mdp, max_sweeps: Size) -> Analysis {
   claim is_analysis_of(result, mdp.nodes)
 
   outlooks = outlook.classify(mdp)
-  best = best_case(mdp, outlooks, max_sweeps)
-  Analysis { outlooks, best, worst: worst_case(mdp, max_sweeps) }
+  collapsed = end_components.collapse(mdp)
+  best = best_case(mdp, collapsed, outlooks, max_sweeps)
+  Analysis { outlooks, best, worst: worst_case(mdp, collapsed, max_sweeps) }
 }
 
 // A driver can stay safe in an end component, so none is left among the nodes that are at risk.
-fn best_case(mdp: Mdp, outlooks: [Outlook], max_sweeps: Size) -> Solution {
+fn best_case(mdp: Mdp, collapsed: Collapsed, outlooks: [Outlook], max_sweeps: Size) -> Solution {
   claim is_right(result, mdp.nodes, :best)
 
   settled = outlooks.map(each => settle(each is :avoidable | :impossible, each == :certain))
   risks = bound_the_rest(mdp, settled, :best, max_sweeps)
   var strategy = pick_choices(mdp, risks, :best)
-  prefer_arriving(mdp, edit strategy)
+  prefer_arriving(mdp, collapsed, edit strategy)
   audited(mdp, :best, risks, strategy)
 }
 
-fn worst_case(original: Mdp, max_sweeps: Size) -> Solution {
+fn worst_case(original: Mdp, collapsed: Collapsed, max_sweeps: Size) -> Solution {
   claim is_right(result, original.nodes, :worst)
 
-  collapsed = end_components.collapse(original)
   mdp = collapsed.mdp
   is_safe = mdp.cannot_reach(mdp.nodes.map(node => node.is_stranded))
 
@@ -96,22 +96,13 @@ fn pick_choices(mdp: Mdp, risks: [Bounds], case: Case) -> Strategy {
 }
 
 // Waiting forever is as safe as arriving, but it's poor advice. So wherever a driver can be sure to
-// arrive, this picks the choices that do. Each round cuts off the nodes that have no way home left.
-fn prefer_arriving(mdp: Mdp, edit strategy: Strategy) {
-  has_arrived = mdp.nodes.map(node => node.has_arrived())
-  var allowed = mdp.moving_choices()
-  var way_home = mdp.head_for(has_arrived, allowed)
-  loop {
-    var stuck = List<Size>()
-    for at, pick in way_home {
-      if pick is none and not has_arrived[at] { stuck.push(at) }
-    }
+// arrive, this picks the choices that do.
+fn prefer_arriving(mdp: Mdp, collapsed: Collapsed, edit strategy: Strategy) {
+  is_sure = collapsed.can_surely_arrive(mdp)
+  allowed = mdp.nodes.map(node => {
+    node.choices.map(choice => choice.outcomes.all(outcome => is_sure[outcome.target]))
+  })
 
-    mdp.cut_off(stuck, edit allowed)
-    narrower = mdp.head_for(has_arrived, allowed)
-    if narrower == way_home { break }
-    way_home = narrower
-  }
-
+  way_home = mdp.head_for(mdp.nodes.map(node => node.has_arrived()), allowed)
   for at, pick in way_home { strategy[at] = pick else strategy[at] }
 }
