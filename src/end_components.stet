@@ -64,30 +64,32 @@ pub fn Collapsed.can_surely_arrive(self, original: Mdp) -> List<Bool> {
 // Returns the largest end components, with each other node as a component of its own, and the
 // choices that move about inside them.
 fn find_components(mdp: Mdp) -> (Components, ChoiceFlags) {
-  var stays_inside = mdp.moving_choices()
+  var stays_inside = mdp.all_choices(), max_pocket: Size = 1
   loop {
     components =
       mdp.graph_of((at, index) => stays_inside[at][index]).strongly_connected_components()
-    if not drop_leaving_choices(mdp, components.labels, edit stays_inside) {
-      return (components, stays_inside)
-    }
+    changed = drop_leaving_choices(mdp, components.labels, edit stays_inside)
+    if changed.is_empty() { return (components, stays_inside) }
+
+    // A round may split off just one place to wait, of thousands in a row, so the small ones are
+    // followed up here. Few can be larger than the square root, and those are left to the rounds.
+    mdp.seal_pockets(changed, max_pocket, edit stays_inside)
+    max_pocket = min(2 * max_pocket, mdp.nodes.size.isqrt())
   }
 }
 
-// Returns whether there were any.
-fn drop_leaving_choices(mdp: Mdp, labels: [u32], edit stays_inside: ChoiceFlags) -> Bool {
-  var has_dropped = false, cannot_stay = List<Size>()
+// Returns the nodes that had any.
+fn drop_leaving_choices(mdp: Mdp, labels: [u32], edit stays_inside: ChoiceFlags) -> Set<Size> {
+  var changed = Set<Size>()
   for at, node in mdp.nodes {
     for index, choice in node.choices {
       if not stays_inside[at][index] or not may_leave(choice, labels[at], labels) { continue }
       stays_inside[at][index] = false
-      has_dropped = true
-      if not stays_inside[at].has(true) { cannot_stay.push(at) }
+      changed.add(at)
     }
   }
 
-  mdp.cut_off(cannot_stay, edit stays_inside)
-  has_dropped
+  changed
 }
 
 fn may_leave(choice: Choice, component: u32, labels: [u32]) -> Bool {

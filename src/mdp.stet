@@ -200,17 +200,9 @@ pub fn Mdp.can_avoid(self, is_target: [Bool]) -> List<Bool> {
   })
 }
 
-// Flags every choice but those that only stay put. With those left out, `cut_off` can follow a
-// chain of nodes to its end, even if a driver could wait at each of them.
-pub fn Mdp.moving_choices(self) -> ChoiceFlags {
-  List.filled_by(@nodes.size, at => {
-    @nodes[at].choices.map(choice => choice.outcomes.any(outcome => outcome.target != at))
-  })
-}
-
 // Disallows each choice that may lead to one of these nodes. A node that loses its last choice is
 // cut off in turn.
-pub fn Mdp.cut_off(self, take pending: List<Size>, edit allowed: ChoiceFlags) {
+fn Mdp.cut_off(self, take pending: List<Size>, edit allowed: ChoiceFlags) {
   claim is_narrower(allowed, old allowed)
   claim every at, ids in @sources {
     if is_cut(at, old pending, old allowed, allowed) { are_barred(ids, allowed) }
@@ -247,6 +239,44 @@ pub fn Mdp.cut_off(self, take pending: List<Size>, edit allowed: ChoiceFlags) {
       if not allowed[source.node].has(true) { pending.push(source.node) }
     }
   }
+}
+
+pub fn Mdp.all_choices(self) -> ChoiceFlags {
+  @nodes.map(node => List.filled(node.choices.size, true))
+}
+
+// A pocket is a set of nodes that no allowed choice leads out of. This looks for a small one from
+// each pending node, and disallows the choices that lead into it. Their nodes are pending in turn.
+pub fn Mdp.seal_pockets(self, take pending: Set<Size>, max_size: Size, edit allowed: ChoiceFlags) {
+  while not pending.is_empty() {
+    from = pending.key_at(pending.size - 1)
+    pending.swap_remove(from)
+    pocket = @pocket_from(from, max_size, allowed) else continue
+    for member in pocket {
+      pending.swap_remove(member)
+      for ChoiceId { node, index } in @sources[member] {
+        if not allowed[node][index] or pocket.has(node) { continue }
+        allowed[node][index] = false
+        pending.add(node)
+      }
+    }
+  }
+}
+
+// The nodes that allowed choices lead to from this one, unless there are more than `max_size`.
+fn Mdp.pocket_from(self, from: Size, max_size: Size, allowed: ChoiceFlags) -> Set<Size>? {
+  var found = Set.of([from]), done = 0
+  while done < found.size {
+    at = found.key_at(done)
+    done += 1
+    for index, choice in @nodes[at].choices {
+      if not allowed[at][index] { continue }
+      for outcome in choice.outcomes { found.add(outcome.target) }
+      if found.size > max_size { return none }
+    }
+  }
+
+  found
 }
 
 // At each node that can reach a target by allowed choices, picks the one that starts a shortest way

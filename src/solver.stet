@@ -84,7 +84,7 @@ fn pick_choices(mdp: Mdp, risks: [Bounds], case: Case) -> Strategy {
   // Where that bound is still at 100% or 0%, it can't tell a slim chance from none. So from there
   // the driver heads for a node where it has moved.
   has_moved = risks.map(risk => if case == :best { risk.upper < certainty } else { risk.lower > 0 })
-  approach = mdp.head_for(has_moved, mdp.moving_choices())
+  approach = mdp.head_for(has_moved, mdp.all_choices())
   List.filled_by(mdp.nodes.size, at => {
     if approach[at] is some(pick) { return pick }
     options = mdp.nodes[at].choices.map(choice => iteration.risk_of_choice(risks, at, choice))
