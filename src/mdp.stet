@@ -212,7 +212,10 @@ fn Mdp.cut_off(self, take pending: List<Size>, edit allowed: ChoiceFlags) {
     if can_stay(region, @nodes, old pending, old allowed) { can_stay(region, @nodes, [], allowed) }
   }
 
+  var counts = allowed.map(flags => flags.count(flag => flag))
   while pending.pop() is some(target) {
+    invariant are_counts(counts, allowed)
+
     // A node that's been cut off is pending until every choice that leads to it is disallowed.
     invariant every at, ids in @sources {
       if is_cut(at, old pending, old allowed, allowed) {
@@ -227,6 +230,7 @@ fn Mdp.cut_off(self, take pending: List<Size>, edit allowed: ChoiceFlags) {
     }
 
     for count, source in @sources[target] {
+      invariant are_counts(counts, allowed)
       invariant are_barred(@sources[target][..count], allowed)
       invariant every at, ids in @sources {
         if at != target and is_cut(at, old pending, old allowed, allowed) {
@@ -236,7 +240,8 @@ fn Mdp.cut_off(self, take pending: List<Size>, edit allowed: ChoiceFlags) {
 
       if not allowed[source.node][source.index] { continue }
       allowed[source.node][source.index] = false
-      if not allowed[source.node].has(true) { pending.push(source.node) }
+      counts[source.node] -= 1
+      if counts[source.node] == 0 { pending.push(source.node) }
     }
   }
 }

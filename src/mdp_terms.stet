@@ -47,6 +47,11 @@ spec fn has_choice(allowed: [List<Bool>], at: Int) -> Bool {
   allowed.get(at) is some(flags) and flags.has(true)
 }
 
+spec fn are_counts(counts: [Int], allowed: [List<Bool>]) -> Bool {
+  counts.size == allowed.size
+    and every at, flags in allowed { counts[at] == flags.count(flag => flag) }
+}
+
 // The node is one of the targets, or has lost its last choice.
 spec fn is_cut(at: Int, targets: [Size], before: [List<Bool>], allowed: [List<Bool>]) -> Bool {
   (any target in targets { target == at })

@@ -35,3 +35,14 @@ END
     done
   done
 done
+
+# One loop of all the states, with 20 ways out of each. It's merged into a node that has them all.
+{
+  echo 'battery: 0..1 = 1 var minute: 0..199999 = 0 arrived when battery == 0'
+  echo 'action wait { 1: minute = if minute < 199999 then minute + 1 else 0 }'
+  for road in $(seq 20); do
+    echo "action road_$road { $road%: use 2; 1 - $road%: battery = 0, minute = 0 }"
+  done
+} > model
+timeout 60 "$PROGRAM" model --brief > report
+grep -F 'Worst case: 20% chance' report
