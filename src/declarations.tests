@@ -138,3 +138,21 @@ test "a percentage of something is a level, and a share can be compared with a p
   )
   expect mistake_in(names + line) == "nothing"
 }
+
+// What's wrong with being stranded on this condition, if the battery holds this much.
+fn mistake_when(condition: Str, capacity: Int = 400) -> Text {
+  text = """
+    var weather: \{mild, cold} = mild
+    battery: 0..{capacity} = {capacity}
+    var legs: 0..2 = 0
+    let full = {capacity}
+    stranded when {condition}
+    """
+  _ = parse(text) catch mistake { return mistake.message }
+  "nothing"
+}
+
+test "a factor doesn't make a level of a percentage, or a share of a level" {
+  condition = each("battery < 2 * 10%", "battery * 0.9 < 20%", "100 * battery / 400 < 20%")
+  expect mistake_when(condition).contains("a percentage isn't a level")
+}
