@@ -156,3 +156,58 @@ test "a factor doesn't make a level of a percentage, or a share of a level" {
   condition = each("battery < 2 * 10%", "battery * 0.9 < 20%", "100 * battery / 400 < 20%")
   expect mistake_when(condition).contains("a percentage isn't a level")
 }
+
+type Capacity = Int where 1 <= it <= 1_000_000
+type Percent = Int where 0 <= it <= 100
+type Tenths = Int where 5 <= it <= 20
+
+test "a percentage that isn't of the battery is refused, however either side is scaled" (
+  spare: Capacity,
+  drawn: Percent,
+  a: Tenths,
+  b: Tenths,
+) {
+  // From 1% to 49%, so that it's below one unit even if it's doubled.
+  low = "{1 + drawn % 49}%"
+  for share in [
+    copy low,
+    "{a}/10 * {low}",
+    "{low} / {10 * a}%",
+    "{low} * legs",
+    "{low} * (if weather == cold then {a}/10 else 1)",
+    "max({low} * {a} / 10, 0.01)",
+  ] {
+    for level in [
+      "battery",
+      "battery - 100 * legs",
+      "full - battery",
+      "battery * {10 * b}%",
+      "battery / ({b}/10)",
+      "100 * battery / full",
+      "battery * (if weather == cold then {b}/10 else 1)",
+      "battery / legs",
+    ] {
+      for condition in ["{level} < {share}", "{share} >= {level}"] {
+        expect mistake_when(condition, 200 + spare).contains("a percentage isn't a level")
+      }
+    }
+  }
+}
+
+test "any whole percentage of any battery is accepted" (capacity: Capacity, percent: Percent) {
+  for condition in [
+    "battery < {percent}% * full",
+    "full - battery > full * {percent}%",
+    "battery < {percent}% * full * legs",
+    "battery < {percent}% * (1 + full * legs)",
+    "battery < ceil({percent}% * 4)",
+    "battery < 4 + {percent}% * 4",
+    "battery / full < {percent}%",
+    "battery / full < {percent}% / 10",
+    "0.9 * battery / full < 2 * {percent}%",
+    "battery / 3 < 1 + {percent}%",
+    "battery > 0 and full / 4 / battery > {percent}%",
+  ] {
+    expect mistake_when(condition, capacity) == "nothing"
+  }
+}
