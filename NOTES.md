@@ -6,8 +6,11 @@
   breaks fails, and the report says that the best case would meet it.
 - **Is a driver who waits forever safe?** We say yes, since that truck never runs out of energy. The
   report warns when the best case leaves a trip unfinished.
-- **Is `2 * 10%` a level?** We say yes, 0.2 units, since it can't be told from `400 * 10%`, which is
-  how a planner says what a percentage is a share of. So `battery < 2 * 10%` is accepted.
+- **Should a percentage have to say what it's of, as in `20% of 400`?** Today it's just a number, and
+  the rules below refuse only its plainer misuses. `battery < 100 + 2 * 10%` is accepted as 100.2
+  units, and `use ceil(2 * 10%)` as 1, since they look like a tenth of a small amount. Either can
+  make an unsafe claim pass. Requiring `of` would close that, but models that say `20% * 400` would
+  have to change.
 
 ## Rules that must always hold
 1. The probabilities of an action's outcomes add up to exactly one, or my model is refused.
@@ -32,6 +35,10 @@
 - A bare percentage can't be an effect's value, or a variable's start or limit, or be compared with a
   level, since `battery < 20%` wouldn't mean a fifth of the battery. That holds through names and
   arithmetic, as in `battery - 1 < low`. A share, such as `battery / 400`, can be compared with one.
+- A comparison is also refused by its sizes, as `battery < 2 * 10%` and `battery * 0.9 < 20%` are on
+  a battery of 400. That's when the side with the percentage comes to less than 1, and to less than
+  1% of what a whole battery adds to the other side, unless that side is a share. It's judged with
+  the other variables at their lowest, initial and highest values.
 - The decisions listed are those that the case's driver may come to, where there's more than one
   action and stranding is neither certain nor impossible. A row's battery range covers only the levels
   that this driver can have there. If actions tie, or the bounds can't tell them apart, one of them

@@ -74,7 +74,8 @@ Effects happen from left to right, and each sees the changes before it. Numbers 
 `if … then … else …`, `min(a, b)`, `max(a, b)`, `floor(a)` and `ceil(a)`. A model is UTF-8 text, and
 may have Chinese names and full-width punctuation. `#` starts a comment, and `;` may end an outcome
 or a `forbid`. A percentage is just a number, so `battery < 20%` is refused. Write
-`battery < 20% * 280`, or `battery / 280 < 20%`.
+`battery < 20% * 280`, or `battery / 280 < 20%`. `battery < 2 * 10%` is refused too, so write `0.1`
+for `10%` if you do mean a part of one unit. Not every such slip is caught, as NOTES.md explains.
 
 ## The report
 

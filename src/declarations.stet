@@ -26,7 +26,9 @@ fn read_declaration(edit parser: Parser, edit model: Model) {
     definition = parser.definition()
     declare(edit parser, name, definition)
   } else if parser.tokens.eat("var") or parser.tokens.peek().text == battery_name {
-    model.variables.push(read_variable(edit parser, model.variables))
+    variable = read_variable(edit parser, model.variables)
+    parser.scale.add(variable)
+    model.variables.push(variable)
   } else if parser.tokens.eat("action") {
     model.actions.push(read_action(edit parser, model))
   } else if parser.tokens.eat("arrived") {

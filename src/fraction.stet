@@ -50,6 +50,8 @@ pub fn Fraction.to_whole(self) -> Whole? {
 
 pub fn Fraction.negated(self) -> Fraction { Fraction { ..self, numerator: -@numerator } }
 
+pub fn Fraction.abs(self) -> Fraction { Fraction { ..self, numerator: @numerator.abs() } }
+
 pub fn Fraction.plus(self, other: Fraction) -> Fraction {
   spec top = @numerator * other.denominator + other.numerator * @denominator
   claim if succeeds { result.equals(top, @denominator * other.denominator) }

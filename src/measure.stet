@@ -1,15 +1,17 @@
 // What a number in a model measures, as far as its wording shows. `battery < 20%` and `charge 100%`
 // look like shares of the battery, but would mean 0.2 and 1 unit, so the parser follows percentages
-// through names and arithmetic, and refuses them where a level belongs.
+// through names and arithmetic, and refuses them where a level belongs. A portion may be either,
+// and scale.stet judges that by its size.
 import ./expression { Operator }
 import ./fraction { Fraction }
 
 pub type Measure =
   | percentage  // of nothing in particular, such as `20%` or `1 - 80%`
+  | portion     // a percentage times something, such as `20% * 400` or `2 * 10%`
   | level       // in a variable's own units, such as `battery` or `2 * battery - 1`
   | mixed       // both at once, such as `battery - 20%`
   | whole       // a whole constant, such as `400`
-  | other       // anything else, such as `0.25`, `20% * 400` or `battery / 400`
+  | other       // anything else, such as `0.25` or `battery / 400`
 
 pub fn Measure.of_literal(written: Str, number: Fraction) -> Measure {
   if written.ends_with("%") { return :percentage }
@@ -34,31 +36,36 @@ pub table side_by_side(left: Measure, right: Measure) -> Measure {
   _           | :level      => :level
   :percentage | _           => :percentage
   _           | :percentage => :percentage
+  :portion    | _           => :portion
+  _           | :portion    => :portion
   :whole      | :whole      => :whole
   _           | _           => :other
 }
 
 table product(left: Measure, right: Measure) -> Measure {
-  :mixed           | _                => :mixed
-  _                | :mixed           => :mixed
-  :percentage      | :percentage      => :percentage
-  :whole           | :whole           => :whole
-  :level or :whole | :level or :whole => :level
-  _                | _                => :other
+  :mixed                  | _                       => :mixed
+  _                       | :mixed                  => :mixed
+  :percentage             | :percentage             => :percentage
+  :percentage or :portion | _                       => :portion
+  _                       | :percentage or :portion => :portion
+  :whole                  | :whole                  => :whole
+  :level or :whole        | :level or :whole        => :level
+  _                       | _                       => :other
 }
 
 table quotient(left: Measure, right: Measure) -> Measure {
   :mixed      | _           => :mixed
   _           | :mixed      => :mixed
-  :percentage | :percentage => :other
+  _           | :percentage => :portion
   :percentage | _           => :percentage
+  :portion    | _           => :portion
   _           | _           => :other
 }
 
 // After `floor` or `ceil`, a number is too coarse to be a share.
 pub table rounded(inner: Measure) -> Measure {
-  :percentage      => :percentage
-  :mixed           => :mixed
-  :whole           => :whole
-  :level or :other => :level
+  :percentage                  => :percentage
+  :mixed                       => :mixed
+  :whole                       => :whole
+  :level or :portion or :other => :level
 }

@@ -3,11 +3,14 @@ import ./expression { Condition, Number, Operator, Relation }
 import ./fraction { Fraction }
 import ./measure { Measure, rounded, side_by_side }
 import ./mistake { Position }
+import ./scale { Scale }
 import ./tokens { Tokens }
 
 // These keep parsing and evaluation, which both recurse, well within the stack.
 const max_nesting = 200
 const max_operands = 5000
+
+const not_a_level = "a percentage isn't a level. Say what it's a share of, as in `20% * 400`"
 
 pub type Value =
   | number(Number)
@@ -27,6 +30,7 @@ pub data Definition {
 pub type Parser {
   pub tokens: Tokens,
   pub names: Map<Text, Definition> = Map(),
+  pub scale: Scale = Scale(),
   is_constant: Bool = true,  // whether the current expression has read no variable so far
   operand_count: Size = 0,   // in the current expression, with its names written out
 }
@@ -58,10 +62,16 @@ pub fn Term.label(take self, wanted: Str) -> Number {
 
 // For a term that stands where a level belongs.
 pub fn Term.refuse_percentage(self) {
-  if @measure is :percentage | :mixed {
-    fail @position.mistake(
-      "a percentage isn't a level. Say what it's a share of, as in `20% * 400`"
-    )
+  if @measure is :percentage | :mixed { fail @position.mistake(not_a_level) }
+}
+
+// For a term that's compared with another.
+fn Term.refuse_out_of_scale(self, other: Term, scale: Scale) {
+  if @measure is :percentage | :portion
+      and @value is :number(share)
+      and other.value is :number(amount)
+      and scale.is_mismatch(share, amount) {
+    fail @position.mistake(not_a_level)
   }
 }
 
@@ -129,6 +139,9 @@ fn Parser.comparison(edit self) -> Term {
     left.refuse_percentage()
     right.refuse_percentage()
   }
+
+  left.refuse_out_of_scale(right, @scale)
+  right.refuse_out_of_scale(left, @scale)
 
   (a, b) = match left.value {
     :label(owner, index) => (index, right.label(owner))

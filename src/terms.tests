@@ -1,9 +1,12 @@
 import ./fraction { Fraction }
+import ./model { Variable }
 
 // Evaluates in a state where x is 6, and the light, which is one of {red, green}, is green.
 fn evaluate(text: Str) -> Text {
   {
     var parser = Parser(text)
+    parser.scale.add(Variable { name: "x", low: 0, high: 9, initial: 6 })
+    parser.scale.add(Variable { name: "light", low: 0, high: 1, initial: 1 })
     parser.names["x"] = Definition { value: :number(:variable(0)), is_constant: false }
     parser.names["light"] = Definition { value: :label("light", :variable(1)), is_constant: false }
     parser.names["red"] = Definition {
