@@ -119,9 +119,10 @@ Proved:
   action is checked even if no driver may take it, is only tested.
 - **The graph.** It starts at the declared values, ends just where the model says, and elsewhere
   offers just the actions that are open and that the policy doesn't forbid. Each outcome leads to the
-  state that its effects make. A single `use`, `charge` or `=` does what the table above says, and
-  sums, products and quotients of fractions are exact. Working out a whole expression, and applying
-  several effects in order, are only tested.
+  state that its effects make. They happen in order, each as the table above says, and none after
+  the truck has run out.
+- **Arithmetic.** Sums, products and quotients of fractions are exact. Working out a whole
+  expression, and so a condition, a probability or an amount, is only tested.
 - **Ranges.** In every state of the graph, the battery and each other variable are within their
   declared ranges.
 - **Certain and avoidable.** Where stranding is found to be certain, every driver is stranded. Where

@@ -24,7 +24,9 @@ spec fn is_initial(state: State, variables: [Variable]) -> Bool {
 pub spec fn is_node_for(node: Node, state: State, model: Model, policy: Policy) -> Bool {
   :running(values) = state else return node.is_stranded
   if is_any_met(model.stranded_when, values) { return node.is_stranded }
-  if is_any_met(model.arrived_when, values) { return node.has_arrived() }
+  if is_any_met(model.arrived_when, values) {
+    return node.choices.size == 0 and not node.is_stranded
+  }
 
   node.choices.size > 0
     and are_allowed(node.choices.map(choice => choice.action), model, policy, values)

@@ -1,6 +1,6 @@
 // Where a truck stands at one moment of its trip, and how an action's effects change that.
 import ./fraction { Whole }
-import ./model { Effect, Variable }
+import ./model { Change, Effect, Variable }
 
 // A truck that's running has a value for each of the model's variables.
 pub type State = running(List<Whole>) | out_of_energy
@@ -20,12 +20,51 @@ pub fn State.initial(variables: [Variable]) -> State {
   :running(variables.map(variable => variable.initial))
 }
 
+// What an effect is to make of a variable's value. A `use` that leaves it below its range strands
+// the truck.
+spec fn next_value(value: Int, change: Change, amount: Int, variable: Variable) -> Int {
+  match change {
+    :use => value - amount
+    :charge => min(value + amount, variable.high)
+    :assign => amount
+  }
+}
+
+// Each effect's amount is worked out from the values that those before it left, and none happens
+// once the truck has run out.
+spec fn leads_to(values: [Whole], effects: [Effect], variables: [Variable], end: State) -> Bool {
+  effect = effects.first() else return end is :running(last) and last == values
+  amount = amount_of(effect, values) else return false
+  value = values.get(effect.slot) else return false
+  variable = variables.get(effect.slot) else return false
+  next = next_value(value, effect.change, amount, variable)
+  if effect.change == :use and next < variable.low { return end == :out_of_energy }
+  level = Whole.of(next) else return false
+  leads_to(
+    values[..effect.slot] + [level] + values[effect.slot + 1..],
+    effects[1..],
+    variables,
+    end,
+  )
+}
+
+// For claims. It's none unless the amount comes to a whole number in this state.
+fn amount_of(effect: Effect, values: [Whole]) -> Whole? {
+  effect.amount.value(values).to_whole() catch _ { return none }
+}
+
 // Applies the effects in order, so that each sees the changes before it.
 pub fn State.after(before: [Whole], effects: [Effect], variables: [Variable]) -> State {
   claim if succeeds and fits(before, variables) { is_in_range(result, variables) }
+  claim if succeeds { leads_to(before, effects, variables, result) }
 
   var values = copy before
-  for effect in effects {
+  for index, effect in effects {
+    invariant every end: State {
+      leads_to(before, effects, variables, end)
+        == leads_to(values, effects[index..], variables, end)
+    }
+
     exact = effect.amount.value(values)
     amount = exact.to_whole() else fail effect.position.mistake(
       "{exact} isn't a whole number, so round it with `floor` or `ceil`"
