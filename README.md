@@ -121,8 +121,9 @@ Proved:
   offers just the actions that are open and that the policy doesn't forbid. Each outcome leads to the
   state that its effects make. They happen in order, each as the table above says, and none after
   the truck has run out.
-- **Arithmetic.** Sums, products and quotients of fractions are exact. Working out a whole
-  expression, and so a condition, a probability or an amount, is only tested.
+- **Arithmetic.** Sums, products, quotients and comparisons of fractions are exact, and so are
+  `floor` and `ceil`. Working out a whole expression, and so a condition, a probability or an amount,
+  is only tested, on random ones.
 - **Ranges.** In every state of the graph, the battery and each other variable are within their
   declared ranges.
 - **Certain and avoidable.** Where stranding is found to be certain, every driver is stranded. Where

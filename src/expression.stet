@@ -75,9 +75,19 @@ fn Operator.apply(self, a: Fraction, b: Fraction) -> Fraction {
 }
 
 fn Relation.holds(self, a: Fraction, b: Fraction) -> Bool {
+  spec excess = a.numerator * b.denominator - b.numerator * a.denominator
+  claim result == match self {
+    :equal => excess == 0
+    :unequal => excess != 0
+    :below => excess < 0
+    :at_most => excess <= 0
+    :above => excess > 0
+    :at_least => excess >= 0
+  }
+
   match self {
-    :equal => a == b
-    :unequal => a != b
+    :equal => not a.is_below(b) and not b.is_below(a)
+    :unequal => a.is_below(b) or b.is_below(a)
     :below => a.is_below(b)
     :at_most => not b.is_below(a)
     :above => b.is_below(a)

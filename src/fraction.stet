@@ -78,9 +78,17 @@ pub fn Fraction.divided_by(self, other: Fraction) -> Fraction {
   Fraction(i128(@numerator) * other.denominator, i128(@denominator) * other.numerator)
 }
 
-pub fn Fraction.floor(self) -> Fraction { Fraction.whole(@numerator.floor_div(@denominator)) }
+pub fn Fraction.floor(self) -> Fraction {
+  claim result.denominator == 1 and 0 <= @numerator - result.numerator * @denominator < @denominator
 
-pub fn Fraction.ceil(self) -> Fraction { @negated().floor().negated() }
+  Fraction.whole(@numerator.floor_div(@denominator))
+}
+
+pub fn Fraction.ceil(self) -> Fraction {
+  claim result.denominator == 1 and 0 <= result.numerator * @denominator - @numerator < @denominator
+
+  @negated().floor().negated()
+}
 
 pub fn Fraction.is_below(self, other: Fraction) -> Bool {
   i128(@numerator) * other.denominator < i128(other.numerator) * @denominator

@@ -1,3 +1,4 @@
+import random { Rng }
 import ./fraction { Fraction }
 import ./model { Variable }
 
@@ -69,4 +70,94 @@ test "no expression overflows the stack" {
   expect evaluate(each("(", "-", "not ", "if ").repeat(10_000)).ends_with("nested too deeply")
   expect evaluate("x" + "+x".repeat(max_operands - 1)) == "{6 * max_operands}"
   expect evaluate("x" + "+x".repeat(max_operands)).ends_with("this expression is too long")
+}
+
+// An expression's text, how tightly it binds, and its value, which is `top / bottom`. A condition's
+// is 0 or 1.
+data Written { text: Text, rank: Int, top: i128, bottom: i128 = 1 }
+
+fn Written.at_rank(self, rank: Int) -> Text {
+  if @rank < rank { "({@text})" } else { @text }
+}
+
+fn random_number(edit rng: Rng, depth: Int) -> Written {
+  if depth == 0 {
+    digit = rng.below(10)
+    return match rng.below(3) {
+      0 => Written { text: "x", rank: 3, top: 6 }
+      1 => Written { text: "{digit}", rank: 3, top: digit }
+      else => Written { text: "0.{digit}", rank: 3, top: digit, bottom: 10 }
+    }
+  }
+
+  a = random_number(edit rng, depth - 1)
+  b = random_number(edit rng, depth - 1)
+  (left, right, bottom) = (a.top * b.bottom, b.top * a.bottom, a.bottom * b.bottom)
+  match rng.below(9) {
+    0 => Written { text: "{a.at_rank(1)} + {b.at_rank(2)}", rank: 1, top: left + right, bottom }
+    1 => Written { text: "{a.at_rank(1)} - {b.at_rank(2)}", rank: 1, top: left - right, bottom }
+    2 => Written { text: "{a.at_rank(2)} * {b.at_rank(3)}", rank: 2, top: a.top * b.top, bottom }
+    3 if right != 0 => Written {
+      text: "{a.at_rank(2)} / {b.at_rank(3)}",
+      rank: 2,
+      top: left * right.sign(),
+      bottom: right.abs(),
+    }
+    4 => Written { text: "min({a.text}, {b.text})", rank: 3, top: min(left, right), bottom }
+    5 => Written { text: "max({a.text}, {b.text})", rank: 3, top: max(left, right), bottom }
+    6 => if rng.below(2) == 0 {
+      Written {
+        text: "floor({a.text})",
+        rank: 3,
+        top: left / bottom + min((left % bottom).sign(), 0),
+      }
+    } else {
+      Written {
+        text: "ceil({a.text})",
+        rank: 3,
+        top: left / bottom + max((left % bottom).sign(), 0),
+      }
+    }
+    7 => {
+      condition = random_condition(edit rng, depth - 1)
+      chosen = if condition.top == 1 { copy a } else { copy b }
+      Written { ..chosen, text: "if {condition.text} then {a.text} else {b.text}", rank: 0 }
+    }
+    else => Written { text: "-{a.at_rank(3)}", rank: 3, top: -left, bottom }
+  }
+}
+
+fn written_condition(take text: Text, rank: Int, holds: Bool) -> Written {
+  Written { text, rank, top: if holds { 1 } else { 0 } }
+}
+
+fn random_condition(edit rng: Rng, depth: Int) -> Written {
+  if depth == 0 or rng.below(3) == 0 {
+    a = random_number(edit rng, depth)
+    b = random_number(edit rng, depth)
+    (left, right) = (a.top * b.bottom, b.top * a.bottom)
+    pick = rng.below(6)
+    symbol = ["==", "!=", "<", "<=", ">", ">="][pick]
+    holds =
+      [left == right, left != right, left < right, left <= right, left > right, left >= right][pick]
+    return written_condition("{a.at_rank(1)} {symbol} {b.at_rank(1)}", 2, holds)
+  }
+
+  a = random_condition(edit rng, depth - 1)
+  b = random_condition(edit rng, depth - 1)
+  match rng.below(3) {
+    0 => written_condition("{a.text} or {b.text}", 0, a.top + b.top > 0)
+    1 => written_condition("{a.at_rank(1)} and {b.at_rank(1)}", 1, a.top + b.top == 2)
+    else => written_condition("not {a.at_rank(2)}", 2, a.top == 0)
+  }
+}
+
+test "a random expression has the value that it was built to have" (seed: u64) {
+  var rng = random.new(seed)
+  for depth in 0..4 {
+    number = random_number(edit rng, depth)
+    expect evaluate(number.text) == "{Fraction(number.top, number.bottom)}"
+    condition = random_condition(edit rng, depth)
+    expect evaluate(condition.text) == "{condition.top == 1}"
+  }
 }
