@@ -5,12 +5,17 @@
   lower and upper bounds of the worst case. So a claim that a careful driver meets and a careless one
   breaks fails, and the report says that the best case would meet it.
 - **Is a driver who waits forever safe?** We say yes, since that truck never runs out of energy. The
-  report warns when the best case leaves a trip unfinished.
+  report warns when the best case leaves a trip unfinished. So a policy that forbids all but waiting
+  passes `safe >= 100%`, with that warning and exit code 0. The alternative is to refuse a model in
+  which a trip can come to a state with no way to end.
 - **Should a percentage have to say what it's of, as in `20% of 400`?** Today it's just a number, and
   the rules below refuse only its plainer misuses. `battery < 100 + 2 * 10%` is accepted as 100.2
   units, and `use ceil(2 * 10%)` as 1, since they look like a tenth of a small amount. Either can
   make an unsafe claim pass. Requiring `of` would close that, but models that say `20% * 400` would
   have to change.
+- **Should there be a limit on the number of states?** There's none, so a counter with a huge range
+  is explored until memory runs out, at about 1 GB for each million states. The alternative is to
+  refuse a model beyond some size, with an option to raise it.
 
 ## Rules that must always hold
 1. The probabilities of an action's outcomes add up to exactly one, or my model is refused.
@@ -50,5 +55,8 @@
 - A number's numerator and denominator have to fit in 64 bits, and so does the common denominator of
   an action's probabilities. An expression may have 5,000 operands, with its names written out, and
   about 200 levels of nesting. Beyond those, a model is refused and never rounded.
+- A number can be written with 18 decimal places, or 16 before a `%`, counting any zeros at its end.
+- An expression runs on over a line's end. So if an outcome's probability starts with a minus, the
+  outcome before it has to end with `;`, or the model is refused.
 - A line, and so a comment, ends at any of Unicode's line ends, such as LF, CR LF, CR or U+2028.
 - A model with no claims gets its report, and exits with 0.
