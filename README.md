@@ -11,7 +11,7 @@ decisions behind each, and gives a verdict on each reliability claim.
 `--brief` leaves out the decisions, `--max-sweeps N` limits the work spent on each loop of states,
 and `-` reads the model from standard input. The exit code is 0 if every claim passes, 1 if any
 fails, and otherwise 3 if any is undecided. It's 2 for a wrong model or command line, and 4 if the
-report couldn't be written.
+report couldn't be written. A closed pipe, as with `| head`, ends the command with the usual 141.
 
 ## A model
 
