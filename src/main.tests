@@ -163,3 +163,140 @@ test "the worst case takes the risky decision, even if that risk is only 10^-20"
       and worst.contains("290      drive")
   })
 }
+
+// The charger at Wuxi may fail, and then the truck has too little energy for the last leg.
+const broken_charger = """
+  battery: 0..280 = 260
+  var at: \{shanghai, wuxi, nanjing} = shanghai
+  var tries: 0..1 = 0
+  action drive when at == shanghai \{ 1: use 130, at = wuxi }
+  action plug_in when at == wuxi and tries == 0 and battery < 280 \{
+    60%: charge 280
+    40%: tries = 1
+  }
+  action wait when at == wuxi \{ 1: nothing }
+  action drive when at == wuxi \{ 1: use 150, at = nanjing }
+  arrived when at == nanjing
+
+  """
+
+const careful_is_safe = `claim "Careful is safe" under careful: safe >= 100%`
+
+test "a policy can't pass a claim by parking the truck for good" with scenarios {
+  policy = `policy careful { forbid drive when at == wuxi and battery < 150 } `
+  expected = """
+    -: policy `careful` lets a truck come to a state from which its trip can never end
+    A trip that comes to this:
+      battery = 260, at = shanghai, tries = 0, then drive
+      battery = 130, at = wuxi, tries = 0, then plug_in
+      battery = 130, at = wuxi, tries = 1
+
+    """
+  with_tool(() => {
+    expect run_command("-", input: broken_charger + policy + each(careful_is_safe, ""))
+      == CommandResult { exit_code: 2, stderr: expected }
+  })
+}
+
+test "a driver who could move on may still wait forever" with scenarios {
+  policy = `policy careful { forbid drive when at == wuxi and battery < 150 and tries == 0 } `
+  expected = """
+    Drivers who choose freely
+      States on the road: 4
+        0  where stranding is certain, whatever the driver does
+        0  where it isn't certain, but no driver can rule it out
+        3  where it's avoidable, by the right decisions
+        1  where it can't happen
+      Best case: 0% chance of being stranded
+        at    tries  battery  decision
+        wuxi  0      130      plug_in
+        wuxi  1      130      wait
+        Warning: this driver may never arrive, and a trip that never ends counts as safe.
+      Worst case: 100% chance of being stranded
+        at    tries  battery  decision
+        wuxi  0      130      drive
+
+    Drivers who follow careful
+      States on the road: 4
+        0  where stranding is certain, whatever the driver does
+        0  where it isn't certain, but no driver can rule it out
+        3  where it's avoidable, by the right decisions
+        1  where it can't happen
+      Best case: 0% chance of being stranded
+        at    tries  battery  decision
+        wuxi  0      130      plug_in
+        wuxi  1      130      wait
+        Warning: this driver may never arrive, and a trip that never ends counts as safe.
+      Worst case: 40% chance of being stranded
+        at    tries  battery  decision
+        wuxi  0      130      plug_in
+        wuxi  1      130      drive
+
+    Claims: 0 passed, 1 failed, 0 undecided
+      FAIL: Careful is safe
+        claimed     stranded <= 0%, for drivers who follow careful
+        worst case  40%, which breaks the threshold
+        best case   0%, which meets the threshold
+
+    """
+  with_tool(() => {
+    expect run_command("-", input: broken_charger + policy + careful_is_safe)
+      == CommandResult { exit_code: 1, stdout: expected }
+  })
+}
+
+test "a loop with no way out is refused, even if the driver can keep clear of it" with scenarios {
+  input = """
+    battery: 0..100 = 100
+    var at: \{depot, yard, port} = depot
+    var gate: \{shut, jammed} = shut
+    action highway when at == depot \{ 1: use 40, at = port }
+    action shortcut when at == depot \{ 99%: use 20, at = port; 1%: use 10, at = yard }
+    action wait when at == yard \{ 50%: gate = shut; 50%: gate = jammed; 0%: at = port }
+    arrived when at == port
+    claim "Either road": stranded <= 0%
+    """
+  expected = """
+    -: the model lets a truck come to a state from which its trip can never end
+    A trip that comes to this:
+      battery = 100, at = depot, gate = shut, then shortcut
+      battery = 90, at = yard, gate = shut
+
+    """
+  with_tool(() => {
+    expect run_command("-", input: input) == CommandResult { exit_code: 2, stderr: expected }
+  })
+}
+
+test "a model that doesn't say where a trip arrives may go on forever" with scenarios {
+  input = """
+    battery: 0..100 = 100
+    var at: \{mine, port} = mine
+    action haul when at == mine \{ 50%: use 60, at = port; 50%: use 70, at = port }
+    action go_back when at == port \{ 1: use 30, at = mine, charge 100 }
+    claim "The shuttle never runs out": stranded <= 0%
+    """
+  expected = """
+    Drivers who choose freely
+      States on the road: 3
+        0  where stranding is certain, whatever the driver does
+        0  where it isn't certain, but no driver can rule it out
+        0  where it's avoidable, by the right decisions
+        3  where it can't happen
+      Best case: 0% chance of being stranded
+        No decision makes a difference.
+        Warning: this driver may never arrive, and a trip that never ends counts as safe.
+      Worst case: 0% chance of being stranded
+        No decision makes a difference.
+
+    Claims: 1 passed, 0 failed, 0 undecided
+      PASS: The shuttle never runs out
+        claimed     stranded <= 0%, for drivers who choose freely
+        worst case  0%, which meets the threshold
+        best case   0%, which meets the threshold
+
+    """
+  with_tool(() => {
+    expect run_command("-", input: input) == CommandResult { exit_code: 0, stdout: expected }
+  })
+}
