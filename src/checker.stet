@@ -1,7 +1,7 @@
 // Checks a model: builds and solves a state graph for each policy, and judges the claims.
 import ./bounds { certainty }
 import ./explorer { StateSpace }
-import ./mdp { Strategy, start }
+import ./mdp { Strategy, can_always_end, start }
 import ./meaning { is_graph_of }
 import ./model { Claim, Model, Policy }
 import ./solver { Analysis, is_analysis_of }
@@ -14,6 +14,11 @@ pub type Findings { pub readonly model: Model, pub readonly studies: List<Study>
   // There's a study for each of the model's policies, in the same order.
   claim @studies.size == @model.policies.size
   claim every index, study in @studies { is_study_of(study, @model, @model.policies[index]) }
+
+  // If the model says where a trip arrives, no policy leaves a truck with no way to end its trip.
+  claim if @model.arrived_when.size > 0 {
+    every study in @studies { can_always_end(study.space.mdp.nodes) }
+  }
 
 // The study has this policy's graph, and that graph's analysis.
 spec fn is_study_of(study: Study, model: Model, policy: Policy) -> Bool {

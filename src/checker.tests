@@ -1,5 +1,9 @@
+import random
 import ./bounds { Bounds, certainty }
 import ./declarations
+import ./mistake { Mistake }
+import ./networks { Network, idling_network, policy_names }
+import ./samples { steps_from }
 
 const capacity = 9
 
@@ -62,4 +66,46 @@ test "a route's chances and verdict match a plain calculation" (
   expect findings.studies[0].analysis.best.risk == Bounds.exactly(best)
   expect findings.studies[0].analysis.worst.risk == Bounds.exactly(worst)
   expect findings.overall() == if worst <= certainty / 10 * limit { :passed } else { :failed }
+}
+
+fn refusal_of(text: Str) -> Mistake? {
+  _ = check(declarations.parse(text), 0) catch mistake { return mistake }
+  none
+}
+
+// The states that a trip can come to and never end from, each with the fewest steps to it.
+fn endless_states(network: Network, policy: Int) -> Map<Text, Int> {
+  nodes = network.nodes(policy)
+  var endless = Map<Text, Int>()
+  for at, steps in steps_from(nodes, network.node_of(network.start)) {
+    if steps_from(nodes, at).any((later, _) => nodes[later].choices.is_empty()) { continue }
+    endless[network.describe(network.spots()[at])] = steps
+  }
+
+  endless
+}
+
+test "a model is refused just if a trip may have no way to end, and a shortest one is shown" {
+  set_time_limit(120s)
+  var blame_counts = Map<Int?, Int>()
+  for seed in 0..300 {
+    var rng = random.new(u64(seed))
+    network = idling_network(edit rng)
+    endless = List.filled_by(policy_names.size, policy => endless_states(network, policy))
+    blamed = endless.find_where(states => not states.is_empty())
+    blame_counts.increment(blamed)
+
+    refusal = refusal_of(network.text())
+    expect (refusal is none) == (blamed is none)
+    (some(Mistake { message, trip, .. }), some(policy)) = (refusal, blamed) else continue
+    expect message.contains("never end")
+    expect message.starts_with(
+      if policy == 0 { "the model" } else { "policy `{policy_names[policy]}`" }
+    )
+    expect endless[policy].get(trip[trip.size - 1]) == trip.size - 1
+    expect endless[policy].values().min() == trip.size - 1
+  }
+
+  // Some models were accepted, and some were refused for each section.
+  expect blame_counts.size == policy_names.size + 1 and blame_counts.all((_, count) => count >= 5)
 }

@@ -59,6 +59,16 @@ pub spec fn is_trap(region: [Bool], nodes: [Node], is_target: [Bool], strategy: 
   }
 }
 
+// From every node, some choices and some luck lead to an end. Otherwise the nodes that a trip could
+// go on to would be a trap with no end in it.
+pub spec fn can_always_end(nodes: [Node]) -> Bool {
+  every region: List<Bool> {
+    if is_trap(region, nodes, nodes.map(node => node.choices.size == 0), []) {
+      every at in 0..nodes.size { not is_in(region, at) }
+    }
+  }
+}
+
 // A region that has no target in it, and that some driver never leaves.
 pub spec fn is_haven(region: [Bool], nodes: [Node], is_target: [Bool]) -> Bool {
   every at, node in nodes {

@@ -50,6 +50,21 @@ pub fn random_network(edit rng: Rng) -> Network {
   Network { low, start, columns, moves, frozen_below: low + rng.below(2), policies }
 }
 
+// Many of its moves use no energy and don't lead home, so a truck may be left with no way to end.
+pub fn idling_network(edit rng: Rng) -> Network {
+  var network = random_network(edit rng)
+  for edit move in network.moves {
+    if rng.below(4) >= if move.action == 0 { 3 } else { 2 } { continue }
+    for edit turn in move.turns {
+      if turn.tenths == [0, 0] { continue }
+      turn.gain = max(turn.gain, 0)
+      turn.place = if rng.below(4) == 0 { rng.below(home) } else { move.place }
+    }
+  }
+
+  network
+}
+
 fn random_turns(edit rng: Rng, place: Int) -> List<Turn> {
   count = if rng.below(10) == 0 { 1 } else { 3 }
   mild = split_ten(edit rng, count)
@@ -109,6 +124,17 @@ pub fn Network.spots(self) -> List<Spot> {
     weather: at / level_count % weathers.size,
     level: @low + at % level_count,
   })
+}
+
+// As a step of a trip shows it.
+pub fn Network.describe(self, spot: Spot) -> Text {
+  settings = @columns.map(column => match column {
+    "battery" => "battery = {spot.level}"
+    "at" => "at = {places[spot.place]}"
+    else => "weather = {weathers[spot.weather]}"
+  })
+
+  settings.join(", ")
 }
 
 pub fn Network.node_of(self, spot: Spot) -> Int {

@@ -89,6 +89,23 @@ pub fn leads_to(nodes: [Node], strategy: Strategy, is_goal: fn(Node) -> Bool) ->
   flags
 }
 
+// The nodes that a trip can come to from this one, each with the fewest steps that it takes.
+pub fn steps_from(nodes: [Node], from: Int) -> Map<Int, Int> {
+  var steps = Map.of_pairs([(from, 0)]), pending = Deque<Int>()
+  pending.push_back(from)
+  while pending.pop_front() is some(at) {
+    for choice in nodes[at].choices {
+      for Outcome { target, .. } in choice.outcomes {
+        if steps.has(target) { continue }
+        steps[target] = steps[at] + 1
+        pending.push_back(target)
+      }
+    }
+  }
+
+  steps
+}
+
 // Bareiss's algorithm, whose divisions are exact.
 fn determinant(take matrix: List<List<Int>>) -> Int {
   var sign = 1, previous = 1
