@@ -4,10 +4,6 @@
 - **Which bounds have to straddle a threshold for a claim to be undecided?** We take them to be the
   lower and upper bounds of the worst case. So a claim that a careful driver meets and a careless one
   breaks fails, and the report says that the best case would meet it.
-- **Is a driver who waits forever safe?** We say yes, since that truck never runs out of energy. The
-  report warns when the best case leaves a trip unfinished. So a policy that forbids all but waiting
-  passes `safe >= 100%`, with that warning and exit code 0. The alternative is to refuse a model in
-  which a trip can come to a state with no way to end.
 - **Should a percentage have to say what it's of, as in `20% of 400`?** Today it's just a number, and
   the rules below refuse only its plainer misuses. `battery < 100 + 2 * 10%` is accepted as 100.2
   units, and `use ceil(2 * 10%)` as 1, since they look like a tenth of a small amount. Either can
@@ -26,6 +22,8 @@
 5. If I'm told that stranding is certain, no driver can escape it. If I'm told that it's avoidable,
    some driver is never stranded.
 6. A driver who follows the decisions shown for a case runs the risk shown for that case.
+7. If my model says where a trip arrives and I get a report, then from every state that a trip can
+   come to, under each policy, the trip can still end.
 
 ## Other rules
 - A battery at the bottom of its range hasn't stranded the truck. Only needing more does.
@@ -33,6 +31,11 @@
   any one is enough.
 - A model is refused if a trip can come to a state that isn't an end and has no open action, even if
   it's a policy that forbids them all. Mistakes like this come with the end of a shortest trip there.
+- A model that has an `arrived` line is refused if a trip can come to a state from which no decisions
+  and no luck lead to arrival or stranding. If free drivers can come to one, no policy is blamed.
+  Otherwise it's the first policy that leads to one, whether or not a claim names it.
+- A driver who could move on but waits forever is safe, and so is an endless trip in a model with no
+  `arrived` line. The report warns when the best case leaves a trip unfinished.
 - Actions may share a name, and `forbid` then covers them all, but two can't be open at once.
 - Probabilities that depend on the state are checked in each state where a trip finds their action
   open. Fixed ones are always checked. An outcome whose probability is 0 never happens.

@@ -62,6 +62,10 @@ In each state, the driver picks one of the open actions, and then chance picks o
 An action's or a `forbid`'s `when` can be left out, and so can `under`. Declare a name before you
 use it.
 
+If a model has an `arrived` line, every trip has to have a way to end. So it's refused if a truck can
+be left to wait or circle for good, with or without a policy. A driver who could move on, but chooses
+to wait forever, counts as safe, and the report warns of that.
+
 | Effect | Meaning |
 |-|-|
 | `use AMOUNT` | Draws energy. If that would take the battery below its range, the truck is stranded. |
@@ -121,6 +125,9 @@ Proved:
   offers just the actions that are open and that the policy doesn't forbid. Each outcome leads to the
   state that its effects make. They happen in order, each as the table above says, and none after
   the truck has run out.
+- **A way to end.** If a model has an `arrived` line and gets a report, then from every state that a
+  trip can come to, under each policy, some decisions and some luck lead to arrival or stranding.
+  Which policy a refusal blames, and that its trip is a shortest one, is only tested.
 - **Arithmetic.** Sums, products, quotients and comparisons of fractions are exact, and so are
   `floor` and `ceil`. Working out a whole expression, and so a condition, a probability or an amount,
   is only tested, on random ones.

@@ -37,6 +37,7 @@ pub fn check(take model: Model, max_sweeps: Size) -> Findings {
 
 fn study_of(model: Model, policy: Policy, max_sweeps: Size) -> Study {
   claim if succeeds { is_study_of(result, model, policy) }
+  claim if succeeds and model.arrived_when.size > 0 { can_always_end(result.space.mdp.nodes) }
 
   space = explorer.explore(model, policy)
   analysis = solver.analyze(space.mdp, max_sweeps)

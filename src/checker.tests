@@ -2,8 +2,7 @@ import random
 import ./bounds { Bounds, certainty }
 import ./declarations
 import ./mistake { Mistake }
-import ./networks { Network, idling_network, policy_names }
-import ./samples { steps_from }
+import ./networks { idling_network, policy_names }
 
 const capacity = 9
 
@@ -73,25 +72,13 @@ fn refusal_of(text: Str) -> Mistake? {
   none
 }
 
-// The states that a trip can come to and never end from, each with the fewest steps to it.
-fn endless_states(network: Network, policy: Int) -> Map<Text, Int> {
-  nodes = network.nodes(policy)
-  var endless = Map<Text, Int>()
-  for at, steps in steps_from(nodes, network.node_of(network.start)) {
-    if steps_from(nodes, at).any((later, _) => nodes[later].choices.is_empty()) { continue }
-    endless[network.describe(network.spots()[at])] = steps
-  }
-
-  endless
-}
-
 test "a model is refused just if a trip may have no way to end, and a shortest one is shown" {
   set_time_limit(120s)
   var blame_counts = Map<Int?, Int>()
   for seed in 0..300 {
     var rng = random.new(u64(seed))
     network = idling_network(edit rng)
-    endless = List.filled_by(policy_names.size, policy => endless_states(network, policy))
+    endless = List.filled_by(policy_names.size, policy => network.endless_states(policy))
     blamed = endless.find_where(states => not states.is_empty())
     blame_counts.increment(blamed)
 

@@ -1,6 +1,6 @@
 // Builds the graph of all the states that a trip can come to.
 import ./fraction { Whole }
-import ./mdp { Choice, Mdp, Node, Outcome, start }
+import ./mdp { Choice, Mdp, Node, Outcome, can_always_end, start }
 import ./meaning {
   are_allowed, follow, has_odds_of, has_right_targets, has_shares, is_graph_of, is_node_for,
   possible_branches,
@@ -22,6 +22,7 @@ pub fn explore(model: Model, policy: Policy) -> StateSpace {
   // The graph has just the choices that the policy allows, each with its action's exact
   // probabilities and effects.
   claim if succeeds { is_graph_of(result.mdp.nodes, result.states, model, policy) }
+  claim if succeeds and model.arrived_when.size > 0 { can_always_end(result.mdp.nodes) }
 
   var states = Set<State>(), nodes = List<Node>()
   states.put(State.initial(model.variables))
@@ -40,7 +41,21 @@ pub fn explore(model: Model, policy: Policy) -> StateSpace {
     nodes.push(node)
   }
 
-  StateSpace { states, mdp: Mdp(nodes) }
+  mdp = Mdp(nodes)
+
+  // A truck that's parked for good would count as safe, so it could make a claim pass.
+  if not model.arrived_when.is_empty() and mdp.first_endless() is some(at) {
+    fail Mistake {
+      message: "{culprit(policy)} lets a truck come to a state from which its trip can never end",
+      trip: describe_trip(model, states, mdp.nodes[..at]),
+    }
+  }
+
+  StateSpace { states, mdp }
+}
+
+fn culprit(policy: Policy) -> Text {
+  if policy.name is some(name) { "policy `{name}`" } else { "the model" }
 }
 
 spec fn extends(states: Set<State>, earlier: Set<State>) -> Bool {
@@ -99,9 +114,8 @@ fn allowed_actions(model: Model, policy: Policy, values: [Whole]) -> List<Size> 
   }
 
   if allowed.is_empty() {
-    culprit = if policy.name is some(name) { "policy `{name}`" } else { "the model" }
     fail Mistake {
-      message: "{culprit} leaves no action to a truck that hasn't arrived and isn't stranded",
+      message: "{culprit(policy)} leaves no action to a truck that hasn't arrived and isn't stranded",
     }
   }
 
@@ -162,7 +176,7 @@ fn outcomes_of(
   outcomes
 }
 
-// The last steps of a shortest trip to the first state that has no node yet.
+// The last steps of a shortest trip to the first state after those of `nodes`.
 fn describe_trip(model: Model, states: Set<State>, nodes: [Node]) -> List<Text> {
   var at = nodes.size
   var steps: List<Text> = [states.key_at(at).describe(model.variables)]

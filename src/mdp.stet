@@ -173,6 +173,13 @@ pub fn Mdp.cannot_reach(self, is_target: [Bool], strategy: [Size?] = []) -> List
   is_clear
 }
 
+// The first node from which no choices and no luck lead to an end.
+pub fn Mdp.first_endless(self) -> Size? {
+  claim (result is none) == can_always_end(@nodes)
+
+  @cannot_reach(@nodes.map(node => node.choices.is_empty())).find(true)
+}
+
 // Flags the nodes from which some driver is sure never to reach a target.
 pub fn Mdp.can_avoid(self, is_target: [Bool]) -> List<Bool> {
   claim is_largest_haven(result, @nodes, is_target)

@@ -2,7 +2,7 @@
 // planner's text, and turned into a plain graph without the parser or the explorer.
 import random { Rng }
 import ./mdp { Choice, Node, Outcome }
-import ./samples { arrived, stranded }
+import ./samples { arrived, steps_from, stranded }
 
 pub const places: List<Text> = ["yard", "ridge", "ford", "home"]
 pub const weathers: List<Text> = ["mild", "cold"]
@@ -29,8 +29,17 @@ pub data Network {
   policies: List<List<Rule>>,
 }
 
-// `drive` is always open and never forbidden, so there are no dead ends.
+// Every trip in it has a way to end, so it gets a report.
 pub fn random_network(edit rng: Rng) -> Network {
+  loop {
+    network = any_network(edit rng)
+    endless = List.filled_by(policy_names.size, policy => network.endless_states(policy))
+    if endless.all(states => states.is_empty()) { return network }
+  }
+}
+
+// `drive` is always open and never forbidden, so there are no dead ends.
+fn any_network(edit rng: Rng) -> Network {
   low = rng.between(-2, 2)
   var columns: List<Text> = ["battery", "at", "weather"], moves = List<Move>()
   rng.shuffle(edit columns)
@@ -52,7 +61,7 @@ pub fn random_network(edit rng: Rng) -> Network {
 
 // Many of its moves use no energy and don't lead home, so a truck may be left with no way to end.
 pub fn idling_network(edit rng: Rng) -> Network {
-  var network = random_network(edit rng)
+  var network = any_network(edit rng)
   for edit move in network.moves {
     if rng.below(4) >= if move.action == 0 { 3 } else { 2 } { continue }
     for edit turn in move.turns {
@@ -127,7 +136,7 @@ pub fn Network.spots(self) -> List<Spot> {
 }
 
 // As a step of a trip shows it.
-pub fn Network.describe(self, spot: Spot) -> Text {
+fn Network.describe(self, spot: Spot) -> Text {
   settings = @columns.map(column => match column {
     "battery" => "battery = {spot.level}"
     "at" => "at = {places[spot.place]}"
@@ -146,6 +155,18 @@ pub fn Network.node_of(self, spot: Spot) -> Int {
 // position in `action_names`.
 pub fn Network.nodes(self, policy: Int) -> List<Node> {
   @spots().map(spot => @node(spot, @policies[policy])) + [stranded()]
+}
+
+// The states that a trip can come to and never end from, each with the fewest steps to it.
+pub fn Network.endless_states(self, policy: Int) -> Map<Text, Int> {
+  nodes = @nodes(policy)
+  var endless = Map<Text, Int>()
+  for at, steps in steps_from(nodes, @node_of(@start)) {
+    if steps_from(nodes, at).any((later, _) => nodes[later].choices.is_empty()) { continue }
+    endless[@describe(@spots()[at])] = steps
+  }
+
+  endless
 }
 
 fn Network.node(self, spot: Spot, rules: [Rule]) -> Node {
