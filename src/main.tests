@@ -300,3 +300,37 @@ test "a model that doesn't say where a trip arrives may go on forever" with scen
     expect run_command("-", input: input) == CommandResult { exit_code: 0, stdout: expected }
   })
 }
+
+test "a model with too many states is refused, and the variable to blame is named" with scenarios {
+  input = """
+    battery: 0..100 = 100
+    var minutes: 0..1000000000 = 0
+    var at: 0..1 = 0
+    action wait when minutes < 1000000000 \{ 1: minutes = minutes + 1 }
+    action drive \{ 1: use 50, at = 1 }
+    arrived when at == 1
+    """
+  expected = """
+    -: the model has more than 1,000 states on the road, in all its sections together
+    `minutes` had taken the most different values. Make it coarser, or raise the limit with --max-states.
+
+    """
+  with_tool(() => {
+    expect run_command("- --max-states 1000", input: input)
+      == CommandResult { exit_code: 2, stderr: expected }
+  })
+}
+
+test "the limit is on the states of all the sections together" with scenarios {
+  with_tool(() => {
+    usual = run_command("one-stop.truck --brief")
+    expect usual.exit_code == 1 and usual.stdout.count("States on the road: 9\n") == 2
+    limit = each(18, Int.max_value())
+    expect run_command("one-stop.truck --brief --max-states {limit}") == usual
+
+    refused = run_command("one-stop.truck --brief --max-states 17")
+    expect refused.exit_code == 2 and refused.stdout == ""
+    expect refused.stderr.contains("more than 17 states")
+      and refused.stderr.contains("--max-states")
+  })
+}
