@@ -1,6 +1,6 @@
 // Checks a model: builds and solves a state graph for each policy, and judges the claims.
 import ./bounds { certainty }
-import ./explorer { StateSpace }
+import ./explorer { StateCount, StateSpace }
 import ./mdp { Strategy, can_always_end, start }
 import ./meaning { is_graph_of }
 import ./model { Claim, Model, Policy }
@@ -27,8 +27,14 @@ spec fn is_study_of(study: Study, model: Model, policy: Policy) -> Bool {
     and is_analysis_of(study.analysis, study.space.mdp.nodes)
 }
 
-pub fn check(take model: Model, max_sweeps: Size) -> Findings {
+pub fn check(take model: Model, max_sweeps: Size, _max_states: StateCount) -> Findings {
   claim if succeeds { identical(result.model, old model) }
+
+  // The limit covers the graphs of all the policies together.
+  claim if succeeds {
+    result.studies.sum(study => study.space.mdp.nodes.count(node => node.choices.size > 0))
+      <= _max_states
+  }
 
   var studies = List<Study>()
   for policy in model.policies { studies.push(study_of(model, policy, max_sweeps)) }

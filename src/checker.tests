@@ -5,6 +5,7 @@ import ./mistake { Mistake }
 import ./networks { idling_network, policy_names }
 
 const capacity = 9
+const plenty = 100_000
 
 type Energy = Int where 0 <= it <= capacity
 type Tenths = Int where 0 <= it <= 10
@@ -60,15 +61,15 @@ test "a route's chances and verdict match a plain calculation" (
   limit: Tenths,
 ) {
   text = model_text(route, level) + "claim \"a\": stranded <= {limit}/10"
-  findings = check(declarations.parse(text), 1)
+  findings = check(declarations.parse(text), 1, plenty)
   (best, worst) = plain_risks(route)[level]
   expect findings.studies[0].analysis.best.risk == Bounds.exactly(best)
   expect findings.studies[0].analysis.worst.risk == Bounds.exactly(worst)
   expect findings.overall() == if worst <= certainty / 10 * limit { :passed } else { :failed }
 }
 
-fn refusal_of(text: Str) -> Mistake? {
-  _ = check(declarations.parse(text), 0) catch mistake { return mistake }
+fn refusal_of(text: Str, max_states: StateCount = plenty) -> Mistake? {
+  _ = check(declarations.parse(text), 0, max_states) catch mistake { return mistake }
   none
 }
 
@@ -95,4 +96,32 @@ test "a model is refused just if a trip may have no way to end, and a shortest o
 
   // Some models were accepted, and some were refused for each section.
   expect blame_counts.size == policy_names.size + 1 and blame_counts.all((_, count) => count >= 5)
+}
+
+// Each step moves it on by its stride, and it starts again after this many values.
+data Dial { value_count: Tenths, stride: Tenths }
+
+test "the variable that's blamed has taken the most values, and is the first of any that tie" (
+  dials: [Dial; 3],
+  limit: Tenths,
+) {
+  var text = "", effects = "use 0"
+  for at, Dial { value_count, stride } in dials {
+    text += "var dial_{at}: 0..999 = 0\n"
+    last = value_count * (stride + 1)
+    effects += ", dial_{at} = if dial_{at} == {last} then 0 else dial_{at} + {stride + 1}"
+  }
+
+  // The battery has one value, and the dials are all back at 0 after `state_count` steps.
+  text += "battery: 0..9999 = 1 action turn \{ 1: {effects} }"
+  var state_count = 1
+  while dials.any(dial => state_count % (dial.value_count + 1) != 0) { state_count += 1 }
+
+  refusal = refusal_of(text, limit)
+  expect (refusal is none) == (state_count <= limit)
+  if refusal is some(Mistake { message, .. }) {
+    counts = dials.map(dial => min(dial.value_count + 1, limit + 1))
+    blamed = counts.find_where(count => count == counts.max()) else panic("one has the most")
+    expect message.contains("`dial_{blamed}`")
+  }
 }

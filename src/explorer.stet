@@ -11,6 +11,8 @@ import ./state { State, fits, is_in_range }
 
 const max_steps_shown = 20
 
+pub type StateCount = Int where it >= 0
+
 // Each state has the position of its node.
 pub data StateSpace { states: Set<State>, mdp: Mdp }
 

@@ -3,6 +3,7 @@ import cli
 import io
 import ./checker
 import ./declarations
+import ./explorer { StateCount }
 import ./mistake { Mistake }
 import ./report
 import ./verdict { Verdict }
@@ -13,9 +14,10 @@ const lost_output = 4
 // Finds the best and worst chance that a truck runs out of energy, and judges a model's claims.
 // Exits with 0 if they all pass, 1 if one fails, 3 if one is undecided, and 2 for a bad model.
 data Options {
-  model: cli.FileOrDash,       // the model's file, or - for standard input
-  brief: Bool,                 // leave out the decisions
-  max_sweeps: Size = 100_000,  // tighten the bounds on each loop of states at most N times
+  model: cli.FileOrDash,               // the model's file, or - for standard input
+  brief: Bool,                         // leave out the decisions
+  max_sweeps: Size = 100_000,          // tighten the bounds on each loop of states at most N times
+  max_states: StateCount = 3_000_000,  // refuse a model with more than N states on the road
 }
 
 Options is cli.Cli { model as "MODEL" }
@@ -36,6 +38,7 @@ fn main() -> u8 {
   findings = checker.check(
     declarations.parse(read_text(options.model)),
     options.max_sweeps,
+    options.max_states,
   ) catch e {
     return match e {
       io.Error(problem) => io.report(bad_input, "stranded: {problem}")

@@ -11,8 +11,8 @@ import ./oracle { Chances, extreme_chances }
 const plenty = 100_000
 const million = 1_000_000
 
-fn findings_on(take text: Text, max_sweeps: Size) -> Findings {
-  checker.check(declarations.parse(text), max_sweeps)
+fn findings_on(take text: Text, max_sweeps: Size, max_states: Size = plenty) -> Findings {
+  checker.check(declarations.parse(text), max_sweeps, max_states)
 }
 
 // Reads the percentages in a line, such as "12.5%" or "1% to 2%".
@@ -203,5 +203,24 @@ test "the counts of certain and avoidable states agree with the exact chances" {
     for line in lines[1..5] {
       expect line.words().first() == "{phrases.count(phrase => line.contains(phrase))}"
     }
+  }
+}
+
+test "a limit on states refuses just the models that pass it, and changes no report" {
+  set_time_limit(120s)
+  for seed in 0..60 {
+    var rng = random.new(u64(seed))
+    network = random_network(edit rng)
+    text = network.text() + `claim "a" under careful: safe >= 50%`
+    from = network.node_of(network.start)
+    total = List
+      .filled_by(policy_names.size, policy => on_the_road(network.nodes(policy), from))
+      .sum(section => section.size)
+    usual = render(findings_on(text, 10), false)
+    for limit in [total, total + 1 + rng.below(20)] {
+      expect render(findings_on(text, 10, limit), false) == usual
+    }
+
+    for limit in [0, rng.below(total), total - 1] { expect findings_on(text, 10, limit) fails _ }
   }
 }

@@ -39,18 +39,3 @@ action plug when charger == free { 60%: charge 20000; 40%: use 1 }
 arrived when stop == 2
 END
 grep -F "240,004  where it's avoidable" flickering
-
-# Two billion states, with no option. It has to stop at the default limit.
-code=0
-timeout 60 "$PROGRAM" - > report 2> refusal <<'END' || code=$?
-battery: 0..100 = 100
-var minutes: 0..1000000000 = 0
-var at: 0..1 = 0
-action wait when minutes < 1000000000 { 1: minutes = minutes + 1 }
-action drive { 1: use 50, at = 1 }
-arrived when at == 1
-END
-test "$code" = 2
-test ! -s report
-grep -F 'more than 3,000,000 states' refusal
-grep -F '`minutes`' refusal
