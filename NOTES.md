@@ -9,9 +9,6 @@
   units, and `use ceil(2 * 10%)` as 1, since they look like a tenth of a small amount. Either can
   make an unsafe claim pass. Requiring `of` would close that, but models that say `20% * 400` would
   have to change.
-- **Should there be a limit on the number of states?** There's none, so a counter with a huge range
-  is explored until memory runs out, at about 1 GB for each million states. The alternative is to
-  refuse a model beyond some size, with an option to raise it.
 
 ## Rules that must always hold
 1. The probabilities of an action's outcomes add up to exactly one, or my model is refused.
@@ -24,6 +21,8 @@
 6. A driver who follows the decisions shown for a case runs the risk shown for that case.
 7. If my model says where a trip arrives and I get a report, then from every state that a trip can
    come to, under each policy, the trip can still end.
+8. A report always covers the whole model. The limit on states can refuse a model, but never changes
+   a chance or a verdict.
 
 ## Other rules
 - A battery at the bottom of its range hasn't stranded the truck. Only needing more does.
@@ -36,6 +35,11 @@
   Otherwise it's the first policy that leads to one, whether or not a claim names it.
 - A driver who could move on but waits forever is safe, and so is an endless trip in a model with no
   `arrived` line. The report warns when the best case leaves a trip unfinished.
+- A model is refused as soon as it's found to have more states on the road than `--max-states`, before
+  any section is solved. One that also has a mistake may get either refusal. The limit has to fit in
+  64 bits, like any other number.
+- That refusal names the variable with the most different values among the states that the current
+  section had found, counting those where the trip is over. On a tie, it's the one declared first.
 - Actions may share a name, and `forbid` then covers them all, but two can't be open at once.
 - Probabilities that depend on the state are checked in each state where a trip finds their action
   open. Fixed ones are always checked. An outcome whose probability is 0 never happens.

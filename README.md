@@ -13,6 +13,11 @@ and `-` reads the model from standard input. The exit code is 0 if every claim p
 fails, and otherwise 3 if any is undecided. It's 2 for a wrong model or command line, and 4 if the
 report couldn't be written. A closed pipe, as with `| head`, ends the command with the usual 141.
 
+`--max-states N` limits the "States on the road" of all the report's sections added together, and is
+3,000,000 by default. A larger model gets exit code 2 and no report, and the message names the
+variable that had taken the most different values. States where the trip is over don't count, though
+they take memory too.
+
 ## A model
 
 ```
@@ -128,6 +133,10 @@ Proved:
 - **A way to end.** If a model has an `arrived` line and gets a report, then from every state that a
   trip can come to, under each policy, some decisions and some luck lead to arrival or stranding.
   Which policy a refusal blames, and that its trip is a shortest one, is only tested.
+- **The limit on states.** A model that gets a report has at most `--max-states` states on the road,
+  and its graphs are whole, whatever the limit. That no smaller model is refused, that the report is
+  the same under any limit that it fits, and how soon a refusal comes and which variable it names,
+  are only tested.
 - **Arithmetic.** Sums, products, quotients and comparisons of fractions are exact, and so are
   `floor` and `ceil`. Working out a whole expression, and so a condition, a probability or an amount,
   is only tested, on random ones.

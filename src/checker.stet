@@ -1,7 +1,7 @@
 // Checks a model: builds and solves a state graph for each policy, and judges the claims.
 import ./bounds { certainty }
 import ./explorer { StateCount, StateSpace }
-import ./mdp { Strategy, can_always_end, start }
+import ./mdp { Strategy, can_always_end, count_on_the_road, start }
 import ./meaning { is_graph_of }
 import ./model { Claim, Model, Policy }
 import ./solver { Analysis, is_analysis_of }
@@ -27,27 +27,43 @@ spec fn is_study_of(study: Study, model: Model, policy: Policy) -> Bool {
     and is_analysis_of(study.analysis, study.space.mdp.nodes)
 }
 
-pub fn check(take model: Model, max_sweeps: Size, _max_states: StateCount) -> Findings {
+spec fn total_on_the_road(spaces: [StateSpace]) -> Int {
+  spaces.sum(space => space.mdp.nodes.count(node => node.choices.size > 0))
+}
+
+pub fn check(take model: Model, max_sweeps: Size, max_states: StateCount) -> Findings {
   claim if succeeds { identical(result.model, old model) }
 
   // The limit covers the graphs of all the policies together.
   claim if succeeds {
-    result.studies.sum(study => study.space.mdp.nodes.count(node => node.choices.size > 0))
-      <= _max_states
+    total_on_the_road(result.studies.map(study => study.space)) <= max_states
   }
 
+  // Solving can be slow, so it waits until no policy's graph can be refused.
+  var spaces = List<StateSpace>(), state_count = 0
+  for done, policy in model.policies {
+    invariant spaces.size == done and every index, space in spaces {
+      is_graph_of(space.mdp.nodes, space.states, model, model.policies[index])
+    }
+
+    invariant state_count == total_on_the_road(spaces)
+
+    space = explorer.explore(model, policy, max_states, state_count)
+    state_count += count_on_the_road(space.mdp.nodes)
+    spaces.push(space)
+  }
+
+  spec explored = spaces
   var studies = List<Study>()
-  for policy in model.policies { studies.push(study_of(model, policy, max_sweeps)) }
+  for index, space in take spaces {
+    invariant identical(studies.map(study => study.space), explored[..index])
+    invariant every at, study in studies { is_study_of(study, model, model.policies[at]) }
+
+    analysis = solver.analyze(space.mdp, max_sweeps)
+    studies.push(Study { policy: model.policies[index], space, analysis })
+  }
+
   Findings { model, studies }
-}
-
-fn study_of(model: Model, policy: Policy, max_sweeps: Size) -> Study {
-  claim if succeeds { is_study_of(result, model, policy) }
-  claim if succeeds and model.arrived_when.size > 0 { can_always_end(result.space.mdp.nodes) }
-
-  space = explorer.explore(model, policy)
-  analysis = solver.analyze(space.mdp, max_sweeps)
-  Study { policy, space, analysis }
 }
 
 pub fn Findings.verdict_on(self, asked: Claim) -> Verdict {

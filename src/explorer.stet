@@ -1,6 +1,6 @@
 // Builds the graph of all the states that a trip can come to.
 import ./fraction { Whole }
-import ./mdp { Choice, Mdp, Node, Outcome, can_always_end, start }
+import ./mdp { Choice, Mdp, Node, Outcome, can_always_end, count_on_the_road, start }
 import ./meaning {
   are_allowed, follow, has_odds_of, has_right_targets, has_shares, is_graph_of, is_node_for,
   possible_branches,
@@ -16,8 +16,16 @@ pub type StateCount = Int where it >= 0
 // Each state has the position of its node.
 pub data StateSpace { states: Set<State>, mdp: Mdp }
 
-// The search is breadth first, so a mistake comes with a shortest trip that meets it.
-pub fn explore(model: Model, policy: Policy) -> StateSpace {
+// The search is breadth first, so a mistake comes with a shortest trip that meets it. The
+// `earlier_count` states on the road under other policies count toward `max_states` too.
+pub fn explore(
+  model: Model,
+  policy: Policy,
+  max_states: StateCount,
+  earlier_count: StateCount,
+) -> StateSpace {
+  require earlier_count <= max_states
+
   // In every state, the battery and each other variable are within their declared ranges.
   claim if succeeds { all_in_range(result.states, model.variables) }
 
@@ -25,14 +33,28 @@ pub fn explore(model: Model, policy: Policy) -> StateSpace {
   // probabilities and effects.
   claim if succeeds { is_graph_of(result.mdp.nodes, result.states, model, policy) }
   claim if succeeds and model.arrived_when.size > 0 { can_always_end(result.mdp.nodes) }
+  claim if succeeds {
+    earlier_count + count_on_the_road(result.mdp.nodes) <= max_states
+  }
 
-  var states = Set<State>(), nodes = List<Node>()
+  var states = Set<State>()
+  var nodes = List<Node>()
+  var tally = Tally { room: max_states - earlier_count }
   states.put(State.initial(model.variables))
   while nodes.size < states.size {
     invariant nodes.size <= states.size
     invariant every at, node in nodes { is_node_for(node, states.key_at(at), model, policy) }
     invariant every at, node in nodes {
       has_right_targets(node.choices, states.key_at(at), model, states)
+    }
+
+    invariant nodes.map(node => node.choices.size > 0) == road_flags(model, states, nodes.size)
+    invariant is_tally_of(tally, model, states) and tally.room == max_states - earlier_count
+    invariant nodes.size < states.size or is_up_to_date(tally, states)
+
+    // A state counts as soon as it's found, since far more may be waiting than have nodes.
+    if not tally.catch_up(model, states) {
+      fail too_large(model.variables, states, tally.seen, max_states)
     }
 
     state = copy states.key_at(nodes.size)
@@ -56,6 +78,64 @@ pub fn explore(model: Model, policy: Policy) -> StateSpace {
   StateSpace { states, mdp }
 }
 
+// Of the first `seen` states, `on_the_road` are on the road, and there's room for `room`.
+data Tally { room: StateCount, seen: Size = 0, on_the_road: Size = 0 }
+
+// Counts the new states, and returns false at the first that there's no room for. None needs
+// looking at while there's room for them all.
+fn Tally.catch_up(edit self, model: Model, states: Set<State>) -> Bool {
+  claim @room == old @room
+  claim if result and is_tally_of(old self, model, states) {
+    is_tally_of(self, model, states) and is_up_to_date(self, states)
+  }
+
+  while states.size > @room and @seen < states.size {
+    invariant if is_tally_of(old self, model, states) { is_tally_of(self, model, states) }
+
+    if is_on_the_road(model, states.key_at(@seen)) { @on_the_road += 1 }
+    @seen += 1
+    if @on_the_road > @room { return false }
+  }
+
+  true
+}
+
+spec fn is_tally_of(tally: Tally, model: Model, states: Set<State>) -> Bool {
+  tally.seen <= states.size
+    and tally.on_the_road == road_flags(model, states, tally.seen).count(flag => flag)
+    and tally.on_the_road <= tally.room
+}
+
+spec fn is_up_to_date(tally: Tally, states: Set<State>) -> Bool {
+  states.size <= tally.room or tally.seen == states.size
+}
+
+// For each of the first `count` states, whether it's on the road.
+spec fn road_flags(model: Model, states: Set<State>, count: Int) -> [Bool] {
+  states.keys().first_items(max(count, 0)).map(state => is_on_the_road(model, state))
+}
+
+// Names the variable that has the most different values in the first `seen` states.
+fn too_large(variables: [Variable], states: Set<State>, seen: Size, limit: StateCount) -> Mistake {
+  value_counts = List.filled_by(variables.size, slot => {
+    var taken = Set<Whole>()
+    for at in 0..seen {
+      if states.key_at(at) is :running(values) { taken.add(values[slot]) }
+    }
+
+    taken.size
+  })
+
+  slot = value_counts.find_max_by(count => count) else panic("every model has a battery")
+  Mistake {
+    message: """
+      the model has more than {limit.with_commas()} states on the road, in all its sections together
+      `{variables[slot].name}` had taken the most different values, so try making it coarser.
+      --max-states raises the limit.
+      """,
+  }
+}
+
 fn culprit(policy: Policy) -> Text {
   if policy.name is some(name) { "policy `{name}`" } else { "the model" }
 }
@@ -77,11 +157,11 @@ fn expand(model: Model, policy: Policy, state: State, edit states: Set<State>) -
 
   claim if succeeds { is_node_for(result, state, model, policy) }
   claim if succeeds { has_right_targets(result.choices, state, model, states) }
+  claim if succeeds { (result.choices.size > 0) == is_on_the_road(model, state) }
   claim extends(states, old states)
 
   :running(values) = state else return Node { is_stranded: true }
-  if any_holds(model.stranded_when, values) { return Node { is_stranded: true } }
-  if any_holds(model.arrived_when, values) { return Node {} }
+  if ending(model, values) is some(node) { return node }
 
   var choices = List<Choice>()
   allowed = allowed_actions(model, policy, values)
@@ -97,6 +177,18 @@ fn expand(model: Model, policy: Policy, state: State, edit states: Set<State>) -
   }
 
   Node { choices }
+}
+
+// The node for a state in which the model says that the trip is over.
+fn ending(model: Model, values: [Whole]) -> Node? {
+  if any_holds(model.stranded_when, values) { return Node { is_stranded: true } }
+  if any_holds(model.arrived_when, values) { Node {} } else { none }
+}
+
+// A mistake is left for `expand` to meet in its turn, with the trip that comes to it.
+fn is_on_the_road(model: Model, state: State) -> Bool {
+  :running(values) = state else return false
+  (ending(model, values) is none) catch _ { false }
 }
 
 // The positions of the actions that the driver can choose from.

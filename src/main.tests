@@ -312,7 +312,8 @@ test "a model with too many states is refused, and the variable to blame is name
     """
   expected = """
     -: the model has more than 1,000 states on the road, in all its sections together
-    `minutes` had taken the most different values. Make it coarser, or raise the limit with --max-states.
+    `minutes` had taken the most different values, so try making it coarser.
+    --max-states raises the limit.
 
     """
   with_tool(() => {

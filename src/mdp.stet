@@ -100,7 +100,11 @@ pub spec fn is_largest_haven(haven: [Bool], nodes: [Node], is_target: [Bool]) ->
 
 pub fn Node.has_arrived(self) -> Bool { @choices.is_empty() and not @is_stranded }
 
+pub fn count_on_the_road(nodes: [Node]) -> Size { nodes.count(node => not node.choices.is_empty()) }
+
 pub fn Mdp.new(take nodes: List<Node>) -> Mdp {
+  claim result.nodes == old nodes
+
   var sources = List.filled(nodes.size, List<ChoiceId>())
   for at, node in nodes {
     invariant sources.size == nodes.size and are_sources(sources, nodes)
