@@ -335,3 +335,35 @@ test "the limit is on the states of all the sections together" with scenarios {
       and refused.stderr.contains("--max-states")
   })
 }
+
+test "`nothing` can stand beside other effects" with scenarios {
+  input = """
+    battery: 0..100 = 50
+    var at: 0..1 = 0
+    action drive \{ 75%: use 40, nothing, at = 1; 25%: nothing, use 60, at = 1, nothing }
+    arrived when at == 1
+    claim "Mostly": safe >= 75%
+    """
+  expected = """
+    Drivers who choose freely
+      States on the road: 1
+        0  where stranding is certain, whatever the driver does
+        1  where it isn't certain, but no driver can rule it out
+        0  where it's avoidable, by the right decisions
+        0  where it can't happen
+      Best case: 25% chance of being stranded
+        No decision makes a difference.
+      Worst case: 25% chance of being stranded
+        No decision makes a difference.
+
+    Claims: 1 passed, 0 failed, 0 undecided
+      PASS: Mostly
+        claimed     stranded <= 25%, for drivers who choose freely
+        worst case  25%, which meets the threshold
+        best case   25%, which meets the threshold
+
+    """
+  with_tool(() => {
+    expect run_command("-", input: input) == CommandResult { exit_code: 0, stdout: expected }
+  })
+}
