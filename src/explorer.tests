@@ -72,3 +72,34 @@ test "only the end of a long trip is shown" {
   expect lines.size == max_steps_shown + 3 and lines[2] == "  ..."
   expect lines.last() == "  battery = 5, n = 99"
 }
+
+table Written | text: Str {
+  using       | "use 2"
+  charging    | "charge 3"
+  setting     | "n = 1 - n"
+  nothing     | "nothing"
+}
+
+test "an outcome can list any effects in any order, and each does its part" (
+  first: Written,
+  rest: List<Written>,
+) {
+  var level = 5, n = 0
+  effects = [first] + rest
+  for effect in effects {
+    if level < 2 { break }
+    match effect {
+      :using => level -= 2
+      :charging => level = min(level + 3, 9)
+      :setting => n = 1 - n
+      :nothing => {}
+    }
+  }
+
+  listed = effects.map(effect => effect.text).join(", ")
+  reached = if level < 2 { "out of energy" } else { "battery = {level}, n = {n}, done = 1" }
+  for outcome in ["{listed}, done = 1", "done = 1, {listed}"] {
+    lines = "var n: 0..1 = 0 var done: 0..1 = 0 arrived when done == 1 action go \{ 1: {outcome} }"
+    expect states_of(lines) == "battery = 5, n = 0, done = 0; {reached}"
+  }
+}
