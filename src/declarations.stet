@@ -141,11 +141,11 @@ fn read_action(edit parser: Parser, model: Model) -> Action {
 fn read_branch(edit parser: Parser, model: Model) -> Branch {
   probability = parser.expression().number()
   parser.tokens.demand(":")
-  if parser.tokens.eat("nothing") { return Branch { probability, effects: [] } }
-
-  var effects: List<Effect> = [read_effect(edit parser, model)]
-  while parser.tokens.eat(",") { effects.push(read_effect(edit parser, model)) }
-  Branch { probability, effects }
+  var effects = List<Effect>()
+  loop {
+    if not parser.tokens.eat("nothing") { effects.push(read_effect(edit parser, model)) }
+    if not parser.tokens.eat(",") { return Branch { probability, effects } }
+  }
 }
 
 fn read_effect(edit parser: Parser, model: Model) -> Effect {
