@@ -1,21 +1,14 @@
 # Notes
 
 ## Open questions
-- **Which bounds have to straddle a threshold for a claim to be undecided?** We take them to be the
-  lower and upper bounds of the worst case. So a claim that a careful driver meets and a careless one
-  breaks fails, and the report says that the best case would meet it.
-- **Should a percentage have to say what it's of, as in `20% of 400`?** Today it's just a number, and
-  the rules below refuse only its plainer misuses. `battery < 100 + 2 * 10%` is accepted as 100.2
-  units, and `use ceil(2 * 10%)` as 1, since they look like a tenth of a small amount. Either can
-  make an unsafe claim pass. Requiring `of` would close that, but models that say `20% * 400` would
-  have to change.
+None.
 
 ## Rules that must always hold
 1. The probabilities of an action's outcomes add up to exactly one, or my model is refused.
 2. A battery level is always a whole number within the range that I declared.
 3. The true best and worst chances lie within the bounds that I'm shown.
-4. A claim passes only if its worst-case bound meets the threshold. If the bounds straddle the
-   threshold, it's undecided.
+4. A claim passes only if its worst-case bound meets the threshold. If the worst case's own two
+   bounds straddle the threshold, it's undecided.
 5. If I'm told that stranding is certain, no driver can escape it. If I'm told that it's avoidable,
    some driver is never stranded.
 6. A driver who follows the decisions shown for a case runs the risk shown for that case.
@@ -44,6 +37,8 @@
 - Probabilities that depend on the state are checked in each state where a trip finds their action
   open. Fixed ones are always checked. An outcome whose probability is 0 never happens.
 - An amount of energy has to be whole, and can't be negative.
+- A percentage is just a number, and there's no `of`. Only the next two rules refuse its misuse, so
+  `battery < 100 + 2 * 10%` and `use ceil(2 * 10%)` are accepted.
 - A bare percentage can't be an effect's value, or a variable's start or limit, or be compared with a
   level, since `battery < 20%` wouldn't mean a fifth of the battery. That holds through names and
   arithmetic, as in `battery - 1 < low`. A share, such as `battery / 400`, can be compared with one.
@@ -56,6 +51,8 @@
   that this driver can have there. If actions tie, or the bounds can't tell them apart, one of them
   is shown. But the worst case never passes up a risk for none, nor the best case a hope for none.
 - Where a driver can be sure to arrive, the best case's driver does, and doesn't wait forever.
+- A claim that a careful driver meets and a careless one breaks fails, and isn't undecided. The report
+  says that the best case would meet it.
 - Bounds have 18 decimal places. So a worst case that's on its threshold, or too near to tell apart,
   is undecided unless its bounds come out exact. They're shown to six significant digits, or more if
   a verdict needs them.

@@ -84,7 +84,12 @@ Effects happen from left to right, and each sees the changes before it. Numbers 
 may have Chinese names and full-width punctuation. `#` starts a comment, and `;` may end an outcome
 or a `forbid`. A percentage is just a number, so `battery < 20%` is refused. Write
 `battery < 20% * 280`, or `battery / 280 < 20%`. `battery < 2 * 10%` is refused too, so write `0.1`
-for `10%` if you do mean a part of one unit. Not every such slip is caught, as NOTES.md explains.
+for `10%` if you do mean a part of one unit.
+
+Those refusals catch only the plainer slips. A percentage that's scaled and then added to a level, or
+rounded, looks like a share of a small amount. So `battery < 100 + 2 * 10%` is accepted, and means
+100.2 units, not 100 plus a fifth of the battery. Likewise `use ceil(2 * 10%)` uses 1 unit. Either
+can make an unsafe claim pass, so multiply each percentage by what it's of.
 
 ## The report
 
