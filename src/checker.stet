@@ -63,6 +63,8 @@ pub fn check(take model: Model, max_sweeps: Size, max_states: StateCount) -> Fin
     studies.push(Study { policy: model.policies[index], space, analysis })
   }
 
+  // Solving leaves the graphs as they were counted.
+  prove total_on_the_road(studies.map(study => study.space)) == total_on_the_road(explored)
   Findings { model, studies }
 }
 

@@ -107,8 +107,6 @@ pub fn Mdp.new(take nodes: List<Node>) -> Mdp {
 
   var sources = List.filled(nodes.size, List<ChoiceId>())
   for at, node in nodes {
-    invariant sources.size == nodes.size and are_sources(sources, nodes)
-
     // Each choice so far is listed at every node that it may lead to.
     invariant every done in 0..at { lists_choices(sources, done, nodes[done].choices) }
 
