@@ -16,6 +16,11 @@ None.
    come to, under each policy, the trip can still end.
 8. A report always covers the whole model. The limit on states can refuse a model, but never changes
    a chance or a verdict.
+9. A deadline claim passes only if every driver under its policy, even one who watches the clock, has
+   at least the claimed chance of being on time.
+10. The true best and worst chances of being on time lie within the bounds that I'm shown, and so does
+    the chance of a driver who follows that case's decisions.
+11. `spend` never changes a section or a verdict on stranding.
 
 ## Other rules
 - A battery at the bottom of its range hasn't stranded the truck. Only needing more does.
@@ -33,15 +38,22 @@ None.
   64 bits, like any other number.
 - That refusal names the variable with the most different values among the states that the current
   section had found, counting those where the trip is over. On a tie, it's the one declared first.
+  In a deadline's section, `elapsed` is a variable that's declared last. A truck that has run out of
+  energy, or is past the deadline, has no values to count.
 - Actions may share a name, and `forbid` then covers them all, but two can't be open at once.
 - Probabilities that depend on the state are checked in each state where a trip finds their action
   open. Fixed ones are always checked. An outcome whose probability is 0 never happens.
-- An amount of energy has to be whole, and can't be negative.
+- An amount of energy or time has to be whole, and can't be negative. That's checked wherever a trip
+  comes to the effect, however late, and even if no claim has a deadline.
+- An effect that starts with `spend =` sets a variable of that name. A variable named `elapsed` has
+  nothing to do with time, and in a deadline's table it's the first of the two columns of that name.
+- A deadline that ends in an `if` needs parentheses, as the left side of any comparison does.
 - A percentage is just a number, and there's no `of`. Only the next two rules refuse its misuse, so
   `battery < 100 + 2 * 10%` and `use ceil(2 * 10%)` are accepted.
-- A bare percentage can't be an effect's value, or a variable's start or limit, or be compared with a
-  level, since `battery < 20%` wouldn't mean a fifth of the battery. That holds through names and
-  arithmetic, as in `battery - 1 < low`. A share, such as `battery / 400`, can be compared with one.
+- A bare percentage can't be an effect's value, a deadline, or a variable's start or limit, or be
+  compared with a level, since `battery < 20%` wouldn't mean a fifth of the battery. That holds through
+  names and arithmetic, as in `battery - 1 < low`. A share, such as `battery / 400`, can be compared
+  with one.
 - A comparison is also refused by its sizes, as `battery < 2 * 10%` and `battery * 0.9 < 20%` are on
   a battery of 400. That's when the side with the percentage comes to less than 1, and to less than
   1% of what a whole battery adds to the other side, unless that side is a share. It's judged with
@@ -50,7 +62,10 @@ None.
   action and stranding is neither certain nor impossible. A row's battery range covers only the levels
   that this driver can have there. If actions tie, or the bounds can't tell them apart, one of them
   is shown. But the worst case never passes up a risk for none, nor the best case a hope for none.
-- Where a driver can be sure to arrive, the best case's driver does, and doesn't wait forever.
+- A deadline's section lists decisions in the same way, where being on time is neither sure for every
+  driver nor impossible for all.
+- In a section on stranding, where a driver can be sure to arrive, the best case's driver does, and
+  doesn't wait forever.
 - A claim that a careful driver meets and a careless one breaks fails, and isn't undecided. The report
   says that the best case would meet it.
 - Bounds have 18 decimal places. So a worst case that's on its threshold, or too near to tell apart,
