@@ -151,11 +151,10 @@ fn read_branch(edit parser: Parser, model: Model) -> Branch {
 fn read_effect(edit parser: Parser, model: Model) -> Effect {
   position = parser.tokens.position()
   (change, name) = read_change(edit parser)
-  slot = model.slot_of(name)
-    else fail position.mistake("`{name}` isn't a variable that's declared above this line")
+  slot = name.map(text => find_variable(model, Name { text, position }))
   term = parser.expression()
   term.refuse_percentage()
-  amount = if parser.names[name].value is :label(owner, _) {
+  amount = if name is some(text) and parser.names[text].value is :label(owner, _) {
     term.label(owner)
   } else {
     term.number()
@@ -164,12 +163,21 @@ fn read_effect(edit parser: Parser, model: Model) -> Effect {
   Effect { slot, change, amount, position }
 }
 
-// Reads an effect as far as its amount, and also returns the name of the variable that it changes.
-fn read_change(edit parser: Parser) -> (Change, Text) {
+fn find_variable(model: Model, name: Name) -> Size {
+  model.slot_of(name.text) else fail name.position.mistake(
+    "`{name.text}` isn't a variable that's declared above this line"
+  )
+}
+
+// Reads an effect as far as its amount, and also returns the name of any variable that it changes.
+fn read_change(edit parser: Parser) -> (Change, Text?) {
   if parser.tokens.eat("use") { return (:use, battery_name) }
   if parser.tokens.eat("charge") { return (:charge, battery_name) }
 
-  name = parser.tokens.demand_name("`use`, `charge`, `nothing` or a variable")
+  name = parser.tokens.demand_name("`use`, `charge`, `spend`, `nothing` or a variable")
+
+  // `spend` isn't a keyword, so a variable may have that name.
+  if name == "spend" and parser.tokens.peek().text != "=" { return (:spend, none) }
   parser.tokens.demand("=")
   (:assign, name)
 }

@@ -53,6 +53,14 @@ test "an effect changes a variable, by a value of its kind" {
   expect mistake_in(`var at: {a} = a action go { 1: use a }`) == "2:36: expected a number here"
 }
 
+test "`spend` is an effect, and may also be a variable" {
+  model = parse(battery + `var spend: 0..1 = 0 action go { 1: spend = 1, spend spend, spend (2) }`)
+  expect model.actions[0].branches[0].effects.map(effect => effect.change)
+    == [:assign, :spend, :spend]
+  expect mistake_in(`action go { 1: spend = 1 }`)
+    == "2:16: `spend` isn't a variable that's declared above this line"
+}
+
 test "a claim limits the chance of being stranded" {
   claims = parse(battery + `claim "a": safe > 99% claim "b": stranded <= 1/3`).claims
   expect claims[0].threshold == Threshold { limit: Fraction(1, 100), is_strict: true }

@@ -51,6 +51,22 @@ test "an amount of energy is whole, and isn't negative" {
   expect states_of(`action go { 1: charge -1 }`).starts_with("2:16: can't charge a negative amount")
 }
 
+test "an amount of time is refused just where that amount of energy is" {
+  amount = each("0", "-1", "1/2", "100%", "50% * 2", "battery / 2", "battery - 6", "1 / 0", "1 < 2")
+  before = each("nothing", "charge 1", "use 9")
+  outcomes = ["use", "spend"].map(word => {
+    states_of(
+      "var n: 0..1 = 0 arrived when n == 1 action go \{ 1: n = 1, {before}, {word}\n{amount} }"
+    )
+  })
+
+  if outcomes[0].starts_with("battery = 5") {
+    expect outcomes[1].starts_with("battery = 5")
+  } else {
+    expect outcomes[1] == outcomes[0].replace("can't use", "can't spend")
+  }
+}
+
 test "probabilities that depend on the state are checked in each state" {
   expect states_of(`action go { battery / 10: use 1; 50%: nothing }`) == """
     2:8: in `go`, the probabilities add up to 9/10, and have to add up to exactly 1
@@ -77,6 +93,7 @@ table Written | text: Str {
   using       | "use 2"
   charging    | "charge 3"
   setting     | "n = 1 - n"
+  spending    | "spend battery + n"
   nothing     | "nothing"
 }
 
@@ -92,7 +109,7 @@ test "an outcome can list any effects in any order, and each does its part" (
       :using => level -= 2
       :charging => level = min(level + 3, 9)
       :setting => n = 1 - n
-      :nothing => {}
+      :spending | :nothing => {}
     }
   }
 

@@ -9,8 +9,11 @@ import ./verdict { Threshold }
 pub data Variable { name: Text, low: Whole, high: Whole, initial: Whole, labels: List<Text> = [] }
   where low <= initial <= high
 
-pub type Change = assign | use | charge
-pub data Effect { slot: Size, change: Change, amount: Number, position: Position }
+pub type Change = assign | use | charge | spend
+
+// Time isn't one of the declared variables, so `spend` has no slot.
+pub data Effect { slot: Size?, change: Change, amount: Number, position: Position }
+  where (slot is none) == (change == :spend)
 
 // One of the ways that an action may turn out.
 pub data Branch { probability: Number, effects: List<Effect> }

@@ -26,6 +26,7 @@ spec fn next_value(value: Int, change: Change, amount: Int, variable: Variable) 
   match change {
     :use => value - amount
     :charge => min(value + amount, variable.high)
+    :spend => value + amount
     :assign => amount
   }
 }
@@ -35,17 +36,13 @@ spec fn next_value(value: Int, change: Change, amount: Int, variable: Variable) 
 spec fn leads_to(values: [Whole], effects: [Effect], variables: [Variable], end: State) -> Bool {
   effect = effects.first() else return end is :running(last) and last == values
   amount = amount_of(effect, values) else return false
-  value = values.get(effect.slot) else return false
-  variable = variables.get(effect.slot) else return false
+  slot = effect.slot else return leads_to(values, effects[1..], variables, end)
+  value = values.get(slot) else return false
+  variable = variables.get(slot) else return false
   next = next_value(value, effect.change, amount, variable)
   if effect.change == :use and next < variable.low { return end == :out_of_energy }
   level = Whole.of(next) else return false
-  leads_to(
-    values[..effect.slot] + [level] + values[effect.slot + 1..],
-    effects[1..],
-    variables,
-    end,
-  )
+  leads_to(values[..slot] + [level] + values[slot + 1..], effects[1..], variables, end)
 }
 
 // For claims. It's none unless the amount comes to a whole number in this state.
@@ -69,8 +66,12 @@ pub fn State.after(before: [Whole], effects: [Effect], variables: [Variable]) ->
     amount = exact.to_whole() else fail effect.position.mistake(
       "{exact} isn't a whole number, so round it with `floor` or `ceil`"
     )
-    values[effect.slot] = changed(values[effect.slot], effect, amount, variables[effect.slot])
-      else return :out_of_energy
+    if effect.change != :assign and amount < 0 {
+      fail effect.position.mistake("can't {effect.change.name} a negative amount, {amount}")
+    }
+
+    slot = effect.slot else continue
+    values[slot] = changed(values[slot], effect, amount, variables[slot]) else return :out_of_energy
   }
 
   :running(values)
@@ -78,6 +79,8 @@ pub fn State.after(before: [Whole], effects: [Effect], variables: [Variable]) ->
 
 // Returns a variable's next value, or none if the truck runs out of energy.
 fn changed(value: Whole, effect: Effect, amount: Whole, variable: Variable) -> Whole? {
+  require effect.change == :assign or amount >= 0
+
   // A truck is stranded exactly when it needs more energy than it has, and otherwise pays in full.
   claim if effect.change == :use and amount >= 0 {
     succeeds
@@ -97,13 +100,10 @@ fn changed(value: Whole, effect: Effect, amount: Whole, variable: Variable) -> W
     if variable.low <= amount <= variable.high { succeeds and result == amount } else { fails }
   }
 
-  if effect.change != :assign and amount < 0 {
-    fail effect.position.mistake("can't {effect.change.name} a negative amount, {amount}")
-  }
-
   match effect.change {
     :use => if i128(value) - amount < variable.low { none } else { value - amount }
     :charge => Int(min(i128(value) + amount, variable.high))  // A charger stops at a full battery.
+    :spend => if i128(value) + amount > variable.high { none } else { value + amount }
     :assign if variable.low <= amount <= variable.high => amount
     :assign => fail effect.position.mistake(
       "this sets `{variable.name}` to {amount}, outside its range {variable.low}..{variable.high}"
