@@ -1,4 +1,5 @@
 import ./declarations
+import ./model { Deadline }
 
 // The states of a model with a battery of 2..9 that starts at 5, or else its mistake.
 fn states_of(lines: Str) -> Text {
@@ -119,4 +120,24 @@ test "an outcome can list any effects in any order, and each does its part" (
     lines = "var n: 0..1 = 0 var done: 0..1 = 0 arrived when done == 1 action go \{ 1: {outcome} }"
     expect states_of(lines) == "battery = 5, n = 0, done = 0; {reached}"
   }
+}
+
+// The states of a trip of one step, which has these effects, on a clock that runs to the deadline.
+fn timed_states(effects: Str, deadline: Deadline) -> List<Text> {
+  model = declarations.parse(
+    "battery: 0..9 = 5 action go \{ 1: {effects} } var n: 0..1 = 0 arrived when battery < 5"
+  ).with_clock(deadline)
+  explore(model, Policy {}, 1000, 0).states.map(state => state.describe(model.variables))
+}
+
+test "a clock starts at 0, and each `spend` sees the changes before it" {
+  expect timed_states("spend battery, use 2, spend battery", 8)
+    == ["battery = 5, n = 0, elapsed = 0", "battery = 3, n = 0, elapsed = 8"]
+}
+
+test "a truck is late if any part of its last outcome passes the deadline" {
+  most = Int.max_value()
+  expect timed_states("spend battery, use 2, spend battery", 7)[1] == "late"
+  expect timed_states("use 1, spend {most}", most)[1] == "battery = 4, n = 0, elapsed = {most}"
+  expect timed_states("use 1, spend {most}, spend {each(1, most)}", most)[1] == "late"
 }

@@ -6,8 +6,16 @@ import ./mistake { Position }
 import ./verdict { Threshold }
 
 // A variable that has labels holds the position of one of them.
-pub data Variable { name: Text, low: Whole, high: Whole, initial: Whole, labels: List<Text> = [] }
-  where low <= initial <= high
+pub data Variable {
+  name: Text,
+  low: Whole,
+  high: Whole,
+  initial: Whole,
+  labels: List<Text> = [],
+  is_clock: Bool = false,
+} where low <= initial <= high
+
+pub type Deadline = Int where it >= 0
 
 pub type Change = assign | use | charge | spend
 
@@ -56,6 +64,22 @@ pub fn Variable.show(self, value: Whole) -> Text {
 
 pub fn Model.slot_of(self, name: Str) -> Size? {
   @variables.find_where(variable => variable.name == name)
+}
+
+// The same route with one more variable, a clock that runs as far as the deadline.
+pub fn Model.with_clock(self, deadline: Deadline) -> Model {
+  clock = Variable { name: "elapsed", low: 0, high: deadline, initial: 0, is_clock: true }
+  Model {
+    variables: @variables + [clock],
+    actions: @actions,
+    arrived_when: @arrived_when,
+    stranded_when: @stranded_when,
+  }
+}
+
+// The variable that the effect changes. Where there's no clock, `spend` changes none.
+pub fn Effect.slot_in(self, variables: [Variable]) -> Size? {
+  @slot else variables.find_where(variable => variable.is_clock)
 }
 
 pub fn Action.new(

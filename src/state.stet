@@ -2,8 +2,9 @@
 import ./fraction { Whole }
 import ./model { Change, Effect, Variable }
 
-// A truck that's running has a value for each of the model's variables.
-pub type State = running(List<Whole>) | out_of_energy
+// A truck that's running has a value for each of the model's variables. One that's late has
+// spent more time than the model's clock runs to.
+pub type State = running(List<Whole>) | out_of_energy | late
 
 pub spec fn fits(values: [Whole], variables: [Variable]) -> Bool {
   values.size == variables.size
@@ -21,7 +22,7 @@ pub fn State.initial(variables: [Variable]) -> State {
 }
 
 // What an effect is to make of a variable's value. A `use` that leaves it below its range strands
-// the truck.
+// the truck, and a `spend` that leaves it above makes the truck late.
 spec fn next_value(value: Int, change: Change, amount: Int, variable: Variable) -> Int {
   match change {
     :use => value - amount
@@ -32,15 +33,16 @@ spec fn next_value(value: Int, change: Change, amount: Int, variable: Variable) 
 }
 
 // Each effect's amount is worked out from the values that those before it left, and none happens
-// once the truck has run out.
+// once the truck has run out of energy or time.
 spec fn leads_to(values: [Whole], effects: [Effect], variables: [Variable], end: State) -> Bool {
   effect = effects.first() else return end is :running(last) and last == values
   amount = amount_of(effect, values) else return false
-  slot = effect.slot else return leads_to(values, effects[1..], variables, end)
+  slot = effect.slot_in(variables) else return leads_to(values, effects[1..], variables, end)
   value = values.get(slot) else return false
   variable = variables.get(slot) else return false
   next = next_value(value, effect.change, amount, variable)
   if effect.change == :use and next < variable.low { return end == :out_of_energy }
+  if effect.change == :spend and next > variable.high { return end == :late }
   level = Whole.of(next) else return false
   leads_to(values[..slot] + [level] + values[slot + 1..], effects[1..], variables, end)
 }
@@ -70,14 +72,15 @@ pub fn State.after(before: [Whole], effects: [Effect], variables: [Variable]) ->
       fail effect.position.mistake("can't {effect.change.name} a negative amount, {amount}")
     }
 
-    slot = effect.slot else continue
-    values[slot] = changed(values[slot], effect, amount, variables[slot]) else return :out_of_energy
+    slot = effect.slot_in(variables) else continue
+    values[slot] = changed(values[slot], effect, amount, variables[slot])
+      else return if effect.change == :spend { :late } else { :out_of_energy }
   }
 
   :running(values)
 }
 
-// Returns a variable's next value, or none if the truck runs out of energy.
+// Returns a variable's next value, or none if the truck runs out of energy or time.
 fn changed(value: Whole, effect: Effect, amount: Whole, variable: Variable) -> Whole? {
   require effect.change == :assign or amount >= 0
 
@@ -88,6 +91,16 @@ fn changed(value: Whole, effect: Effect, amount: Whole, variable: Variable) -> W
         left == value - amount and left >= variable.low
       } else {
         amount > value - variable.low
+      }
+  }
+
+  // A truck is late exactly when it needs more time than is left.
+  claim if effect.change == :spend {
+    succeeds
+      and if result is some(elapsed) {
+        elapsed == value + amount and elapsed <= variable.high
+      } else {
+        amount > variable.high - value
       }
   }
 
@@ -112,7 +125,7 @@ fn changed(value: Whole, effect: Effect, amount: Whole, variable: Variable) -> W
 }
 
 pub fn State.describe(self, variables: [Variable]) -> Text {
-  :running(values) = self else return "out of energy"
+  :running(values) = self else return if self == :late { "late" } else { "out of energy" }
   List
     .filled_by(values.size, slot => "{variables[slot].name} = {variables[slot].show(values[slot])}")
     .join(", ")
