@@ -7,7 +7,7 @@ import ./truth {
   Exact, ceiling_is_above, drift, floor_is_below, guess, is_complete, is_risk_of, part_at, picked,
 }
 
-pub data Solution { risk: Bounds, strategy: Strategy }
+pub data Solution { chance: Bounds, strategy: Strategy }
 
 // A driver who follows the strategy runs a risk that's within the bounds. No driver's risk is below
 // the best case's bounds, or above the worst case's. So they hold the true best or worst chance.
@@ -16,10 +16,10 @@ pub spec fn is_right(solution: Solution, nodes: [Node], case: Case) -> Bool {
     every exact: Exact {
       if is_risk_of(exact, nodes, driver) {
         (if case == :best or driver == solution.strategy {
-          solution.risk.lower * exact.whole <= part_at(exact, start)
+          solution.chance.lower * exact.whole <= part_at(exact, start)
         })
           and if case == :worst or driver == solution.strategy {
-            part_at(exact, start) <= solution.risk.upper * exact.whole
+            part_at(exact, start) <= solution.chance.upper * exact.whole
           }
       }
     }
@@ -68,7 +68,7 @@ pub fn confirm(mdp: Mdp, case: Case, risks: [Bounds], take strategy: Strategy) -
     upper_bounds_hold(mdp, case, risks, strategy, driver, exact)
   }
 
-  Solution { risk: risks[start], strategy }
+  Solution { chance: risks[start], strategy }
 }
 
 spec fn lowers(risks: [Bounds]) -> [Int] { risks.map(risk => Int(risk.lower)) }

@@ -72,10 +72,10 @@ pub fn Findings.verdict_on(self, asked: Claim) -> Verdict {
   // The verdict comes from the worst case, in the graph of the policy that the claim names.
   claim any study in @studies {
     is_study_of(study, @model, @model.policies[asked.policy])
-      and result == judge(study.analysis.worst.risk, asked.threshold)
+      and result == judge(study.analysis.worst.chance, asked.threshold)
   }
 
-  judge(@studies[asked.policy].analysis.worst.risk, asked.threshold)
+  judge(@studies[asked.policy].analysis.worst.chance, asked.threshold)
 }
 
 // If a claim passes, no driver under its policy breaks its threshold. If it fails, the worst case's
@@ -96,8 +96,8 @@ pub proof fn verdict_holds_for_drivers(
     not meets(risk, asked.threshold)
   }
 
-  pass_covers_lower_risks(risk, worst.risk, asked.threshold)
-  if driver == worst.strategy { verdict_never_misleads(risk, worst.risk, asked.threshold) }
+  pass_covers_lower_risks(risk, worst.chance, asked.threshold)
+  if driver == worst.strategy { verdict_never_misleads(risk, worst.chance, asked.threshold) }
 }
 
 pub fn Findings.overall(self) -> Verdict {

@@ -35,7 +35,7 @@ fn study_section(model: Model, study: Study, is_brief: Bool) -> Text {
 
 fn case_section(name: Str, solution: Solution, model: Model, study: Study, is_brief: Bool) -> Text {
   section(
-    "{name} case: {solution.risk.rounded(usual_digits)} chance of being stranded",
+    "{name} case: {solution.chance.rounded(usual_digits)} chance of being stranded",
     if is_brief { "" } else { decision_table(model, study, solution.strategy) },
   )
 }
@@ -96,8 +96,8 @@ fn claim_section(findings: Findings, asked: Claim) -> Text {
   verdict = findings.verdict_on(asked)
   rows: List<List<Text>> = [
     ["claimed", "{asked.threshold}, for drivers {who(policy)}"],
-    case_row("worst case", analysis.worst.risk, asked.threshold),
-    case_row("best case", analysis.best.risk, asked.threshold),
+    case_row("worst case", analysis.worst.chance, asked.threshold),
+    case_row("best case", analysis.best.chance, asked.threshold),
   ]
   section(
     "{verdict.label}: {printf.replace_control_chars(asked.title)}",

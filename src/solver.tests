@@ -11,15 +11,15 @@ fn encloses(risk: Bounds, chance: ExactChance) -> Bool {
 }
 
 fn check(mdp: Mdp, solution: Solution, exact: ExactChance, max_sweeps: Size) {
-  expect encloses(solution.risk, exact)
+  expect encloses(solution.chance, exact)
   for at, node in mdp.nodes {
     expect (solution.strategy[at] is none) == node.choices.is_empty()
   }
 
-  expect encloses(solution.risk, exact_chance(mdp.nodes, solution.strategy, start))
-  if exact.part == 0 { expect solution.risk == Bounds.exactly(0) }
-  if exact.part == exact.whole { expect solution.risk == Bounds.exactly(certainty) }
-  if max_sweeps == plenty { expect solution.risk.upper - solution.risk.lower < 1000 }
+  expect encloses(solution.chance, exact_chance(mdp.nodes, solution.strategy, start))
+  if exact.part == 0 { expect solution.chance == Bounds.exactly(0) }
+  if exact.part == exact.whole { expect solution.chance == Bounds.exactly(certainty) }
+  if max_sweeps == plenty { expect solution.chance.upper - solution.chance.lower < 1000 }
 }
 
 test "the bounds hold the exact chances and the strategies' own, however early iteration stops" {
@@ -55,8 +55,8 @@ test "a fair walk among 100 levels has the odds of the gambler's ruin" {
   walk = List.filled_by(99, step => choosing([[(step + 1, 1), (step + 3, 1)], [(step + 2, 1)]]))
   mdp = Mdp([choosing([[(31, 1)]]), stranded()] + walk + [arrived()])
   analysis = analyze(mdp, plenty)
-  expect "{analysis.worst.risk.rounded(12)}" == "69.9999999999% to 70.0000000001%"
-  expect analysis.best.risk == Bounds.exactly(0) and mdp.may_never_end(analysis.best.strategy)
+  expect "{analysis.worst.chance.rounded(12)}" == "69.9999999999% to 70.0000000001%"
+  expect analysis.best.chance == Bounds.exactly(0) and mdp.may_never_end(analysis.best.strategy)
 }
 
 test "on large graphs too, the bounds hold the exact chances and the strategies' own" {
@@ -69,10 +69,10 @@ test "on large graphs too, the bounds hold the exact chances and the strategies'
     if not is_settled { unsettled_count += 1 }
     for max_sweeps in [0, 2, 300] {
       analysis = analyze(mdp, max_sweeps)
-      Solution { risk, strategy } = if case == :best { analysis.best } else { analysis.worst }
-      expect exact.is_within(start, risk)
-      expect chances_under(mdp.nodes, strategy).is_within(start, risk)
-      if is_settled { expect risk.lower == risk.upper }
+      Solution { chance, strategy } = if case == :best { analysis.best } else { analysis.worst }
+      expect exact.is_within(start, chance)
+      expect chances_under(mdp.nodes, strategy).is_within(start, chance)
+      if is_settled { expect chance.lower == chance.upper }
     }
   }
 
@@ -85,7 +85,10 @@ test "answers pass their audit on graphs of up to 2,000 nodes, and more sweeps o
   for seed in 0..25 {
     mdp = large_mdp(seed, 2000)
     (early, late) = (analyze(mdp, 1), analyze(mdp, 20))
-    for (wide, narrow) in [(early.best.risk, late.best.risk), (early.worst.risk, late.worst.risk)] {
+    for (wide, narrow) in [
+      (early.best.chance, late.best.chance),
+      (early.worst.chance, late.worst.chance),
+    ] {
       expect wide.lower <= narrow.lower <= narrow.upper <= wide.upper
     }
   }
