@@ -35,6 +35,8 @@ pub spec fn is_in(region: [Bool], at: Int) -> Bool { region.get(at) == true }
 
 pub spec fn stranded_in(nodes: [Node]) -> [Bool] { nodes.map(node => node.is_stranded) }
 
+pub spec fn arrived_in(nodes: [Node]) -> [Bool] { nodes.map(node => node.has_arrived()) }
+
 pub spec fn is_part_of(region: [Bool], larger: [Bool]) -> Bool {
   every at, flag in larger { flag or not is_in(region, at) }
 }
@@ -116,6 +118,23 @@ pub fn Mdp.new(take nodes: List<Node>) -> Mdp {
   }
 
   Mdp { nodes, sources }
+}
+
+// The nodes are the same, but for a trip that arrives in one being stranded in the other.
+pub spec fn has_ends_swapped(swapped: [Node], nodes: [Node]) -> Bool {
+  swapped.size == nodes.size and every at, node in nodes {
+    swapped[at].choices == node.choices and swapped[at].is_stranded == node.has_arrived()
+  }
+}
+
+// The chance of being stranded in that graph is the chance of arriving in this one.
+pub fn Mdp.with_ends_swapped(self) -> Mdp {
+  claim has_ends_swapped(result.nodes, @nodes)
+
+  Mdp {
+    nodes: @nodes.map(node => Node { choices: node.choices, is_stranded: node.has_arrived() }),
+    sources: @sources,
+  }
 }
 
 // The graph of the choices that pass `should_keep`, which is given a node and a choice's index.

@@ -1,0 +1,61 @@
+// Finds the best and worst chance of arriving, which on a clock is the chance of being on time. It
+// isn't one minus the chance of being stranded or late, since a trip may also never end.
+import ./audit { Solution, is_right }
+import ./bounds { certainty }
+import ./iteration { Case }
+import ./mdp { Mdp, Node, Strategy, arrived_in, has_ends_swapped, is_in, is_trap, start }
+import ./solver { Analysis }
+import ./truth { Exact, drift, is_complete, part_at, picked }
+
+// These are the driver's true chances of arriving. That of a truck that has arrived is one, and one
+// that the driver can never bring there has none. Any other is the average over the outcomes of the
+// driver's choice.
+pub spec fn is_arrival_chance_of(exact: Exact, nodes: [Node], driver: [Size?]) -> Bool {
+  exact.whole > 0
+    and exact.parts.size == nodes.size
+    and is_zero_where_hopeless(exact, nodes, driver)
+    and every at, node in nodes {
+      if node.choices.size == 0 {
+        part_at(exact, at) == if node.is_stranded { 0 } else { certainty * exact.whole }
+      } else {
+        picked(driver, at, node) is some(choice) and drift(exact, at, choice.outcomes) == 0
+      }
+    }
+}
+
+spec fn is_zero_where_hopeless(exact: Exact, nodes: [Node], driver: [Size?]) -> Bool {
+  every region: List<Bool> {
+    if is_trap(region, nodes, arrived_in(nodes), driver) {
+      every at in 0..nodes.size {
+        if is_in(region, at) { part_at(exact, at) == 0 }
+      }
+    }
+  }
+}
+
+// A driver who follows the strategy has a chance that's within the bounds. No driver's is above the
+// best case's bounds, or below the worst case's.
+pub spec fn bounds_arrival(solution: Solution, nodes: [Node], case: Case) -> Bool {
+  is_complete(solution.strategy, nodes) and every driver: Strategy {
+    every exact: Exact {
+      if is_arrival_chance_of(exact, nodes, driver) {
+        (if case == :worst or driver == solution.strategy {
+          solution.chance.lower * exact.whole <= part_at(exact, start)
+        })
+          and if case == :best or driver == solution.strategy {
+            part_at(exact, start) <= solution.chance.upper * exact.whole
+          }
+      }
+    }
+  }
+}
+
+// Its outlooks are on arriving too, so `certain` means that every driver is sure to arrive.
+pub fn analyze(mdp: Mdp, max_sweeps: Size) -> Analysis {
+  claim bounds_arrival(result.best, mdp.nodes, :best)
+  claim bounds_arrival(result.worst, mdp.nodes, :worst)
+
+  Analysis { outlooks, best: lowest, worst: highest } =
+    solver.analyze(mdp.with_ends_swapped(), max_sweeps)
+  Analysis { outlooks, best: highest, worst: lowest }
+}
