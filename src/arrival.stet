@@ -35,7 +35,7 @@ spec fn is_zero_where_hopeless(exact: Exact, nodes: [Node], driver: [Size?]) -> 
 
 // A driver who follows the strategy has a chance that's within the bounds. No driver's is above the
 // best case's bounds, or below the worst case's.
-pub spec fn bounds_arrival(solution: Solution, nodes: [Node], case: Case) -> Bool {
+spec fn bounds_arrival(solution: Solution, nodes: [Node], case: Case) -> Bool {
   is_complete(solution.strategy, nodes) and every driver: Strategy {
     every exact: Exact {
       if is_arrival_chance_of(exact, nodes, driver) {
@@ -50,10 +50,13 @@ pub spec fn bounds_arrival(solution: Solution, nodes: [Node], case: Case) -> Boo
   }
 }
 
+pub spec fn is_arrival_analysis_of(analysis: Analysis, nodes: [Node]) -> Bool {
+  bounds_arrival(analysis.best, nodes, :best) and bounds_arrival(analysis.worst, nodes, :worst)
+}
+
 // Its outlooks are on arriving too, so `certain` means that every driver is sure to arrive.
 pub fn analyze(mdp: Mdp, max_sweeps: Size) -> Analysis {
-  claim bounds_arrival(result.best, mdp.nodes, :best)
-  claim bounds_arrival(result.worst, mdp.nodes, :worst)
+  claim is_arrival_analysis_of(result, mdp.nodes)
 
   Analysis { outlooks, best: lowest, worst: highest } =
     solver.analyze(mdp.with_ends_swapped(), max_sweeps)

@@ -14,6 +14,11 @@ pub fn Bounds.exactly(chance: Chance) -> Bounds { Bounds { lower: chance, upper:
 
 pub fn Bounds.unknown() -> Bounds { Bounds { lower: 0, upper: certainty } }
 
+// The bounds on the chance of the opposite.
+pub fn Bounds.complement(self) -> Bounds {
+  Bounds { lower: certainty - @upper, upper: certainty - @lower }
+}
+
 // Rounds each bound outward, to this many significant digits.
 pub fn Bounds.rounded(self, digits: Digits) -> Bounds {
   claim result.lower <= @lower and @upper <= result.upper

@@ -1,30 +1,45 @@
-// Checks a model: builds and solves a state graph for each policy, and judges the claims.
+// Checks a model: builds and solves a state graph for each policy and each deadline, and judges the
+// claims.
+import ./arrival { is_arrival_analysis_of }
 import ./bounds { certainty }
 import ./explorer { StateCount, StateSpace }
 import ./mdp { Strategy, can_always_end, count_on_the_road, start }
 import ./meaning { is_graph_of }
-import ./model { Claim, Model, Policy }
+import ./model { Claim, Model, Topic, are_topics_of }
 import ./solver { Analysis, is_analysis_of }
 import ./truth { Exact, is_risk_of, part_at }
 import ./verdict { Ratio, Verdict, judge, meets, pass_covers_lower_risks, verdict_never_misleads }
 
-pub data Study { policy: Policy, space: StateSpace, analysis: Analysis }
+pub data Study { topic: Topic, space: StateSpace, analysis: Analysis }
 
-pub type Findings { pub readonly model: Model, pub readonly studies: List<Study> }
-  // There's a study for each of the model's policies, in the same order.
-  claim @studies.size == @model.policies.size
-  claim every index, study in @studies { is_study_of(study, @model, @model.policies[index]) }
+pub type Findings {
+  pub readonly model: Model,
+  pub readonly studies: List<Study>,
+  topics: Set<Topic>,
+}
+  // There's a study for each of the model's topics, in the same order.
+  claim are_topics_of(@topics, @model) and @studies.size == @topics.size
+  claim every index, study in @studies { is_study_of(study, @model, @topics.key_at(index)) }
 
   // If the model says where a trip arrives, no policy leaves a truck with no way to end its trip.
   claim if @model.arrived_when.size > 0 {
     every study in @studies { can_always_end(study.space.mdp.nodes) }
   }
 
-// The study has this policy's graph, and that graph's analysis.
-spec fn is_study_of(study: Study, model: Model, policy: Policy) -> Bool {
-  identical(study.policy, policy)
-    and is_graph_of(study.space.mdp.nodes, study.space.states, model, policy)
-    and is_analysis_of(study.analysis, study.space.mdp.nodes)
+// The study has this topic's graph, and that graph's analysis.
+spec fn is_study_of(study: Study, model: Model, topic: Topic) -> Bool {
+  study.topic == topic
+    and is_space_of(study.space, model, topic)
+    and if topic.deadline is none {
+      is_analysis_of(study.analysis, study.space.mdp.nodes)
+    } else {
+      is_arrival_analysis_of(study.analysis, study.space.mdp.nodes)
+    }
+}
+
+spec fn is_space_of(space: StateSpace, model: Model, topic: Topic) -> Bool {
+  model.policies.get(topic.policy) is some(policy)
+    and is_graph_of(space.mdp.nodes, space.states, model.with_clock(topic.deadline), policy)
 }
 
 spec fn total_on_the_road(spaces: [StateSpace]) -> Int {
@@ -34,21 +49,22 @@ spec fn total_on_the_road(spaces: [StateSpace]) -> Int {
 pub fn check(take model: Model, max_sweeps: Size, max_states: StateCount) -> Findings {
   claim if succeeds { identical(result.model, old model) }
 
-  // The limit covers the graphs of all the policies together.
+  // The limit covers the graphs of all the topics together.
   claim if succeeds {
     total_on_the_road(result.studies.map(study => study.space)) <= max_states
   }
 
-  // Solving can be slow, so it waits until no policy's graph can be refused.
+  // Solving can be slow, so it waits until no graph can be refused.
+  topics = model.topics()
   var spaces = List<StateSpace>(), state_count = 0
-  for done, policy in model.policies {
-    invariant spaces.size == done and every index, space in spaces {
-      is_graph_of(space.mdp.nodes, space.states, model, model.policies[index])
-    }
+  for done, topic in topics.keys() {
+    invariant spaces.size == done
+      and every index, space in spaces { is_space_of(space, model, topics.key_at(index)) }
 
     invariant state_count == total_on_the_road(spaces)
 
-    space = explorer.explore(model, policy, max_states, state_count)
+    policy = model.policies[topic.policy]
+    space = explorer.explore(model.with_clock(topic.deadline), policy, max_states, state_count)
     state_count += count_on_the_road(space.mdp.nodes)
     spaces.push(space)
   }
@@ -57,25 +73,35 @@ pub fn check(take model: Model, max_sweeps: Size, max_states: StateCount) -> Fin
   var studies = List<Study>()
   for index, space in take spaces {
     invariant identical(studies.map(study => study.space), explored[..index])
-    invariant every at, study in studies { is_study_of(study, model, model.policies[at]) }
+    invariant every at, study in studies { is_study_of(study, model, topics.key_at(at)) }
 
-    analysis = solver.analyze(space.mdp, max_sweeps)
-    studies.push(Study { policy: model.policies[index], space, analysis })
+    topic = topics.key_at(index)
+    analysis = if topic.deadline is none {
+      solver.analyze(space.mdp, max_sweeps)
+    } else {
+      arrival.analyze(space.mdp, max_sweeps)
+    }
+
+    studies.push(Study { topic, space, analysis })
   }
 
   // Solving leaves the graphs as they were counted.
   prove total_on_the_road(studies.map(study => study.space)) == total_on_the_road(explored)
-  Findings { model, studies }
+  Findings { model, studies, topics }
+}
+
+pub fn Findings.study_of(self, topic: Topic) -> read Study {
+  @studies[@topics.position(topic) else panic("each claim's topic has a study")]
 }
 
 pub fn Findings.verdict_on(self, asked: Claim) -> Verdict {
-  // The verdict comes from the worst case, in the graph of the policy that the claim names.
+  // The verdict comes from the worst case, in the graph of the claim's policy and deadline.
   claim any study in @studies {
-    is_study_of(study, @model, @model.policies[asked.policy])
-      and result == judge(study.analysis.worst.chance, asked.threshold)
+    is_study_of(study, @model, asked.topic)
+      and result == asked.verdict_given(study.analysis.worst.chance)
   }
 
-  judge(@studies[asked.policy].analysis.worst.chance, asked.threshold)
+  asked.verdict_given(@study_of(asked.topic).analysis.worst.chance)
 }
 
 // If a claim passes, no driver under its policy breaks its threshold. If it fails, the worst case's
@@ -86,10 +112,10 @@ pub proof fn verdict_holds_for_drivers(
   driver: Strategy,
   exact: Exact,
 ) {
-  require asked.policy < findings.studies.size
-  require is_risk_of(exact, findings.studies[asked.policy].space.mdp.nodes, driver)
+  require findings.topics.has(asked.topic), asked.topic.deadline is none
+  require is_risk_of(exact, findings.study_of(asked.topic).space.mdp.nodes, driver)
 
-  spec worst = findings.studies[asked.policy].analysis.worst
+  spec worst = findings.study_of(asked.topic).analysis.worst
   spec risk = Ratio { part: part_at(exact, start), whole: exact.whole * certainty }
   claim if findings.verdict_on(asked) == :passed { meets(risk, asked.threshold) }
   claim if findings.verdict_on(asked) == :failed and driver == worst.strategy {

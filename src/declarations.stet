@@ -3,9 +3,10 @@ import ./expression { Condition }
 import ./fraction { Fraction, Whole }
 import ./mistake { Position }
 import ./model {
-  Action, Ban, Branch, Change, Claim, Effect, Model, Policy, Variable, battery_name, free_choice,
+  Action, Ban, Branch, Change, Claim, Deadline, Effect, Model, Policy, Topic, Variable,
+  battery_name, free_choice,
 }
-import ./terms { Definition, Parser }
+import ./terms { Definition, Parser, Term }
 import ./verdict { Subject, Threshold }
 
 pub fn parse(text: Str) -> Model {
@@ -14,6 +15,11 @@ pub fn parse(text: Str) -> Model {
 
   if model.slot_of(battery_name) is none {
     fail parser.tokens.unexpected("a line such as `battery: 0..100 = 80`")
+  }
+
+  if model.arrived_when.is_empty()
+      and model.claims.first_where(each => each.topic.deadline is not none) is some(timed) {
+    fail timed.position.mistake("this claim has a deadline, but the model has no `arrived` line")
   }
 
   model
@@ -62,9 +68,10 @@ fn read_when(edit parser: Parser) -> Condition? {
   if parser.tokens.eat("when") { parser.expression().condition() } else { none }
 }
 
-fn read_whole(edit parser: Parser) -> Whole {
-  position = parser.tokens.position()
-  term = parser.expression()
+fn read_whole(edit parser: Parser) -> Whole { whole_constant(parser.expression()) }
+
+fn whole_constant(take term: Term) -> Whole {
+  position = term.position
   term.refuse_percentage()
   number = term.constant()
   number.to_whole() else fail position.mistake("{number} isn't a whole number")
@@ -223,16 +230,29 @@ fn find_policy(model: Model, name: Name) -> Size {
 }
 
 fn read_claim(edit parser: Parser, model: Model) -> Claim {
+  position = parser.tokens.position()
   title = parser.tokens.demand_kind(:quoted, "a title in quotes")
   policy = read_under(edit parser, model)
   parser.tokens.demand(":")
-  Claim { title, policy, threshold: read_threshold(edit parser) }
+  subject = Subject.all.first_where(each => parser.tokens.eat(each.name))
+    else fail parser.tokens.unexpected("`arrived`, `stranded` or `safe`")
+  topic = Topic {
+    policy,
+    deadline: if subject == :arrived { read_deadline(edit parser) } else { none },
+  }
+
+  Claim { title, topic, threshold: read_threshold(edit parser, subject), position }
 }
 
-fn read_threshold(edit parser: Parser) -> Threshold {
-  subject = Subject.all.first_where(each => parser.tokens.eat(each.name))
-    else fail parser.tokens.unexpected("`stranded` or `safe`")
-  symbol = if subject == :safe { ">" } else { "<" }
+fn read_deadline(edit parser: Parser) -> Deadline {
+  parser.tokens.demand("within")
+  position = parser.tokens.position()
+  Deadline.of(whole_constant(parser.left_side()))
+    else fail position.mistake("a deadline can't be negative")
+}
+
+fn read_threshold(edit parser: Parser, subject: Subject) -> Threshold {
+  symbol = if subject == :stranded { "<" } else { ">" }
   is_strict = parser.tokens.eat(symbol)
   if not is_strict and not parser.tokens.eat("{symbol}=") {
     fail parser.tokens.unexpected("`{symbol}=` or `{symbol}`")

@@ -69,6 +69,41 @@ test "a claim limits the chance of being stranded" {
   expect mistake_in(`claim "a": stranded <= 5`) == "2:24: a threshold has to be from 0% to 100%"
 }
 
+test "a claim may have a deadline, and its `arrived` line may come later" {
+  line =
+    `let hour = 60 claim "a": arrived within 5 * hour + 50% * hour > 95% arrived when battery < 1`
+  asked = parse(battery + line).claims[0]
+  expect asked.topic == Topic { policy: free_choice, deadline: 330 }
+  expect asked.threshold == Threshold { limit: Fraction(1, 20), is_strict: true }
+  expect mistake_in(`claim "a": safe > 0 claim "b": arrived within 0 > 0`)
+    == "2:27: this claim has a deadline, but the model has no `arrived` line"
+}
+
+// What's wrong with a claim that has these words after `arrived`.
+fn mistake_after_arrived(words: Str) -> Text {
+  mistake_in("let all = 100% arrived when battery < 1 claim \"a\": arrived\n{words}")
+}
+
+test mistake_after_arrived {
+  "within 0 >= 0"                       => "nothing"
+  "within 9223372036854775807 > 1"      => "nothing"
+  "within (if 1 < 2 then 3 else 4) > 0" => "nothing"
+  "within -1 > 0"                       => "3:8: a deadline can't be negative"
+  "within 2.5 > 0"                      => "3:8: 5/2 isn't a whole number"
+  "within battery > 0"                  => "3:8: this can't depend on a variable"
+  "within elapsed > 0"                  => "3:8: `elapsed` isn't declared above this line"
+  "within (1 < 2) > 0"                  => "3:8: expected a number here"
+  "within 5 <= 1%"                      => "3:10: expected `>=` or `>`, but found `<=`"
+  "within 5 >= 95"                      => "3:13: a threshold has to be from 0% to 100%"
+  ">= 95%"                              => "3:1: expected `within`, but found `>=`"
+}
+
+test "a deadline can't be a bare percentage, or be nested without end" {
+  expect mistake_after_arrived("within {each("0%", "300%", "all", "1 + all")} > 0")
+    .contains("percentage")
+  expect mistake_after_arrived("within {"(".repeat(999)}").contains("nested too deeply")
+}
+
 test "names that double an expression again and again are refused" {
   lines = List.filled_by(60, n => "let a{n + 1} = a{n} + a{n}\n")
   expect mistake_in("let a0 = battery\n" + lines.join("")).ends_with("this expression is too long")

@@ -1,9 +1,10 @@
 // A planner's model of a route, once it has been parsed.
+import ./bounds { Bounds }
 import ./distribution { DistributionError, Weight, is_share }
 import ./expression { Condition, Number }
 import ./fraction { ArithmeticError, Fraction, Whole }
 import ./mistake { Position }
-import ./verdict { Threshold }
+import ./verdict { Threshold, Verdict, judge }
 
 // A variable that has labels holds the position of one of them.
 pub data Variable {
@@ -45,7 +46,11 @@ pub data Policy { name: Text? = none, bans: List<Ban> = [] }
 
 pub const free_choice = 0  // The first policy has no name, and forbids nothing.
 
-pub data Claim { title: Text, policy: Size, threshold: Threshold }
+// What a claim or a section of the report is about: whether the drivers under a policy are on time
+// for a deadline, or if there's none, whether they're stranded.
+pub data Topic { policy: Size, deadline: Deadline? = none }
+
+pub data Claim { title: Text, topic: Topic, threshold: Threshold, position: Position }
 
 pub data Model {
   variables: List<Variable> = [],
@@ -66,9 +71,32 @@ pub fn Model.slot_of(self, name: Str) -> Size? {
   @variables.find_where(variable => variable.name == name)
 }
 
-// The same route with one more variable, a clock that runs as far as the deadline.
-pub fn Model.with_clock(self, deadline: Deadline) -> Model {
-  clock = Variable { name: "elapsed", low: 0, high: deadline, initial: 0, is_clock: true }
+pub spec fn are_topics_of(topics: Set<Topic>, model: Model) -> Bool {
+  model.policies.size <= topics.size
+    and (every policy in 0..model.policies.size { topics.key_at(policy) == Topic { policy } })
+    and every asked in model.claims { topics.has(asked.topic) }
+}
+
+// Stranding under each policy, and then the deadlines in the order of their first claims.
+pub fn Model.topics(self) -> Set<Topic> {
+  claim are_topics_of(result, self)
+
+  var topics = Set<Topic>()
+  for policy in 0..@policies.size { topics.add(Topic { policy }) }
+  for asked in @claims { topics.add(asked.topic) }
+  topics
+}
+
+// Takes bounds on the chance of being on time if the claim has a deadline, and otherwise on that of
+// being stranded.
+pub fn Claim.verdict_given(self, chance: Bounds) -> Verdict {
+  judge(if @topic.deadline is none { chance } else { chance.complement() }, @threshold)
+}
+
+// The same route with one more variable, a clock that runs as far as the deadline, if there's one.
+pub fn Model.with_clock(self, deadline: Deadline?) -> Model {
+  high = deadline else return self
+  clock = Variable { name: "elapsed", low: 0, high, initial: 0, is_clock: true }
   Model {
     variables: @variables + [clock],
     actions: @actions,

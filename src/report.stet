@@ -5,23 +5,28 @@ import ./audit { Solution }
 import ./bounds { Bounds }
 import ./checker { Findings, Study }
 import ./decisions { Decision }
-import ./mdp { Strategy }
-import ./model { Claim, Model, Policy, battery_name }
+import ./mdp { Strategy, count_on_the_road }
+import ./model { Claim, Deadline, Model, Topic, battery_name }
 import ./outlook { Outlook }
 import ./verdict { Threshold, Verdict, judge }
 
 const usual_digits = 6
 
 pub fn render(findings: Findings, is_brief: Bool) -> Text {
-  studies = findings.studies.map(study => study_section(findings.model, study, is_brief))
+  studies = findings.studies.map(study => match study.topic.deadline {
+    none => stranding_section(findings.model, study, is_brief)
+    some(deadline) => deadline_section(findings.model, study, deadline, is_brief)
+  })
+
   (studies + [claims_section(findings)]).join("\n")
 }
 
-fn who(policy: Policy) -> Text {
+fn who(model: Model, topic: Topic) -> Text {
+  policy = model.policies[topic.policy]
   if policy.name is some(name) { "who follow {name}" } else { "who choose freely" }
 }
 
-fn study_section(model: Model, study: Study, is_brief: Bool) -> Text {
+fn stranding_section(model: Model, study: Study, is_brief: Bool) -> Text {
   best = case_section("Best", study.analysis.best, model, study, is_brief)
   worst = case_section("Worst", study.analysis.worst, model, study, is_brief)
   warning = if study.space.mdp.may_never_end(study.analysis.best.strategy) {
@@ -30,12 +35,26 @@ fn study_section(model: Model, study: Study, is_brief: Bool) -> Text {
     ""
   }
 
-  section("Drivers {who(study.policy)}", "{outlook_section(study)}{best}{warning}{worst}")
+  section("Drivers {who(model, study.topic)}", "{outlook_section(study)}{best}{warning}{worst}")
+}
+
+fn deadline_section(model: Model, study: Study, deadline: Deadline, is_brief: Bool) -> Text {
+  best = case_section("Best", study.analysis.best, model, study, is_brief)
+  worst = case_section("Worst", study.analysis.worst, model, study, is_brief)
+  section(
+    "Drivers {who(model, study.topic)}, to arrive within {deadline}",
+    "{count_line(study)}\n{best}{worst}",
+  )
+}
+
+fn count_line(study: Study) -> Text {
+  "States on the road: {count_on_the_road(study.space.mdp.nodes).with_commas()}"
 }
 
 fn case_section(name: Str, solution: Solution, model: Model, study: Study, is_brief: Bool) -> Text {
+  fate = if study.topic.deadline is none { "stranded" } else { "on time" }
   section(
-    "{name} case: {solution.chance.rounded(usual_digits)} chance of being stranded",
+    "{name} case: {solution.chance.rounded(usual_digits)} chance of being {fate}",
     if is_brief { "" } else { decision_table(model, study, solution.strategy) },
   )
 }
@@ -45,7 +64,8 @@ fn decision_table(model: Model, study: Study, strategy: Strategy) -> Text {
   listed = decisions.list(study.space, battery, study.analysis.outlooks, strategy)
   if listed.is_empty() { return "No decision makes a difference." }
 
-  others = model.variables[..battery] + model.variables[battery + 1..]
+  variables = model.with_clock(study.topic.deadline).variables
+  others = variables[..battery] + variables[battery + 1..]
   var rows: List<List<Text>> = [others.map(variable => variable.name) + [battery_name, "decision"]]
   for Decision { situation, lowest, highest, action } in listed {
     levels = if lowest == highest { "{lowest}" } else { "{lowest}..{highest}" }
@@ -68,9 +88,7 @@ fn outlook_section(study: Study) -> Text {
     rows.push([on_the_road.count(each => each == outlook).with_commas(), meaning(outlook)])
   }
 
-  section("States on the road: {on_the_road.size.with_commas()}", unicode.format_table(rows, [
-    :right,
-  ]))
+  section(count_line(study), unicode.format_table(rows, [:right]))
 }
 
 table meaning(outlook: Outlook) -> Str {
@@ -92,12 +110,17 @@ fn claims_section(findings: Findings) -> Text {
 }
 
 fn claim_section(findings: Findings, asked: Claim) -> Text {
-  Study { policy, analysis, .. } = findings.studies[asked.policy]
+  analysis = findings.study_of(asked.topic).analysis
   verdict = findings.verdict_on(asked)
+  claimed = match asked.topic.deadline {
+    none => "stranded {asked.threshold.as_ceiling()}"
+    some(deadline) => "arrived within {deadline} {asked.threshold.as_floor()}"
+  }
+
   rows: List<List<Text>> = [
-    ["claimed", "{asked.threshold}, for drivers {who(policy)}"],
-    case_row("worst case", analysis.worst.chance, asked.threshold),
-    case_row("best case", analysis.best.chance, asked.threshold),
+    ["claimed", "{claimed}, for drivers {who(findings.model, asked.topic)}"],
+    case_row("worst case", analysis.worst.chance, asked),
+    case_row("best case", analysis.best.chance, asked),
   ]
   section(
     "{verdict.label}: {printf.replace_control_chars(asked.title)}",
@@ -105,9 +128,9 @@ fn claim_section(findings: Findings, asked: Claim) -> Text {
   )
 }
 
-fn case_row(name: Str, risk: Bounds, threshold: Threshold) -> List<Text> {
-  shown = rounded_beside(threshold, risk)
-  standing = match judge(shown, threshold) {
+fn case_row(name: Str, chance: Bounds, asked: Claim) -> List<Text> {
+  shown = rounded_for(asked, chance)
+  standing = match asked.verdict_given(shown) {
     :passed => "meets the threshold"
     :failed => "breaks the threshold"
     :undecided => "straddles the threshold"
@@ -117,16 +140,16 @@ fn case_row(name: Str, risk: Bounds, threshold: Threshold) -> List<Text> {
 }
 
 // Rounds the bounds outward, and keeps as many digits as it takes to see how they stand.
-fn rounded_beside(threshold: Threshold, risk: Bounds) -> Bounds {
-  claim judge(result, threshold) == judge(risk, threshold)
-  claim result.lower <= risk.lower and risk.upper <= result.upper
+fn rounded_for(asked: Claim, chance: Bounds) -> Bounds {
+  claim asked.verdict_given(result) == asked.verdict_given(chance)
+  claim result.lower <= chance.lower and chance.upper <= result.upper
 
   for digits in usual_digits..18 {
-    rounded = risk.rounded(digits)
-    if judge(rounded, threshold) == judge(risk, threshold) { return rounded }
+    rounded = chance.rounded(digits)
+    if asked.verdict_given(rounded) == asked.verdict_given(chance) { return rounded }
   }
 
-  risk
+  chance
 }
 
 fn section(heading: Str, body: Str) -> Text {

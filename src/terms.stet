@@ -2,7 +2,7 @@
 import ./expression { Condition, Number, Operator, Relation }
 import ./fraction { Fraction }
 import ./measure { Measure, rounded, side_by_side }
-import ./mistake { Position }
+import ./mistake { Mistake, Position }
 import ./scale { Scale }
 import ./tokens { Tokens }
 
@@ -76,10 +76,15 @@ fn Term.refuse_out_of_scale(self, other: Term, scale: Scale) {
 }
 
 // Reads a whole expression. A number that doesn't depend on the state comes back as a literal.
-pub fn Parser.expression(edit self) -> Term {
+pub fn Parser.expression(edit self) -> Term { @outermost((edit parser) => parser.disjunction()) }
+
+// The same, for an expression that a comparison's symbol may follow.
+pub fn Parser.left_side(edit self) -> Term { @outermost((edit parser) => parser.sum()) }
+
+fn Parser.outermost(edit self, read_term: fn(edit Parser) -> Term fails Mistake | TooDeep) -> Term {
   @is_constant = true
   @operand_count = 0
-  var term = @disjunction() catch TooDeep(_) {
+  var term = read_term(edit self) catch TooDeep(_) {
     fail @tokens.position().mistake("this is nested too deeply")
   }
 

@@ -1,8 +1,9 @@
-// Judges a reliability claim, given bounds on the chance of being stranded.
+// Judges a reliability claim, given bounds on its risk: that of being stranded, or of not being on
+// time.
 import ./bounds { Bounds, Chance, certainty }
 import ./fraction { Fraction }
 
-// The chance of being stranded has to be at most `limit`, or below it if `is_strict`.
+// The risk has to be at most `limit`, or below it if `is_strict`.
 pub data Threshold { limit: Fraction, is_strict: Bool } where limit.is_probability()
 
 pub table Verdict | label: Str {
@@ -25,24 +26,25 @@ pub spec fn meets(chance: Ratio, threshold: Threshold) -> Bool {
 }
 
 // What a claim's number is the chance of.
-pub type Subject = stranded | safe
+pub type Subject = arrived | stranded | safe
 
 pub fn Threshold.on(subject: Subject, written: Fraction, is_strict: Bool) -> Threshold {
   require written.is_probability()
 
   // `stranded <= X` is met by just the risks that are at most X, and `safe >= X` by just those that
-  // leave at least X as the chance of being safe. With `<` or `>`, a tie isn't enough.
+  // leave at least X as the chance of being safe. `arrived` goes like `safe`. With `<` or `>`, a
+  // tie isn't enough.
   claim every risk: Ratio {
     x = written.numerator * risk.whole
     stranded = risk.part * written.denominator
     safe = (risk.whole - risk.part) * written.denominator
     meets(risk, result) == match subject {
       :stranded => if is_strict { stranded < x } else { stranded <= x }
-      :safe => if is_strict { safe > x } else { safe >= x }
+      :safe | :arrived => if is_strict { safe > x } else { safe >= x }
     }
   }
 
-  Threshold { limit: if subject == :safe { written.complement() } else { written }, is_strict }
+  Threshold { limit: if subject == :stranded { written } else { written.complement() }, is_strict }
 }
 
 pub fn judge(risk: Bounds, threshold: Threshold) -> Verdict {
@@ -77,11 +79,20 @@ fn Threshold.allows(self, chance: Chance) -> Bool {
   if @is_strict { scaled_chance < scaled_limit } else { scaled_chance <= scaled_limit }
 }
 
+// As the most that the risk may be, such as "<= 1%".
+pub fn Threshold.as_ceiling(self) -> Text {
+  relation = if @is_strict { "<" } else { "<=" }
+  "{relation} {show(@limit)}"
+}
+
+// As the least that the chance of success may be, such as ">= 99%".
+pub fn Threshold.as_floor(self) -> Text {
+  relation = if @is_strict { ">" } else { ">=" }
+  "{relation} {show(@limit.complement())}"
+}
+
 // A limit that no percentage gives exactly, such as 1/3, is shown as a fraction.
-pub Threshold is Shown {
-  fn text(self) -> Text {
-    relation = if @is_strict { "<" } else { "<=" }
-    if certainty % @limit.denominator != 0 { return "stranded {relation} {@limit}" }
-    "stranded {relation} {Bounds.exactly(certainty / @limit.denominator * @limit.numerator)}"
-  }
+fn show(limit: Fraction) -> Text {
+  if certainty % limit.denominator != 0 { return "{limit}" }
+  "{Bounds.exactly(certainty / limit.denominator * limit.numerator)}"
 }
