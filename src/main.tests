@@ -421,3 +421,292 @@ test "a policy may be safe and still miss its delivery slot" with scenarios {
     expect run_command("slot.truck") == CommandResult { exit_code: 1, stdout: expected }
   })
 }
+
+test "a driver may decide by the time" with scenarios {
+  input = """
+    # The best road depends on the time: the flat one is safe but slow.
+    battery: 0..100 = 100
+    var at: \{depot, fork, port} = depot
+    action leave when at == depot \{
+      30%: use 40, spend 30, at = fork
+      30%: use 45, spend 30, at = fork
+      30%: use 40, spend 60, at = fork
+      10%: use 40, spend 90, at = fork
+    }
+    action flat when at == fork \{ 1: use 50, spend 70, at = port }
+    action hill when at == fork \{ 75%: use 50, spend 40, at = port; 25%: use 70, spend 40, at = port }
+    arrived when at == port
+    claim "Over two in five are on time": arrived within 100 > 40%
+    """
+  expected = """
+    Drivers who choose freely
+      States on the road: 3
+        0  where stranding is certain, whatever the driver does
+        0  where it isn't certain, but no driver can rule it out
+        3  where it's avoidable, by the right decisions
+        0  where it can't happen
+      Best case: 0% chance of being stranded
+        at    battery  decision
+        fork  55..60   flat
+      Worst case: 25% chance of being stranded
+        at    battery  decision
+        fork  55..60   hill
+
+    Drivers who choose freely, to arrive within 100
+      States on the road: 5
+      Best case: 82.5% chance of being on time
+        at    elapsed  battery  decision
+        fork  30       55..60   flat
+        fork  60       60       hill
+      Worst case: 45% chance of being on time
+        at    elapsed  battery  decision
+        fork  30       55..60   hill
+        fork  60       60       flat
+
+    Claims: 1 passed, 0 failed, 0 undecided
+      PASS: Over two in five are on time
+        claimed     arrived within 100 > 40%, for drivers who choose freely
+        worst case  45%, which meets the threshold
+        best case   82.5%, which meets the threshold
+
+    """
+  with_tool(() => {
+    expect run_command("-", input: input) == CommandResult { exit_code: 0, stdout: expected }
+  })
+}
+
+test "each policy and deadline gets one section, and a minute can change a verdict" with scenarios {
+  input = """
+    battery: 0..200 = 80
+    var step: 0..2 = 0
+    let day = 24 * 60
+    action slow_charge when step == 0 \{ 1: spend 10 * (200 - battery), charge 200, spend 200 - battery, step = 1 }
+    action swap when step == 0 \{ 1: spend 10, battery = 150, step = 1 }
+    action drive when step == 1 \{
+      80%: spend 200, use 100, spend 40, step = 2
+      15%: spend 241, use 100, step = 2
+      5%: spend 100, use 150, step = 2
+    }
+    arrived when step == 2
+    stranded when battery == 0
+    policy no_swap \{ forbid swap }
+    claim "A day" under no_swap: arrived within day >= 85%
+    claim "A minute less": arrived within day - 1 >= 5%
+    claim "A day, strictly" under no_swap: arrived within 1440 > 85%
+    claim "A minute more" under no_swap: arrived within day + 1 >= 100%
+    claim "At once": arrived within 0 > 0%
+    """
+  expected = """
+    Drivers who choose freely
+      States on the road: 3
+        0  where stranding is certain, whatever the driver does
+        1  where it isn't certain, but no driver can rule it out
+        1  where it's avoidable, by the right decisions
+        1  where it can't happen
+      Best case: 0% chance of being stranded
+      Worst case: 5% chance of being stranded
+
+    Drivers who follow no_swap
+      States on the road: 2
+        0  where stranding is certain, whatever the driver does
+        0  where it isn't certain, but no driver can rule it out
+        0  where it's avoidable, by the right decisions
+        2  where it can't happen
+      Best case: 0% chance of being stranded
+      Worst case: 0% chance of being stranded
+
+    Drivers who follow no_swap, to arrive within 1440
+      States on the road: 2
+      Best case: 85% chance of being on time
+      Worst case: 85% chance of being on time
+
+    Drivers who choose freely, to arrive within 1439
+      States on the road: 3
+      Best case: 95% chance of being on time
+      Worst case: 5% chance of being on time
+
+    Drivers who follow no_swap, to arrive within 1441
+      States on the road: 2
+      Best case: 100% chance of being on time
+      Worst case: 100% chance of being on time
+
+    Drivers who choose freely, to arrive within 0
+      States on the road: 1
+      Best case: 0% chance of being on time
+      Worst case: 0% chance of being on time
+
+    Claims: 3 passed, 2 failed, 0 undecided
+      PASS: A day
+        claimed     arrived within 1440 >= 85%, for drivers who follow no_swap
+        worst case  85%, which meets the threshold
+        best case   85%, which meets the threshold
+      PASS: A minute less
+        claimed     arrived within 1439 >= 5%, for drivers who choose freely
+        worst case  5%, which meets the threshold
+        best case   95%, which meets the threshold
+      FAIL: A day, strictly
+        claimed     arrived within 1440 > 85%, for drivers who follow no_swap
+        worst case  85%, which breaks the threshold
+        best case   85%, which breaks the threshold
+      PASS: A minute more
+        claimed     arrived within 1441 >= 100%, for drivers who follow no_swap
+        worst case  100%, which meets the threshold
+        best case   100%, which meets the threshold
+      FAIL: At once
+        claimed     arrived within 0 > 0%, for drivers who choose freely
+        worst case  0%, which breaks the threshold
+        best case   0%, which breaks the threshold
+
+    """
+  with_tool(() => {
+    expect run_command("- --brief", input: input)
+      == CommandResult { exit_code: 1, stdout: expected }
+  })
+}
+
+test "a driver who may idle forever is never on time in the worst case" with scenarios {
+  input = """
+    battery: 0..100 = 100
+    var at: \{depot, port} = depot
+    action idle \{ 1: nothing }
+    action drive \{ 90%: use 40, spend 50, at = port; 10%: use 40, spend 70, at = port }
+    arrived when at == port
+    claim "Never stranded": stranded <= 0%
+    claim "Within the hour": arrived within 60 >= 90%
+    """
+  expected = """
+    Drivers who choose freely
+      States on the road: 1
+        0  where stranding is certain, whatever the driver does
+        0  where it isn't certain, but no driver can rule it out
+        0  where it's avoidable, by the right decisions
+        1  where it can't happen
+      Best case: 0% chance of being stranded
+        No decision makes a difference.
+      Worst case: 0% chance of being stranded
+        No decision makes a difference.
+
+    Drivers who choose freely, to arrive within 60
+      States on the road: 1
+      Best case: 90% chance of being on time
+        at     elapsed  battery  decision
+        depot  0        100      drive
+      Worst case: 0% chance of being on time
+        at     elapsed  battery  decision
+        depot  0        100      idle
+
+    Claims: 1 passed, 1 failed, 0 undecided
+      PASS: Never stranded
+        claimed     stranded <= 0%, for drivers who choose freely
+        worst case  0%, which meets the threshold
+        best case   0%, which meets the threshold
+      FAIL: Within the hour
+        claimed     arrived within 60 >= 90%, for drivers who choose freely
+        worst case  0%, which breaks the threshold
+        best case   90%, which meets the threshold
+
+    """
+  with_tool(() => {
+    expect run_command("-", input: input) == CommandResult { exit_code: 1, stdout: expected }
+  })
+}
+
+test "`spend`, `within` and `elapsed` are still free to be names" with scenarios {
+  input = """
+    battery: 0..10 = 10
+    var spend: 0..1 = 0
+    let within = 7
+    let elapsed = 3
+    action drive \{
+      1/3: spend = 1, spend elapsed + spend
+      2/3: spend = 1, spend within + spend
+    }
+    arrived when spend == 1
+    claim "A third": arrived within within >= 1/3
+    """
+  expected = """
+    Drivers who choose freely
+      States on the road: 1
+        0  where stranding is certain, whatever the driver does
+        0  where it isn't certain, but no driver can rule it out
+        0  where it's avoidable, by the right decisions
+        1  where it can't happen
+      Best case: 0% chance of being stranded
+        No decision makes a difference.
+      Worst case: 0% chance of being stranded
+        No decision makes a difference.
+
+    Drivers who choose freely, to arrive within 7
+      States on the road: 1
+      Best case: 33.3333% to 33.3334% chance of being on time
+        No decision makes a difference.
+      Worst case: 33.3333% to 33.3334% chance of being on time
+        No decision makes a difference.
+
+    Claims: 0 passed, 0 failed, 1 undecided
+      UNDECIDED: A third
+        claimed     arrived within 7 >= 1/3, for drivers who choose freely
+        worst case  33.3333% to 33.3334%, which straddles the threshold
+        best case   33.3333% to 33.3334%, which straddles the threshold
+
+    """
+  with_tool(() => {
+    expect run_command("- --max-states 2", input: input)
+      == CommandResult { exit_code: 3, stdout: expected }
+  })
+}
+
+test "a deadline needs an `arrived` line" with scenarios {
+  input = """
+    battery: 0..100 = 100
+    action shuttle \{ 1: use 60, spend 90, charge 100 }
+    claim "On time": arrived within 600 >= 50%
+    """
+  expected = """
+    -:3:7: this claim has a deadline, but the model has no `arrived` line
+
+    """
+  with_tool(() => {
+    expect run_command("-", input: input) == CommandResult { exit_code: 2, stderr: expected }
+  })
+}
+
+test "an amount of time has to be whole, even if there's no deadline" with scenarios {
+  input = """
+    battery: 0..100 = 45
+    var at: 0..1 = 0
+    action drive \{ 1: spend (100 - battery) / 2, charge 100, use 60, at = 1 }
+    arrived when at == 1
+    claim "Safe": safe >= 99%
+    """
+  expected = """
+    -:3:19: 55/2 isn't a whole number, so round it with `floor` or `ceil`
+    A trip that comes to this:
+      battery = 45, at = 0
+
+    """
+  with_tool(() => {
+    expect run_command("-", input: input) == CommandResult { exit_code: 2, stderr: expected }
+  })
+}
+
+test "a deadline's states count toward the limit, and `elapsed` may be to blame" with scenarios {
+  input = """
+    battery: 0..100 = 100
+    var at: 0..1 = 0
+    action wait \{ 1: spend 1 }
+    action drive \{ 1: use 50, spend 60, at = 1 }
+    arrived when at == 1
+    claim "Some day": arrived within 1000000000 >= 50%
+    """
+  expected = """
+    -: the model has more than 1,000 states on the road, in all its sections together
+    `elapsed` had taken the most different values, so try making it coarser.
+    --max-states raises the limit.
+
+    """
+  with_tool(() => {
+    expect run_command("- --max-states 1000", input: input)
+      == CommandResult { exit_code: 2, stderr: expected }
+  })
+}
