@@ -94,15 +94,14 @@ pub fn Claim.verdict_given(self, chance: Bounds) -> Verdict {
 }
 
 // The same route with one more variable, a clock that runs as far as the deadline, if there's one.
+// Each section makes its own, so this leaves out the policies and claims.
 pub fn Model.with_clock(self, deadline: Deadline?) -> Model {
-  high = deadline else return self
-  clock = Variable { name: "elapsed", low: 0, high, initial: 0, is_clock: true }
-  Model {
-    variables: @variables + [clock],
-    actions: @actions,
-    arrived_when: @arrived_when,
-    stranded_when: @stranded_when,
+  var variables = copy @variables
+  if deadline is some(high) {
+    variables.push(Variable { name: "elapsed", low: 0, high, initial: 0, is_clock: true })
   }
+
+  Model { variables, actions: @actions, arrived_when: @arrived_when, stranded_when: @stranded_when }
 }
 
 // The variable that the effect changes. Where there's no clock, `spend` changes none.
