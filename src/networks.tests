@@ -16,7 +16,7 @@ pub data Spot { place: Int, weather: Int, level: Int }
 
 // A way for an action to turn out. Its probability depends on the weather, and a negative gain is
 // energy that's used.
-data Turn { tenths: List<Int>, gain: Int, place: Int, weather: Int? }
+data Turn { tenths: List<Int>, gain: Int, place: Int, weather: Int?, hours: Int = 0 }
 data Move { place: Int, action: Int, least_level: Int, turns: List<Turn> }
 data Rule { action: Int, below_level: Int }
 
@@ -74,6 +74,15 @@ pub fn idling_network(edit rng: Rng) -> Network {
   network
 }
 
+// Many of its turns take no time, so a driver may be able to circle without the clock moving.
+pub fn Network.with_times(take self, edit rng: Rng) -> Network {
+  for edit move in @moves {
+    for edit turn in move.turns { turn.hours = rng.below(3) }
+  }
+
+  self
+}
+
 fn random_turns(edit rng: Rng, place: Int) -> List<Turn> {
   count = if rng.below(10) == 0 { 1 } else { 3 }
   mild = split_ten(edit rng, count)
@@ -121,9 +130,12 @@ fn Turn.text(self) -> Text {
   (mild, cold) = (@tenths[0], @tenths[1])
   var text = "{10 * mild}%: "
   if cold != mild { text = "if weather == cold then {cold}/10 else {text}" }
+  if @hours > 0 { text += "spend 1, " }
   text += if @gain < 0 { "use {-@gain}" } else { "charge {@gain}" }
   if @weather is some(weather) { text += ", weather = {weathers[weather]}" }
-  "{text}, at = {places[@place]}"
+  text += ", at = {places[@place]}"
+  if @hours > 0 { text += ", spend {@hours - 1}" }
+  text
 }
 
 // Every spot, whether or not a trip can come to it, in the order of their nodes.
@@ -187,7 +199,64 @@ fn Network.outcome(self, spot: Spot, turn: Turn) -> Outcome? {
   weight = turn.tenths[spot.weather]
   if weight == 0 { return none }
 
+  Outcome { target: @node_of(@spot_after(spot, turn)), weight }
+}
+
+fn Network.spot_after(self, spot: Spot, turn: Turn) -> Spot {
   level = min(spot.level + turn.gain, @low + level_count - 1)
-  next = Spot { place: turn.place, weather: turn.weather else spot.weather, level }
-  Outcome { target: @node_of(next), weight }
+  Spot { place: turn.place, weather: turn.weather else spot.weather, level }
+}
+
+pub data Stop { spot: Spot, elapsed: Int }
+
+// Each stop has the position of its node, and a trip starts at the first.
+pub data Timetable { stops: List<Stop>, nodes: List<Node> }
+
+// The stops that a trip can come to. The nodes that are marked as stranded are those where it has
+// arrived on time, so that's what the oracle gives the chance of.
+pub fn Network.timetable(self, policy: Int, deadline: Int) -> Timetable {
+  var stops = Set.of([Stop { spot: @start, elapsed: 0 }]), nodes = List<Node>()
+  untimed = @nodes(policy)
+  while nodes.size < stops.size {
+    stop = stops.key_at(nodes.size)
+    node = untimed[@node_of(stop.spot)]
+    nodes.push(
+      if stop.elapsed > deadline {
+        Node {}
+      } else {
+        choices =
+          node.choices.map(choice => @timed_choice(stop, choice.action, deadline, edit stops))
+        Node { choices, is_stranded: node == arrived() }
+      }
+    )
+  }
+
+  Timetable { stops: stops.keys(), nodes }
+}
+
+fn Network.timed_choice(
+  self,
+  from: Stop,
+  action: Int,
+  deadline: Int,
+  edit stops: Set<Stop>,
+) -> Choice {
+  move = @moves.first_where(each => each.place == from.spot.place and each.action == action)
+    else panic("each choice is a move")
+  var outcomes = List<Outcome>()
+  for turn in move.turns {
+    weight = turn.tenths[from.spot.weather]
+    if weight == 0 { continue }
+    var next = Stop { spot: @spot_after(from.spot, turn), elapsed: from.elapsed + turn.hours }
+
+    // One late stop stands for all the trucks that are late or have run out, as the oracle is slow.
+    if next.elapsed > deadline or next.spot.level < @low {
+      next = Stop { spot: @start, elapsed: deadline + 1 }
+    }
+
+    outcomes.push(Outcome { target: stops.position(next) else stops.size, weight })
+    stops.add(next)
+  }
+
+  Choice { action, outcomes }
 }

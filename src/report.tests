@@ -5,8 +5,11 @@ import ./bounds { certainty }
 import ./declarations
 import ./iteration { Case }
 import ./mdp { Node }
-import ./networks { Network, Spot, action_names, places, policy_names, random_network, weathers }
+import ./networks {
+  Network, Spot, Timetable, action_names, places, policy_names, random_network, weathers,
+}
 import ./oracle { Chances, extreme_chances }
+import ./samples { steps_from }
 
 const plenty = 100_000
 const million = 1_000_000
@@ -56,10 +59,14 @@ fn Asked.is_true_of(self, chance: Int) -> Bool {
   }
 }
 
+fn nearest_millionths(chances: Chances, at: Int) -> Int {
+  chance = chances.parts[at].divide_to_float(chances.whole) else panic("a chance is finite")
+  (chance * F64(million)).round().to_int_clamped(0, million)
+}
+
 // Claims on or right beside a chance, under every policy and in every wording.
 fn claims_near(chances: Chances, at: Int, edit rng: Rng) -> List<Asked> {
-  chance = chances.parts[at].divide_to_float(chances.whole) else panic("a chance is finite")
-  nearest = (chance * F64(million)).round().to_int_clamped(0, million)
+  nearest = nearest_millionths(chances, at)
   var claims = List<Asked>()
   for policy in 0..policy_names.size {
     for wording in Wording.all {
@@ -222,5 +229,138 @@ test "a limit on states refuses just the models that pass it, and changes no rep
     }
 
     for limit in [0, rng.below(total), total - 1] { expect findings_on(text, 10, limit) fails _ }
+  }
+}
+
+// A random model whose outcomes take time, with one of its policies and a deadline.
+data Delivery { network: Network, policy: Int, deadline: Int, timetable: Timetable }
+
+fn random_delivery(seed: Int) -> Delivery {
+  var rng = random.new(u64(seed))
+  network = random_network(edit rng).with_times(edit rng)
+  (policy, deadline) = (rng.below(policy_names.size), rng.below(5))
+  Delivery { network, policy, deadline, timetable: network.timetable(policy, deadline) }
+}
+
+fn Delivery.claim_text(self, threshold: Str) -> Text {
+  under = if @policy == 0 { "" } else { "under {policy_names[@policy]}" }
+  "claim \"{threshold}\" {under}: arrived within {@deadline} {threshold}\n"
+}
+
+// The highest or the lowest chance of being on time, in a timetable's graph.
+fn on_time(nodes: [Node], case: Case) -> Chances {
+  extreme_chances(nodes, if case == :best { :worst } else { :best })
+}
+
+test "a deadline's verdict follows the lowest chance of being on time" {
+  set_time_limit(120s)
+  var seen = Set<(Bool, Verdict)>()
+  for seed in 0..60 {
+    delivery = random_delivery(seed)
+    nodes = delivery.timetable.nodes
+    (best, worst) = (on_time(nodes, :best), on_time(nodes, :worst))
+    var claims = Map<Text, (Bool, Int)>()
+    for offset in -1..=1 {
+      millionths = (nearest_millionths(worst, 0) + offset).clamp(0, million)
+      claims[">= {millionths}/{million}"] = (false, certainty / million * millionths)
+      claims["> {millionths}/{million}"] = (true, certainty / million * millionths + 1)
+    }
+
+    text = delivery.network.text() + claims.map((title, _) => delivery.claim_text(title)).join("")
+    for max_sweeps in [1, plenty] {
+      report = render(findings_on(text, max_sweeps), true)
+      for title, (is_strict, enough) in claims {
+        lines = lines_after(report, ": {title}")
+        shown = bounds_in(lines[1])
+        expect worst.is_within(0, shown) and best.is_within(0, bounds_in(lines[2]))
+        if max_sweeps == plenty { expect shown.upper - shown.lower <= 2 * certainty / million }
+
+        var verdict = Verdict.failed
+        if shown.upper >= enough { verdict = :undecided }
+        if shown.lower >= enough { verdict = :passed }
+        expect report.contains("{verdict.label}: {title}\n")
+        seen.add((is_strict, verdict))
+      }
+    }
+  }
+
+  expect seen.size == 2 * Verdict.all.size
+}
+
+// For each stop, the decision that the rows give there, if any.
+fn Advice.decisions_in(self, timetable: Timetable) -> List<Text?> {
+  timetable.stops.map(stop => {
+    rows = @rows.filter(row => covers(row, stop.spot) and row["elapsed"] == "{stop.elapsed}")
+    expect rows.size <= 1
+    rows.first().map(row => copy row["decision"])
+  })
+}
+
+test "a deadline's rows cover just the stops that matter, and give the chance that's shown" {
+  set_time_limit(120s)
+  max_sweeps = each(1, plenty)
+  var mattered_count = 0
+  for seed in 0..50 {
+    delivery = random_delivery(seed)
+    text = delivery.network.text() + delivery.claim_text("> 0")
+    lines = lines_after(render(findings_on(text, max_sweeps), false), "within {delivery.deadline}")
+    nodes = delivery.timetable.nodes
+    expect lines[0] == "  States on the road: {on_the_road(nodes, 0).size}"
+
+    (best, worst) = (on_time(nodes, :best), on_time(nodes, :worst))
+    for case in Case.all {
+      advice = advice_in(lines, case)
+      advised = advice.decisions_in(delivery.timetable)
+      followed = List.filled_by(nodes.size, at => {
+        name = advised[at] else return nodes[at]
+        Node { choices: nodes[at].choices.filter(choice => action_names[choice.action] == name) }
+      })
+
+      for elsewhere in Case.all {
+        expect on_time(followed, elsewhere).is_within(0, advice.risk)
+      }
+
+      for at, _ in steps_from(followed, 0) {
+        is_settled = best.compare(at, 0, 1) == 0 or worst.compare(at, 1, 1) == 0
+        expect (advised[at] is none) == (is_settled or nodes[at].choices.size <= 1)
+      }
+
+      if advice.rows.size > 1 and 0 < advice.risk.lower < certainty { mattered_count += 1 }
+    }
+  }
+
+  expect mattered_count >= 20
+}
+
+test "time changes no section or verdict on stranding" {
+  set_time_limit(120s)
+  claimed = `claim "a" under careful: safe >= 50% `
+  for seed in 0..40 {
+    var rng = random.new(u64(seed))
+    network = random_network(edit rng)
+    usual = render(findings_on(network.text() + claimed, 10), false)
+    timed = network.with_times(edit rng).text() + claimed
+    expect render(findings_on(timed, 10), false) == usual
+
+    (sections, _) = usual.cut_text("Claims:")
+    report = render(findings_on(timed + `claim "b": arrived within 2 > 0`, 10), false)
+    expect report.starts_with(sections)
+    expect report.contains(lines_after(usual, " undecided").join("\n"))
+  }
+}
+
+test "a deadline's section counts toward the limit on states, once for all its claims" {
+  set_time_limit(120s)
+  for seed in 0..40 {
+    delivery = random_delivery(seed)
+    network = delivery.network
+    text = network.text() + delivery.claim_text("> 0") + delivery.claim_text(">= 1")
+    var total = on_the_road(delivery.timetable.nodes, 0).size
+    for policy in 0..policy_names.size {
+      total += on_the_road(network.nodes(policy), network.node_of(network.start)).size
+    }
+
+    expect render(findings_on(text, 10, total), false) == render(findings_on(text, 10), false)
+    expect findings_on(text, 10, total - 1) fails _
   }
 }
