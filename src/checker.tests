@@ -125,3 +125,14 @@ test "the variable that's blamed has taken the most values, and is the first of 
     expect message.contains("`dial_{blamed}`")
   }
 }
+
+test "`elapsed` loses a tie for the blame, even to a variable that's declared after the claim" {
+  text = """
+    battery: 0..9 = 9
+    claim "a": arrived within 99 > 0
+    var leg: 0..9 = 0
+    action drive \{ 1: spend 10, leg = leg + 1 }
+    arrived when leg == 9
+    """
+  expect refusal_of(text, 12) is some(refusal) and refusal.message.contains("`leg`")
+}

@@ -364,3 +364,48 @@ test "a deadline's section counts toward the limit on states, once for all its c
     expect findings_on(text, 10, total - 1) fails _
   }
 }
+
+test "a deadline's rows sort by time, and don't span a level at which the trip is over" {
+  text = """
+    battery: 0..9 = 9
+    var elapsed: 0..2 = 0
+    action leave when elapsed == 0 \{
+      20%: elapsed = 1, spend 10, use 5
+      20%: elapsed = 1, spend 9, use 1
+      20%: elapsed = 1, spend 9, use 2
+      20%: elapsed = 1, spend 9, use 3
+      20%: elapsed = 1, spend 9, use 4
+    }
+    action hurry when elapsed == 1 \{ 1: elapsed = 2 }
+    action dawdle when elapsed == 1 \{ 1: elapsed = 2, spend 2 }
+    arrived when elapsed == 2 or battery == 6
+    claim "a": arrived within 10 > 0
+    """
+  expect lines_after(render(findings_on(text, 1), false), "within 10")[1..6] == [
+    "  Best case: 100% chance of being on time",
+    "    elapsed  elapsed  battery  decision",
+    "    1        9        5        hurry",
+    "    1        9        7..8     hurry",
+    "    1        10       4        hurry",
+  ]
+}
+
+test "a trip that starts at its end is on time, unless it's stranded there too" {
+  text = `battery: 0..1 = 1 arrived when battery == 1 claim "a": arrived within 0 >= 100% `
+  expect findings_on(text, 0).overall() == :passed
+  expect findings_on(text + "stranded when battery == 1", 0).overall() == :failed
+}
+
+test "a slim chance of being on time is shown with the digits that its verdict needs" {
+  text = """
+    battery: 0..1 = 1
+    action drive \{ 1/3000: use 1; 2999/3000: use 1, spend 1 }
+    arrived when battery == 0
+    claim "far": arrived within 0 > 0
+    claim "near": arrived within 0 > 0.033333333%
+    """
+  report = render(findings_on(text, 1), true)
+  expect lines_after(report, "PASS: far")[1].contains(" 0.0333333% to 0.0333334%, which meets")
+  expect lines_after(report, "PASS: near")[1]
+    .contains(" 0.0333333333% to 0.0333333334%, which meets")
+}

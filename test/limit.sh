@@ -44,3 +44,14 @@ action drive { 1: use 50, at = 1 }
 arrived when at == 1
 END
 expect_refusal 60 3,000,000 minutes
+
+# The section on stranding fits, but would take many minutes to solve. The deadline's doesn't fit.
+cat > model <<'END'
+battery: 0..1 = 1
+var step: 0..100001 = 50000
+action wander { 50%: step = step + 1, spend 1; 50%: step = step - 1, spend 1000 }
+arrived when step > 100000
+stranded when step == 0
+claim "Some day": arrived within 1000000000 >= 50%
+END
+expect_refusal 10 150,000 elapsed --max-states 150000
