@@ -3,7 +3,9 @@
 import ./audit { Solution, is_right }
 import ./bounds { certainty }
 import ./iteration { Case }
-import ./mdp { Mdp, Node, Strategy, arrived_in, has_ends_swapped, is_in, is_trap, start }
+import ./mdp {
+  Choice, Mdp, Node, Outcome, Strategy, arrived_in, has_ends_swapped, is_in, is_trap, start,
+}
 import ./solver { Analysis }
 import ./truth { Exact, drift, is_complete, part_at, picked }
 
@@ -61,4 +63,15 @@ pub fn analyze(mdp: Mdp, max_sweeps: Size) -> Analysis {
   Analysis { outlooks, best: lowest, worst: highest } =
     solver.analyze(mdp.with_ends_swapped(), max_sweeps)
   Analysis { outlooks, best: highest, worst: lowest }
+}
+
+// Claims about these chances would say nothing if none could meet `is_arrival_chance_of`. So here's
+// one that does: on a road that's twice as likely to arrive as to be late, it's two thirds.
+pub proof fn a_road_has_a_chance(nodes: [Node], road: Choice) {
+  require nodes.size == 3, nodes[0].choices == [road], nodes[1].has_arrived(), nodes[2].is_stranded
+  require road.outcomes == [Outcome { target: 1, weight: 2 }, Outcome { target: 2, weight: 1 }]
+
+  claim is_arrival_chance_of(Exact { parts: [2 * certainty, 3 * certainty, 0], whole: 3 }, nodes, [
+    some(0),
+  ])
 }

@@ -1,6 +1,6 @@
 // Checks a model: builds and solves a state graph for each policy and each deadline, and judges the
 // claims.
-import ./arrival { is_arrival_analysis_of }
+import ./arrival { is_arrival_analysis_of, is_arrival_chance_of }
 import ./bounds { certainty }
 import ./explorer { StateCount, StateSpace }
 import ./mdp { Strategy, can_always_end, count_on_the_road, start }
@@ -61,6 +61,10 @@ pub fn check(take model: Model, max_sweeps: Size, max_states: StateCount) -> Fin
     invariant spaces.size == done
       and every index, space in spaces { is_space_of(space, model, topics.key_at(index)) }
 
+    invariant if model.arrived_when.size > 0 {
+      every space in spaces { can_always_end(space.mdp.nodes) }
+    }
+
     invariant state_count == total_on_the_road(spaces)
 
     policy = model.policies[topic.policy]
@@ -82,7 +86,9 @@ pub fn check(take model: Model, max_sweeps: Size, max_states: StateCount) -> Fin
       arrival.analyze(space.mdp, max_sweeps)
     }
 
-    studies.push(Study { topic, space, analysis })
+    study = Study { topic, space, analysis }
+    prove is_study_of(study, model, topic)
+    studies.push(study)
   }
 
   // Solving leaves the graphs as they were counted.
@@ -104,8 +110,8 @@ pub fn Findings.verdict_on(self, asked: Claim) -> Verdict {
   asked.verdict_given(@study_of(asked.topic).analysis.worst.chance)
 }
 
-// If a claim passes, no driver under its policy breaks its threshold. If it fails, the worst case's
-// driver does.
+// If a claim on stranding passes, no driver under its policy breaks its threshold. If it fails, the
+// worst case's driver does.
 pub proof fn verdict_holds_for_drivers(
   findings: Findings,
   asked: Claim,
@@ -124,6 +130,31 @@ pub proof fn verdict_holds_for_drivers(
 
   pass_covers_lower_risks(risk, worst.chance, asked.threshold)
   if driver == worst.strategy { verdict_never_misleads(risk, worst.chance, asked.threshold) }
+}
+
+// The same for a claim with a deadline, whose risk is that of anything but being on time. Its graph
+// has the time in each state, so these drivers may decide by the clock.
+pub proof fn deadline_verdict_holds_for_drivers(
+  findings: Findings,
+  asked: Claim,
+  driver: Strategy,
+  on_time: Exact,
+) {
+  require findings.topics.has(asked.topic), asked.topic.deadline is not none
+  require is_arrival_chance_of(on_time, findings.study_of(asked.topic).space.mdp.nodes, driver)
+
+  spec worst = findings.study_of(asked.topic).analysis.worst
+  spec whole = on_time.whole * certainty
+  spec risk = Ratio { part: whole - part_at(on_time, start), whole }
+  claim if findings.verdict_on(asked) == :passed { meets(risk, asked.threshold) }
+  claim if findings.verdict_on(asked) == :failed and driver == worst.strategy {
+    not meets(risk, asked.threshold)
+  }
+
+  pass_covers_lower_risks(risk, worst.chance.complement(), asked.threshold)
+  if driver == worst.strategy {
+    verdict_never_misleads(risk, worst.chance.complement(), asked.threshold)
+  }
 }
 
 pub fn Findings.overall(self) -> Verdict {

@@ -1,10 +1,10 @@
 // A planner's model of a route, once it has been parsed.
-import ./bounds { Bounds }
+import ./bounds { Bounds, certainty }
 import ./distribution { DistributionError, Weight, is_share }
 import ./expression { Condition, Number }
 import ./fraction { ArithmeticError, Fraction, Whole }
 import ./mistake { Position }
-import ./verdict { Threshold, Verdict, judge }
+import ./verdict { Ratio, Threshold, Verdict, judge, meets }
 
 // A variable that has labels holds the position of one of them.
 pub data Variable {
@@ -72,9 +72,14 @@ pub fn Model.slot_of(self, name: Str) -> Size? {
 }
 
 pub spec fn are_topics_of(topics: Set<Topic>, model: Model) -> Bool {
-  model.policies.size <= topics.size
-    and (every policy in 0..model.policies.size { topics.key_at(policy) == Topic { policy } })
+  starts_with_policies(topics, model.policies.size)
     and every asked in model.claims { topics.has(asked.topic) }
+}
+
+spec fn starts_with_policies(topics: Set<Topic>, count: Int) -> Bool {
+  count <= topics.size and every at in 0..count {
+    topics.key_at(at).policy == at and topics.key_at(at).deadline is none
+  }
 }
 
 // Stranding under each policy, and then the deadlines in the order of their first claims.
@@ -82,20 +87,49 @@ pub fn Model.topics(self) -> Set<Topic> {
   claim are_topics_of(result, self)
 
   var topics = Set<Topic>()
-  for policy in 0..@policies.size { topics.add(Topic { policy }) }
-  for asked in @claims { topics.add(asked.topic) }
+  for policy in 0..@policies.size {
+    invariant topics.size == policy and starts_with_policies(topics, policy)
+
+    topics.add(Topic { policy })
+  }
+
+  for done, asked in @claims {
+    invariant starts_with_policies(topics, @policies.size)
+    invariant every earlier in @claims[..done] { topics.has(earlier.topic) }
+
+    topics.add(asked.topic)
+  }
+
   topics
 }
 
 // Takes bounds on the chance of being on time if the claim has a deadline, and otherwise on that of
 // being stranded.
 pub fn Claim.verdict_given(self, chance: Bounds) -> Verdict {
+  claim if @topic.deadline is none { result == judge(chance, @threshold) }
+
+  // With a deadline, it's the lower bound that has to meet the threshold.
+  spec lower_meets = meets(Ratio { part: certainty - chance.lower, whole: certainty }, @threshold)
+  spec upper_meets = meets(Ratio { part: certainty - chance.upper, whole: certainty }, @threshold)
+  claim if @topic.deadline is not none {
+    (result == :passed) == lower_meets
+      and (result == :undecided) == (upper_meets and not lower_meets)
+  }
+
   judge(if @topic.deadline is none { chance } else { chance.complement() }, @threshold)
 }
 
 // The same route with one more variable, a clock that runs as far as the deadline, if there's one.
 // Each section makes its own, so this leaves out the policies and claims.
 pub fn Model.with_clock(self, deadline: Deadline?) -> Model {
+  claim identical(result.actions, @actions)
+  claim result.arrived_when == @arrived_when and result.stranded_when == @stranded_when
+  claim result.variables.first_items(@variables.size) == @variables
+  claim result.variables.size == @variables.size + if deadline is none { 0 } else { 1 }
+  claim if result.variables.get(@variables.size) is some(clock) {
+    clock.is_clock and clock.initial == 0 and clock.high == deadline
+  }
+
   var variables = copy @variables
   if deadline is some(high) {
     variables.push(Variable { name: "elapsed", low: 0, high, initial: 0, is_clock: true })
@@ -106,6 +140,15 @@ pub fn Model.with_clock(self, deadline: Deadline?) -> Model {
 
 // The variable that the effect changes. Where there's no clock, `spend` changes none.
 pub fn Effect.slot_in(self, variables: [Variable]) -> Size? {
+  claim if @change != :spend { result == @slot }
+  claim if @change == :spend {
+    if result is some(slot) {
+      variables[slot].is_clock
+    } else {
+      variables.all(each => not each.is_clock)
+    }
+  }
+
   @slot else variables.find_where(variable => variable.is_clock)
 }
 
