@@ -76,6 +76,7 @@ pub fn check(take model: Model, max_sweeps: Size, max_states: StateCount) -> Fin
   spec explored = spaces
   var studies = List<Study>()
   for index, space in take spaces {
+    // Each study holds the graph that was explored for it.
     invariant identical(studies.map(study => study.space), explored[..index])
     invariant every at, study in studies { is_study_of(study, model, topics.key_at(at)) }
 
