@@ -2,11 +2,13 @@
 
 `stranded` is a probabilistic model checker for charging policies. Given a model of an electric
 truck's route, it finds the best and worst chance of running out of energy, lists the driver's
-decisions behind each, and gives a verdict on each reliability claim.
+decisions behind each, and gives a verdict on each reliability claim. It does the same for the chance
+of arriving by a deadline.
 
     stet build -o tmp/stranded
     tmp/stranded examples/one-stop.truck
     tmp/stranded examples/jinghu-winter.truck --brief
+    tmp/stranded examples/delivery-slot.truck
 
 `--brief` leaves out the decisions, `--max-sweeps N` limits the work spent on each loop of states,
 and `-` reads the model from standard input. The exit code is 0 if every claim passes, 1 if any
@@ -63,6 +65,7 @@ In each state, the driver picks one of the open actions, and then chance picks o
 | `stranded when CONDITION` | Another way to be stranded, besides running out in a `use`. |
 | `policy NAME { forbid ACTION when CONDITION … }` | Rules that take choices away from the driver. |
 | `claim "TITLE" under POLICY: stranded <= 1%` | A claim. It may also say `stranded <`, `safe >=` or `safe >`. |
+| `claim "TITLE" under POLICY: arrived within DEADLINE >= 95%` | A claim of being on time. It may also say `>`. |
 
 An action's or a `forbid`'s `when` can be left out, and so can `under`. Declare a name before you
 use it.
@@ -75,6 +78,7 @@ to wait forever, counts as safe, and the report warns of that.
 |-|-|
 | `use AMOUNT` | Draws energy. If that would take the battery below its range, the truck is stranded. |
 | `charge AMOUNT` | Adds energy, and stops at a full battery. |
+| `spend AMOUNT` | Takes time, in whole units of your choice. |
 | `NAME = VALUE` | Sets a variable or the battery. A value outside its range is a mistake in the model. |
 | `nothing` | Changes nothing. |
 
@@ -119,13 +123,75 @@ claim's bounds are far apart, raise `--max-sweeps`.
 A million states take about 6 seconds and 1 GB for each policy. Loops that a truck goes round many
 times are slower: 20,000 states on a route of about 100 laps take some 10 seconds for each case.
 
+## Time and deadlines
+
+Charging at every chance is safe, but slow. examples/delivery-slot.truck is the route above with its
+minutes added.
+
+```
+battery: 0..280 = 260
+var at: {shanghai, wuxi, nanjing} = shanghai
+var tries: 0..2 = 0
+
+action drive when at == shanghai {
+  70%: use 100, spend 100, at = wuxi
+  30%: use 130, spend 120, at = wuxi
+}
+
+action plug_in when at == wuxi and tries < 2 and battery < 280 {
+  60%: charge 280, spend 55
+  40%: use 5, spend 20, tries = tries + 1
+}
+
+action drive when at == wuxi {
+  80%: use 120, spend 130, at = nanjing
+  20%: use 150, spend 150, at = nanjing
+}
+
+arrived when at == nanjing
+
+policy top_up { forbid drive when at == wuxi and battery < 150 and tries < 2 }
+
+claim "Topping up is safe" under top_up: safe >= 99%
+claim "Topping up makes the slot" under top_up: arrived within 5 * 60 >= 80%
+```
+
+A trip starts at time 0, and only `spend` moves it on. Expressions can't read the time, so it changes
+nothing about stranding. A deadline is a constant whole number from 0 up, and needs an `arrived` line
+somewhere in the model. A trip is on time if it arrives having spent at most the deadline, counting
+all of its last outcome. One that's late, is stranded or never ends isn't on time. So a driver who may
+idle forever has a worst case of 0%, even if idling takes no time.
+
+Each pair of policy and deadline that a claim names gets a section, after those on stranding.
+
+```
+Drivers who follow top_up, to arrive within 300
+  States on the road: 11
+  Best case: 73.84% chance of being on time
+    at    tries  elapsed  battery  decision
+    wuxi  0      100      160      drive
+  Worst case: 48.64% chance of being on time
+    at    tries  elapsed  battery  decision
+    wuxi  0      100      160      plug_in
+    wuxi  1      120      155      plug_in
+```
+
+Drivers know the time, and may decide by it. The worst case is the lowest chance here, so a claim
+**passes** if its lower bound meets the threshold, and **fails** if even its upper bound breaks it.
+
+The section counts each pair of a state on the road and a time, up to the deadline, that a trip can
+come to. Those count toward `--max-states`, whose refusal may name `elapsed`. A million of them take
+about 7 seconds and 1.5 GB, however large the deadline is. So seconds cost no more than minutes, but
+rounding each amount to five minutes makes for fewer pairs.
+
 ## What's proved and what's tested
 
 The proofs start from the parsed model, and end at the findings that the report prints. In them, a
 *driver* makes the same choice whenever the truck is in the same state, and a driver's *risk* is the
 exact solution of the equations in src/truth.stet. They take two textbook results for granted: those
 equations always have a solution, and remembering the past or tossing coins can't beat the best case
-or the worst.
+or the worst. For a deadline, the state includes the time, and the equations for the chance of being
+on time are in src/arrival.stet.
 
 Proved:
 - **Probabilities.** Each choice in the graph has all of its action's outcomes that can happen, with
@@ -135,6 +201,8 @@ Proved:
   offers just the actions that are open and that the policy doesn't forbid. Each outcome leads to the
   state that its effects make. They happen in order, each as the table above says, and none after
   the truck has run out.
+- **Time.** A deadline's graph is that of the same route with a clock, which starts at 0. Each
+  `spend` adds its amount, and makes the truck late exactly when that passes the deadline.
 - **A way to end.** If a model has an `arrived` line and gets a report, then from every state that a
   trip can come to, under each policy, some decisions and some luck lead to arrival or stranding.
   Which policy a refusal blames, and that its trip is a shortest one, is only tested.
@@ -149,10 +217,10 @@ Proved:
   declared ranges.
 - **Certain and avoidable.** Where stranding is found to be certain, every driver is stranded. Where
   it's avoidable, some driver runs no risk, and where it can't happen, none does.
-- **Verdicts.** A verdict comes from the worst case's bounds in the graph of the claim's policy. It's
-  a pass exactly when the upper bound meets the threshold, and undecided exactly when only the lower
-  one does. `safe >= X` is met by just the risks of at most 1 - X, and likewise for the other three
-  wordings.
+- **Verdicts.** A verdict comes from the worst case's bounds in the graph of the claim's policy and
+  any deadline. On stranding, it's a pass exactly when the upper bound meets the threshold, and
+  undecided exactly when only the lower one does. With a deadline, the two bounds change places.
+  `safe >= X` is met by just the risks of at most 1 - X, and likewise for the other five wordings.
 - A model as a whole passes exactly when all its claims do, and fails exactly when one does. Once a
   model has been checked, the exit code is 0 only if it passes.
 - Tightening the bounds never loses an exact solution that starts within them, however early the
@@ -163,6 +231,9 @@ Checked on every run, by an audit that's itself proved (src/audit.stet):
   case's own driver runs a risk within that case's bounds.
 - So if a claim passes, no driver under its policy breaks the threshold, and if it fails, the worst
   case's driver does.
+- Likewise, no driver's chance of being on time is above the best case's upper bound, or below the
+  worst case's lower bound, and each case's own driver has a chance within that case's bounds. So a
+  deadline's verdict holds in the same way, even for drivers who watch the clock.
 
 The audit covers the bounds that tightening starts from, the merging of states that a driver can
 circle among, and the picking of decisions. If it ever refused an answer, the command would stop with
@@ -175,8 +246,10 @@ Only tested:
   tried on random graphs of up to seven states.
 - That the worst case's driver runs a risk wherever any can, and the best case's has a hope wherever
   any does, even if it's too small for the bounds to show.
-- Reading a model's text, including which policy and wording a claim has, and the refusal of a
-  percentage as a level.
+- Reading a model's text, including which policy, deadline and wording a claim has, and the refusal
+  of a percentage as a level.
+- That `spend` is refused wherever `use` would be, and changes no section or verdict on stranding.
 - The printed report. On random models with loops and policies, its verdicts, bounds and counts of
   states are compared with exact chances. A driver who follows its rows, and does anything at all
-  where they're silent, has to run the risk that it shows.
+  where they're silent, has to run the risk that it shows. A deadline's section is tested in the same
+  ways, and has to have rows for the states that its driver comes to just where a decision matters.
