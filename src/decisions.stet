@@ -16,7 +16,8 @@ pub data Decision {
 data Visit { situation: List<Whole>, level: Whole, action: Size? }
 
 // Lists the decisions that a driver who follows the strategy may face. It leaves out the states
-// that have only one action, and those where stranding is already certain or can't happen.
+// that have only one action, and those where stranding, or for a deadline being on time, is already
+// certain or can't happen.
 pub fn list(
   space: StateSpace,
   battery: Size,

@@ -17,7 +17,7 @@ pub type StateCount = Int where it >= 0
 pub data StateSpace { states: Set<State>, mdp: Mdp }
 
 // The search is breadth first, so a mistake comes with a shortest trip that meets it. The
-// `earlier_count` states on the road under other policies count toward `max_states` too.
+// `earlier_count` states on the road in earlier sections count toward `max_states` too.
 pub fn explore(
   model: Model,
   policy: Policy,

@@ -11,7 +11,7 @@ import ./verdict { Verdict }
 const bad_input = 2
 const lost_output = 4
 
-// Finds the best and worst chance that a truck runs out of energy, and judges a model's claims.
+// Finds the best and worst chance that a truck is stranded or is on time, and judges the claims.
 // Exits with 0 if they all pass, 1 if one fails, 3 if one is undecided, and 2 for a bad model.
 data Options {
   model: cli.FileOrDash,               // the model's file, or - for standard input

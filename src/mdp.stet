@@ -11,7 +11,8 @@ pub const start = 0  // Every trip begins at this node.
 pub data Outcome { target: Size, weight: Positive }
 pub data Choice { action: Size, outcomes: List<Outcome> }
 
-// A trip ends at a node that has no choices.
+// A trip ends at a node that has no choices. In a deadline's graph, a late truck counts as
+// stranded.
 pub data Node { choices: List<Choice> = [], is_stranded: Bool = false }
   where not is_stranded or choices.is_empty()
 
