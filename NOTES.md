@@ -1,7 +1,10 @@
 # Notes
 
 ## Open questions
-None.
+- Should times that list the same decisions share rows even if two different decisions' battery ranges
+  would then overlap? The ticket on ranges of time says so, but that breaks rule 10. With `30 drive`
+  and `40 top_up` at time 20, and `40 drive` and `50 top_up` at time 30, a truck with 40 would be told
+  to do both, and only its time says which is right. For now rule 10 wins, and a new run starts there.
 
 ## Rules that must always hold
 1. The probabilities of an action's outcomes add up to exactly one, or my model is refused.
@@ -21,6 +24,8 @@ None.
 10. The true best and worst chances of being on time lie within the bounds that I'm shown, and so does
     the chance of a driver who follows that case's decisions.
 11. `spend` never changes a section or a verdict on stranding.
+12. Giving times as ranges loses no decision: each is covered by a row that gives it. It never makes a
+    table longer, and changes no chance, count, verdict, exit code or section on stranding.
 
 ## Other rules
 - A battery at the bottom of its range hasn't stranded the truck. Only needing more does.
@@ -64,6 +69,11 @@ None.
   is shown. But the worst case never passes up a risk for none, nor the best case a hope for none.
 - A deadline's section lists decisions in the same way, where being on time is neither sure for every
   driver nor impossible for all.
+- Runs of times are made from the earliest time on, and each is as long as it can be. A time starts a
+  new run if joining would make the battery ranges of two different decisions overlap, even ones that
+  tie. Two rows of a run that give the same decision may overlap, and stay two rows.
+- A row with a range of times may also span a truck that has no decision to make, because it has only
+  one action or its fate is settled. The row's action may then be closed or forbidden to that truck.
 - In a section on stranding, where a driver can be sure to arrive, the best case's driver does, and
   doesn't wait forever.
 - A claim that a careful driver meets and a careless one breaks fails, and isn't undecided. The report
