@@ -710,3 +710,60 @@ test "a deadline's states count toward the limit, and `elapsed` may be to blame"
       == CommandResult { exit_code: 2, stderr: expected }
   })
 }
+
+test "times that list the same decisions share their rows" with scenarios {
+  input = """
+    # Two times have the same pair of decisions, and a third has only one of them.
+    battery: 0..100 = 100
+    var at: \{depot, fork, port} = depot
+    action leave when at == depot \{
+      10%: use 60, spend 20, at = fork
+      10%: use 55, spend 20, at = fork
+      20%: use 20, spend 20, at = fork
+      20%: use 65, spend 30, at = fork
+      20%: use 30, spend 30, at = fork
+      20%: use 25, spend 40, at = fork
+    }
+    action drive when at == fork \{ 50%: use 30, spend 40, at = port; 50%: use 60, spend 40, at = port }
+    action top_up when at == fork \{ 80%: charge 60, use 60, spend 60, at = port; 20%: charge 60, use 60, spend 120, at = port }
+    arrived when at == port
+    claim "Most are on time": arrived within 100 > 50%
+    """
+  expected = """
+    Drivers who choose freely
+      States on the road: 7
+        0  where stranding is certain, whatever the driver does
+        0  where it isn't certain, but no driver can rule it out
+        4  where it's avoidable, by the right decisions
+        3  where it can't happen
+      Best case: 0% chance of being stranded
+        at    battery  decision
+        fork  35..45   top_up
+      Worst case: 20% chance of being stranded
+        at    battery  decision
+        fork  35..45   drive
+
+    Drivers who choose freely, to arrive within 100
+      States on the road: 7
+      Best case: 92% chance of being on time
+        at    elapsed  battery  decision
+        fork  20..30   35..45   top_up
+        fork  20..30   70..80   drive
+        fork  40       75       drive
+      Worst case: 68% chance of being on time
+        at    elapsed  battery  decision
+        fork  20..30   35..45   drive
+        fork  20..30   70..80   top_up
+        fork  40       75       top_up
+
+    Claims: 1 passed, 0 failed, 0 undecided
+      PASS: Most are on time
+        claimed     arrived within 100 > 50%, for drivers who choose freely
+        worst case  68%, which meets the threshold
+        best case   92%, which meets the threshold
+
+    """
+  with_tool(() => {
+    expect run_command("-", input: input) == CommandResult { exit_code: 0, stdout: expected }
+  })
+}

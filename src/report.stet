@@ -5,9 +5,11 @@ import ./audit { Solution }
 import ./bounds { Bounds }
 import ./checker { Findings, Study }
 import ./decisions { Decision }
+import ./fraction { Whole }
 import ./mdp { Strategy, count_on_the_road }
-import ./model { Claim, Deadline, Model, Topic, battery_name }
+import ./model { Claim, Deadline, Model, Topic, Variable, battery_name }
 import ./outlook { Outlook }
+import ./time_runs { Span }
 import ./verdict { Threshold, Verdict, judge }
 
 const usual_digits = 6
@@ -67,13 +69,25 @@ fn decision_table(model: Model, study: Study, strategy: Strategy) -> Text {
   variables = model.with_clock(study.topic.deadline).variables
   others = variables[..battery] + variables[battery + 1..]
   var rows: List<List<Text>> = [others.map(variable => variable.name) + [battery_name, "decision"]]
-  for Decision { situation, lowest, highest, action } in listed {
-    levels = if lowest == highest { "{lowest}" } else { "{lowest}..{highest}" }
-    cells = List.filled_by(others.size, column => others[column].show(situation[column]))
-    rows.push(cells + [levels, model.actions[action].name])
+  if study.topic.deadline is none {
+    for Decision { situation, lowest, highest, action } in listed {
+      levels = Span { lowest, highest }
+      rows.push(cells_of(situation, others) + ["{levels}", model.actions[action].name])
+    }
+  } else {
+    for run in time_runs.merged(time_runs.by_time(listed)) {
+      cells = cells_of(run.situation, others) + ["{run.times}"]
+      for row in run.rows {
+        rows.push(cells + ["{row.levels}", model.actions[row.action].name])
+      }
+    }
   }
 
   unicode.format_table(rows, [])
+}
+
+fn cells_of(situation: [Whole], variables: [Variable]) -> List<Text> {
+  List.filled_by(situation.size, column => variables[column].show(situation[column]))
 }
 
 // Leaves out the states in which the trip is already over.

@@ -131,11 +131,15 @@ fn advice_in(lines: [Text], case: Case) -> Advice {
   Advice { risk: bounds_in(lines[top]), rows }
 }
 
+fn is_in(cell: Str, value: Int) -> Bool {
+  ends = cell.split_text("..").filter_map(end => end.to_int())
+  ends[0] <= value <= ends[ends.size - 1]
+}
+
 fn covers(row: Map<Text, Text>, spot: Spot) -> Bool {
-  ends = row["battery"].split_text("..").filter_map(end => end.to_int())
   row["at"] == places[spot.place]
     and row["weather"] == weathers[spot.weather]
-    and ends[0] <= spot.level <= ends[ends.size - 1]
+    and is_in(row["battery"], spot.level)
 }
 
 // The graph for a driver who does what the rows say, and anything at all where they're silent.
@@ -290,7 +294,7 @@ test "a deadline's verdict follows the lowest chance of being on time" {
 // For each stop, the decision that the rows give there, if any.
 fn Advice.decisions_in(self, timetable: Timetable) -> List<Text?> {
   timetable.stops.map(stop => {
-    rows = @rows.filter(row => covers(row, stop.spot) and row["elapsed"] == "{stop.elapsed}")
+    rows = @rows.filter(row => covers(row, stop.spot) and is_in(row["elapsed"], stop.elapsed))
     expect rows.size <= 1
     rows.first().map(row => copy row["decision"])
   })
@@ -408,4 +412,30 @@ test "a slim chance of being on time is shown with the digits that its verdict n
   expect lines_after(report, "PASS: far")[1].contains(" 0.0333333% to 0.0333334%, which meets")
   expect lines_after(report, "PASS: near")[1]
     .contains(" 0.0333333333% to 0.0333333334%, which meets")
+}
+
+test "times don't share rows that would give one truck two decisions" {
+  // An emptier truck takes longer to charge, so one with 40 has time to at 20, but not at 30.
+  text = """
+    battery: 0..100 = 100
+    var at: \{depot, fork, port} = depot
+    action leave when at == depot \{
+      25%: use 70, spend 20, at = fork
+      25%: use 60, spend 20, at = fork
+      25%: use 60, spend 30, at = fork
+      25%: use 50, spend 30, at = fork
+    }
+    action drive when at == fork \{ 50%: use 30, at = port; 50%: use 60, at = port }
+    action top_up when at == fork \{ 1: spend 100 - battery, charge 100, use 60, at = port }
+    arrived when at == port
+    claim "a": arrived within 80 > 0
+    """
+  expect lines_after(render(findings_on(text, 1), false), "within 80")[1..7] == [
+    "  Best case: 75% chance of being on time",
+    "    at    elapsed  battery  decision",
+    "    fork  20       30       drive",
+    "    fork  20       40       top_up",
+    "    fork  30       40       drive",
+    "    fork  30       50       top_up",
+  ]
 }
