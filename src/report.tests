@@ -291,20 +291,26 @@ test "a deadline's verdict follows the lowest chance of being on time" {
   expect seen.size == 2 * Verdict.all.size
 }
 
-// For each stop, the decision that the rows give there, if any.
-fn Advice.decisions_in(self, timetable: Timetable) -> List<Text?> {
+// For each stop, a row that covers it, if any. Only ranges of time may overlap, and they must
+// agree.
+fn Advice.rows_for(self, timetable: Timetable) -> List<Map<Text, Text>?> {
   timetable.stops.map(stop => {
     rows = @rows.filter(row => covers(row, stop.spot) and is_in(row["elapsed"], stop.elapsed))
-    expect rows.size <= 1
-    rows.first().map(row => copy row["decision"])
+    expect rows.size <= 1 or rows.all(row => has_many_times(row))
+    expect rows.all(row => row["decision"] == rows[0]["decision"])
+    rows.first().map(row => copy row)
   })
 }
 
-test "a deadline's rows cover just the stops that matter, and give the chance that's shown" {
+fn has_many_times(row: Map<Text, Text>) -> Bool { row["elapsed"].contains("..") }
+
+test "a deadline's rows cover the stops that matter, and give the chance that's shown" {
   set_time_limit(120s)
   max_sweeps = each(1, plenty)
   var mattered_count = 0
-  for seed in 0..50 {
+
+  // With the last three, a range of times spans a stop where no decision matters.
+  for seed in List.filled_by(50, index => index) + [111, 250, 492] {
     delivery = random_delivery(seed)
     text = delivery.network.text() + delivery.claim_text("> 0")
     lines = lines_after(render(findings_on(text, max_sweeps), false), "within {delivery.deadline}")
@@ -312,12 +318,19 @@ test "a deadline's rows cover just the stops that matter, and give the chance th
     expect lines[0] == "  States on the road: {on_the_road(nodes, 0).size}"
 
     (best, worst) = (on_time(nodes, :best), on_time(nodes, :worst))
+    matters = List.filled_by(nodes.size, at => {
+      nodes[at].choices.size > 1 and best.compare(at, 0, 1) != 0 and worst.compare(at, 1, 1) != 0
+    })
+
     for case in Case.all {
       advice = advice_in(lines, case)
-      advised = advice.decisions_in(delivery.timetable)
+      advised = advice.rows_for(delivery.timetable)
       followed = List.filled_by(nodes.size, at => {
-        name = advised[at] else return nodes[at]
-        Node { choices: nodes[at].choices.filter(choice => action_names[choice.action] == name) }
+        row = advised[at] else return nodes[at]
+        choices = nodes[at].choices.filter(choice => action_names[choice.action] == row["decision"])
+        if choices.is_empty() and not matters[at] { return nodes[at] }
+        expect choices.size == 1
+        Node { choices }
       })
 
       for elsewhere in Case.all {
@@ -325,8 +338,11 @@ test "a deadline's rows cover just the stops that matter, and give the chance th
       }
 
       for at, _ in steps_from(followed, 0) {
-        is_settled = best.compare(at, 0, 1) == 0 or worst.compare(at, 1, 1) == 0
-        expect (advised[at] is none) == (is_settled or nodes[at].choices.size <= 1)
+        if advised[at] is some(row) {
+          expect matters[at] or has_many_times(row)
+        } else {
+          expect not matters[at]
+        }
       }
 
       if advice.rows.size > 1 and 0 < advice.risk.lower < certainty { mattered_count += 1 }
