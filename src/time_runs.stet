@@ -38,8 +38,25 @@ pub fn by_time(listed: [Decision]) -> List<Run> {
 
 // Joins each time to the run before it, wherever it can.
 pub fn merged(singles: [Run]) -> List<Run> {
+  // No decision is lost, and the table gets no longer.
+  claim every single in singles { is_covered(single, result) }
+  claim row_count(result) <= row_count(singles)
+
+  // A truck never gets two different decisions, from one run or from two.
+  claim if are_clear(singles) { are_clear(result) }
+  claim if are_in_order(singles) { are_in_order(result) }
+
   var runs = List<Run>()
-  for single in singles {
+  for done, single in singles {
+    invariant every earlier in singles[..done] { is_covered(earlier, runs) }
+    invariant row_count(runs) <= row_count(singles[..done])
+    invariant if are_clear(singles) { are_clear(runs) }
+    invariant if are_in_order(singles) {
+      are_in_order(runs) and every run in runs {
+        every at in done..singles.size { may_precede(run, singles[at]) }
+      }
+    }
+
     if runs.last() is some(last) and last.joined(single) is some(longer) {
       runs[runs.size - 1] = longer
     } else {
@@ -52,6 +69,10 @@ pub fn merged(singles: [Run]) -> List<Run> {
 
 // It's none unless the two list the same decisions, and one list for both would still be clear.
 fn Run.joined(self, later: Run) -> Run? {
+  claim if result is some(run) { covers(run, self) and covers(run, later) }
+  claim if result is some(run) { run.times == @times.spanning(later.times) }
+  claim if result is some(run) and is_clear(@rows) and is_clear(later.rows) { is_clear(run.rows) }
+
   if @situation != later.situation or @actions() != later.actions() { return none }
 
   rows = List.filled_by(@rows.size, at => {
@@ -74,10 +95,67 @@ fn Span.spanning(self, other: Span) -> Span {
 // Whether some level has two different decisions. Both ends of the ranges rise from row to row, so
 // it's enough to compare neighbors.
 fn has_conflict(rows: [Row]) -> Bool {
+  claim if is_rising(rows) { result == not is_clear(rows) }
+
   for at in 1..rows.size {
+    invariant if is_rising(rows) { is_clear(rows.first_items(at)) }
+
     (below, above) = (rows[at - 1], rows[at])
     if below.action != above.action and below.levels.highest >= above.levels.lowest { return true }
   }
 
   false
+}
+
+spec fn row_count(runs: [Run]) -> Int { runs.sum(run => run.rows.size) }
+
+spec fn is_covered(single: Run, runs: [Run]) -> Bool {
+  any run in runs { covers(run, single) }
+}
+
+// The run gives each of the part's decisions, at all of that decision's times and levels.
+spec fn covers(run: Run, part: Run) -> Bool {
+  run.situation == part.situation
+    and includes(run.times, part.times)
+    and run.rows.size == part.rows.size
+    and every at, row in part.rows {
+      run.rows[at].action == row.action and includes(run.rows[at].levels, row.levels)
+    }
+}
+
+spec fn includes(outer: Span, inner: Span) -> Bool {
+  outer.lowest <= inner.lowest and inner.highest <= outer.highest
+}
+
+spec fn are_clear(runs: [Run]) -> Bool {
+  every run in runs { is_clear(run.rows) }
+}
+
+// No level is in two rows that give different decisions.
+spec fn is_clear(rows: [Row]) -> Bool {
+  is_rising(rows) and every j in 0..rows.size {
+    every i in 0..j {
+      rows[i].action == rows[j].action or rows[i].levels.highest < rows[j].levels.lowest
+    }
+  }
+}
+
+spec fn is_rising(rows: [Row]) -> Bool {
+  every j in 0..rows.size {
+    every i in 0..j {
+      rows[i].levels.lowest <= rows[j].levels.lowest
+        and rows[i].levels.highest <= rows[j].levels.highest
+    }
+  }
+}
+
+// A situation's runs come in order of time, and share no time.
+spec fn are_in_order(runs: [Run]) -> Bool {
+  every j in 0..runs.size {
+    every i in 0..j { may_precede(runs[i], runs[j]) }
+  }
+}
+
+spec fn may_precede(run: Run, later: Run) -> Bool {
+  run.situation != later.situation or run.times.highest < later.times.lowest
 }
