@@ -179,6 +179,28 @@ Drivers who follow top_up, to arrive within 300
 Drivers know the time, and may decide by it. The worst case is the lowest chance here, so a claim
 **passes** if its lower bound meets the threshold, and **fails** if even its upper bound breaks it.
 
+Where successive times list the same decisions in the same order, and the model's other variables
+agree, the list is printed once for that whole run of times.
+
+```
+at    elapsed  battery  decision
+fork  20..30   35..45   top_up
+fork  20..30   70..80   drive
+fork  40       75       drive
+```
+
+Find the row whose ranges hold both the truck's time and its battery level. A range includes both its
+ends, so a truck that's at the fork at time 30 with 35 units tops up.
+
+- A battery range goes from the lowest level to the highest at any time in the run. A row says nothing
+  about a time and a level that this case's driver can't have together.
+- A time that has no rows doesn't end a run. So a row may span a truck that has only one action, or is
+  already sure to be on time or not to be. Such a truck takes any action that it may, even if the
+  row's is closed or forbidden to it.
+- A truck never gets two different decisions. If one more time would make the battery ranges of two
+  different decisions overlap, it starts a new run, even though its list is the same.
+- A variable of your own that's named `elapsed` isn't time, and never gets a range.
+
 The section counts each pair of a state on the road and a time, up to the deadline, that a trip can
 come to. Those count toward `--max-states`, whose refusal may name `elapsed`. A million of them take
 about 7 seconds and 1.5 GB, however large the deadline is. So seconds cost no more than minutes, but
@@ -203,6 +225,10 @@ Proved:
   the truck has run out.
 - **Time.** A deadline's graph is that of the same route with a clock, which starts at 0. Each
   `spend` adds its amount, and makes the truck late exactly when that passes the deadline.
+- **Ranges of time.** Joining times into runs leaves each decision covered by a row that gives it, and
+  adds no rows. If it's given times in order, each with rows that rise by level and don't overlap, it
+  never gives one truck two different decisions. Listing each time's rows in that way, making each run
+  as long and its battery ranges as narrow as they can be, and printing them, are only tested.
 - **A way to end.** If a model has an `arrived` line and gets a report, then from every state that a
   trip can come to, under each policy, some decisions and some luck lead to arrival or stranding.
   Which policy a refusal blames, and that its trip is a shortest one, is only tested.
@@ -252,4 +278,5 @@ Only tested:
 - The printed report. On random models with loops and policies, its verdicts, bounds and counts of
   states are compared with exact chances. A driver who follows its rows, and does anything at all
   where they're silent, has to run the risk that it shows. A deadline's section is tested in the same
-  ways, and has to have rows for the states that its driver comes to just where a decision matters.
+  ways, and has to have rows for the states that its driver comes to wherever a decision matters.
+  Only a row with a range of times may cover any other of those states.
