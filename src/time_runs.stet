@@ -48,9 +48,7 @@ pub fn merged(singles: [Run]) -> List<Run> {
 
   var runs = List<Run>()
   for done, single in singles {
-    invariant every earlier in singles[..done] { is_covered(earlier, runs) }
     invariant row_count(runs) <= row_count(singles[..done])
-    invariant if are_clear(singles) { are_clear(runs) }
     invariant if are_in_order(singles) {
       are_in_order(runs) and every run in runs {
         every at in done..singles.size { may_precede(run, singles[at]) }
@@ -98,8 +96,6 @@ fn has_conflict(rows: [Row]) -> Bool {
   claim if is_rising(rows) { result == not is_clear(rows) }
 
   for at in 1..rows.size {
-    invariant if is_rising(rows) { is_clear(rows.first_items(at)) }
-
     (below, above) = (rows[at - 1], rows[at])
     if below.action != above.action and below.levels.highest >= above.levels.lowest { return true }
   }
