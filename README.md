@@ -208,12 +208,19 @@ rounding each amount to five minutes makes for fewer pairs.
 
 ## What's proved and what's tested
 
-The proofs start from the parsed model, and end at the findings that the report prints. In them, a
-*driver* makes the same choice whenever the truck is in the same state, and a driver's *risk* is the
-exact solution of the equations in src/truth.stet. They take two textbook results for granted: those
-equations always have a solution, and remembering the past or tossing coins can't beat the best case
-or the worst. For a deadline, the state includes the time, and the equations for the chance of being
-on time are in src/arrival.stet.
+Each section of the report comes from a *graph*: the states that a trip can come to, and the moves
+between them. The proofs are about building those graphs and judging them. Three jobs that every rule
+below relies on are only tested:
+- **Reading the model's text,** including which policy, deadline and wording a claim has, and the
+  refusal of a percentage as a level.
+- **Working out an expression,** and so any condition, probability or amount.
+- **Printing the report,** including its counts and the rows in its tables of decisions.
+
+In the proofs, a *driver* makes the same choice whenever the truck is in the same state, which for a
+deadline includes the time. A driver's true chances are the solution of the equations in
+src/truth.stet and src/arrival.stet. Two textbook results are taken for granted: those equations
+always have a solution, and remembering the past or tossing coins can't beat the best case or the
+worst.
 
 Proved:
 - **Probabilities.** Each choice in the graph has all of its action's outcomes that can happen, with
@@ -223,47 +230,42 @@ Proved:
   offers just the actions that are open and that the policy doesn't forbid. Each outcome leads to the
   state that its effects make. They happen in order, each as the table above says, and none after
   the truck has run out.
+- **Ranges.** In every state of the graph, the battery and each other variable are within their
+  declared ranges.
 - **Time.** A deadline's graph is that of the same route with a clock, which starts at 0. Each
   `spend` adds its amount, and makes the truck late exactly when that passes the deadline.
-- **Ranges of time.** Joining times into runs leaves each decision covered by a row that gives it, and
-  adds no rows. If it's given times in order, each with rows that rise by level and don't overlap, it
-  never gives one truck two different decisions. Listing each time's rows in that way, making each run
-  as long and its battery ranges as narrow as they can be, and printing them, are only tested.
 - **A way to end.** If a model has an `arrived` line and gets a report, then from every state that a
   trip can come to, under each policy, some decisions and some luck lead to arrival or stranding.
   Which policy a refusal blames, and that its trip is a shortest one, is only tested.
 - **The limit on states.** A model that gets a report has at most `--max-states` states on the road,
-  and its graphs are whole, whatever the limit. That no smaller model is refused, that the report is
-  the same under any limit that it fits, and how soon a refusal comes and which variable it names,
-  are only tested.
-- **Arithmetic.** Sums, products, quotients and comparisons of fractions are exact, and so are
-  `floor` and `ceil`. Working out a whole expression, and so a condition, a probability or an amount,
-  is only tested, on random ones.
-- **Ranges.** In every state of the graph, the battery and each other variable are within their
-  declared ranges.
+  and none of its states is left out. That no smaller model is refused, that the report is the same
+  under any limit that it fits, and how soon a refusal comes and which variable it names, are only
+  tested.
+- **Arithmetic.** Each single sum, product, quotient, comparison, `floor` and `ceil` is exact.
 - **Certain and avoidable.** Where stranding is found to be certain, every driver is stranded. Where
-  it's avoidable, some driver runs no risk, and where it can't happen, none does.
-- **Verdicts.** A verdict comes from the worst case's bounds in the graph of the claim's policy and
-  any deadline. On stranding, it's a pass exactly when the upper bound meets the threshold, and
-  undecided exactly when only the lower one does. With a deadline, the two bounds change places.
-  `safe >= X` is met by just the risks of at most 1 - X, and likewise for the other five wordings.
-- A model as a whole passes exactly when all its claims do, and fails exactly when one does. Once a
-  model has been checked, the exit code is 0 only if it passes.
-- Tightening the bounds never loses an exact solution that starts within them, however early the
-  sweeps stop. Rounding them for the report only widens them.
+  it's avoidable, some driver runs no risk, and where it can't happen, no driver runs any.
+- **Bounds.** A true chance that starts within its bounds stays within them as they're tightened,
+  however early the sweeps stop. Rounding them for the report only widens them.
+- **Verdicts.** A verdict comes from the worst case's bounds, for the claim's own policy and any
+  deadline. On stranding, it's a pass exactly when the upper bound meets the threshold, and undecided
+  exactly when only the lower one does. With a deadline, the two bounds change places. `safe >= 99%`
+  means the same as `stranded <= 1%`, and with `<` or `>` a tie isn't enough.
+- **The exit code.** Once a model has been checked, the exit code is 0 only if all its claims pass.
+  The rest of what the codes mean is only tested.
+- **Ranges of time.** Joining times into runs leaves each decision covered by a row that gives it, and
+  adds no rows. It never gives one truck two different decisions, as long as the rows that it starts
+  from are sorted and don't overlap. That they are, and that each run is as long and each battery
+  range as narrow as it can be, is only tested.
 
 Checked on every run, by an audit that's itself proved (src/audit.stet):
-- No driver's risk is below the best case's lower bound, or above the worst case's upper bound. Each
-  case's own driver runs a risk within that case's bounds.
-- So if a claim passes, no driver under its policy breaks the threshold, and if it fails, the worst
-  case's driver does.
-- Likewise, no driver's chance of being on time is above the best case's upper bound, or below the
-  worst case's lower bound, and each case's own driver has a chance within that case's bounds. So a
-  deadline's verdict holds in the same way, even for drivers who watch the clock.
+- No driver does better than the best case's bounds, or worse than the worst case's. That goes for
+  both stranding and being on time.
+- The driver that the solver picks for each case has a chance within that case's bounds. The audit
+  looks at that driver's choices, and not at the table that's printed from them.
+- So if a claim passes, no driver under its policy breaks the threshold, even one who watches the
+  clock. If it fails, the worst case's driver does break it.
 
-The audit covers the bounds that tightening starts from, the merging of states that a driver can
-circle among, and the picking of decisions. If it ever refused an answer, the command would stop with
-exit code 101 and no report.
+If the audit ever refused an answer, the command would stop with exit code 101 and no report.
 
 Only tested:
 - That the audit accepts the solver's answers, on random graphs of up to 2,000 states. On those of
@@ -272,11 +274,9 @@ Only tested:
   tried on random graphs of up to seven states.
 - That the worst case's driver runs a risk wherever any can, and the best case's has a hope wherever
   any does, even if it's too small for the bounds to show.
-- Reading a model's text, including which policy, deadline and wording a claim has, and the refusal
-  of a percentage as a level.
 - That `spend` is refused wherever `use` would be, and changes no section or verdict on stranding.
-- The printed report. On random models with loops and policies, its verdicts, bounds and counts of
-  states are compared with exact chances. A driver who follows its rows, and does anything at all
-  where they're silent, has to run the risk that it shows. A deadline's section is tested in the same
-  ways, and has to have rows for the states that its driver comes to wherever a decision matters.
-  Only a row with a range of times may cover any other of those states.
+- That the printed verdicts, bounds and counts of states agree with exact chances, on random models
+  with loops, policies and deadlines.
+- That a driver who follows a printed table has the chance that's shown, whatever they do where it's
+  silent or names an action that they can't take.
+- That a deadline's table has a row wherever its driver comes to a decision that matters.
