@@ -74,3 +74,89 @@ I saw each of these. They look deliberate, but could hurt a user.
    can rule it out. Should that one fail?
 
 The open question in NOTES.md, on overlapping battery ranges, affects 108 of the 15,330 tables.
+
+## 2027-01-08, a second look, at f1ce52b
+
+Two more bugs: a small model that takes ten minutes, and a good model that's refused. I found no wrong
+chance or verdict. The code is as it was for the review above, so its bug and questions still stand.
+
+### What I tried
+- Routes that are hard on the solver: rare risks while waiting, turning back, a shuttle, waiting loops
+  of 576 states in a model of 923,904, and road networks of up to 1,000 stops and 5,000 actions. The
+  largest network took 47 seconds for 398,803 states.
+- 6,000 random expressions, with few parentheses, line breaks, names and full-width text, against
+  Python's exact fractions. All agreed, and so did their divisions by zero.
+- 20,000 copies of the examples with a token or two changed, and 0, 1 or 50 sweeps. None panicked.
+- Percentages beside shares, a reserve crossed within one outcome, and a deadline with no `spend`.
+- Odd options, closed standard streams, a folder, a file name in GBK, and models in GBK and UTF-16.
+
+### Bug 1: a rest with a rare risk turns half a second into ten minutes
+
+    battery: 0..400 = 400
+    var stop: 0..8 = 0
+    var hour: 0..23 = 8
+    let next = if hour == 23 then 0 else hour + 1
+    action drive {
+      60%: use 121, stop = stop + 1, hour = next
+      39%: use 154, stop = stop + 1, hour = next
+      1%: use 450
+    }
+    action plug when battery < 380 { 70%: charge 97, hour = next; 30%: use 3, hour = next }
+    action rest { 99.99999%: hour = next; 0.00001%: use 450 }
+    arrived when stop == 8
+
+This should take seconds. It has 67,392 states, and resting never helps, so the best case is just the
+eight legs' risk, 1 - 0.99^8 = 7.72553%. Without the `rest` line, the program prints the same best and
+worst case in 0.4 seconds. README.md warns of loops that a truck goes round many times, but the best
+driver never rests, and the worst case's 100% comes from the graph alone.
+
+With `--brief` and the default limits, the program took **616 seconds**, and printed nothing until the
+end. Its answer was right. With a risk ten times as large, 0.0001%, it took 121 seconds.
+
+`--max-sweeps` is no way out: 1,000 sweeps give a best case of `0.239712% to 7.72554%`. Even the default
+can run out. The same route with `var charger: {free, busy} = free` in place of the hour, `plug` only
+when it's free, and this in place of `rest`, has 5,616 states:
+
+    action wait { 50%: charger = free; 49.99999%: charger = busy; 0.00001%: use 450 }
+
+It took 47 seconds to give a best case of `3.92105% to 7.72554%`.
+
+### Bug 2: a share is refused as if it were a level
+
+    battery: 0..400 = 400
+    let need = 60
+    action drive { 1: use need }
+    stranded when (battery - need) / need < 5%
+
+This should get a report. "Less than 5% to spare on the next leg" compares a share with a percentage.
+NOTES.md allows that, and says that the refusal by size applies "unless that side is a share". The same
+model is accepted with `0.05` or `10%` for `5%`. The program exits with 2, and prints:
+
+    4:41: a percentage isn't a level. Say what it's a share of, as in `20% * 400`
+
+Following that advice gives `< 5% * 400`, which is accepted, and means a margin of 2,000%. Shares of a
+pack's usable part are refused too: `(battery - 20) / 380 < 1%` and `battery / 360 < 1%`.
+
+### For the owner to decide
+I saw each of these. They look deliberate, but could hurt a user.
+
+1. **A truck can dip below its reserve and pass.** `stranded when` is looked at only after all of an
+   outcome's effects, and neither README.md nor NOTES.md says so. This truck is down to 10 on a climb
+   before the descent charges it, and the claim passes. With the reserve written as `battery: 40..400`,
+   it fails with a risk of 100%. Should the condition be checked after each effect?
+
+       battery: 0..400 = 400
+       var at: {depot, port} = depot
+       action drive { 1: use 390, charge 60, at = port }
+       stranded when battery < 40
+       arrived when at == port
+       claim "Keeps its reserve": safe >= 100%
+
+2. **A free wait hides the best road.** With roads that risk 30% and 2%, and `wait { 1: nothing }`, the
+   best case is 0% and its one decision is `wait`. The 2% road is never named. The section warns, but
+   under `safe >= 99%` the verdict says `best case 0%, which meets the threshold`, though no driver
+   who sets out does. Should the best case be among the drivers who finish the trip?
+3. **A deadline passes in a model that has no `spend`.** Add
+   `claim "Slot" under top_up: arrived within 1 >= 99%` to examples/one-stop.truck, and Shanghai to
+   Nanjing in one minute passes, with no warning. A deadline with no `arrived` line is refused. Should
+   this be too?
