@@ -1062,3 +1062,95 @@ test "a variable keeps runs apart, even one named `elapsed`" with scenarios {
     expect run_command("-", input: input) == CommandResult { exit_code: 1, stdout: expected }
   })
 }
+
+test "a charge doesn't rescue a truck that has broken its reserve" with scenarios {
+  input = """
+    battery: 0..400 = 400
+    var at: \{depot, port} = depot
+    action drive \{ 1: use 390, charge 60, at = port }
+    stranded when battery < 40
+    arrived when at == port
+    claim "Keeps its reserve": safe >= 100%
+    """
+  expected = """
+    Drivers who choose freely
+      States on the road: 1
+        1  where stranding is certain, whatever the driver does
+        0  where it isn't certain, but no driver can rule it out
+        0  where it's avoidable, by the right decisions
+        0  where it can't happen
+      Best case: 100% chance of being stranded
+        No decision makes a difference.
+      Worst case: 100% chance of being stranded
+        No decision makes a difference.
+
+    Claims: 0 passed, 1 failed, 0 undecided
+      FAIL: Keeps its reserve
+        claimed     stranded <= 0%, for drivers who choose freely
+        worst case  100%, which breaks the threshold
+        best case   100%, which breaks the threshold
+
+    """
+  with_tool(() => {
+    expect run_command("-", input: input) == CommandResult { exit_code: 1, stdout: expected }
+  })
+}
+
+test "a reserve is judged before a charge or a swap, and not between other effects" with scenarios {
+  input = """
+    # The reserve doesn't apply in the yard. Only the 20% on the hill and the 5% on the flat break it.
+    battery: 0..400 = 400
+    var at: \{depot, yard, port} = depot
+    action hill when at == depot \{
+      80%: use 360, charge 60, spend 50, at = port
+      20%: use 361, charge 60, spend 50, at = port
+    }
+    action flat when at == depot \{
+      50%: use 390, at = yard, battery = 400, spend 70, at = port
+      45%: use 390, spend 70, at = yard
+      5%: use 390, battery = 400, spend 70, at = port
+    }
+    action swap when at == yard \{ 1: battery = 400, spend 10, at = port }
+    stranded when battery < 40 and at != yard
+    arrived when at == port
+    claim "Keeps its reserve": safe >= 90%
+    claim "Makes the slot": arrived within 80 >= 80%
+    """
+  expected = """
+    Drivers who choose freely
+      States on the road: 2
+        0  where stranding is certain, whatever the driver does
+        1  where it isn't certain, but no driver can rule it out
+        0  where it's avoidable, by the right decisions
+        1  where it can't happen
+      Best case: 5% chance of being stranded
+        at     battery  decision
+        depot  400      flat
+      Worst case: 20% chance of being stranded
+        at     battery  decision
+        depot  400      hill
+
+    Drivers who choose freely, to arrive within 80
+      States on the road: 2
+      Best case: 95% chance of being on time
+        at     elapsed  battery  decision
+        depot  0        400      flat
+      Worst case: 80% chance of being on time
+        at     elapsed  battery  decision
+        depot  0        400      hill
+
+    Claims: 1 passed, 1 failed, 0 undecided
+      FAIL: Keeps its reserve
+        claimed     stranded <= 10%, for drivers who choose freely
+        worst case  20%, which breaks the threshold
+        best case   5%, which meets the threshold
+      PASS: Makes the slot
+        claimed     arrived within 80 >= 80%, for drivers who choose freely
+        worst case  80%, which meets the threshold
+        best case   95%, which meets the threshold
+
+    """
+  with_tool(() => {
+    expect run_command("-", input: input) == CommandResult { exit_code: 1, stdout: expected }
+  })
+}
