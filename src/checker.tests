@@ -68,6 +68,54 @@ test "a route's chances and verdict match a plain calculation" (
   expect findings.overall() == if worst <= certainty / 10 * limit { :passed } else { :failed }
 }
 
+table Step | text: Str {
+  climb    | "use 3"
+  descend  | "charge 2"
+  swap     | "battery = 6"
+  park     | "parked = 1 - parked"
+  wait     | "spend 1"
+}
+
+// Whether a truck that starts full is ever caught below its reserve, or runs out. A parked truck
+// needs no reserve.
+fn is_caught(steps: [Step], reserve: Energy) -> Bool {
+  var level = capacity, is_parked = false
+  for step in steps {
+    if step is :descend | :swap and level < reserve and not is_parked { return true }
+    match step {
+      :climb => level -= 3
+      :descend => level = min(level + 2, capacity)
+      :swap => level = 6
+      :park => is_parked = not is_parked
+      :wait => {}
+    }
+
+    if level < 0 { return true }
+  }
+
+  level < reserve and not is_parked
+}
+
+test "a reserve counts just before each refill and at an outcome's end, with or without a deadline" {
+  for seed in 0..1000 {
+    var rng = random.new(u64(seed))
+    steps = List.filled_by(rng.between(1, 6), _ => Step.all[rng.below(Step.all.size)])
+    reserve = rng.below(capacity + 1)
+    text = """
+      var parked: 0..1 = 0 battery: 0..{capacity} = {capacity} var done: 0..1 = 0
+      action go \{ 1: spend 1, {steps.map(step => step.text).join(", ")}, done = 1 }
+      stranded when battery < 0
+      stranded when battery < {reserve} and parked == 0
+      arrived when done == 1
+      claim "a": safe >= 100%
+      claim "b": arrived within 9 >= 100%
+      """
+    findings = check(declarations.parse(text), 1, plenty)
+    verdict: Verdict = if is_caught(steps, reserve) { :failed } else { :passed }
+    expect findings.model.claims.map(asked => findings.verdict_on(asked)) == [verdict, verdict]
+  }
+}
+
 fn refusal_of(text: Str, max_states: StateCount = plenty) -> Mistake? {
   _ = check(declarations.parse(text), 0, max_states) catch mistake { return mistake }
   none

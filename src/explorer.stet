@@ -172,7 +172,7 @@ fn expand(model: Model, policy: Policy, state: State, edit states: Set<State>) -
         and has_odds_of(choice.outcomes, taken, values)
     }
 
-    outcomes = outcomes_of(model.actions[action], values, model.variables, edit states)
+    outcomes = outcomes_of(model.actions[action], values, model, edit states)
     choices.push(Choice { action, outcomes })
   }
 
@@ -237,16 +237,16 @@ fn open_actions(model: Model, values: [Whole]) -> List<Size> {
 fn outcomes_of(
   action: Action,
   values: [Whole],
-  variables: [Variable],
+  model: Model,
   edit states: Set<State>,
 ) -> List<Outcome> {
-  claim if fits(values, variables) and all_in_range(old states, variables) {
-    all_in_range(states, variables)
+  claim if fits(values, model.variables) and all_in_range(old states, model.variables) {
+    all_in_range(states, model.variables)
   }
 
   claim if succeeds { has_odds_of(result, action, values) }
   claim if succeeds {
-    follow(result, possible_branches(action.branches, values), values, variables, states)
+    follow(result, possible_branches(action.branches, values), values, model, states)
   }
 
   claim extends(states, old states)
@@ -258,10 +258,10 @@ fn outcomes_of(
 
     invariant outcomes.sum(outcome => outcome.weight) == weights[..index].sum()
     invariant has_shares(outcomes, done, values, weights.sum())
-    invariant follow(outcomes, done, values, variables, states)
+    invariant follow(outcomes, done, values, model, states)
 
     if weight == 0 { continue }
-    next = State.after(values, action.branches[index].effects, variables)
+    next = State.after(values, action.branches[index].effects, model)
     target = states.position(next) else states.size
     if target == states.size { states.put(next) }
     outcomes.push(Outcome { target, weight })

@@ -74,13 +74,7 @@ pub spec fn has_right_targets(
   :running(values) = from else return true
   every choice in choices {
     model.actions.get(choice.action) is some(action)
-      and follow(
-        choice.outcomes,
-        possible_branches(action.branches, values),
-        values,
-        model.variables,
-        states,
-      )
+      and follow(choice.outcomes, possible_branches(action.branches, values), values, model, states)
   }
 }
 
@@ -89,16 +83,16 @@ pub spec fn follow(
   outcomes: [Outcome],
   branches: [Branch],
   values: [Whole],
-  variables: [Variable],
+  model: Model,
   states: Set<State>,
 ) -> Bool {
   outcomes.size == branches.size and every i, outcome in outcomes {
     outcome.target < states.size
-      and state_after(branches[i], values, variables) == states.key_at(outcome.target)
+      and state_after(branches[i], values, model) == states.key_at(outcome.target)
   }
 }
 
 // It's none if it meets a mistake in the model.
-fn state_after(branch: Branch, values: [Whole], variables: [Variable]) -> State? {
-  State.after(values, branch.effects, variables) catch _ { return none }
+fn state_after(branch: Branch, values: [Whole], model: Model) -> State? {
+  State.after(values, branch.effects, model) catch _ { return none }
 }

@@ -1,6 +1,6 @@
 // Where a truck stands at one moment of its trip, and how an action's effects change that.
 import ./fraction { Whole }
-import ./model { Change, Effect, Variable }
+import ./model { Change, Effect, Model, Variable, battery_name, is_any_met }
 
 // A truck that's running has a value for each of the model's variables. One that's late has
 // spent more time than the model's clock runs to.
@@ -33,18 +33,59 @@ spec fn next_value(value: Int, change: Change, amount: Int, variable: Variable) 
 }
 
 // Each effect's amount is worked out from the values that those before it left, and none happens
-// once the truck has run out of energy or time.
-spec fn leads_to(values: [Whole], effects: [Effect], variables: [Variable], end: State) -> Bool {
+// once the truck has run out of energy or time. It counts as having run out if a `stranded when`
+// line holds just before a refill.
+spec fn leads_to(values: [Whole], effects: [Effect], model: Model, end: State) -> Bool {
   effect = effects.first() else return end is :running(last) and last == values
+  if is_refill(effect, model) and is_any_met(model.stranded_when, values) {
+    return end == :out_of_energy
+  }
+
   amount = amount_of(effect, values) else return false
-  slot = effect.slot_in(variables) else return leads_to(values, effects[1..], variables, end)
+  slot = effect.slot_in(model.variables) else return leads_to(values, effects[1..], model, end)
   value = values.get(slot) else return false
-  variable = variables.get(slot) else return false
+  variable = model.variables.get(slot) else return false
   next = next_value(value, effect.change, amount, variable)
   if effect.change == :use and next < variable.low { return end == :out_of_energy }
   if effect.change == :spend and next > variable.high { return end == :late }
   level = Whole.of(next) else return false
-  leads_to(values[..slot] + [level] + values[slot + 1..], effects[1..], variables, end)
+  leads_to(values[..slot] + [level] + values[slot + 1..], effects[1..], model, end)
+}
+
+// The effect charges or sets the battery.
+spec fn is_refill(effect: Effect, model: Model) -> Bool {
+  effect.change == :charge
+    or (effect.change == :assign
+      and effect.slot is some(slot)
+      and model.variables.get(slot) is some(variable)
+      and variable.name == battery_name)
+}
+
+// If the first `count` effects leave a truck where a `stranded when` line holds, a refill can't
+// rescue it, whatever comes after.
+pub proof fn refill_never_rescues(
+  before: [Whole],
+  effects: [Effect],
+  model: Model,
+  count: Size,
+  between: List<Whole>,
+  end: State,
+) {
+  require count < effects.size, is_refill(effects[count], model)
+  require leads_to(before, effects[..count], model, :running(between))
+  require is_any_met(model.stranded_when, between)
+
+  claim if leads_to(before, effects, model, end) { end == :out_of_energy }
+
+  if count == 0 { return }
+  effect = effects[0]
+  amount = amount_of(effect, before) else return
+  slot = effect.slot_in(model.variables)
+    else return refill_never_rescues(before, effects[1..], model, count - 1, between, end)
+  next = next_value(before[slot], effect.change, amount, model.variables[slot])
+  level = Whole.of(next) else return
+  values = before[..slot] + [level] + before[slot + 1..]
+  refill_never_rescues(values, effects[1..], model, count - 1, between, end)
 }
 
 // For claims. It's none unless the amount comes to a whole number in this state.
@@ -53,15 +94,14 @@ fn amount_of(effect: Effect, values: [Whole]) -> Whole? {
 }
 
 // Applies the effects in order, so that each sees the changes before it.
-pub fn State.after(before: [Whole], effects: [Effect], variables: [Variable]) -> State {
-  claim if succeeds and fits(before, variables) { is_in_range(result, variables) }
-  claim if succeeds { leads_to(before, effects, variables, result) }
+pub fn State.after(before: [Whole], effects: [Effect], model: Model) -> State {
+  claim if succeeds and fits(before, model.variables) { is_in_range(result, model.variables) }
+  claim if succeeds { leads_to(before, effects, model, result) }
 
   var values = copy before
   for index, effect in effects {
     invariant every end: State {
-      leads_to(before, effects, variables, end)
-        == leads_to(values, effects[index..], variables, end)
+      leads_to(before, effects, model, end) == leads_to(values, effects[index..], model, end)
     }
 
     exact = effect.amount.value(values)
@@ -72,8 +112,8 @@ pub fn State.after(before: [Whole], effects: [Effect], variables: [Variable]) ->
       fail effect.position.mistake("can't {effect.change.name} a negative amount, {amount}")
     }
 
-    slot = effect.slot_in(variables) else continue
-    values[slot] = changed(values[slot], effect, amount, variables[slot])
+    slot = effect.slot_in(model.variables) else continue
+    values[slot] = changed(values[slot], effect, amount, model.variables[slot])
       else return if effect.change == :spend { :late } else { :out_of_energy }
   }
 
