@@ -26,11 +26,16 @@
 11. `spend` never changes a section or a verdict on stranding.
 12. Giving times as ranges loses no decision: each is covered by a row that gives it. It never makes a
     table longer, and changes no chance, count, verdict, exit code or section on stranding.
+13. Charging or setting the battery never rescues a truck that a `stranded when` line holds for just
+    before.
 
 ## Other rules
 - A battery at the bottom of its range hasn't stranded the truck. Only needing more does.
 - If a state is both arrived and stranded, it's stranded. Of several `arrived` or `stranded` lines,
   any one is enough.
+- The `stranded when` lines are looked at before any charge or setting of the battery, even `charge 0`
+  or one that lowers it. If one can't be worked out there, as when it divides by zero, the model is
+  refused.
 - A model is refused if a trip can come to a state that isn't an end and has no open action, even if
   it's a policy that forbids them all. Mistakes like this come with the end of a shortest trip there.
 - A model that has an `arrived` line is refused if a trip can come to a state from which no decisions

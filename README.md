@@ -82,13 +82,19 @@ to wait forever, counts as safe, and the report warns of that.
 | `NAME = VALUE` | Sets a variable or the battery. A value outside its range is a mistake in the model. |
 | `nothing` | Changes nothing. |
 
-Effects happen from left to right, and each sees the changes before it. Numbers such as `3`, `0.25`,
-`40%` and `1/3` are exact. Expressions have `+ - * /`, `== != < <= > >=`, `and`, `or`, `not`,
-`if … then … else …`, `min(a, b)`, `max(a, b)`, `floor(a)` and `ceil(a)`. A model is UTF-8 text, and
-may have Chinese names and full-width punctuation. `#` starts a comment, and `;` may end an outcome
-or a `forbid`. A percentage is just a number, so `battery < 20%` is refused. Write
-`battery < 20% * 280`, or `battery / 280 < 20%`. `battery < 2 * 10%` is refused too, so write `0.1`
-for `10%` if you do mean a part of one unit.
+Effects happen from left to right, and each sees the changes before it. The `stranded when` lines are
+looked at after a whole outcome, and also just before each effect that charges or sets the battery,
+with the values that the earlier effects have made. If one holds there, the truck is stranded as if
+it had run out, and no later effect happens. So with `stranded when battery < 40`, a truck with 400
+is stranded by `use 390, charge 60`. They aren't looked at between other effects, so
+`use 390, at = yard` is judged in the yard. All of that goes for deadlines too.
+
+Numbers such as `3`, `0.25`, `40%` and `1/3` are exact. Expressions have
+`+ - * /`, `== != < <= > >=`, `and`, `or`, `not`, `if … then … else …`, `min(a, b)`, `max(a, b)`,
+`floor(a)` and `ceil(a)`. A model is UTF-8 text, and may have Chinese names and full-width
+punctuation. `#` starts a comment, and `;` may end an outcome or a `forbid`. A percentage is just a
+number, so `battery < 20%` is refused. Write `battery < 20% * 280`, or `battery / 280 < 20%`.
+`battery < 2 * 10%` is refused too, so write `0.1` for `10%` if you do mean a part of one unit.
 
 Those refusals catch only the plainer slips. A percentage that's scaled and then added to a level, or
 rounded, looks like a share of a small amount. So `battery < 100 + 2 * 10%` is accepted, and means
@@ -230,6 +236,8 @@ Proved:
   offers just the actions that are open and that the policy doesn't forbid. Each outcome leads to the
   state that its effects make. They happen in order, each as the table above says, and none after
   the truck has run out.
+- **Reserves.** Charging or setting the battery never rescues a truck that a `stranded when` line
+  holds for just before.
 - **Ranges.** In every state of the graph, the battery and each other variable are within their
   declared ranges.
 - **Time.** A deadline's graph is that of the same route with a clock, which starts at 0. Each

@@ -35,6 +35,13 @@ test "a trip ends on arrival, and being stranded comes first" {
   expect states_of(`action go { 1: use 1 } arrived when battery == 4`) == "battery = 5; battery = 4"
 }
 
+test "no later effect happens to a truck that's stranded before a refill, even a wrong one" {
+  refill =
+    each("charge 0", "charge -1", "battery = 2", "battery = 99", "charge 4, use 1 / (battery - 7)")
+  expect states_of("stranded when battery < 4 action go \{ 1: use 2, {refill} }")
+    == "battery = 5; out of energy"
+}
+
 test "a level outside the range is refused, with a shortest trip to it" {
   expect states_of(`action idle { 1: use 1 } action swap { 1: battery = battery + 2 }`) == """
     2:43: this sets `battery` to 11, outside its range 2..9

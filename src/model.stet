@@ -152,6 +152,15 @@ pub fn Effect.slot_in(self, variables: [Variable]) -> Size? {
   @slot else variables.find_where(variable => variable.is_clock)
 }
 
+// Whether the effect charges or sets the battery, even by nothing or to a lower level.
+pub fn Effect.refills(self, variables: [Variable]) -> Bool {
+  match @change {
+    :charge => true
+    :assign => @slot is some(slot) and variables[slot].name == battery_name
+    :use | :spend => false
+  }
+}
+
 pub fn Action.new(
   take name: Text,
   take condition: Condition?,

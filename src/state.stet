@@ -1,6 +1,6 @@
 // Where a truck stands at one moment of its trip, and how an action's effects change that.
 import ./fraction { Whole }
-import ./model { Change, Effect, Model, Variable, battery_name, is_any_met }
+import ./model { Change, Effect, Model, Variable, any_holds, battery_name, is_any_met }
 
 // A truck that's running has a value for each of the model's variables. One that's late has
 // spent more time than the model's clock runs to.
@@ -102,6 +102,11 @@ pub fn State.after(before: [Whole], effects: [Effect], model: Model) -> State {
   for index, effect in effects {
     invariant every end: State {
       leads_to(before, effects, model, end) == leads_to(values, effects[index..], model, end)
+    }
+
+    // A refill would hide that the truck had fallen below its reserve.
+    if effect.refills(model.variables) and any_holds(model.stranded_when, values) {
+      return :out_of_energy
     }
 
     exact = effect.amount.value(values)
