@@ -1154,3 +1154,22 @@ test "a reserve is judged before a charge or a swap, and not between other effec
     expect run_command("-", input: input) == CommandResult { exit_code: 1, stdout: expected }
   })
 }
+
+test "a deadline needs a `spend` effect, and a variable of that name isn't one" with scenarios {
+  input = """
+    # The variable named spend is money. Nothing here takes time.
+    battery: 0..280 = 260
+    var at: \{shanghai, nanjing} = shanghai
+    var spend: 0..100 = 0
+    action drive \{ 1: use 220, spend = 80, at = nanjing }
+    arrived when at == nanjing
+    claim "One minute is enough": arrived within 1 >= 99%
+    """
+  expected = """
+    -:7:7: this claim has a deadline, but the model has no `spend` effect
+
+    """
+  with_tool(() => {
+    expect run_command("-", input: input) == CommandResult { exit_code: 2, stderr: expected }
+  })
+}
