@@ -10,6 +10,15 @@ import ./terms { Definition, Parser, Term }
 import ./verdict { Subject, Threshold }
 
 pub fn parse(text: Str) -> Model {
+  // A deadline is only ever judged in a model that says where a trip arrives and what takes time.
+  claim if succeeds and any asked in result.claims { asked.topic.deadline is not none } {
+    result.arrived_when.size > 0 and any action in result.actions {
+      any branch in action.branches {
+        any effect in branch.effects { effect.change == :spend }
+      }
+    }
+  }
+
   var parser = Parser(text), model = Model {}
   while parser.tokens.peek().kind != :end { read_declaration(edit parser, edit model) }
 

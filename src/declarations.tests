@@ -79,6 +79,24 @@ test "a claim may have a deadline, and its `arrived` line may come later" {
     == "2:27: this claim has a deadline, but the model has no `arrived` line"
 }
 
+test "a deadline is accepted just if some effect is a `spend`, wherever it stands" {
+  (effect, place) = (each("spend 0", "spend spend", "spend = 1", "nothing"), each(0..8))
+  effects = List.filled_by(8, at => if at == place { effect } else { "use 1" })
+  (timed, claim_first) = (each(true, false), each(true, false))
+  asked = if timed { `claim "a": arrived within 1 > 0` } else { `claim "a": safe > 0` }
+  route = """
+    var spend: 0..1 = 0 arrived when battery < 5
+    action go \{ 1: {effects[0]}, {effects[1]}; 0: {effects[2]}, {effects[3]} }
+    action shut when 1 < 0 \{ 50%: {effects[4]}, {effects[5]}; 50%: {effects[6]}, {effects[7]} }
+    """
+  mistake = mistake_in(if claim_first { "{asked}\n{route}" } else { "{route}\n{asked}" })
+  if timed and effect is "spend = 1" | "nothing" {
+    expect mistake.ends_with(":7: this claim has a deadline, but the model has no `spend` effect")
+  } else {
+    expect mistake == "nothing"
+  }
+}
+
 // What's wrong with a claim that has these words after `arrived`.
 fn mistake_after_arrived(words: Str) -> Text {
   mistake_in("let all = 100% arrived when battery < 1 claim \"a\": arrived\n{words}")
