@@ -57,6 +57,8 @@
   comes to the effect, however late, and even if no claim has a deadline.
 - An effect that starts with `spend =` sets a variable of that name. A variable named `elapsed` has
   nothing to do with time, and in a deadline's table it's the first of the two columns of that name.
+- Any `spend` effect is enough for a deadline, even one that no trip comes to. If the `arrived` line is
+  missing too, that's what the refusal names.
 - A deadline that ends in an `if` needs parentheses, as the left side of any comparison does.
 - A percentage is just a number, and there's no `of`. Only the next two rules refuse its misuse, so
   `battery < 100 + 2 * 10%` and `use ceil(2 * 10%)` are accepted.

@@ -164,9 +164,10 @@ claim "Topping up makes the slot" under top_up: arrived within 5 * 60 >= 80%
 
 A trip starts at time 0, and only `spend` moves it on. Expressions can't read the time, so it changes
 nothing about stranding. A deadline is a constant whole number from 0 up, and needs an `arrived` line
-somewhere in the model. A trip is on time if it arrives having spent at most the deadline, counting
-all of its last outcome. One that's late, is stranded or never ends isn't on time. So a driver who may
-idle forever has a worst case of 0%, even if idling takes no time.
+and a `spend` effect somewhere in the model, even if it's only `spend 0`. A trip is on time if it
+arrives having spent at most the deadline, counting all of its last outcome. One that's late, is
+stranded or never ends isn't on time. So a driver who may idle forever has a worst case of 0%, even if
+idling takes no time.
 
 Each pair of policy and deadline that a claim names gets a section, after those on stranding.
 
@@ -241,7 +242,8 @@ Proved:
 - **Ranges.** In every state of the graph, the battery and each other variable are within their
   declared ranges.
 - **Time.** A deadline's graph is that of the same route with a clock, which starts at 0. Each
-  `spend` adds its amount, and makes the truck late exactly when that passes the deadline.
+  `spend` adds its amount, and makes the truck late exactly when that passes the deadline. A model
+  with a deadline is never accepted without an `arrived` line and a `spend`.
 - **A way to end.** If a model has an `arrived` line and gets a report, then from every state that a
   trip can come to, under each policy, some decisions and some luck lead to arrival or stranding.
   Which policy a refusal blames, and that its trip is a shortest one, is only tested.

@@ -26,9 +26,14 @@ pub fn parse(text: Str) -> Model {
     fail parser.tokens.unexpected("a line such as `battery: 0..100 = 80`")
   }
 
-  if model.arrived_when.is_empty()
-      and model.claims.first_where(each => each.topic.deadline is not none) is some(timed) {
-    fail timed.position.mistake("this claim has a deadline, but the model has no `arrived` line")
+  if model.claims.first_where(each => each.topic.deadline is not none) is some(timed) {
+    if model.arrived_when.is_empty() {
+      fail timed.position.mistake("this claim has a deadline, but the model has no `arrived` line")
+    }
+
+    if not model.actions.any(action => action.has_spend()) {
+      fail timed.position.mistake("this claim has a deadline, but the model has no `spend` effect")
+    }
   }
 
   model

@@ -1,4 +1,5 @@
 const battery = "battery: 0..9 = 5\n"
+const waiting = `action wait { 1: spend 1 } `
 
 // What's wrong with these lines, which follow a battery.
 fn mistake_in(lines: Str) -> Text {
@@ -72,7 +73,7 @@ test "a claim limits the chance of being stranded" {
 test "a claim may have a deadline, and its `arrived` line may come later" {
   line =
     `let hour = 60 claim "a": arrived within 5 * hour + 50% * hour > 95% arrived when battery < 1`
-  asked = parse(battery + line).claims[0]
+  asked = parse(battery + waiting + line).claims[0]
   expect asked.topic == Topic { policy: free_choice, deadline: 330 }
   expect asked.threshold == Threshold { limit: Fraction(1, 20), is_strict: true }
   expect mistake_in(`claim "a": safe > 0 claim "b": arrived within 0 > 0`)
@@ -99,7 +100,7 @@ test "a deadline is accepted just if some effect is a `spend`, wherever it stand
 
 // What's wrong with a claim that has these words after `arrived`.
 fn mistake_after_arrived(words: Str) -> Text {
-  mistake_in("let all = 100% arrived when battery < 1 claim \"a\": arrived\n{words}")
+  mistake_in("{waiting}let all = 100% arrived when battery < 1 claim \"a\": arrived\n{words}")
 }
 
 test mistake_after_arrived {

@@ -179,6 +179,10 @@ pub fn Action.new(
 
 pub fn Action.is_open(self, values: [Whole]) -> Bool { applies(@condition, values) }
 
+pub fn Action.has_spend(self) -> Bool {
+  @branches.any(branch => branch.effects.any(effect => effect.change == :spend))
+}
+
 pub fn Policy.forbids(self, action: Action, values: [Whole]) -> Bool {
   claim if succeeds { result == is_banned(action, self, values) }
 

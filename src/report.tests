@@ -411,7 +411,8 @@ test "a deadline's rows sort by time, and don't span a level at which the trip i
 }
 
 test "a trip that starts at its end is on time, unless it's stranded there too" {
-  text = `battery: 0..1 = 1 arrived when battery == 1 claim "a": arrived within 0 >= 100% `
+  text = `battery: 0..1 = 1 action wait { 1: spend 1 } arrived when battery == 1 `
+    + `claim "a": arrived within 0 >= 100% `
   expect findings_on(text, 0).overall() == :passed
   expect findings_on(text + "stranded when battery == 1", 0).overall() == :failed
 }
