@@ -1173,3 +1173,117 @@ test "a deadline needs a `spend` effect, and a variable of that name isn't one" 
     expect run_command("-", input: input) == CommandResult { exit_code: 2, stderr: expected }
   })
 }
+
+test "a run of times ends at a truck that the policy leaves one action" with scenarios {
+  input = """
+    battery: 0..100 = 100
+    var at: \{depot, fork, port} = depot
+    action leave when at == depot \{
+      1/3: use 20, spend 20, at = fork
+      1/3: use 40, spend 30, at = fork
+      1/3: use 60, spend 40, at = fork
+    }
+    action drive when at == fork \{ 90%: use 30, spend 30, at = port; 10%: use 30, spend 90, at = port }
+    action top_up when at == fork \{ 50%: spend 40, charge 50, use 30, at = port; 50%: spend 90, charge 50, use 30, at = port }
+    arrived when at == port
+    policy p \{ forbid drive when at == fork and battery >= 50 and battery <= 70 }
+    claim "Half are on time" under p: arrived within 100 >= 50%
+    """
+  expected = """
+    Drivers who choose freely
+      States on the road: 4
+        0  where stranding is certain, whatever the driver does
+        0  where it isn't certain, but no driver can rule it out
+        0  where it's avoidable, by the right decisions
+        4  where it can't happen
+      Best case: 0% chance of being stranded
+        No decision makes a difference.
+      Worst case: 0% chance of being stranded
+        No decision makes a difference.
+
+    Drivers who follow p
+      States on the road: 4
+        0  where stranding is certain, whatever the driver does
+        0  where it isn't certain, but no driver can rule it out
+        0  where it's avoidable, by the right decisions
+        4  where it can't happen
+      Best case: 0% chance of being stranded
+        No decision makes a difference.
+      Worst case: 0% chance of being stranded
+        No decision makes a difference.
+
+    Drivers who follow p, to arrive within 100
+      States on the road: 4
+      Best case: 76.6666% to 76.6667% chance of being on time
+        at    elapsed  battery  decision
+        fork  20       80       drive
+        fork  40       40       drive
+      Worst case: 50% chance of being on time
+        at    elapsed  battery  decision
+        fork  20       80       top_up
+        fork  40       40       top_up
+
+    Claims: 1 passed, 0 failed, 0 undecided
+      PASS: Half are on time
+        claimed     arrived within 100 >= 50%, for drivers who follow p
+        worst case  50%, which meets the threshold
+        best case   76.6666% to 76.6667%, which meets the threshold
+
+    """
+  with_tool(() => {
+    expect run_command("-", input: input) == CommandResult { exit_code: 0, stdout: expected }
+  })
+}
+
+test "a run of times ends at a truck that's late either way" with scenarios {
+  input = """
+    battery: 0..100 = 100
+    var at: \{depot, fork, port} = depot
+    action go when at == depot \{
+      40%: use 20, spend 20, at = fork; 20%: use 70, spend 20, at = fork
+      20%: use 20, spend 40, at = fork; 20%: use 70, spend 40, at = fork
+    }
+    action hill when at == fork \{
+      90%: use 20, spend (if battery < 50 then 60 else 30), at = port
+      10%: use 60, spend 30, at = port
+    }
+    action flat when at == fork \{ 1: use 10, spend 90, at = port }
+    arrived when at == port
+    claim "On time": arrived within 80 >= 0%
+    """
+  expected = """
+    Drivers who choose freely
+      States on the road: 3
+        0  where stranding is certain, whatever the driver does
+        0  where it isn't certain, but no driver can rule it out
+        2  where it's avoidable, by the right decisions
+        1  where it can't happen
+      Best case: 0% chance of being stranded
+        at    battery  decision
+        fork  30       flat
+      Worst case: 4% chance of being stranded
+        at    battery  decision
+        fork  30       hill
+
+    Drivers who choose freely, to arrive within 80
+      States on the road: 5
+      Best case: 78% chance of being on time
+        at    elapsed  battery  decision
+        fork  20       30..80   hill
+        fork  40       80       hill
+      Worst case: 0% chance of being on time
+        at    elapsed  battery  decision
+        fork  20       30..80   flat
+        fork  40       80       flat
+
+    Claims: 1 passed, 0 failed, 0 undecided
+      PASS: On time
+        claimed     arrived within 80 >= 0%, for drivers who choose freely
+        worst case  0%, which meets the threshold
+        best case   78%, which meets the threshold
+
+    """
+  with_tool(() => {
+    expect run_command("-", input: input) == CommandResult { exit_code: 0, stdout: expected }
+  })
+}
