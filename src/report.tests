@@ -291,25 +291,19 @@ test "a deadline's verdict follows the lowest chance of being on time" {
   expect seen.size == 2 * Verdict.all.size
 }
 
-// For each stop, a row that covers it, if any. Only ranges of time may overlap, and they must
-// agree.
-fn Advice.rows_for(self, timetable: Timetable) -> List<Map<Text, Text>?> {
-  timetable.stops.map(stop => {
-    rows = @rows.filter(row => covers(row, stop.spot) and is_in(row["elapsed"], stop.elapsed))
-    expect rows.size <= 1 or rows.all(row => has_many_times(row))
-    expect rows.all(row => row["decision"] == rows[0]["decision"])
-    rows.first().map(row => copy row)
-  })
+// The decision that a deadline's rows give a truck, if any.
+fn Advice.decision_for(self, spot: Spot, elapsed: Int) -> Text? {
+  rows = @rows.filter(row => covers(row, spot) and is_in(row["elapsed"], elapsed))
+  expect rows.size <= 1
+  rows.first().map(row => copy row["decision"])
 }
 
-fn has_many_times(row: Map<Text, Text>) -> Bool { row["elapsed"].contains("..") }
-
-test "a deadline's rows cover the stops that matter, and give the chance that's shown" {
+test "a deadline's rows cover just the stops that matter, and give the chance that's shown" {
   set_time_limit(120s)
   max_sweeps = each(1, plenty)
   var mattered_count = 0
 
-  // With the last three, a range of times spans a stop where no decision matters.
+  // With the last three, like times lie on both sides of a stop where no decision matters.
   for seed in List.filled_by(50, index => index) + [111, 250, 492] {
     delivery = random_delivery(seed)
     text = delivery.network.text() + delivery.claim_text("> 0")
@@ -324,11 +318,10 @@ test "a deadline's rows cover the stops that matter, and give the chance that's 
 
     for case in Case.all {
       advice = advice_in(lines, case)
-      advised = advice.rows_for(delivery.timetable)
+      advised = delivery.timetable.stops.map(stop => advice.decision_for(stop.spot, stop.elapsed))
       followed = List.filled_by(nodes.size, at => {
-        row = advised[at] else return nodes[at]
-        choices = nodes[at].choices.filter(choice => action_names[choice.action] == row["decision"])
-        if choices.is_empty() and not matters[at] { return nodes[at] }
+        name = advised[at] else return nodes[at]
+        choices = nodes[at].choices.filter(choice => action_names[choice.action] == name)
         expect choices.size == 1
         Node { choices }
       })
@@ -337,19 +330,83 @@ test "a deadline's rows cover the stops that matter, and give the chance that's 
         expect on_time(followed, elsewhere).is_within(0, advice.risk)
       }
 
-      for at, _ in steps_from(followed, 0) {
-        if advised[at] is some(row) {
-          expect matters[at] or has_many_times(row)
-        } else {
-          expect not matters[at]
-        }
-      }
+      for at, _ in steps_from(followed, 0) { expect (advised[at] is not none) == matters[at] }
 
       if advice.rows.size > 1 and 0 < advice.risk.lower < certainty { mattered_count += 1 }
     }
   }
 
   expect mattered_count >= 20
+}
+
+// What a truck with some battery level finds at the ridge. Each action takes it home in its hours.
+data Ridge { drive_hours: Int, detour_hours: Int, detour: Detour }
+
+type Detour = open | closed | forbidden | trip_is_over
+
+// The trucks come to the ridge at these times and levels.
+fn ridge_text(trucks: [(Int, Int)], ridges: [Ridge]) -> Text {
+  var drive_hours = "", detour_hours = ""
+  for level, ridge in ridges {
+    drive_hours += "if battery == {level} then {ridge.drive_hours} else "
+    detour_hours += "if battery == {level} then {ridge.detour_hours} else "
+  }
+
+  ways =
+    trucks.map(((time, level)) => "1/{trucks.size}: spend {time}, battery = {level}, at = ridge")
+  """
+    battery: 0..9 = 9 var at: \{yard, ridge, home} = yard var weather: \{mild} = mild
+    action leave when at == yard \{ {ways.join("; ")} }
+    action drive when at == ridge \{ 1: spend ({drive_hours} 0), at = home }
+    action detour when at == ridge and not ({where_detour_is(:closed, ridges)}) \{
+      1: spend ({detour_hours} 0), at = home
+    }
+    arrived when at == home or {where_detour_is(:trip_is_over, ridges)}
+    policy careful \{ forbid detour when {where_detour_is(:forbidden, ridges)} }
+    claim "a" under careful: arrived within 6 > 0
+    """
+}
+
+fn where_detour_is(detour: Detour, ridges: [Ridge]) -> Text {
+  var condition = "battery < 0"
+  for level, ridge in ridges {
+    if ridge.detour == detour { condition += " or battery == {level}" }
+  }
+
+  condition
+}
+
+// The networks above seldom join times, and never close an action between two levels where it's
+// open.
+test "a truck is in a row just if it has a decision to make, and is then told the right one" {
+  case = each(Case.all)
+  var joined_count = 0
+  for seed in 0..400 {
+    var rng = random.new(u64(seed))
+    ridges = List.filled_by(6, _ => Ridge {
+      drive_hours: rng.between(0, 4),
+      detour_hours: rng.between(3, 8),
+      detour: if rng.below(2) == 0 { :open } else { Detour.all[rng.below(Detour.all.size)] },
+    })
+
+    trucks = List.filled_by(rng.between(3, 10), _ => (rng.below(5), rng.below(ridges.size)))
+    report = render(findings_on(ridge_text(trucks, ridges), 1), false)
+    advice = advice_in(lines_after(report, "within 6"), case)
+    for (time, level) in trucks {
+      ridge = ridges[level]
+      (can_drive, can_detour) = (time + ridge.drive_hours <= 6, time + ridge.detour_hours <= 6)
+      decision = advice.decision_for(Spot { place: 1, weather: 0, level }, time)
+      if ridge.detour == :open and can_drive != can_detour {
+        expect decision == if can_drive == (case == :best) { "drive" } else { "detour" }
+      } else {
+        expect decision is none
+      }
+    }
+
+    if advice.rows.any(row => row["elapsed"].contains("..")) { joined_count += 1 }
+  }
+
+  expect joined_count >= 100
 }
 
 test "time changes no section or verdict on stranding" {
