@@ -1,10 +1,10 @@
 # Notes
 
 ## Open questions
-- Should times that list the same decisions share rows even if two different decisions' battery ranges
-  would then overlap? The ticket on ranges of time says so, but that breaks rule 10. With `30 drive`
-  and `40 top_up` at time 20, and `40 drive` and `50 top_up` at time 30, a truck with 40 would be told
-  to do both, and only its time says which is right. For now rule 10 wins, and a new run starts there.
+- Should a row also keep clear of trucks that only another driver can come to? Where a truck's fate is
+  settled, the table is silent, and the case's driver takes just one of the open actions. A truck that
+  takes another may come to a time and a level that a row covers. Its fate is still settled, but the
+  row's action may be closed to it. For now rule 14 is about the case's own driver alone.
 
 ## Rules that must always hold
 1. The probabilities of an action's outcomes add up to exactly one, or my model is refused.
@@ -28,6 +28,8 @@
     table longer, and changes no chance, count, verdict, exit code or section on stranding.
 13. Charging or setting the battery never rescues a truck that a `stranded when` line holds for just
     before.
+14. Any truck that a case's driver can come to, and that a row covers, has a decision to make and may
+    take that row's action.
 
 ## Other rules
 - A battery at the bottom of its range hasn't stranded the truck. Only needing more does.
@@ -78,9 +80,8 @@
   driver nor impossible for all.
 - Runs of times are made from the earliest time on, and each is as long as it can be. A time starts a
   new run if joining would make the battery ranges of two different decisions overlap, even ones that
-  tie. Two rows of a run that give the same decision may overlap, and stay two rows.
-- A row with a range of times may also span a truck that has no decision to make, because it has only
-  one action or its fate is settled. The row's action may then be closed or forbidden to that truck.
+  tie, or would make a row cover a truck that has no decision to make. A truck whose trip is over is
+  one of those.
 - In a section on stranding, where a driver can be sure to arrive, the best case's driver does, and
   doesn't wait forever.
 - A claim that a careful driver meets and a careless one breaks fails, and isn't undecided. The report

@@ -201,9 +201,9 @@ ends, so a truck that's at the fork at time 30 with 35 units tops up.
 
 - A battery range goes from the lowest level to the highest at any time in the run. A row says nothing
   about a time and a level that this case's driver can't have together.
-- A time that has no rows doesn't end a run. So a row may span a truck that has only one action, or is
-  already sure to be on time or not to be. Such a truck takes any action that it may, even if the
-  row's is closed or forbidden to it.
+- If this case's driver can come to a truck that a row covers, that truck has a decision to make, and
+  may take the row's action. A time starts a new run if joining would make a row cover one that has
+  only one action, or whose fate is settled. Otherwise a time that has no rows doesn't end a run.
 - A truck never gets two different decisions. If one more time would make the battery ranges of two
   different decisions overlap, it starts a new run, even though its list is the same.
 - A variable of your own that's named `elapsed` isn't time, and never gets a range.
@@ -263,9 +263,10 @@ Proved:
 - **The exit code.** Once a model has been checked, the exit code is 0 only if all its claims pass.
   The rest of what the codes mean is only tested.
 - **Ranges of time.** Joining times into runs leaves each decision covered by a row that gives it, and
-  adds no rows. It never gives one truck two different decisions, as long as the rows that it starts
-  from are sorted and don't overlap. That they are, and that each run is as long and each battery
-  range as narrow as it can be, is only tested.
+  adds no rows. It never gives one truck two different decisions, or gives one to a truck that has
+  none to make, as long as the single times that it starts from are in order and do neither. That
+  they are, which trucks the driver comes to and which have a decision, and that each run is as long
+  and each battery range as narrow as it can be, is only tested.
 
 Checked on every run, by an audit that's itself proved (src/audit.stet):
 - No driver does better than the best case's bounds, or worse than the worst case's. That goes for
@@ -288,5 +289,6 @@ Only tested:
 - That the printed verdicts, bounds and counts of states agree with exact chances, on random models
   with loops, policies and deadlines.
 - That a driver who follows a printed table has the chance that's shown, whatever they do where it's
-  silent or names an action that they can't take.
-- That a deadline's table has a row wherever its driver comes to a decision that matters.
+  silent.
+- That a deadline's table has a row just where its driver comes to a decision that matters, and that
+  the truck may take that row's action.

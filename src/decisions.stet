@@ -12,39 +12,45 @@ pub data Decision {
   action: Size,
 }
 
-// A state that the driver comes to, and the action taken there if the decision matters.
-data Visit { situation: List<Whole>, level: Whole, action: Size? }
+// A state that the driver comes to. It has no action if the truck is idle, which means that it has
+// no decision to make.
+pub data Visit { situation: List<Whole>, level: Whole, action: Size? }
 
-// Lists the decisions that a driver who follows the strategy may face. It leaves out the states
-// that have only one action, and those where stranding, or for a deadline being on time, is already
-// certain or can't happen.
-pub fn list(
+// The states that a driver who follows the strategy may come to, by situation and then by level. A
+// truck is idle if it has only one action, or if stranding, or for a deadline being on time, is
+// already certain or can't happen.
+pub fn visits(
   space: StateSpace,
   battery: Size,
   outlooks: [Outlook],
   strategy: Strategy,
-) -> List<Decision> {
-  var visits = List<Visit>()
+) -> List<Visit> {
+  var found = List<Visit>()
   for at, is_visited in space.mdp.visited_by(strategy) {
     if not is_visited { continue }
     :running(values) = space.states.key_at(at) else continue
     choices = space.mdp.nodes[at].choices
     matters = choices.size > 1 and outlooks[at] is :at_risk | :avoidable
-    visits.push(Visit {
+    found.push(Visit {
       situation: values[..battery] + values[battery + 1..],
       level: values[battery],
       action: if matters { strategy[at].map(pick => choices[pick].action) } else { none },
     })
   }
 
-  visits.sort_with((a, b) => if a.situation == b.situation {
+  found.sort_with((a, b) => if a.situation == b.situation {
     a.level < b.level
   } else {
     a.situation < b.situation
   })
 
+  found
+}
+
+// Gathers neighboring levels that have the same action, and leaves out the idle trucks.
+pub fn list(found: [Visit]) -> List<Decision> {
   var decisions = List<Decision>()
-  for run in visits.chunks_by(visit => (visit.situation, visit.action)) {
+  for run in found.chunks_by(visit => (visit.situation[..], visit.action)) {
     action = run[0].action else continue
     decisions.push(Decision {
       situation: run[0].situation,

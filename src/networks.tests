@@ -148,7 +148,7 @@ pub fn Network.spots(self) -> List<Spot> {
 }
 
 // As a step of a trip shows it.
-fn Network.describe(self, spot: Spot) -> Text {
+pub fn Network.describe(self, spot: Spot) -> Text {
   settings = @columns.map(column => match column {
     "battery" => "battery = {spot.level}"
     "at" => "at = {places[spot.place]}"

@@ -291,11 +291,29 @@ test "a deadline's verdict follows the lowest chance of being on time" {
   expect seen.size == 2 * Verdict.all.size
 }
 
-// The decision that a deadline's rows give a truck, if any.
-fn Advice.decision_for(self, spot: Spot, elapsed: Int) -> Text? {
+// The row of a deadline's table that covers a truck, if any.
+fn Advice.row_for(self, spot: Spot, elapsed: Int) -> Map<Text, Text>? {
   rows = @rows.filter(row => covers(row, spot) and is_in(row["elapsed"], elapsed))
   expect rows.size <= 1
-  rows.first().map(row => copy row["decision"])
+  rows.first().map(row => copy row)
+}
+
+fn has_many_times(row: Map<Text, Text>) -> Bool { row["elapsed"].contains("..") }
+
+// Flags the stops that a case's driver comes to. The report doesn't say what that driver does where
+// its fate is settled, so this asks the findings.
+fn Delivery.visited(self, findings: Findings, case: Case) -> List<Bool> {
+  Study { space, analysis, .. } = findings.studies[findings.studies.size - 1]
+  strategy = if case == :best { analysis.best.strategy } else { analysis.worst.strategy }
+  variables = findings.model.with_clock(@deadline).variables
+  var states = Set<Text>()
+  for at, is_visited in space.mdp.visited_by(strategy) {
+    if is_visited { states.add(space.states.key_at(at).describe(variables)) }
+  }
+
+  @timetable.stops.map(
+    stop => states.has("{@network.describe(stop.spot)}, elapsed = {stop.elapsed}")
+  )
 }
 
 test "a deadline's rows cover just the stops that matter, and give the chance that's shown" {
@@ -307,7 +325,8 @@ test "a deadline's rows cover just the stops that matter, and give the chance th
   for seed in List.filled_by(50, index => index) + [111, 250, 492] {
     delivery = random_delivery(seed)
     text = delivery.network.text() + delivery.claim_text("> 0")
-    lines = lines_after(render(findings_on(text, max_sweeps), false), "within {delivery.deadline}")
+    findings = findings_on(text, max_sweeps)
+    lines = lines_after(render(findings, false), "within {delivery.deadline}")
     nodes = delivery.timetable.nodes
     expect lines[0] == "  States on the road: {on_the_road(nodes, 0).size}"
 
@@ -318,10 +337,10 @@ test "a deadline's rows cover just the stops that matter, and give the chance th
 
     for case in Case.all {
       advice = advice_in(lines, case)
-      advised = delivery.timetable.stops.map(stop => advice.decision_for(stop.spot, stop.elapsed))
+      advised = delivery.timetable.stops.map(stop => advice.row_for(stop.spot, stop.elapsed))
       followed = List.filled_by(nodes.size, at => {
-        name = advised[at] else return nodes[at]
-        choices = nodes[at].choices.filter(choice => action_names[choice.action] == name)
+        row = advised[at] else return nodes[at]
+        choices = nodes[at].choices.filter(choice => action_names[choice.action] == row["decision"])
         expect choices.size == 1
         Node { choices }
       })
@@ -330,7 +349,15 @@ test "a deadline's rows cover just the stops that matter, and give the chance th
         expect on_time(followed, elsewhere).is_within(0, advice.risk)
       }
 
-      for at, _ in steps_from(followed, 0) { expect (advised[at] is not none) == matters[at] }
+      is_visited = delivery.visited(findings, case)
+      expect is_visited[0]
+      for at, _ in steps_from(followed, 0) {
+        if advised[at] is some(row) {
+          expect matters[at] or (has_many_times(row) and not is_visited[at])
+        } else {
+          expect not matters[at]
+        }
+      }
 
       if advice.rows.size > 1 and 0 < advice.risk.lower < certainty { mattered_count += 1 }
     }
@@ -395,7 +422,8 @@ test "a truck is in a row just if it has a decision to make, and is then told th
     for (time, level) in trucks {
       ridge = ridges[level]
       (can_drive, can_detour) = (time + ridge.drive_hours <= 6, time + ridge.detour_hours <= 6)
-      decision = advice.decision_for(Spot { place: 1, weather: 0, level }, time)
+      row = advice.row_for(Spot { place: 1, weather: 0, level }, time)
+      decision = row.map(cells => copy cells["decision"])
       if ridge.detour == :open and can_drive != can_detour {
         expect decision == if can_drive == (case == :best) { "drive" } else { "detour" }
       } else {
@@ -403,7 +431,7 @@ test "a truck is in a row just if it has a decision to make, and is then told th
       }
     }
 
-    if advice.rows.any(row => row["elapsed"].contains("..")) { joined_count += 1 }
+    if advice.rows.any(row => has_many_times(row)) { joined_count += 1 }
   }
 
   expect joined_count >= 100

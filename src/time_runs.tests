@@ -1,12 +1,17 @@
 import random { Rng }
+import ./decisions { Decision }
 
-// Takes each row as (time, lowest, highest, action).
-fn shown(rows: [(Int, Int, Int, Int)]) -> List<Text> {
-  listed = rows.map(((time, lowest, highest, action)) => {
-    Decision { situation: [time], lowest, highest, action }
+// Takes each span of trucks as (time, lowest, highest, action), where idle ones have no action.
+fn shown(spans: [(Int, Int, Int, Size?)]) -> List<Text> {
+  visits = spans.flat_map(((time, lowest, highest, action)) => {
+    List.filled_by(highest - lowest + 1, i => Visit {
+      situation: [time],
+      level: lowest + i,
+      action,
+    })
   })
 
-  merged(by_time(listed))
+  merged(by_time(visits))
     .flat_map(run => run.rows.map(row => "{run.times} {row.levels} {row.action}"))
 }
 
@@ -16,44 +21,76 @@ test "the same decisions in another order end a run" {
 }
 
 test "different decisions may have neighboring ranges, and an overlap starts a new run" {
-  early = [(1, 1, 1, 0), (1, 4, 4, 1), (2, 3, 3, 0), (2, 6, 6, 1)]
-  late = [(3, 4, 4, 0), (3, 7, 7, 1), (4, 5, 5, 0), (4, 9, 9, 1)]
-  expect shown(early[..] + late) == ["1..2 1..3 0", "1..2 4..6 1", "3..4 4..5 0", "3..4 7..9 1"]
+  expect shown([
+    (1, 1, 1, 0),
+    (1, 4, 4, 1),
+    (2, 3, 3, 0),
+    (2, 6, 6, 1),
+    (3, 4, 4, 0),
+    (3, 7, 7, 1),
+    (4, 5, 5, 0),
+    (4, 9, 9, 1),
+  ]) == ["1..2 1..3 0", "1..2 4..6 1", "3..4 4..5 0", "3..4 7..9 1"]
 }
 
-test "rows that give the same decision may overlap, and stay two rows" {
-  expect shown([(1, 1, 1, 0), (1, 3, 3, 0), (2, 4, 4, 0), (2, 6, 6, 0), (3, 1, 6, 0)])
-    == ["1..2 1..4 0", "1..2 3..6 0", "3 1..6 0"]
+test "rows that give the same decision don't grow over the idle truck between them" {
+  expect shown([
+    (1, 1, 1, 0),
+    (1, 2, 2, none),
+    (1, 3, 3, 0),
+    (2, 4, 4, 0),
+    (2, 5, 5, none),
+    (2, 6, 6, 0),
+  ]) == ["1 1 0", "1 3 0", "2 4 0", "2 6 0"]
 }
 
-// Decisions at two places, whose lists often repeat from one time to the next, at other levels.
-fn random_decisions(edit rng: Rng) -> List<Decision> {
-  var listed = List<Decision>(), actions: List<Int> = [0, 1]
+test "an idle truck ends a run once a row would reach it, and means nothing to the next run" {
+  expect shown([
+    (1, 4, 4, 0),
+    (2, 1, 1, none),
+    (2, 7, 7, none),
+    (3, 2, 6, 0),
+    (4, 7, 7, 0),
+    (5, 1, 1, 0),
+  ]) == ["1..3 2..6 0", "4..5 1..7 0"]
+}
+
+// Trucks at two places, whose decisions often repeat from one time to the next, at other levels.
+fn random_visits(edit rng: Rng) -> List<Visit> {
+  var visits = List<Visit>(), actions: List<Int> = [0, 1]
   for place in 0..2 {
     for time in 0..8 {
-      if rng.below(4) == 0 { continue }
+      has_rows = rng.below(4) > 0
       if rng.below(4) == 0 {
         actions = List.filled_by(1 + rng.below(4), _ => rng.below(2))
       }
 
-      var highest = -5
+      var level = -5
       for action in actions {
-        lowest = highest + 1 + rng.below(6)
-        highest = lowest + rng.below(3)
-        listed.push(Decision { situation: [place, time], lowest, highest, action })
+        level += rng.below(6)
+        if rng.below(4) == 0 {
+          level += 1
+          visits.push(Visit { situation: [place, time], level, action: none })
+        }
+
+        if not has_rows { continue }
+        for _ in 0..=rng.below(3) {
+          level += 1
+          visits.push(Visit { situation: [place, time], level, action })
+        }
       }
     }
   }
 
-  listed
+  visits
 }
 
 // One line of a table, with the first and last of its times and of its levels.
 data Line { place: Int, times: (Int, Int), levels: (Int, Int), action: Int }
 
 // The lines that would replace the lists of several times. It's none if those lists differ, or if a
-// line would contradict one of their decisions.
-fn slow_run(lists: [[Decision]]) -> List<Line>? {
+// line would cover a truck that has another decision, or none.
+fn slow_run(lists: [[Decision]], visits: [Visit]) -> List<Line>? {
   keys = lists.map(list => list.map(each => (each.situation[0], each.action)))
   if keys.any(key => key != keys[0]) { return none }
 
@@ -67,13 +104,12 @@ fn slow_run(lists: [[Decision]]) -> List<Line>? {
     }
   })
 
-  for list in lists {
-    for Decision { lowest, highest, action, .. } in list {
-      for level in lowest..=highest {
-        if lines.any(line => line.levels.0 <= level <= line.levels.1 and line.action != action) {
-          return none
-        }
-      }
+  for Visit { situation, level, action } in visits {
+    for line in lines {
+      is_covered = line.place == situation[0]
+        and line.times.0 <= situation[1] <= line.times.1
+        and line.levels.0 <= level <= line.levels.1
+      if is_covered and action != line.action { return none }
     }
   }
 
@@ -81,9 +117,11 @@ fn slow_run(lists: [[Decision]]) -> List<Line>? {
 }
 
 // Tries every length for the first run, from the longest down.
-fn slow_table(lists: [[Decision]]) -> List<Line> {
+fn slow_table(lists: [[Decision]], visits: [Visit]) -> List<Line> {
   for size in reverse 1..lists.size + 1 {
-    if slow_run(lists[..size]) is some(lines) { return lines + slow_table(lists[size..]) }
+    if slow_run(lists[..size], visits) is some(lines) {
+      return lines + slow_table(lists[size..], visits)
+    }
   }
 
   []
@@ -93,15 +131,16 @@ test "runs match a slow model's" {
   var saved_count = 0
   for seed in 0..500 {
     var rng = random.new(u64(seed))
-    listed = random_decisions(edit rng)
-    lines = merged(by_time(listed)).flat_map(run => run.rows.map(row => Line {
+    visits = random_visits(edit rng)
+    listed = decisions.list(visits)
+    lines = merged(by_time(visits)).flat_map(run => run.rows.map(row => Line {
       place: run.situation[0],
       times: (run.times.lowest, run.times.highest),
       levels: (row.levels.lowest, row.levels.highest),
       action: row.action,
     }))
 
-    expect lines == slow_table(listed.chunks_by(each => each.situation[..]))
+    expect lines == slow_table(listed.chunks_by(each => each.situation[..]), visits)
     expect lines.size <= listed.size
     saved_count += listed.size - lines.size
   }
