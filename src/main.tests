@@ -1287,3 +1287,49 @@ test "a run of times ends at a truck that's late either way" with scenarios {
     expect run_command("-", input: input) == CommandResult { exit_code: 0, stdout: expected }
   })
 }
+
+test "actions that share a name are one decision, in every table" with scenarios {
+  input = """
+    battery: 0..100 = 100
+    var at: \{depot, fork, port} = depot
+    action go when at == depot \{ 50%: use 20, spend 20, at = fork; 50%: use 60, spend 30, at = fork }
+    action drive when at == fork and battery >= 50 \{ 1: use 30, spend 10, at = port }
+    action drive when at == fork and battery < 50 \{ 1: use 20, spend 15, at = port }
+    action rest when at == fork \{ 90%: spend 60; 10%: use 200 }
+    arrived when at == port
+    claim "On time": arrived within 50 >= 50%
+    """
+  expected = """
+    Drivers who choose freely
+      States on the road: 3
+        0  where stranding is certain, whatever the driver does
+        0  where it isn't certain, but no driver can rule it out
+        3  where it's avoidable, by the right decisions
+        0  where it can't happen
+      Best case: 0% chance of being stranded
+        at    battery  decision
+        fork  40..80   drive
+      Worst case: 100% chance of being stranded
+        at    battery  decision
+        fork  40..80   rest
+
+    Drivers who choose freely, to arrive within 50
+      States on the road: 3
+      Best case: 100% chance of being on time
+        at    elapsed  battery  decision
+        fork  20..30   40..80   drive
+      Worst case: 0% chance of being on time
+        at    elapsed  battery  decision
+        fork  20..30   40..80   rest
+
+    Claims: 0 passed, 1 failed, 0 undecided
+      FAIL: On time
+        claimed     arrived within 50 >= 50%, for drivers who choose freely
+        worst case  0%, which breaks the threshold
+        best case   100%, which meets the threshold
+
+    """
+  with_tool(() => {
+    expect run_command("-", input: input) == CommandResult { exit_code: 1, stdout: expected }
+  })
+}
