@@ -100,7 +100,9 @@ fn split_ten(edit rng: Rng, count: Int) -> List<Int> {
   List.filled_by(count, index => cuts[index + 1] - cuts[index])
 }
 
-pub fn Network.text(self) -> Text {
+// Each action is declared twice if there's a `split_level`: for the levels below it, and for the
+// rest.
+pub fn Network.text(self, split_level: Int? = none) -> Text {
   var lines = @columns.map(column => match column {
     "battery" => "battery: {@low}..{@low + level_count - 1} = {@start.level}"
     "at" => "var at: \{{places.join(", ")}} = {places[@start.place]}"
@@ -110,7 +112,14 @@ pub fn Network.text(self) -> Text {
   for Move { place, action, least_level, turns } in @moves {
     condition = "at == {places[place]} and battery >= {least_level}"
     outcomes = turns.map(turn => turn.text()).join("; ")
-    lines.push("action {action_names[action]} when {condition} \{ {outcomes} }")
+    conditions: List<Text> = match split_level {
+      none => [condition]
+      some(level) => ["{condition} and battery < {level}", "{condition} and battery >= {level}"]
+    }
+
+    for when in conditions {
+      lines.push("action {action_names[action]} when {when} \{ {outcomes} }")
+    }
   }
 
   lines.push("arrived when at == home")

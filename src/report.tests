@@ -437,6 +437,21 @@ test "a truck is in a row just if it has a decision to make, and is then told th
   expect joined_count >= 100
 }
 
+test "declaring each action in two parts changes no report" {
+  set_time_limit(120s)
+  for seed in 0..60 {
+    delivery = random_delivery(seed)
+    reports = [none, some(delivery.network.low + 1 + seed % 5)].map(split_level => {
+      render(
+        findings_on(delivery.network.text(split_level) + delivery.claim_text("> 0"), 10),
+        false,
+      )
+    })
+
+    expect reports[1] == reports[0]
+  }
+}
+
 test "time changes no section or verdict on stranding" {
   set_time_limit(120s)
   claimed = `claim "a" under careful: safe >= 50% `
