@@ -52,7 +52,8 @@
   section had found, counting those where the trip is over. On a tie, it's the one declared first.
   In a deadline's section, `elapsed` is a variable that's declared last. A truck that has run out of
   energy, or is past the deadline, has no values to count.
-- Actions may share a name, and `forbid` then covers them all, but two can't be open at once.
+- Actions may share a name, and `forbid` then covers them all, but two can't be open at once. In every
+  table, they're the same decision.
 - Probabilities that depend on the state are checked in each state where a trip finds their action
   open. Fixed ones are always checked. An outcome whose probability is 0 never happens.
 - An amount of energy or time has to be whole, and can't be negative. That's checked wherever a trip

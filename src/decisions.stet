@@ -2,6 +2,7 @@
 import ./explorer { StateSpace }
 import ./fraction { Whole }
 import ./mdp { Strategy }
+import ./model { Action }
 import ./outlook { Outlook }
 
 // What the driver does in one situation, at each battery level that the trip can bring there.
@@ -9,18 +10,19 @@ pub data Decision {
   situation: List<Whole>,  // the values of the variables other than the battery
   lowest: Whole,
   highest: Whole,
-  action: Size,
+  action: Str,  // its name, since actions that share one are the same decision
 }
 
 // A state that the driver comes to. It has no action if the truck is idle, which means that it has
 // no decision to make.
-pub data Visit { situation: List<Whole>, level: Whole, action: Size? }
+pub data Visit { situation: List<Whole>, level: Whole, action: Str? }
 
 // The states that a driver who follows the strategy may come to, by situation and then by level. A
 // truck is idle if it has only one action, or if stranding, or for a deadline being on time, is
 // already certain or can't happen.
 pub fn visits(
   space: StateSpace,
+  actions: [Action],
   battery: Size,
   outlooks: [Outlook],
   strategy: Strategy,
@@ -34,7 +36,11 @@ pub fn visits(
     found.push(Visit {
       situation: values[..battery] + values[battery + 1..],
       level: values[battery],
-      action: if matters { strategy[at].map(pick => choices[pick].action) } else { none },
+      action: if matters and strategy[at] is some(pick) {
+        actions[choices[pick].action].name[..]
+      } else {
+        none
+      },
     })
   }
 

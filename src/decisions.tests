@@ -11,8 +11,8 @@ fn at_fork(actions: Str, is_best: Bool) -> List<(Int, Int, Text)> {
   )
   study = checker.check(model, 100, 1000).studies[0]
   solution = if is_best { study.analysis.best } else { study.analysis.worst }
-  list(visits(study.space, 1, study.analysis.outlooks, solution.strategy))
-    .map(each => (each.lowest, each.highest, model.actions[each.action].name))
+  list(visits(study.space, model.actions, 1, study.analysis.outlooks, solution.strategy))
+    .map(each => (each.lowest, each.highest, "{each.action}"))
 }
 
 test "neighboring levels share a row, and levels where nothing can change are left out" {

@@ -63,7 +63,7 @@ fn case_section(name: Str, solution: Solution, model: Model, study: Study, is_br
 
 fn decision_table(model: Model, study: Study, strategy: Strategy) -> Text {
   battery = model.slot_of(battery_name) else panic("a model without a battery is refused")
-  visits = decisions.visits(study.space, battery, study.analysis.outlooks, strategy)
+  visits = decisions.visits(study.space, model.actions, battery, study.analysis.outlooks, strategy)
   if visits.all(visit => visit.action is none) { return "No decision makes a difference." }
 
   variables = model.with_clock(study.topic.deadline).variables
@@ -72,14 +72,12 @@ fn decision_table(model: Model, study: Study, strategy: Strategy) -> Text {
   if study.topic.deadline is none {
     for Decision { situation, lowest, highest, action } in decisions.list(visits) {
       levels = Span { lowest, highest }
-      rows.push(cells_of(situation, others) + ["{levels}", model.actions[action].name])
+      rows.push(cells_of(situation, others) + ["{levels}", "{action}"])
     }
   } else {
     for run in time_runs.merged(time_runs.by_time(visits)) {
       cells = cells_of(run.situation, others) + ["{run.times}"]
-      for row in run.rows {
-        rows.push(cells + ["{row.levels}", model.actions[row.action].name])
-      }
+      for row in run.rows { rows.push(cells + ["{row.levels}", "{row.action}"]) }
     }
   }
 

@@ -6,7 +6,7 @@ import ./levels { Levels }
 // It includes both its ends.
 pub data Span { lowest: Whole, highest: Whole }
 
-pub data Row { levels: Span, action: Size }
+pub data Row { levels: Span, action: Str }
 
 // What the driver does in one situation, at some successive times.
 pub data Run {
@@ -124,7 +124,7 @@ fn Run.joined(self, later: Run, idle: Levels) -> Run? {
   Run { situation: @situation, times: @times.spanning(later.times), rows }
 }
 
-fn Run.actions(self) -> List<Size> { @rows.map(row => row.action) }
+fn Run.actions(self) -> List<Str> { @rows.map(row => row.action) }
 
 fn Span.spanning(self, other: Span) -> Span {
   Span { lowest: min(@lowest, other.lowest), highest: max(@highest, other.highest) }

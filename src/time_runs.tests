@@ -1,13 +1,15 @@
 import random { Rng }
 import ./decisions { Decision }
 
+const names: [Str; 2] = ["0", "1"]
+
 // Takes each span of trucks as (time, lowest, highest, action), where idle ones have no action.
 fn shown(spans: [(Int, Int, Int, Size?)]) -> List<Text> {
   visits = spans.flat_map(((time, lowest, highest, action)) => {
     List.filled_by(highest - lowest + 1, i => Visit {
       situation: [time],
       level: lowest + i,
-      action,
+      action: action.map(at => names[at]),
     })
   })
 
@@ -76,7 +78,7 @@ fn random_visits(edit rng: Rng) -> List<Visit> {
         if not has_rows { continue }
         for _ in 0..=rng.below(3) {
           level += 1
-          visits.push(Visit { situation: [place, time], level, action })
+          visits.push(Visit { situation: [place, time], level, action: names[action] })
         }
       }
     }
@@ -86,7 +88,7 @@ fn random_visits(edit rng: Rng) -> List<Visit> {
 }
 
 // One line of a table, with the first and last of its times and of its levels.
-data Line { place: Int, times: (Int, Int), levels: (Int, Int), action: Int }
+data Line { place: Int, times: (Int, Int), levels: (Int, Int), action: Str }
 
 // The lines that would replace the lists of several times. It's none if those lists differ, or if a
 // line would cover a truck that has another decision, or none.
