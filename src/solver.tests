@@ -1,4 +1,5 @@
-import ./mdp { start }
+import random
+import ./mdp { Choice, Node, Outcome, start }
 import ./oracle { chances_under, extreme_chances, large_mdp }
 import ./samples {
   ExactChance, arrived, choosing, exact_chance, exact_extremes, random_mdp, stranded,
@@ -124,5 +125,42 @@ test "a case's driver is sure to be safe, or to be stranded, just where that's t
         expect own.compare(at, chance, 1) == exact.compare(at, chance, 1)
       }
     }
+  }
+}
+
+// A route of up to six stops, with a node for each stop at each hour. A driver may drive, try a
+// charger that sends a third of the trucks back a stop, or rest. A rest may end in `mishap`, at
+// odds of up to 10^18 to 1.
+fn route_with_rests(seed: Int, mishap: Node) -> Mdp {
+  var rng = random.new(u64(seed))
+  (stops, hours) = (rng.between(1, 6), rng.between(2, 4))
+  (home, lost, unlucky) = (stops * hours, stops * hours + 1, stops * hours + 2)
+  odds = 10.pow(rng.between(3, 18))
+  nodes = List.filled_by(stops * hours, at => {
+    (stop, next_hour) = (at / hours, (at + 1) % hours)
+    ahead = min((stop + 1) * hours + next_hour, home)
+    behind = max(stop - 1, 0) * hours + rng.below(hours)
+    var choices: List<List<(Int, Int)>> = [
+      [(ahead, rng.between(1, 99)), (lost, rng.between(1, 9))],
+      [(stop * hours + next_hour, odds), (stop * hours + rng.below(hours), odds), (unlucky, 1)],
+    ]
+    if rng.below(2) == 0 { choices.push([(ahead, 19), (behind, 10), (lost, 1)]) }
+    rng.shuffle(edit choices)
+    choosing(choices)
+  })
+
+  Mdp(nodes + [arrived(), stranded(), mishap])
+}
+
+// A deadline's best case is solved as a worst case, in which a mishap counts as safe.
+test "a loop that a case's driver has no use for doesn't keep its bounds apart" {
+  (case, mishap) = each((Case.best, stranded()), (Case.worst, arrived()))
+  for seed in 0..200 {
+    mdp = route_with_rests(seed, mishap)
+    analysis = analyze(mdp, 2000)
+    Solution { chance, strategy } = if case == :best { analysis.best } else { analysis.worst }
+    expect extreme_chances(mdp.nodes, case).is_within(start, chance)
+    expect chances_under(mdp.nodes, strategy).is_within(start, chance)
+    expect chance.upper - chance.lower < 1000
   }
 }
