@@ -1,6 +1,10 @@
 # Notes
 
 ## Open questions
+- Should a loop be quick even where going round it many times does pay? It's quick if no driver gains
+  by it, but as slow as ever if the worst case's does, as with a `rest` that has both a rare risk and a
+  rare tow home. So is one that gains the best case's driver as little as 10^-11, or that pays only in
+  states which that driver avoids. Those need a solver that doesn't work by sweeps.
 - Should a row also keep clear of trucks that only another driver can come to? Where a truck's fate is
   settled, the table is silent, and the case's driver takes just one of the open actions. A truck that
   takes another may come to a time and a level that a row covers. Its fate is still settled, but the
@@ -90,6 +94,8 @@
 - Bounds have 18 decimal places. So a worst case that's on its threshold, or too near to tell apart,
   is undecided unless its bounds come out exact. They're shown to six significant digits, or more if
   a verdict needs them.
+- If one bound on a loop lags behind the other, up to three tries are made to start it again from
+  there. Their sweeps don't count toward `--max-sweeps`, so a try that fails never widens the bounds.
 - A number's numerator and denominator have to fit in 64 bits, and so does the common denominator of
   an action's probabilities. An expression may have 5,000 operands, with its names written out, and
   about 200 levels of nesting. Beyond those, a model is refused and never rounded.

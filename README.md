@@ -126,8 +126,10 @@ verdicts come last. A claim **passes** if the worst case's upper bound meets its
 if even the lower bound breaks it, and is **undecided** if the two straddle it. If an undecided
 claim's bounds are far apart, raise `--max-sweeps`.
 
-A million states take about 6 seconds and 1 GB for each policy. Loops that a truck goes round many
-times are slower: 20,000 states on a route of about 100 laps take some 10 seconds for each case.
+A million states take about 6 seconds and 1 GB for each policy. A loop that a case's own driver goes
+round many times is slower: 20,000 states on a route of about 100 laps take some 10 seconds for each
+case, and at a million laps the sweeps run out. That goes for the worst case's driver too. A loop that
+neither has any use for, such as a rest with a rare risk of stranding, costs little.
 
 ## Time and deadlines
 
@@ -254,8 +256,9 @@ Proved:
 - **Arithmetic.** Each single sum, product, quotient, comparison, `floor` and `ceil` is exact.
 - **Certain and avoidable.** Where stranding is found to be certain, every driver is stranded. Where
   it's avoidable, some driver runs no risk, and where it can't happen, no driver runs any.
-- **Bounds.** A true chance that starts within its bounds stays within them as they're tightened,
-  however early the sweeps stop. Rounding them for the report only widens them.
+- **Bounds.** A true chance that starts within its bounds stays within them through each sweep,
+  however early the sweeps stop. Rounding them for the report only widens them. A bound that lags may
+  be started again from the other one, and that's left to the audit below.
 - **Verdicts.** A verdict comes from the worst case's bounds, for the claim's own policy and any
   deadline. On stranding, it's a pass exactly when the upper bound meets the threshold, and undecided
   exactly when only the lower one does. With a deadline, the two bounds change places. `safe >= 99%`
@@ -283,6 +286,8 @@ Only tested:
   up to 30, with odds as long as 10^18 to 1, the answers are also compared with an exact solver's.
 - That the bounds close in, and that the best case's driver arrives if any can be sure to. These are
   tried on random graphs of up to seven states.
+- That a loop which a case's driver has no use for doesn't keep its bounds apart, and that starting a
+  bound again never widens it or moves the one that the decisions go by.
 - That the worst case's driver runs a risk wherever any can, and the best case's has a hope wherever
   any does, even if it's too small for the bounds to show.
 - That `spend` is refused wherever `use` would be, and changes no section or verdict on stranding.

@@ -29,25 +29,25 @@ spec fn encloses(risks: [Bounds], exact: Exact) -> Bool {
   exact.whole > 0 and every at, bounds in risks { encloses_at(bounds, exact, at) }
 }
 
-// Tightens the bounds of each group of nodes in turn, until they stop moving or the sweeps run out.
-// A group should come after all those that it leads to.
+// Tightens the bounds of a group of nodes until they stop moving or the sweeps run out, and returns
+// whether they stopped.
 pub fn tighten(
   edit risks: [Bounds],
   nodes: [Node],
   case: Case,
-  groups: [List<Int>],
+  group: [Int],
   max_sweeps: Size,
-) {
+) -> Bool {
   // Exact chances that start within the bounds stay within them.
   claim every exact: Exact {
     if solves(exact, nodes, case) and encloses(old risks, exact) { encloses(risks, exact) }
   }
 
-  for group in groups {
-    for _ in 0..max_sweeps {
-      if not sweep(edit risks, nodes, case, group) { break }
-    }
+  for _ in 0..max_sweeps {
+    if not sweep(edit risks, nodes, case, group) { return true }
   }
+
+  false
 }
 
 // Returns whether any bound moved.

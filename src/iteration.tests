@@ -5,7 +5,7 @@ import ./samples { arrived, choosing, stranded }
 fn risk_of(open: List<Node>, case: Case, max_sweeps: Size) -> Bounds {
   var risks = [Bounds.exactly(0), Bounds.exactly(certainty)] + open.map(_ => Bounds.unknown())
   group = List.filled_by(open.size, i => i + 2)
-  tighten(edit risks, [arrived(), stranded()] + open, case, [group], max_sweeps)
+  _ = tighten(edit risks, [arrived(), stranded()] + open, case, group, max_sweeps)
   risks[2]
 }
 

@@ -6,6 +6,7 @@ import ./end_components { Collapsed }
 import ./iteration { Case }
 import ./mdp { Mdp, Node, Strategy }
 import ./outlook { Outlook, are_outlooks_of }
+import ./shortcut
 
 pub data Analysis { outlooks: List<Outlook>, best: Solution, worst: Solution }
 
@@ -74,7 +75,10 @@ fn bound_the_rest(
   // Nodes are numbered as the trip comes to them, so this order carries a bound furthest in a
   // sweep.
   for edit group in groups { group.sort_by_int(at => -at) }
-  iteration.tighten(edit risks, mdp.nodes, case, groups, max_sweeps)
+  for group in groups {
+    shortcut.close_in(edit risks, mdp.nodes, case, group, max_sweeps)
+  }
+
   risks
 }
 

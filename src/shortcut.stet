@@ -1,0 +1,67 @@
+// Closes in on a group's chances without waiting for a loop that the case's driver has no use for.
+//
+// One bound is the driver's own: the upper in the best case, and the lower in the worst. It settles
+// as fast as that driver leaves the group. The other has to rule out every other driver, so it lags
+// if one of them could go round for long, as by resting at a rare risk. This then starts it again
+// from the driver's bound. No driver can stay in a group forever, so any bounds that a sweep leaves
+// alone are true, wherever they started. That isn't proved here, but the audit checks it.
+import ./bounds { Bounds, Chance, certainty }
+import ./iteration { Case, tighten }
+import ./mdp { Node }
+
+const first_round = 32  // sweeps
+
+// Rounding alone seldom leaves two bounds further apart than this, which is 10^-12.
+const hair = 1_000_000
+
+// The driver's bounds come out just as they do from `tighten`, and the others at least as close.
+pub fn close_in(edit risks: [Bounds], nodes: [Node], case: Case, group: [Int], max_sweeps: Size) {
+  var done = 0, before = List<Chance>()
+  while done < max_sweeps {
+    // Each round is as long as all those before it, so a bound that only just lags can catch up.
+    count = min(max(done, first_round), max_sweeps - done)
+    has_stopped = tighten(edit risks, nodes, case, group, count)
+    if has_stopped and group.all(at => risks[at].upper - risks[at].lower <= hair) { return }
+
+    done += count
+    own = group.map(at => if case == :best { risks[at].upper } else { risks[at].lower })
+    if has_stopped or own == before {
+      left = max_sweeps - done
+      if not restart(edit risks, nodes, case, group, min(done, left)) {
+        _ = tighten(edit risks, nodes, case, group, left)
+      }
+
+      return
+    }
+
+    before = own
+  }
+}
+
+// Returns whether the bounds stopped moving. If not, they may be false, so they're put back.
+fn restart(
+  edit risks: [Bounds],
+  nodes: [Node],
+  case: Case,
+  group: [Int],
+  max_sweeps: Size,
+) -> Bool {
+  known = group.map(at => risks[at])
+
+  // Going round may gain too little to move the driver's bound. The other then needs a margin.
+  for margin in [0, hair / 1000, hair] {
+    for index, at in group { risks[at] = narrowed(known[index], case, margin) }
+    if tighten(edit risks, nodes, case, group, max_sweeps) { return true }
+  }
+
+  for index, at in group { risks[at] = known[index] }
+  false
+}
+
+// Brings the other bound to within the margin of the driver's.
+fn narrowed(risk: Bounds, case: Case, margin: Chance) -> Bounds {
+  match case {
+    :best => Bounds { ..risk, lower: max(risk.lower, risk.upper - margin) }
+    :worst => Bounds { ..risk, upper: min(risk.upper, risk.lower + margin) }
+  }
+}
