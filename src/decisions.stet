@@ -7,7 +7,7 @@ import ./outlook { Outlook }
 
 // What the driver does in one situation, at each battery level that the trip can bring there.
 pub data Decision {
-  situation: List<Whole>,  // the values of the variables other than the battery
+  situation: [Whole],  // the values of the variables other than the battery
   lowest: Whole,
   highest: Whole,
   action: Str,  // its name, since actions that share one are the same decision

@@ -16,6 +16,12 @@ const hair = 1_000_000
 
 // The driver's bounds come out just as they do from `tighten`, and the others at least as close.
 pub fn close_in(edit risks: [Bounds], nodes: [Node], case: Case, group: [Int], max_sweeps: Size) {
+  // Most groups are a single node, which one sweep settles.
+  if group.size == 1 {
+    _ = tighten(edit risks, nodes, case, group, min(1, max_sweeps))
+    return
+  }
+
   var done = 0, before = List<Chance>()
   while done < max_sweeps {
     // Each round is as long as all those before it, so a bound that only just lags can catch up.
