@@ -72,7 +72,7 @@
 - A bare percentage can't be an effect's value, a deadline, or a variable's start or limit, or be
   compared with a level, since `battery < 20%` wouldn't mean a fifth of the battery. That holds through
   names and arithmetic, as in `battery - 1 < low`. A share, such as `battery / 400`, can be compared
-  with one.
+  with one, unless the next rule takes it for a level.
 - A comparison is also refused by its sizes, as `battery < 2 * 10%` and `battery * 0.9 < 20%` are on
   a battery of 400. That's when the side with the percentage comes to less than 1, and to less than
   1% of what a whole battery adds to the other side, unless that side is a share. It's judged with

@@ -18,7 +18,8 @@ report couldn't be written. A closed pipe, as with `| head`, ends the command wi
 `--max-states N` limits the "States on the road" of all the report's sections added together, and is
 3,000,000 by default. A larger model gets exit code 2 and no report, and the message names the
 variable that had taken the most different values. States where the trip is over don't count, though
-they take memory too.
+they take memory too. Memory grows with outcomes as well as states, so the limit doesn't bound it: a
+route of 600,000 states whose `drive` had 100 outcomes took 8 GB.
 
 ## A model
 
@@ -100,6 +101,10 @@ Those refusals catch only the plainer slips. A percentage that's scaled and then
 rounded, looks like a share of a small amount. So `battery < 100 + 2 * 10%` is accepted, and means
 100.2 units, not 100 plus a fifth of the battery. Likewise `use ceil(2 * 10%)` uses 1 unit. Either
 can make an unsafe claim pass, so multiply each percentage by what it's of.
+
+They can also refuse a good model. A small percentage beside a share, as in
+`(battery - need) / need < 5%`, may be taken for a level. Write `0.05` then, and not the `5% * 400`
+that the message suggests.
 
 ## The report
 

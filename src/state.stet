@@ -2,8 +2,9 @@
 import ./fraction { Whole }
 import ./model { Change, Effect, Model, Variable, any_holds, battery_name, is_any_met }
 
-// A truck that's running has a value for each of the model's variables. One that's late has
-// spent more time than the model's clock runs to.
+// A truck that's running has a value for each of the model's variables. One that's stranded just
+// before a refill counts as out of energy. One that's late has spent more time than the model's
+// clock runs to.
 pub type State = running(List<Whole>) | out_of_energy | late
 
 pub spec fn fits(values: [Whole], variables: [Variable]) -> Bool {
