@@ -15,15 +15,7 @@ pub fn Levels.add_all(edit self, levels: [Whole]) {
     if (old self).has(level) { @has(level) }
   }
 
-  for done, level in levels {
-    invariant @members.is_valid()
-    invariant every earlier in levels[..done] { @has(earlier) }
-    invariant every other: Whole {
-      if (old self).has(other) { @has(other) }
-    }
-
-    _ = @members.put(level, ())
-  }
+  for level in levels { _ = @members.put(level, ()) }
 }
 
 pub fn Levels.has_any_between(self, lowest: Whole, highest: Whole) -> Bool {
