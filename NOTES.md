@@ -75,8 +75,8 @@
   with one, unless the next rule takes it for a level.
 - A comparison is also refused by its sizes, as `battery < 2 * 10%` and `battery * 0.9 < 20%` are on
   a battery of 400. That's when the side with the percentage comes to less than 1, and to less than
-  1% of what a whole battery adds to the other side, unless that side is a share. It's judged with
-  the other variables at their lowest, initial and highest values.
+  1% of what a whole battery adds to the other side, unless it adds at most 1, as it does to
+  `battery / 400`. It's judged with the other variables at their lowest, initial and highest values.
 - The decisions listed are those that the case's driver may come to, where there's more than one
   action and stranding is neither certain nor impossible. A row's battery range covers only the levels
   that this driver can have there. If actions tie, or the bounds can't tell them apart, one of them

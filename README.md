@@ -272,7 +272,7 @@ Proved:
   The rest of what the codes mean is only tested.
 - **Ranges of time.** Joining times into runs leaves each decision covered by a row that gives it, and
   adds no rows. It never gives one truck two different decisions, or gives one to a truck that has
-  none to make, as long as the single times that it starts from are in order and do neither. That
+  none to make, as long as the single times that it starts from are sorted and do neither. That
   they are, which trucks the driver comes to and which have a decision, and that each run is as long
   and each battery range as narrow as it can be, is only tested.
 
