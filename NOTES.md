@@ -1,15 +1,5 @@
 # Notes
 
-## Open questions
-- Should a loop be quick even where going round it many times does pay? It's quick if no driver gains
-  by it, but as slow as ever if the worst case's does, as with a `rest` that has both a rare risk and a
-  rare tow home. So is one that gains the best case's driver as little as 10^-11, or that pays only in
-  states which that driver avoids. Those need a solver that doesn't work by sweeps.
-- Should a row also keep clear of trucks that only another driver can come to? Where a truck's fate is
-  settled, the table is silent, and the case's driver takes just one of the open actions. A truck that
-  takes another may come to a time and a level that a row covers. Its fate is still settled, but the
-  row's action may be closed to it. For now rule 14 is about the case's own driver alone.
-
 ## Rules that must always hold
 1. The probabilities of an action's outcomes add up to exactly one, or my model is refused.
 2. A battery level is always a whole number within the range that I declared.

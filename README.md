@@ -134,7 +134,8 @@ claim's bounds are far apart, raise `--max-sweeps`.
 A million states take about 6 seconds and 1 GB for each policy. A loop that a case's own driver goes
 round many times is slower: 20,000 states on a route of about 100 laps take some 10 seconds for each
 case, and at a million laps the sweeps run out. That goes for the worst case's driver too. A loop that
-neither has any use for, such as a rest with a rare risk of stranding, costs little.
+no driver gains by, such as a rest with a rare risk of stranding, costs little. But a loop stays slow
+where going round it many times pays for some driver, however little.
 
 ## Time and deadlines
 
@@ -211,6 +212,8 @@ ends, so a truck that's at the fork at time 30 with 35 units tops up.
 - If this case's driver can come to a truck that a row covers, that truck has a decision to make, and
   may take the row's action. A time starts a new run if joining would make a row cover one that has
   only one action, or whose fate is settled. Otherwise a time that has no rows doesn't end a run.
+- A row only keeps clear of the trucks that its own case's driver can come to. A truck whose fate is
+  settled, and that takes another action than that driver's, may come to a row that isn't meant for it.
 - A truck never gets two different decisions. If one more time would make the battery ranges of two
   different decisions overlap, it starts a new run, even though its list is the same.
 - A variable of your own that's named `elapsed` isn't time, and never gets a range.
