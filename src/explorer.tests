@@ -14,8 +14,8 @@ fn states_of(lines: Str) -> Text {
 }
 
 test "the last unit of energy can be used, and needing more strands the truck" {
-  expect states_of(`action go { 1: use 3 }`) == "battery = 5; battery = 2; out of energy"
-  expect states_of(`action go { 1: use 4, charge 4 }`) == "battery = 5; out of energy"
+  expect states_of(`action go { 1: use 3 }`) == "battery = 5; battery = 2; stranded midway"
+  expect states_of(`action go { 1: use 4, charge 4 }`) == "battery = 5; stranded midway"
   expect states_of(`action go { 1: charge 4, use 4 }`) == "battery = 5"
 }
 
@@ -39,7 +39,7 @@ test "no later effect happens to a truck that's stranded before a refill, even a
   refill =
     each("charge 0", "charge -1", "battery = 2", "battery = 99", "charge 4, use 1 / (battery - 7)")
   expect states_of("stranded when battery < 4 action go \{ 1: use 2, {refill} }")
-    == "battery = 5; out of energy"
+    == "battery = 5; stranded midway"
 }
 
 test "a level outside the range is refused, with a shortest trip to it" {
@@ -122,7 +122,7 @@ test "an outcome can list any effects in any order, and each does its part" (
   }
 
   listed = effects.map(effect => effect.text).join(", ")
-  reached = if level < 2 { "out of energy" } else { "battery = {level}, n = {n}, done = 1" }
+  reached = if level < 2 { "stranded midway" } else { "battery = {level}, n = {n}, done = 1" }
   for outcome in ["{listed}, done = 1", "done = 1, {listed}"] {
     lines = "var n: 0..1 = 0 var done: 0..1 = 0 arrived when done == 1 action go \{ 1: {outcome} }"
     expect states_of(lines) == "battery = 5, n = 0, done = 0; {reached}"

@@ -2,10 +2,11 @@
 import ./fraction { Whole }
 import ./model { Change, Effect, Model, Variable, any_holds, battery_name, is_any_met }
 
-// A truck that's running has a value for each of the model's variables. One that's stranded just
-// before a refill counts as out of energy. One that's late has spent more time than the model's
-// clock runs to.
-pub type State = running(List<Whole>) | out_of_energy | late
+// A truck that's stopped partway through an outcome has no values.
+pub type State =
+  | running(List<Whole>)  // It has a value for each of the model's variables.
+  | stranded_midway       // It ran out in a `use`, or broke its reserve just before a refill.
+  | late                  // It has spent more time than the model's clock runs to.
 
 pub spec fn fits(values: [Whole], variables: [Variable]) -> Bool {
   values.size == variables.size
@@ -34,12 +35,12 @@ spec fn next_value(value: Int, change: Change, amount: Int, variable: Variable) 
 }
 
 // Each effect's amount is worked out from the values that those before it left, and none happens
-// once the truck has run out of energy or time. It counts as having run out if a `stranded when`
-// line holds just before a refill.
+// once the truck is stranded or late. It's stranded by a `use` that needs more than it has, and by
+// a `stranded when` line that holds just before a refill.
 spec fn leads_to(values: [Whole], effects: [Effect], model: Model, end: State) -> Bool {
   effect = effects.first() else return end is :running(last) and last == values
   if is_refill(effect, model) and is_any_met(model.stranded_when, values) {
-    return end == :out_of_energy
+    return end == :stranded_midway
   }
 
   amount = amount_of(effect, values) else return false
@@ -47,7 +48,7 @@ spec fn leads_to(values: [Whole], effects: [Effect], model: Model, end: State) -
   value = values.get(slot) else return false
   variable = model.variables.get(slot) else return false
   next = next_value(value, effect.change, amount, variable)
-  if effect.change == :use and next < variable.low { return end == :out_of_energy }
+  if effect.change == :use and next < variable.low { return end == :stranded_midway }
   if effect.change == :spend and next > variable.high { return end == :late }
   level = Whole.of(next) else return false
   leads_to(values[..slot] + [level] + values[slot + 1..], effects[1..], model, end)
@@ -76,7 +77,7 @@ pub proof fn refill_never_rescues(
   require leads_to(before, effects[..count], model, :running(between))
   require is_any_met(model.stranded_when, between)
 
-  claim if leads_to(before, effects, model, end) { end == :out_of_energy }
+  claim if leads_to(before, effects, model, end) { end == :stranded_midway }
 
   if count == 0 { return }
   effect = effects[0]
@@ -107,7 +108,7 @@ pub fn State.after(before: [Whole], effects: [Effect], model: Model) -> State {
 
     // A refill would hide that the truck had fallen below its reserve.
     if effect.refills(model.variables) and any_holds(model.stranded_when, values) {
-      return :out_of_energy
+      return :stranded_midway
     }
 
     exact = effect.amount.value(values)
@@ -120,7 +121,7 @@ pub fn State.after(before: [Whole], effects: [Effect], model: Model) -> State {
 
     slot = effect.slot_in(model.variables) else continue
     values[slot] = changed(values[slot], effect, amount, model.variables[slot])
-      else return if effect.change == :spend { :late } else { :out_of_energy }
+      else return if effect.change == :spend { :late } else { :stranded_midway }
   }
 
   :running(values)
@@ -171,7 +172,7 @@ fn changed(value: Whole, effect: Effect, amount: Whole, variable: Variable) -> W
 }
 
 pub fn State.describe(self, variables: [Variable]) -> Text {
-  :running(values) = self else return if self == :late { "late" } else { "out of energy" }
+  :running(values) = self else return if self == :late { "late" } else { "stranded midway" }
   List
     .filled_by(values.size, slot => "{variables[slot].name} = {variables[slot].show(values[slot])}")
     .join(", ")
