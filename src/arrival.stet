@@ -1,8 +1,8 @@
-// Finds the best and worst chance of arriving, which on a clock is the chance of being on time. It
-// isn't one minus the chance of being stranded or late, since a trip may also never end.
+// Finds the lowest and highest chance of arriving, which on a clock is the chance of being on time.
+// It isn't one minus the chance of being stranded or late, since a trip may also never end.
 import ./audit { Solution, is_right }
 import ./bounds { certainty }
-import ./iteration { Case }
+import ./iteration { Extreme }
 import ./mdp {
   Choice, Mdp, Node, Outcome, Strategy, arrived_in, has_ends_swapped, is_in, is_trap, start,
 }
@@ -35,16 +35,16 @@ spec fn is_zero_where_hopeless(exact: Exact, nodes: [Node], driver: [Size?]) -> 
   }
 }
 
-// A driver who follows the strategy has a chance that's within the bounds. No driver's is above the
-// best case's bounds, or below the worst case's.
-spec fn bounds_arrival(solution: Solution, nodes: [Node], case: Case) -> Bool {
+// A driver who follows the strategy has a chance that's within the bounds. No driver's is below the
+// bounds on the lowest, or above those on the highest.
+spec fn bounds_arrival(solution: Solution, nodes: [Node], extreme: Extreme) -> Bool {
   is_complete(solution.strategy, nodes) and every driver: Strategy {
     every exact: Exact {
       if is_arrival_chance_of(exact, nodes, driver) {
-        (if case == :worst or driver == solution.strategy {
+        (if extreme == :lowest or driver == solution.strategy {
           solution.chance.lower * exact.whole <= part_at(exact, start)
         })
-          and if case == :best or driver == solution.strategy {
+          and if extreme == :highest or driver == solution.strategy {
             part_at(exact, start) <= solution.chance.upper * exact.whole
           }
       }
@@ -53,16 +53,15 @@ spec fn bounds_arrival(solution: Solution, nodes: [Node], case: Case) -> Bool {
 }
 
 pub spec fn is_arrival_analysis_of(analysis: Analysis, nodes: [Node]) -> Bool {
-  bounds_arrival(analysis.best, nodes, :best) and bounds_arrival(analysis.worst, nodes, :worst)
+  bounds_arrival(analysis.lowest, nodes, :lowest)
+    and bounds_arrival(analysis.highest, nodes, :highest)
 }
 
 // Its outlooks are on arriving too, so `certain` means that every driver is sure to arrive.
 pub fn analyze(mdp: Mdp, max_sweeps: Size) -> Analysis {
   claim is_arrival_analysis_of(result, mdp.nodes)
 
-  Analysis { outlooks, best: lowest, worst: highest } =
-    solver.analyze(mdp.with_ends_swapped(), max_sweeps)
-  Analysis { outlooks, best: highest, worst: lowest }
+  solver.analyze(mdp.with_ends_swapped(), max_sweeps)
 }
 
 // Claims about these chances would say nothing if none could meet `is_arrival_chance_of`. So here's

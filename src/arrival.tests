@@ -4,9 +4,9 @@ import ./samples { arrived, choosing, exact_chance, exact_extremes, random_mdp, 
 test "a driver who may circle forever has no chance of arriving in the worst case" {
   depot = choosing([[(2, 9), (3, 1)], [(1, 1)]])
   analysis = analyze(Mdp([depot, choosing([[(0, 1)]]), arrived(), stranded()]), 1)
-  expect analysis.best.chance == Bounds.exactly(certainty / 10 * 9)
-  expect analysis.worst.chance == Bounds.exactly(0)
-  expect analysis.best.strategy[start] == 0 and analysis.worst.strategy[start] == 1
+  expect analysis.highest.chance == Bounds.exactly(certainty / 10 * 9)
+  expect analysis.lowest.chance == Bounds.exactly(0)
+  expect analysis.highest.strategy[start] == 0 and analysis.lowest.strategy[start] == 1
 }
 
 test "the bounds hold the exact chances of arriving, however early iteration stops" {
@@ -20,8 +20,8 @@ test "the bounds hold the exact chances of arriving, however early iteration sto
     for max_sweeps in [0, 2, 100_000] {
       analysis = analyze(mdp, max_sweeps)
       for (Solution { chance, strategy }, extreme) in [
-        (analysis.best, highest),
-        (analysis.worst, lowest),
+        (analysis.highest, highest),
+        (analysis.lowest, lowest),
       ] {
         for exact in [extreme, exact_chance(swapped, strategy, start)] {
           expect exact.compare(chance.lower, certainty) >= 0

@@ -1,7 +1,7 @@
 // Checks the solver's answer against the original graph, in time that's linear in its size. The
 // check is proved, so a slip in the solver can stop a run, but can't give a wrong chance.
 import ./bounds { Bounds, certainty }
-import ./iteration { Case }
+import ./iteration { Extreme }
 import ./mdp { Choice, Mdp, Node, Strategy, is_largest_haven, is_largest_trap, start, stranded_in }
 import ./truth {
   Exact, ceiling_is_above, drift, floor_is_below, guess, is_complete, is_risk_of, part_at, picked,
@@ -10,15 +10,15 @@ import ./truth {
 pub data Solution { chance: Bounds, strategy: Strategy }
 
 // A driver who follows the strategy runs a risk that's within the bounds. No driver's risk is below
-// the best case's bounds, or above the worst case's. So they hold the true best or worst chance.
-pub spec fn is_right(solution: Solution, nodes: [Node], case: Case) -> Bool {
+// the bounds on the lowest, or above those on the highest. So they hold the true extreme.
+pub spec fn is_right(solution: Solution, nodes: [Node], extreme: Extreme) -> Bool {
   is_complete(solution.strategy, nodes) and every driver: Strategy {
     every exact: Exact {
       if is_risk_of(exact, nodes, driver) {
-        (if case == :best or driver == solution.strategy {
+        (if extreme == :lowest or driver == solution.strategy {
           solution.chance.lower * exact.whole <= part_at(exact, start)
         })
-          and if case == :worst or driver == solution.strategy {
+          and if extreme == :highest or driver == solution.strategy {
             part_at(exact, start) <= solution.chance.upper * exact.whole
           }
       }
@@ -28,44 +28,44 @@ pub spec fn is_right(solution: Solution, nodes: [Node], case: Case) -> Bool {
 
 // Takes the bounds on every node's chance as evidence, and returns none unless they bear out the
 // bounds at the start.
-pub fn confirm(mdp: Mdp, case: Case, risks: [Bounds], take strategy: Strategy) -> Solution? {
+pub fn confirm(mdp: Mdp, extreme: Extreme, risks: [Bounds], take strategy: Strategy) -> Solution? {
   require risks.size == mdp.nodes.size, strategy.size == mdp.nodes.size
-  claim if result is some(solution) { is_right(solution, mdp.nodes, case) }
+  claim if result is some(solution) { is_right(solution, mdp.nodes, extreme) }
 
   is_stranded = mdp.nodes.map(node => node.is_stranded)
-  is_safe = match case {
-    :best => mdp.can_avoid(is_stranded)
-    :worst => mdp.cannot_reach(is_stranded, strategy)
+  is_safe = match extreme {
+    :lowest => mdp.can_avoid(is_stranded)
+    :highest => mdp.cannot_reach(is_stranded, strategy)
   }
 
   for at, node in mdp.nodes {
     invariant every done in 0..at {
-      holds_at(risks, done, mdp.nodes[done], strategy, case)
+      holds_at(risks, done, mdp.nodes[done], strategy, extreme)
         and (risks[done].lower == 0 or not is_safe[done])
     }
 
     if is_safe[at] and risks[at].lower > 0 { return none }
-    if not check_node(risks, at, node, strategy, case) { return none }
+    if not check_node(risks, at, node, strategy, extreme) { return none }
   }
 
   prove every driver: Strategy {
     every exact: Exact {
-      if is_risk_of(exact, mdp.nodes, driver) and (case == :best or driver == strategy) {
+      if is_risk_of(exact, mdp.nodes, driver) and (extreme == :lowest or driver == strategy) {
         every at, risk in risks { risk.lower * exact.whole <= part_at(exact, at) }
       }
     }
   } by {
-    lower_bounds_hold(mdp, case, risks, strategy, is_safe, driver, exact)
+    lower_bounds_hold(mdp, extreme, risks, strategy, is_safe, driver, exact)
   }
 
   prove every driver: Strategy {
     every exact: Exact {
-      if is_risk_of(exact, mdp.nodes, driver) and (case == :worst or driver == strategy) {
+      if is_risk_of(exact, mdp.nodes, driver) and (extreme == :highest or driver == strategy) {
         every at, risk in risks { part_at(exact, at) <= risk.upper * exact.whole }
       }
     }
   } by {
-    upper_bounds_hold(mdp, case, risks, strategy, driver, exact)
+    upper_bounds_hold(mdp, extreme, risks, strategy, driver, exact)
   }
 
   Solution { chance: risks[start], strategy }
@@ -76,20 +76,28 @@ spec fn lowers(risks: [Bounds]) -> [Int] { risks.map(risk => Int(risk.lower)) }
 spec fn uppers(risks: [Bounds]) -> [Int] { risks.map(risk => Int(risk.upper)) }
 
 // On average, the picked choice neither lowers the lower bound nor raises the upper one. No other
-// choice does the first in the best case, or the second in the worst.
-spec fn holds_at(risks: [Bounds], at: Int, node: Node, strategy: [Size?], case: Case) -> Bool {
+// choice does the first for the lowest chance, or the second for the highest.
+spec fn holds_at(
+  risks: [Bounds],
+  at: Int,
+  node: Node,
+  strategy: [Size?],
+  extreme: Extreme,
+) -> Bool {
   (not node.is_stranded or part_at(guess(uppers(risks)), at) == certainty)
     and (not node.has_arrived() or part_at(guess(lowers(risks)), at) == 0)
     and (node.choices.size == 0 or picked(strategy, at, node) is not none)
     and every index, choice in node.choices {
       is_picked = strategy.get(at) is some(some(pick)) and pick == index
-      (if is_picked or case == :best { drift(guess(lowers(risks)), at, choice.outcomes) >= 0 })
-        and if is_picked or case == :worst { drift(guess(uppers(risks)), at, choice.outcomes) <= 0 }
+      (if is_picked or extreme == :lowest { drift(guess(lowers(risks)), at, choice.outcomes) >= 0 })
+        and if is_picked or extreme == :highest {
+          drift(guess(uppers(risks)), at, choice.outcomes) <= 0
+        }
     }
 }
 
-fn check_node(risks: [Bounds], at: Int, node: Node, strategy: [Size?], case: Case) -> Bool {
-  claim if result { holds_at(risks, at, node, strategy, case) }
+fn check_node(risks: [Bounds], at: Int, node: Node, strategy: [Size?], extreme: Extreme) -> Bool {
+  claim if result { holds_at(risks, at, node, strategy, extreme) }
 
   if node.is_stranded { return risks[at].upper == certainty }
   if node.has_arrived() { return risks[at].lower == 0 }
@@ -97,8 +105,8 @@ fn check_node(risks: [Bounds], at: Int, node: Node, strategy: [Size?], case: Cas
   pick = strategy[at] else return false
   for index, choice in node.choices {
     (lower, upper) = drifts(risks, at, choice)
-    if lower < 0 and (index == pick or case == :best) { return false }
-    if upper > 0 and (index == pick or case == :worst) { return false }
+    if lower < 0 and (index == pick or extreme == :lowest) { return false }
+    if upper > 0 and (index == pick or extreme == :highest) { return false }
   }
 
   pick < node.choices.size
@@ -123,20 +131,20 @@ fn drifts(risks: [Bounds], at: Int, choice: Choice) -> (i128, i128) {
 
 proof fn lower_bounds_hold(
   mdp: Mdp,
-  case: Case,
+  extreme: Extreme,
   risks: [Bounds],
   strategy: [Size?],
   is_safe: [Bool],
   driver: [Size?],
   exact: Exact,
 ) {
-  require is_risk_of(exact, mdp.nodes, driver), case == :best or driver == strategy
+  require is_risk_of(exact, mdp.nodes, driver), extreme == :lowest or driver == strategy
   require risks.size == mdp.nodes.size, is_safe.size == mdp.nodes.size
-  require every at, node in mdp.nodes { holds_at(risks, at, node, strategy, case) }
+  require every at, node in mdp.nodes { holds_at(risks, at, node, strategy, extreme) }
   require every at, risk in risks { risk.lower == 0 or not is_safe[at] }
-  require match case {
-    :best => is_largest_haven(is_safe, mdp.nodes, stranded_in(mdp.nodes))
-    :worst => is_largest_trap(is_safe, mdp.nodes, stranded_in(mdp.nodes), strategy)
+  require match extreme {
+    :lowest => is_largest_haven(is_safe, mdp.nodes, stranded_in(mdp.nodes))
+    :highest => is_largest_trap(is_safe, mdp.nodes, stranded_in(mdp.nodes), strategy)
   }
 
   claim every at, risk in risks { risk.lower * exact.whole <= part_at(exact, at) }
@@ -146,15 +154,15 @@ proof fn lower_bounds_hold(
 
 proof fn upper_bounds_hold(
   mdp: Mdp,
-  case: Case,
+  extreme: Extreme,
   risks: [Bounds],
   strategy: [Size?],
   driver: [Size?],
   exact: Exact,
 ) {
-  require is_risk_of(exact, mdp.nodes, driver), case == :worst or driver == strategy
+  require is_risk_of(exact, mdp.nodes, driver), extreme == :highest or driver == strategy
   require risks.size == mdp.nodes.size
-  require every at, node in mdp.nodes { holds_at(risks, at, node, strategy, case) }
+  require every at, node in mdp.nodes { holds_at(risks, at, node, strategy, extreme) }
   claim every at, risk in risks { part_at(exact, at) <= risk.upper * exact.whole }
 
   ceiling_is_above(uppers(risks), exact, mdp, driver)

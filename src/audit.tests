@@ -7,35 +7,35 @@ fn depot(can_circle: Bool) -> Mdp {
   Mdp([choosing(choices), choosing([[(0, 1)]]), arrived(), stranded()])
 }
 
-fn is_confirmed(mdp: Mdp, case: Case, pick: Size?, percents: (Int, Int)) -> Bool {
+fn is_confirmed(mdp: Mdp, extreme: Extreme, pick: Size?, percents: (Int, Int)) -> Bool {
   risk = Bounds { lower: certainty / 100 * percents.0, upper: certainty / 100 * percents.1 }
   risks = [risk, risk, Bounds.exactly(0), Bounds.exactly(certainty)]
-  confirm(mdp, case, risks, [pick, 0, none, none]) is not none
+  confirm(mdp, extreme, risks, [pick, 0, none, none]) is not none
 }
 
 test "bounds are confirmed just when they hold the case's chance and the strategy's own" {
-  (case, pick) = (each(Case.all), each(0, 1))
-  (extreme, own) = (if case == :best { 10 } else { 50 }, [10, 50][pick])
+  (extreme, pick) = (each(Extreme.all), each(0, 1))
+  (limit, own) = (if extreme == :lowest { 10 } else { 50 }, [10, 50][pick])
   for lower in [0, 9, 10, 11, 49, 50, 51, 100] {
     for upper in [0, 9, 10, 11, 49, 50, 51, 100] {
-      expect is_confirmed(depot(can_circle: false), case, pick, (lower, upper))
-        == (lower <= min(extreme, own) and max(extreme, own) <= upper)
+      expect is_confirmed(depot(can_circle: false), extreme, pick, (lower, upper))
+        == (lower <= min(limit, own) and max(limit, own) <= upper)
     }
   }
 }
 
 test "a loop can't hold up its own lower bounds" {
   mdp = depot(can_circle: true)
-  expect is_confirmed(mdp, :best, 2, (0, 0)) and not is_confirmed(mdp, :best, 0, (10, 10))
-  expect is_confirmed(mdp, :worst, 1, (50, 50)) and not is_confirmed(mdp, :worst, 2, (50, 50))
+  expect is_confirmed(mdp, :lowest, 2, (0, 0)) and not is_confirmed(mdp, :lowest, 0, (10, 10))
+  expect is_confirmed(mdp, :highest, 1, (50, 50)) and not is_confirmed(mdp, :highest, 2, (50, 50))
 }
 
 test "a strategy has to pick a choice that exists" {
-  expect not is_confirmed(depot(can_circle: false), each(Case.all), none, (0, 100))
-  expect not is_confirmed(depot(can_circle: false), each(Case.all), 2, (0, 100))
+  expect not is_confirmed(depot(can_circle: false), each(Extreme.all), none, (0, 100))
+  expect not is_confirmed(depot(can_circle: false), each(Extreme.all), 2, (0, 100))
 }
 
 test "the ends of a trip have to have their own chances" {
   risks = List.filled(4, Bounds.exactly(each(0, certainty)))
-  expect confirm(depot(can_circle: false), each(Case.all), risks, [0, 0, none, none]) is none
+  expect confirm(depot(can_circle: false), each(Extreme.all), risks, [0, 0, none, none]) is none
 }

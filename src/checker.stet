@@ -1,16 +1,41 @@
 // Checks a model: builds and solves a state graph for each policy and each deadline, and judges the
 // claims.
 import ./arrival { is_arrival_analysis_of, is_arrival_chance_of }
+import ./audit { Solution }
 import ./bounds { certainty }
 import ./explorer { StateCount, StateSpace }
+import ./iteration { Extreme }
 import ./mdp { Strategy, can_always_end, count_on_the_road, start }
 import ./meaning { is_graph_of }
-import ./model { Claim, Model, Topic, are_topics_of }
+import ./model { Claim, Deadline, Model, Topic, are_topics_of }
 import ./solver { Analysis, is_analysis_of }
 import ./truth { Exact, is_risk_of, part_at }
 import ./verdict { Ratio, Verdict, judge, meets, pass_covers_lower_risks, verdict_never_misleads }
 
 pub data Study { topic: Topic, space: StateSpace, analysis: Analysis }
+
+// As a planner sees it, whatever the chance is of.
+pub table Case | label: Str {
+  best         | "Best"
+  worst        | "Worst"
+}
+
+pub fn Study.solution(self, case: Case) -> read Solution {
+  // The worst case is the highest chance of being stranded, or the lowest of being on time. The
+  // best case is the other one.
+  spec best = if @topic.deadline is none { @analysis.lowest } else { @analysis.highest }
+  spec worst = if @topic.deadline is none { @analysis.highest } else { @analysis.lowest }
+  claim result == if case == :best { best } else { worst }
+
+  @analysis.solution(extreme_for(case, @topic.deadline))
+}
+
+table extreme_for(case: Case, deadline: Deadline?) -> Extreme {
+  :best  | none    => :lowest
+  :worst | none    => :highest
+  :best  | some(_) => :highest
+  :worst | some(_) => :lowest
+}
 
 pub type Findings {
   pub readonly model: Model,
@@ -105,10 +130,10 @@ pub fn Findings.verdict_on(self, asked: Claim) -> Verdict {
   // The verdict comes from the worst case, in the graph of the claim's policy and deadline.
   claim any study in @studies {
     is_study_of(study, @model, asked.topic)
-      and result == asked.verdict_given(study.analysis.worst.chance)
+      and result == asked.verdict_given(study.solution(:worst).chance)
   }
 
-  asked.verdict_given(@study_of(asked.topic).analysis.worst.chance)
+  asked.verdict_given(@study_of(asked.topic).solution(:worst).chance)
 }
 
 // If a claim on stranding passes, no driver under its policy breaks its threshold. If it fails, the
@@ -122,7 +147,7 @@ pub proof fn verdict_holds_for_drivers(
   require findings.topics.has(asked.topic), asked.topic.deadline is none
   require is_risk_of(exact, findings.study_of(asked.topic).space.mdp.nodes, driver)
 
-  spec worst = findings.study_of(asked.topic).analysis.worst
+  spec worst = findings.study_of(asked.topic).solution(:worst)
   spec risk = Ratio { part: part_at(exact, start), whole: exact.whole * certainty }
   claim if findings.verdict_on(asked) == :passed { meets(risk, asked.threshold) }
   claim if findings.verdict_on(asked) == :failed and driver == worst.strategy {
@@ -144,7 +169,7 @@ pub proof fn deadline_verdict_holds_for_drivers(
   require findings.topics.has(asked.topic), asked.topic.deadline is not none
   require is_arrival_chance_of(on_time, findings.study_of(asked.topic).space.mdp.nodes, driver)
 
-  spec worst = findings.study_of(asked.topic).analysis.worst
+  spec worst = findings.study_of(asked.topic).solution(:worst)
   spec whole = on_time.whole * certainty
   spec risk = Ratio { part: whole - part_at(on_time, start), whole }
   claim if findings.verdict_on(asked) == :passed { meets(risk, asked.threshold) }

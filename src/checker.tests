@@ -63,8 +63,8 @@ test "a route's chances and verdict match a plain calculation" (
   text = model_text(route, level) + "claim \"a\": stranded <= {limit}/10"
   findings = check(declarations.parse(text), 1, plenty)
   (best, worst) = plain_risks(route)[level]
-  expect findings.studies[0].analysis.best.chance == Bounds.exactly(best)
-  expect findings.studies[0].analysis.worst.chance == Bounds.exactly(worst)
+  expect findings.studies[0].solution(:best).chance == Bounds.exactly(best)
+  expect findings.studies[0].solution(:worst).chance == Bounds.exactly(worst)
   expect findings.overall() == if worst <= certainty / 10 * limit { :passed } else { :failed }
 }
 

@@ -1,8 +1,8 @@
-import ./checker
+import ./checker { Case }
 import ./declarations
 
 // Each decision as (lowest, highest, action), for a truck that comes to a fork with 1 to 6 units.
-fn at_fork(actions: Str, is_best: Bool) -> List<(Int, Int, Text)> {
+fn at_fork(actions: Str, case: Case) -> List<(Int, Int, Text)> {
   model = declarations.parse(
     `var at: {yard, fork, home} = yard battery: 0..6 = 6 arrived when at == home `
       + "action leave when at == yard \{"
@@ -10,7 +10,7 @@ fn at_fork(actions: Str, is_best: Bool) -> List<(Int, Int, Text)> {
       + "}{actions}"
   )
   study = checker.check(model, 100, 1000).studies[0]
-  solution = if is_best { study.analysis.best } else { study.analysis.worst }
+  solution = study.solution(case)
   list(visits(study.space, model.actions, 1, study.analysis.outlooks, solution.strategy))
     .map(each => (each.lowest, each.highest, "{each.action}"))
 }
@@ -18,12 +18,12 @@ fn at_fork(actions: Str, is_best: Bool) -> List<(Int, Int, Text)> {
 test "neighboring levels share a row, and levels where nothing can change are left out" {
   actions = `action flat when at == fork { 1: use 2, at = home }`
     + `action hill when at == fork { 1: use 5, at = home }`
-  expect at_fork(actions, is_best: true) == [(2, 4, "flat")]
-  expect at_fork(actions, is_best: false) == [(2, 4, "hill")]
+  expect at_fork(actions, :best) == [(2, 4, "flat")]
+  expect at_fork(actions, :worst) == [(2, 4, "hill")]
 }
 
 test "a row doesn't span a level at which its action isn't open" {
   actions = `action flat when at == fork { 1: at = home }`
     + `action hill when at == fork and battery != 3 { 1: use 9 }`
-  expect at_fork(actions, is_best: false) == [(1, 2, "hill"), (4, 6, "hill")]
+  expect at_fork(actions, :worst) == [(1, 2, "hill"), (4, 6, "hill")]
 }

@@ -1,7 +1,7 @@
 // An end component is a set of nodes in which a driver can stay forever, and get from any one to
-// any other, as by waiting at a depot. In the worst case its nodes would hold each other's upper
-// bounds at one. They all have the risk of its riskiest way out, so each component is merged into
-// one node.
+// any other, as by waiting at a depot. For the highest chance, its nodes would hold each other's
+// upper bounds at one. They all have the risk of its riskiest way out, so each component is merged
+// into one node.
 import graph { Components }
 import ./mdp { Choice, ChoiceFlags, ChoiceId, Mdp, Node, Outcome, Strategy }
 

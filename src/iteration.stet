@@ -4,20 +4,21 @@ import ./bounds { Bounds, Chance }
 import ./mdp { Choice, Node }
 import ./truth { Exact, drift, part_at }
 
-pub type Case = best | worst
+// Whether the driver makes the chance as low or as high as it can be.
+pub type Extreme = lowest | highest
 
 // Bellman's equation, which the true chances satisfy: a node's chance is the average over the
-// outcomes of its safest choice in the best case, and of its riskiest in the worst.
-spec fn solves_at(exact: Exact, at: Int, choices: [Choice], case: Case) -> Bool {
+// outcomes of the choice that makes it lowest, or highest.
+spec fn solves_at(exact: Exact, at: Int, choices: [Choice], extreme: Extreme) -> Bool {
   drifts = choices.map(choice => drift(exact, at, choice.outcomes))
   drifts.has(0) and every each in drifts {
-    if case == :best { each >= 0 } else { each <= 0 }
+    if extreme == :lowest { each >= 0 } else { each <= 0 }
   }
 }
 
-spec fn solves(exact: Exact, nodes: [Node], case: Case) -> Bool {
+spec fn solves(exact: Exact, nodes: [Node], extreme: Extreme) -> Bool {
   every at, node in nodes {
-    node.choices.size == 0 or solves_at(exact, at, node.choices, case)
+    node.choices.size == 0 or solves_at(exact, at, node.choices, extreme)
   }
 }
 
@@ -34,31 +35,31 @@ spec fn encloses(risks: [Bounds], exact: Exact) -> Bool {
 pub fn tighten(
   edit risks: [Bounds],
   nodes: [Node],
-  case: Case,
+  extreme: Extreme,
   group: [Int],
   max_sweeps: Size,
 ) -> Bool {
   // Exact chances that start within the bounds stay within them.
   claim every exact: Exact {
-    if solves(exact, nodes, case) and encloses(old risks, exact) { encloses(risks, exact) }
+    if solves(exact, nodes, extreme) and encloses(old risks, exact) { encloses(risks, exact) }
   }
 
   for _ in 0..max_sweeps {
-    if not sweep(edit risks, nodes, case, group) { return true }
+    if not sweep(edit risks, nodes, extreme, group) { return true }
   }
 
   false
 }
 
 // Returns whether any bound moved.
-fn sweep(edit risks: [Bounds], nodes: [Node], case: Case, group: [Int]) -> Bool {
+fn sweep(edit risks: [Bounds], nodes: [Node], extreme: Extreme, group: [Int]) -> Bool {
   claim every exact: Exact {
-    if solves(exact, nodes, case) and encloses(old risks, exact) { encloses(risks, exact) }
+    if solves(exact, nodes, extreme) and encloses(old risks, exact) { encloses(risks, exact) }
   }
 
   var has_moved = false
   for at in group {
-    risk = risk_of_node(risks, at, nodes[at].choices, case)
+    risk = risk_of_node(risks, at, nodes[at].choices, extreme)
     if risk != risks[at] { has_moved = true }
     risks[at] = risk
   }
@@ -66,10 +67,10 @@ fn sweep(edit risks: [Bounds], nodes: [Node], case: Case, group: [Int]) -> Bool 
   has_moved
 }
 
-fn risk_of_node(risks: [Bounds], at: Int, choices: [Choice], case: Case) -> Bounds {
+fn risk_of_node(risks: [Bounds], at: Int, choices: [Choice], extreme: Extreme) -> Bounds {
   require choices.size > 0
   claim every exact: Exact {
-    if solves_at(exact, at, choices, case) and encloses(risks, exact) {
+    if solves_at(exact, at, choices, extreme) and encloses(risks, exact) {
       encloses_at(result, exact, at)
     }
   }
@@ -78,9 +79,9 @@ fn risk_of_node(risks: [Bounds], at: Int, choices: [Choice], case: Case) -> Boun
   for index in 1..choices.size {
     // One bound is right after any choice. Both are, once the choice that sets the chance is in.
     invariant every exact: Exact {
-      if solves_at(exact, at, choices, case) and encloses(risks, exact) {
-        (case == :worst or part_at(exact, at) <= risk.upper * exact.whole)
-          and (case == :best or risk.lower * exact.whole <= part_at(exact, at))
+      if solves_at(exact, at, choices, extreme) and encloses(risks, exact) {
+        (extreme == :highest or part_at(exact, at) <= risk.upper * exact.whole)
+          and (extreme == :lowest or risk.lower * exact.whole <= part_at(exact, at))
           and every earlier in 0..index {
             if drift(exact, at, choices[earlier].outcomes) == 0 { encloses_at(risk, exact, at) }
           }
@@ -89,18 +90,18 @@ fn risk_of_node(risks: [Bounds], at: Int, choices: [Choice], case: Case) -> Boun
 
     other = risk_of_choice(risks, at, choices[index])
     risk = Bounds {
-      lower: case.pick(risk.lower, other.lower),
-      upper: case.pick(risk.upper, other.upper),
+      lower: extreme.pick(risk.lower, other.lower),
+      upper: extreme.pick(risk.upper, other.upper),
     }
   }
 
   risk
 }
 
-fn Case.pick(self, a: Chance, b: Chance) -> Chance {
+fn Extreme.pick(self, a: Chance, b: Chance) -> Chance {
   match self {
-    :best => min(a, b)
-    :worst => max(a, b)
+    :lowest => min(a, b)
+    :highest => max(a, b)
   }
 }
 

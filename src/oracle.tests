@@ -3,7 +3,7 @@
 import big { Integer }
 import random
 import ./bounds { Bounds, certainty }
-import ./iteration { Case }
+import ./iteration { Extreme }
 import ./mdp { Choice, Mdp, Node, Strategy }
 import ./samples { arrived, choosing, exact_extremes, leads_to, random_mdp, stranded }
 
@@ -41,14 +41,14 @@ pub fn large_mdp(seed: Int, max_size: Size = 30) -> Mdp {
 }
 
 // The least or the greatest chance of being stranded, from each node.
-pub fn extreme_chances(nodes: [Node], case: Case) -> Chances {
+pub fn extreme_chances(nodes: [Node], extreme: Extreme) -> Chances {
   var strategy = cautious_strategy(nodes)
   loop {
     chances = chances_under(nodes, strategy)
     before = copy strategy
     for at, node in nodes {
       better = node.choices.find_where(choice => {
-        trend(chances, at, choice) == if case == :best { -1 } else { 1 }
+        trend(chances, at, choice) == if extreme == :lowest { -1 } else { 1 }
       })
 
       strategy[at] = better else strategy[at]
@@ -137,7 +137,7 @@ test "improving a strategy gives the same chances as trying them all" {
   for seed in 0..300 {
     nodes = random_mdp(seed).nodes
     (best, worst) = exact_extremes(nodes, 0)
-    expect extreme_chances(nodes, :best).compare(0, best.part, best.whole) == 0
-    expect extreme_chances(nodes, :worst).compare(0, worst.part, worst.whole) == 0
+    expect extreme_chances(nodes, :lowest).compare(0, best.part, best.whole) == 0
+    expect extreme_chances(nodes, :highest).compare(0, worst.part, worst.whole) == 0
   }
 }

@@ -27,7 +27,7 @@ test "outlooks agree with the exact chances" {
 test "outlooks agree with the exact chances on large graphs" {
   for seed in 0..200 {
     mdp = large_mdp(seed)
-    (best, worst) = (extreme_chances(mdp.nodes, :best), extreme_chances(mdp.nodes, :worst))
+    (best, worst) = (extreme_chances(mdp.nodes, :lowest), extreme_chances(mdp.nodes, :highest))
     for at, found in classify(mdp) {
       expect (found == :certain) == (best.compare(at, 1, 1) == 0)
       expect (found is :avoidable | :impossible) == (best.compare(at, 0, 1) == 0)

@@ -1,9 +1,8 @@
 // Words the findings for a planner.
 import printf
 import unicode
-import ./audit { Solution }
 import ./bounds { Bounds }
-import ./checker { Findings, Study }
+import ./checker { Case, Findings, Study }
 import ./decisions { Decision }
 import ./fraction { Whole }
 import ./mdp { Strategy, count_on_the_road }
@@ -29,9 +28,9 @@ fn who(model: Model, topic: Topic) -> Text {
 }
 
 fn stranding_section(model: Model, study: Study, is_brief: Bool) -> Text {
-  best = case_section("Best", study.analysis.best, model, study, is_brief)
-  worst = case_section("Worst", study.analysis.worst, model, study, is_brief)
-  warning = if study.space.mdp.may_never_end(study.analysis.best.strategy) {
+  best = case_section(:best, model, study, is_brief)
+  worst = case_section(:worst, model, study, is_brief)
+  warning = if study.space.mdp.may_never_end(study.solution(:best).strategy) {
     "  Warning: this driver may never arrive, and a trip that never ends counts as safe.\n"
   } else {
     ""
@@ -41,8 +40,8 @@ fn stranding_section(model: Model, study: Study, is_brief: Bool) -> Text {
 }
 
 fn deadline_section(model: Model, study: Study, deadline: Deadline, is_brief: Bool) -> Text {
-  best = case_section("Best", study.analysis.best, model, study, is_brief)
-  worst = case_section("Worst", study.analysis.worst, model, study, is_brief)
+  best = case_section(:best, model, study, is_brief)
+  worst = case_section(:worst, model, study, is_brief)
   section(
     "Drivers {who(model, study.topic)}, to arrive within {deadline}",
     "{count_line(study)}\n{best}{worst}",
@@ -53,10 +52,11 @@ fn count_line(study: Study) -> Text {
   "States on the road: {count_on_the_road(study.space.mdp.nodes).with_commas()}"
 }
 
-fn case_section(name: Str, solution: Solution, model: Model, study: Study, is_brief: Bool) -> Text {
+fn case_section(case: Case, model: Model, study: Study, is_brief: Bool) -> Text {
+  solution = study.solution(case)
   fate = if study.topic.deadline is none { "stranded" } else { "on time" }
   section(
-    "{name} case: {solution.chance.rounded(usual_digits)} chance of being {fate}",
+    "{case.label} case: {solution.chance.rounded(usual_digits)} chance of being {fate}",
     if is_brief { "" } else { decision_table(model, study, solution.strategy) },
   )
 }
@@ -122,7 +122,7 @@ fn claims_section(findings: Findings) -> Text {
 }
 
 fn claim_section(findings: Findings, asked: Claim) -> Text {
-  analysis = findings.study_of(asked.topic).analysis
+  study = findings.study_of(asked.topic)
   verdict = findings.verdict_on(asked)
   claimed = match asked.topic.deadline {
     none => "stranded {asked.threshold.as_ceiling()}"
@@ -131,8 +131,8 @@ fn claim_section(findings: Findings, asked: Claim) -> Text {
 
   rows: List<List<Text>> = [
     ["claimed", "{claimed}, for drivers {who(findings.model, asked.topic)}"],
-    case_row("worst case", analysis.worst.chance, asked),
-    case_row("best case", analysis.best.chance, asked),
+    case_row("worst case", study.solution(:worst).chance, asked),
+    case_row("best case", study.solution(:best).chance, asked),
   ]
   section(
     "{verdict.label}: {printf.replace_control_chars(asked.title)}",

@@ -3,7 +3,7 @@
 import random { Rng }
 import ./bounds { certainty }
 import ./declarations
-import ./iteration { Case }
+import ./iteration { Extreme }
 import ./mdp { Node }
 import ./networks {
   Network, Spot, Timetable, action_names, places, policy_names, random_network, weathers,
@@ -88,8 +88,8 @@ test "each verdict follows the worst case of the claim's own policy, however the
     network = random_network(edit rng)
     from = network.node_of(network.start)
     graphs = List.filled_by(policy_names.size, policy => network.nodes(policy))
-    best = graphs.map(nodes => extreme_chances(nodes, :best))
-    worst = graphs.map(nodes => extreme_chances(nodes, :worst))
+    best = graphs.map(nodes => extreme_chances(nodes, :lowest))
+    worst = graphs.map(nodes => extreme_chances(nodes, :highest))
     claims = (best + worst).flat_map(chances => claims_near(chances, from, edit rng))
     var text = network.text()
     for index, asked in claims { text += asked.text("claim {index}") }
@@ -169,7 +169,7 @@ test "a driver who follows a case's rows runs the risk that's shown for it" {
     for policy in 0..policy_names.size {
       advice = advice_in(section_on(policy, report), case)
       nodes = advice.followed(network, policy)
-      for elsewhere in Case.all {
+      for elsewhere in Extreme.all {
         expect extreme_chances(nodes, elsewhere).is_within(from, advice.risk)
       }
 
@@ -201,7 +201,7 @@ test "the counts of certain and avoidable states agree with the exact chances" {
     network = random_network(edit rng)
     policy = rng.below(policy_names.size)
     nodes = network.nodes(policy)
-    (best, worst) = (extreme_chances(nodes, :best), extreme_chances(nodes, :worst))
+    (best, worst) = (extreme_chances(nodes, :lowest), extreme_chances(nodes, :highest))
     phrases = on_the_road(nodes, network.node_of(network.start)).map(at => {
       if worst.compare(at, 0, 1) == 0 { return "can't happen" }
       if best.compare(at, 0, 1) == 0 { return "avoidable" }
@@ -251,18 +251,13 @@ fn Delivery.claim_text(self, threshold: Str) -> Text {
   "claim \"{threshold}\" {under}: arrived within {@deadline} {threshold}\n"
 }
 
-// The highest or the lowest chance of being on time, in a timetable's graph.
-fn on_time(nodes: [Node], case: Case) -> Chances {
-  extreme_chances(nodes, if case == :best { :worst } else { :best })
-}
-
 test "a deadline's verdict follows the lowest chance of being on time" {
   set_time_limit(120s)
   var seen = Set<(Bool, Verdict)>()
   for seed in 0..60 {
     delivery = random_delivery(seed)
     nodes = delivery.timetable.nodes
-    (best, worst) = (on_time(nodes, :best), on_time(nodes, :worst))
+    (best, worst) = (extreme_chances(nodes, :highest), extreme_chances(nodes, :lowest))
     var claims = Map<Text, (Bool, Int)>()
     for offset in -1..=1 {
       millionths = (nearest_millionths(worst, 0) + offset).clamp(0, million)
@@ -303,12 +298,13 @@ fn has_many_times(row: Map<Text, Text>) -> Bool { row["elapsed"].contains("..") 
 // Flags the stops that a case's driver comes to. The report doesn't say what that driver does where
 // its fate is settled, so this asks the findings.
 fn Delivery.visited(self, findings: Findings, case: Case) -> List<Bool> {
-  Study { space, analysis, .. } = findings.studies[findings.studies.size - 1]
-  strategy = if case == :best { analysis.best.strategy } else { analysis.worst.strategy }
+  study = findings.studies[findings.studies.size - 1]
   variables = findings.model.with_clock(@deadline).variables
   var states = Set<Text>()
-  for at, is_visited in space.mdp.visited_by(strategy) {
-    if is_visited { states.add(space.states.key_at(at).describe(variables)) }
+  for at, is_visited in study.space.mdp.visited_by(study.solution(case).strategy) {
+    if is_visited {
+      states.add(study.space.states.key_at(at).describe(variables))
+    }
   }
 
   @timetable.stops.map(
@@ -330,7 +326,7 @@ test "a deadline's rows cover just the stops that matter, and give the chance th
     nodes = delivery.timetable.nodes
     expect lines[0] == "  States on the road: {on_the_road(nodes, 0).size}"
 
-    (best, worst) = (on_time(nodes, :best), on_time(nodes, :worst))
+    (best, worst) = (extreme_chances(nodes, :highest), extreme_chances(nodes, :lowest))
     matters = List.filled_by(nodes.size, at => {
       nodes[at].choices.size > 1 and best.compare(at, 0, 1) != 0 and worst.compare(at, 1, 1) != 0
     })
@@ -345,8 +341,8 @@ test "a deadline's rows cover just the stops that matter, and give the chance th
         Node { choices }
       })
 
-      for elsewhere in Case.all {
-        expect on_time(followed, elsewhere).is_within(0, advice.risk)
+      for elsewhere in Extreme.all {
+        expect extreme_chances(followed, elsewhere).is_within(0, advice.risk)
       }
 
       is_visited = delivery.visited(findings, case)

@@ -1,12 +1,12 @@
-// Closes in on a group's chances without waiting for a loop that the case's driver has no use for.
+// Closes in on a group's chances without waiting for a loop that the driver has no use for.
 //
-// One bound is the driver's own: the upper in the best case, and the lower in the worst. It settles
-// as fast as that driver leaves the group. The other has to rule out every other driver, so it lags
-// if one of them could go round for long, as by resting at a rare risk. This then starts it again
-// from the driver's bound. No driver can stay in a group forever, so any bounds that a sweep leaves
-// alone are true, wherever they started. That isn't proved here, but the audit checks it.
+// One bound is the driver's own: the upper for the lowest chance, and the lower for the highest. It
+// settles as fast as that driver leaves the group. The other has to rule out every other driver, so
+// it lags if one of them could go round for long, as by resting at a rare risk. This then starts it
+// again from the driver's bound. No driver can stay in a group forever, so any bounds that a sweep
+// leaves alone are true, wherever they started. That isn't proved here, but the audit checks it.
 import ./bounds { Bounds, Chance, certainty }
-import ./iteration { Case, tighten }
+import ./iteration { Extreme, tighten }
 import ./mdp { Node }
 
 const first_round = 32  // sweeps
@@ -15,10 +15,16 @@ const first_round = 32  // sweeps
 const hair = 1_000_000
 
 // The driver's bounds come out just as they do from `tighten`, and the others at least as close.
-pub fn close_in(edit risks: [Bounds], nodes: [Node], case: Case, group: [Int], max_sweeps: Size) {
+pub fn close_in(
+  edit risks: [Bounds],
+  nodes: [Node],
+  extreme: Extreme,
+  group: [Int],
+  max_sweeps: Size,
+) {
   // Most groups are a single node, which one sweep settles.
   if group.size == 1 {
-    _ = tighten(edit risks, nodes, case, group, min(1, max_sweeps))
+    _ = tighten(edit risks, nodes, extreme, group, min(1, max_sweeps))
     return
   }
 
@@ -26,15 +32,15 @@ pub fn close_in(edit risks: [Bounds], nodes: [Node], case: Case, group: [Int], m
   while done < max_sweeps {
     // Each round is as long as all those before it, so a bound that only just lags can catch up.
     count = min(max(done, first_round), max_sweeps - done)
-    has_stopped = tighten(edit risks, nodes, case, group, count)
+    has_stopped = tighten(edit risks, nodes, extreme, group, count)
     if has_stopped and group.all(at => risks[at].upper - risks[at].lower <= hair) { return }
 
     done += count
-    own = group.map(at => if case == :best { risks[at].upper } else { risks[at].lower })
+    own = group.map(at => if extreme == :lowest { risks[at].upper } else { risks[at].lower })
     if has_stopped or own == before {
       left = max_sweeps - done
-      if not restart(edit risks, nodes, case, group, min(done, left)) {
-        _ = tighten(edit risks, nodes, case, group, left)
+      if not restart(edit risks, nodes, extreme, group, min(done, left)) {
+        _ = tighten(edit risks, nodes, extreme, group, left)
       }
 
       return
@@ -48,7 +54,7 @@ pub fn close_in(edit risks: [Bounds], nodes: [Node], case: Case, group: [Int], m
 fn restart(
   edit risks: [Bounds],
   nodes: [Node],
-  case: Case,
+  extreme: Extreme,
   group: [Int],
   max_sweeps: Size,
 ) -> Bool {
@@ -56,8 +62,8 @@ fn restart(
 
   // Going round may gain too little to move the driver's bound. The other then needs a margin.
   for margin in [0, hair / 1000, hair] {
-    for index, at in group { risks[at] = narrowed(known[index], case, margin) }
-    if tighten(edit risks, nodes, case, group, max_sweeps) { return true }
+    for index, at in group { risks[at] = narrowed(known[index], extreme, margin) }
+    if tighten(edit risks, nodes, extreme, group, max_sweeps) { return true }
   }
 
   for index, at in group { risks[at] = known[index] }
@@ -65,9 +71,9 @@ fn restart(
 }
 
 // Brings the other bound to within the margin of the driver's.
-fn narrowed(risk: Bounds, case: Case, margin: Chance) -> Bounds {
-  match case {
-    :best => Bounds { ..risk, lower: max(risk.lower, risk.upper - margin) }
-    :worst => Bounds { ..risk, upper: min(risk.upper, risk.lower + margin) }
+fn narrowed(risk: Bounds, extreme: Extreme, margin: Chance) -> Bounds {
+  match extreme {
+    :lowest => Bounds { ..risk, lower: max(risk.lower, risk.upper - margin) }
+    :highest => Bounds { ..risk, upper: min(risk.upper, risk.lower + margin) }
   }
 }

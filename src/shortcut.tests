@@ -33,19 +33,19 @@ fn with_rests(seed: Int) -> List<Node> {
 
 // The decisions that are shown go by the driver's own bounds, so those mustn't change.
 test "the driver's bounds are those of plain sweeps, and the others are true and no wider" {
-  case = each(Case.all)
+  extreme = each(Extreme.all)
   var closer_count = 0
   for seed in 0..200 {
     nodes = with_rests(seed)
-    exact = extreme_chances(nodes, case)
+    exact = extreme_chances(nodes, extreme)
     for max_sweeps in [0, 33, 70, 600] {
       var plain = starting_risks(nodes), quick = starting_risks(nodes)
-      _ = tighten(edit plain, nodes, case, on_the_road(nodes), max_sweeps)
-      close_in(edit quick, nodes, case, on_the_road(nodes), max_sweeps)
+      _ = tighten(edit plain, nodes, extreme, on_the_road(nodes), max_sweeps)
+      close_in(edit quick, nodes, extreme, on_the_road(nodes), max_sweeps)
       for at, risk in quick {
         expect exact.is_within(at, risk)
         expect plain[at].lower <= risk.lower and risk.upper <= plain[at].upper
-        expect if case == :best {
+        expect if extreme == :lowest {
           risk.upper == plain[at].upper
         } else {
           risk.lower == plain[at].lower
@@ -71,7 +71,7 @@ fn depot_risk(gain: Int) -> Bounds {
     stranded(),
   ]
   var risks = starting_risks(nodes)
-  close_in(edit risks, nodes, :best, [2, 1, 0], 1000)
+  close_in(edit risks, nodes, :lowest, [2, 1, 0], 1000)
   risks[0]
 }
 

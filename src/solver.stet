@@ -1,45 +1,52 @@
-// Finds the best and worst chance of being stranded on a trip, and a strategy that produces each.
-// The graph settles the nodes whose chance is exactly 0 or 1, and iteration bounds the rest.
+// Finds the lowest and highest chance of being stranded on a trip, and a strategy that produces
+// each. The graph settles the nodes whose chance is exactly 0 or 1, and iteration bounds the rest.
 import ./audit { Solution, is_right }
 import ./bounds { Bounds, certainty }
 import ./end_components { Collapsed }
-import ./iteration { Case }
+import ./iteration { Extreme }
 import ./mdp { Mdp, Node, Strategy }
 import ./outlook { Outlook, are_outlooks_of }
 import ./shortcut
 
-pub data Analysis { outlooks: List<Outlook>, best: Solution, worst: Solution }
+pub data Analysis { outlooks: List<Outlook>, lowest: Solution, highest: Solution }
+
+pub fn Analysis.solution(self, extreme: Extreme) -> read Solution {
+  match extreme {
+    :lowest => @lowest
+    :highest => @highest
+  }
+}
 
 pub spec fn is_analysis_of(analysis: Analysis, nodes: [Node]) -> Bool {
   are_outlooks_of(analysis.outlooks, nodes)
-    and is_right(analysis.best, nodes, :best)
-    and is_right(analysis.worst, nodes, :worst)
+    and is_right(analysis.lowest, nodes, :lowest)
+    and is_right(analysis.highest, nodes, :highest)
 }
 
 pub fn analyze(mdp: Mdp, max_sweeps: Size) -> Analysis {
-  // The outlooks are proved outright. The two cases are right because each is audited on every
+  // The outlooks are proved outright. The two solutions are right because each is audited on every
   // call.
   claim is_analysis_of(result, mdp.nodes)
 
   outlooks = outlook.classify(mdp)
   collapsed = end_components.collapse(mdp)
-  best = best_case(mdp, collapsed, outlooks, max_sweeps)
-  Analysis { outlooks, best, worst: worst_case(mdp, collapsed, max_sweeps) }
+  lowest = solve_lowest(mdp, collapsed, outlooks, max_sweeps)
+  Analysis { outlooks, lowest, highest: solve_highest(mdp, collapsed, max_sweeps) }
 }
 
 // A driver can stay safe in an end component, so none is left among the nodes that are at risk.
-fn best_case(mdp: Mdp, collapsed: Collapsed, outlooks: [Outlook], max_sweeps: Size) -> Solution {
-  claim is_right(result, mdp.nodes, :best)
+fn solve_lowest(mdp: Mdp, collapsed: Collapsed, outlooks: [Outlook], max_sweeps: Size) -> Solution {
+  claim is_right(result, mdp.nodes, :lowest)
 
   settled = outlooks.map(each => settle(each is :avoidable | :impossible, each == :certain))
-  risks = bound_the_rest(mdp, settled, :best, max_sweeps)
-  var strategy = pick_choices(mdp, risks, :best)
+  risks = bound_the_rest(mdp, settled, :lowest, max_sweeps)
+  var strategy = pick_choices(mdp, risks, :lowest)
   prefer_arriving(mdp, collapsed, edit strategy)
-  audited(mdp, :best, risks, strategy)
+  audited(mdp, :lowest, risks, strategy)
 }
 
-fn worst_case(original: Mdp, collapsed: Collapsed, max_sweeps: Size) -> Solution {
-  claim is_right(result, original.nodes, :worst)
+fn solve_highest(original: Mdp, collapsed: Collapsed, max_sweeps: Size) -> Solution {
+  claim is_right(result, original.nodes, :highest)
 
   mdp = collapsed.mdp
   is_safe = mdp.cannot_reach(mdp.nodes.map(node => node.is_stranded))
@@ -47,13 +54,13 @@ fn worst_case(original: Mdp, collapsed: Collapsed, max_sweeps: Size) -> Solution
   // Every trip in this graph ends, so a driver who never becomes safe is sure to be stranded.
   is_lost = mdp.can_avoid(is_safe)
   settled = List.filled_by(mdp.nodes.size, at => settle(is_safe[at], is_lost[at]))
-  risks = bound_the_rest(mdp, settled, :worst, max_sweeps)
-  strategy = collapsed.expand(original, pick_choices(mdp, risks, :worst))
-  audited(original, :worst, collapsed.merged_into.map(merged => risks[merged]), strategy)
+  risks = bound_the_rest(mdp, settled, :highest, max_sweeps)
+  strategy = collapsed.expand(original, pick_choices(mdp, risks, :highest))
+  audited(original, :highest, collapsed.merged_into.map(merged => risks[merged]), strategy)
 }
 
-fn audited(mdp: Mdp, case: Case, risks: [Bounds], take strategy: Strategy) -> Solution {
-  audit.confirm(mdp, case, risks, strategy) else panic("the solver's answer failed its audit")
+fn audited(mdp: Mdp, extreme: Extreme, risks: [Bounds], take strategy: Strategy) -> Solution {
+  audit.confirm(mdp, extreme, risks, strategy) else panic("the solver's answer failed its audit")
 }
 
 fn settle(is_safe: Bool, is_lost: Bool) -> Bounds {
@@ -65,7 +72,7 @@ fn settle(is_safe: Bool, is_lost: Bool) -> Bounds {
 fn bound_the_rest(
   mdp: Mdp,
   take risks: List<Bounds>,
-  case: Case,
+  extreme: Extreme,
   max_sweeps: Size,
 ) -> List<Bounds> {
   is_open = risks.map(risk => risk.lower < risk.upper)
@@ -76,25 +83,26 @@ fn bound_the_rest(
   // sweep.
   for edit group in groups { group.sort_by_int(at => -at) }
   for group in groups {
-    shortcut.close_in(edit risks, mdp.nodes, case, group, max_sweeps)
+    shortcut.close_in(edit risks, mdp.nodes, extreme, group, max_sweeps)
   }
 
   risks
 }
 
-// The best case goes by upper bounds and the worst by lower bounds. That keeps the strategy's own
-// risk within the bounds, even if they're still far apart.
-fn pick_choices(mdp: Mdp, risks: [Bounds], case: Case) -> Strategy {
+// The lowest chance goes by upper bounds and the highest by lower bounds. That keeps the strategy's
+// own risk within the bounds, even if they're still far apart.
+fn pick_choices(mdp: Mdp, risks: [Bounds], extreme: Extreme) -> Strategy {
   // Where that bound is still at 100% or 0%, it can't tell a slim chance from none. So from there
   // the driver heads for a node where it has moved.
-  has_moved = risks.map(risk => if case == :best { risk.upper < certainty } else { risk.lower > 0 })
+  has_moved =
+    risks.map(risk => if extreme == :lowest { risk.upper < certainty } else { risk.lower > 0 })
   approach = mdp.head_for(has_moved, mdp.all_choices())
   List.filled_by(mdp.nodes.size, at => {
     if approach[at] is some(pick) { return pick }
     options = mdp.nodes[at].choices.map(choice => iteration.risk_of_choice(risks, at, choice))
-    match case {
-      :best => options.find_min_by(risk => risk.upper)
-      :worst => options.find_max_by(risk => risk.lower)
+    match extreme {
+      :lowest => options.find_min_by(risk => risk.upper)
+      :highest => options.find_max_by(risk => risk.lower)
     }
   })
 }

@@ -26,11 +26,11 @@ fn check(mdp: Mdp, solution: Solution, exact: ExactChance, max_sweeps: Size) {
 test "the bounds hold the exact chances and the strategies' own, however early iteration stops" {
   for seed in 0..2000 {
     mdp = random_mdp(seed)
-    (best, worst) = exact_extremes(mdp.nodes, start)
+    (lowest, highest) = exact_extremes(mdp.nodes, start)
     for max_sweeps in [0, 1, 2, 5, plenty] {
       analysis = analyze(mdp, max_sweeps)
-      check(mdp, analysis.best, best, max_sweeps)
-      check(mdp, analysis.worst, worst, max_sweeps)
+      check(mdp, analysis.lowest, lowest, max_sweeps)
+      check(mdp, analysis.highest, highest, max_sweeps)
     }
   }
 }
@@ -43,7 +43,7 @@ test "if any driver is sure to arrive, the best case's driver is" {
     var swapped = copy mdp.nodes
     swapped.swap(swapped.size - 2, swapped.size - 1)
     (_, likeliest) = exact_extremes(swapped, start)
-    strategy = analyze(mdp, plenty).best.strategy
+    strategy = analyze(mdp, plenty).lowest.strategy
     arrival = exact_chance(swapped, strategy, start)
     expect (arrival.part == arrival.whole) == (likeliest.part == likeliest.whole)
 
@@ -56,21 +56,20 @@ test "a fair walk among 100 levels has the odds of the gambler's ruin" {
   walk = List.filled_by(99, step => choosing([[(step + 1, 1), (step + 3, 1)], [(step + 2, 1)]]))
   mdp = Mdp([choosing([[(31, 1)]]), stranded()] + walk + [arrived()])
   analysis = analyze(mdp, plenty)
-  expect "{analysis.worst.chance.rounded(12)}" == "69.9999999999% to 70.0000000001%"
-  expect analysis.best.chance == Bounds.exactly(0) and mdp.may_never_end(analysis.best.strategy)
+  expect "{analysis.highest.chance.rounded(12)}" == "69.9999999999% to 70.0000000001%"
+  expect analysis.lowest.chance == Bounds.exactly(0) and mdp.may_never_end(analysis.lowest.strategy)
 }
 
 test "on large graphs too, the bounds hold the exact chances and the strategies' own" {
-  case = each(Case.all)
+  extreme = each(Extreme.all)
   var unsettled_count = 0
   for seed in 0..1000 {
     mdp = large_mdp(seed)
-    exact = extreme_chances(mdp.nodes, case)
+    exact = extreme_chances(mdp.nodes, extreme)
     is_settled = exact.compare(start, 0, 1) == 0 or exact.compare(start, 1, 1) == 0
     if not is_settled { unsettled_count += 1 }
     for max_sweeps in [0, 2, 300] {
-      analysis = analyze(mdp, max_sweeps)
-      Solution { chance, strategy } = if case == :best { analysis.best } else { analysis.worst }
+      Solution { chance, strategy } = analyze(mdp, max_sweeps).solution(extreme)
       expect exact.is_within(start, chance)
       expect chances_under(mdp.nodes, strategy).is_within(start, chance)
       if is_settled { expect chance.lower == chance.upper }
@@ -87,8 +86,8 @@ test "answers pass their audit on graphs of up to 2,000 nodes, and more sweeps o
     mdp = large_mdp(seed, 2000)
     (early, late) = (analyze(mdp, 1), analyze(mdp, 20))
     for (wide, narrow) in [
-      (early.best.chance, late.best.chance),
-      (early.worst.chance, late.worst.chance),
+      (early.lowest.chance, late.lowest.chance),
+      (early.highest.chance, late.highest.chance),
     ] {
       expect wide.lower <= narrow.lower <= narrow.upper <= wide.upper
     }
@@ -114,12 +113,11 @@ fn lopsided(seed: Int) -> Mdp {
 }
 
 test "a case's driver is sure to be safe, or to be stranded, just where that's true of the case" {
-  (case, max_sweeps) = (each(Case.all), each(300, 2, 0))
+  (extreme, max_sweeps) = (each(Extreme.all), each(300, 2, 0))
   for seed in 0..300 {
     mdp = lopsided(seed)
-    analysis = analyze(mdp, max_sweeps)
-    strategy = if case == :best { analysis.best.strategy } else { analysis.worst.strategy }
-    (own, exact) = (chances_under(mdp.nodes, strategy), extreme_chances(mdp.nodes, case))
+    strategy = analyze(mdp, max_sweeps).solution(extreme).strategy
+    (own, exact) = (chances_under(mdp.nodes, strategy), extreme_chances(mdp.nodes, extreme))
     for at in 0..mdp.nodes.size {
       for chance in [0, 1] {
         expect own.compare(at, chance, 1) == exact.compare(at, chance, 1)
@@ -152,14 +150,13 @@ fn route_with_rests(seed: Int, mishap: Node) -> Mdp {
   Mdp(nodes + [arrived(), stranded(), mishap])
 }
 
-// A deadline's best case is solved as a worst case, in which a mishap counts as safe.
+// A deadline's best case is a highest chance, for which a mishap counts as safe.
 test "a loop that a case's driver has no use for doesn't keep its bounds apart" {
-  (case, mishap) = each((Case.best, stranded()), (Case.worst, arrived()))
+  (extreme, mishap) = each((Extreme.lowest, stranded()), (Extreme.highest, arrived()))
   for seed in 0..200 {
     mdp = route_with_rests(seed, mishap)
-    analysis = analyze(mdp, 2000)
-    Solution { chance, strategy } = if case == :best { analysis.best } else { analysis.worst }
-    expect extreme_chances(mdp.nodes, case).is_within(start, chance)
+    Solution { chance, strategy } = analyze(mdp, 2000).solution(extreme)
+    expect extreme_chances(mdp.nodes, extreme).is_within(start, chance)
     expect chances_under(mdp.nodes, strategy).is_within(start, chance)
     expect chance.upper - chance.lower < 1000
   }
