@@ -4,7 +4,7 @@ import ./bounds { Bounds, certainty }
 import ./iteration { Extreme }
 import ./mdp { Choice, Mdp, Node, Strategy, is_largest_haven, is_largest_trap, start, stranded_in }
 import ./truth {
-  Exact, ceiling_is_above, drift, floor_is_below, guess, is_complete, is_risk_of, part_at, picked,
+  Exact, ceiling_is_above, drift, floor_is_below, guess, is_complete, is_chance_of, part_at, picked,
 }
 
 pub data Solution { chance: Bounds, strategy: Strategy }
@@ -14,7 +14,7 @@ pub data Solution { chance: Bounds, strategy: Strategy }
 pub spec fn is_right(solution: Solution, nodes: [Node], extreme: Extreme) -> Bool {
   is_complete(solution.strategy, nodes) and every driver: Strategy {
     every exact: Exact {
-      if is_risk_of(exact, nodes, driver) {
+      if is_chance_of(exact, nodes, driver) {
         (if extreme == :lowest or driver == solution.strategy {
           solution.chance.lower * exact.whole <= part_at(exact, start)
         })
@@ -28,8 +28,13 @@ pub spec fn is_right(solution: Solution, nodes: [Node], extreme: Extreme) -> Boo
 
 // Takes the bounds on every node's chance as evidence, and returns none unless they bear out the
 // bounds at the start.
-pub fn confirm(mdp: Mdp, extreme: Extreme, risks: [Bounds], take strategy: Strategy) -> Solution? {
-  require risks.size == mdp.nodes.size, strategy.size == mdp.nodes.size
+pub fn confirm(
+  mdp: Mdp,
+  extreme: Extreme,
+  chances: [Bounds],
+  take strategy: Strategy,
+) -> Solution? {
+  require chances.size == mdp.nodes.size, strategy.size == mdp.nodes.size
   claim if result is some(solution) { is_right(solution, mdp.nodes, extreme) }
 
   is_stranded = mdp.nodes.map(node => node.is_stranded)
@@ -40,71 +45,73 @@ pub fn confirm(mdp: Mdp, extreme: Extreme, risks: [Bounds], take strategy: Strat
 
   for at, node in mdp.nodes {
     invariant every done in 0..at {
-      holds_at(risks, done, mdp.nodes[done], strategy, extreme)
-        and (risks[done].lower == 0 or not is_safe[done])
+      holds_at(chances, done, mdp.nodes[done], strategy, extreme)
+        and (chances[done].lower == 0 or not is_safe[done])
     }
 
-    if is_safe[at] and risks[at].lower > 0 { return none }
-    if not check_node(risks, at, node, strategy, extreme) { return none }
+    if is_safe[at] and chances[at].lower > 0 { return none }
+    if not check_node(chances, at, node, strategy, extreme) { return none }
   }
 
   prove every driver: Strategy {
     every exact: Exact {
-      if is_risk_of(exact, mdp.nodes, driver) and (extreme == :lowest or driver == strategy) {
-        every at, risk in risks { risk.lower * exact.whole <= part_at(exact, at) }
+      if is_chance_of(exact, mdp.nodes, driver) and (extreme == :lowest or driver == strategy) {
+        every at, bounds in chances { bounds.lower * exact.whole <= part_at(exact, at) }
       }
     }
   } by {
-    lower_bounds_hold(mdp, extreme, risks, strategy, is_safe, driver, exact)
+    lower_bounds_hold(mdp, extreme, chances, strategy, is_safe, driver, exact)
   }
 
   prove every driver: Strategy {
     every exact: Exact {
-      if is_risk_of(exact, mdp.nodes, driver) and (extreme == :highest or driver == strategy) {
-        every at, risk in risks { part_at(exact, at) <= risk.upper * exact.whole }
+      if is_chance_of(exact, mdp.nodes, driver) and (extreme == :highest or driver == strategy) {
+        every at, bounds in chances { part_at(exact, at) <= bounds.upper * exact.whole }
       }
     }
   } by {
-    upper_bounds_hold(mdp, extreme, risks, strategy, driver, exact)
+    upper_bounds_hold(mdp, extreme, chances, strategy, driver, exact)
   }
 
-  Solution { chance: risks[start], strategy }
+  Solution { chance: chances[start], strategy }
 }
 
-spec fn lowers(risks: [Bounds]) -> [Int] { risks.map(risk => Int(risk.lower)) }
+spec fn lowers(chances: [Bounds]) -> [Int] { chances.map(bounds => Int(bounds.lower)) }
 
-spec fn uppers(risks: [Bounds]) -> [Int] { risks.map(risk => Int(risk.upper)) }
+spec fn uppers(chances: [Bounds]) -> [Int] { chances.map(bounds => Int(bounds.upper)) }
 
 // On average, the picked choice neither lowers the lower bound nor raises the upper one. No other
 // choice does the first for the lowest chance, or the second for the highest.
 spec fn holds_at(
-  risks: [Bounds],
+  chances: [Bounds],
   at: Int,
   node: Node,
   strategy: [Size?],
   extreme: Extreme,
 ) -> Bool {
-  (not node.is_stranded or part_at(guess(uppers(risks)), at) == certainty)
-    and (not node.has_arrived() or part_at(guess(lowers(risks)), at) == 0)
+  (not node.is_stranded or part_at(guess(uppers(chances)), at) == certainty)
+    and (not node.has_arrived() or part_at(guess(lowers(chances)), at) == 0)
     and (node.choices.size == 0 or picked(strategy, at, node) is not none)
     and every index, choice in node.choices {
       is_picked = strategy.get(at) is some(some(pick)) and pick == index
-      (if is_picked or extreme == :lowest { drift(guess(lowers(risks)), at, choice.outcomes) >= 0 })
+      (if is_picked or extreme == :lowest {
+        drift(guess(lowers(chances)), at, choice.outcomes) >= 0
+      })
         and if is_picked or extreme == :highest {
-          drift(guess(uppers(risks)), at, choice.outcomes) <= 0
+          drift(guess(uppers(chances)), at, choice.outcomes) <= 0
         }
     }
 }
 
-fn check_node(risks: [Bounds], at: Int, node: Node, strategy: [Size?], extreme: Extreme) -> Bool {
-  claim if result { holds_at(risks, at, node, strategy, extreme) }
+fn check_node(chances: [Bounds], at: Int, node: Node, strategy: [Size?], extreme: Extreme) -> Bool {
+  claim if result { holds_at(chances, at, node, strategy, extreme) }
 
-  if node.is_stranded { return risks[at].upper == certainty }
-  if node.has_arrived() { return risks[at].lower == 0 }
+  if node.is_stranded { return chances[at].upper == certainty }
+  if node.has_arrived() { return chances[at].lower == 0 }
 
   pick = strategy[at] else return false
   for index, choice in node.choices {
-    (lower, upper) = drifts(risks, at, choice)
+    (lower, upper) = drifts(chances, at, choice)
     if lower < 0 and (index == pick or extreme == :lowest) { return false }
     if upper > 0 and (index == pick or extreme == :highest) { return false }
   }
@@ -113,17 +120,17 @@ fn check_node(risks: [Bounds], at: Int, node: Node, strategy: [Size?], extreme: 
 }
 
 // How a choice changes the lower and the upper bound on average, times its total weight.
-fn drifts(risks: [Bounds], at: Int, choice: Choice) -> (i128, i128) {
-  claim result.0 == drift(guess(lowers(risks)), at, choice.outcomes)
-  claim result.1 == drift(guess(uppers(risks)), at, choice.outcomes)
+fn drifts(chances: [Bounds], at: Int, choice: Choice) -> (i128, i128) {
+  claim result.0 == drift(guess(lowers(chances)), at, choice.outcomes)
+  claim result.1 == drift(guess(uppers(chances)), at, choice.outcomes)
 
   var lower: i128 = 0, upper: i128 = 0
   for index, outcome in choice.outcomes {
-    invariant lower == drift(guess(lowers(risks)), at, choice.outcomes[..index])
-    invariant upper == drift(guess(uppers(risks)), at, choice.outcomes[..index])
+    invariant lower == drift(guess(lowers(chances)), at, choice.outcomes[..index])
+    invariant upper == drift(guess(uppers(chances)), at, choice.outcomes[..index])
 
-    lower += i128(outcome.weight) * (risks[outcome.target].lower - risks[at].lower)
-    upper += i128(outcome.weight) * (risks[outcome.target].upper - risks[at].upper)
+    lower += i128(outcome.weight) * (chances[outcome.target].lower - chances[at].lower)
+    upper += i128(outcome.weight) * (chances[outcome.target].upper - chances[at].upper)
   }
 
   (lower, upper)
@@ -132,38 +139,38 @@ fn drifts(risks: [Bounds], at: Int, choice: Choice) -> (i128, i128) {
 proof fn lower_bounds_hold(
   mdp: Mdp,
   extreme: Extreme,
-  risks: [Bounds],
+  chances: [Bounds],
   strategy: [Size?],
   is_safe: [Bool],
   driver: [Size?],
   exact: Exact,
 ) {
-  require is_risk_of(exact, mdp.nodes, driver), extreme == :lowest or driver == strategy
-  require risks.size == mdp.nodes.size, is_safe.size == mdp.nodes.size
-  require every at, node in mdp.nodes { holds_at(risks, at, node, strategy, extreme) }
-  require every at, risk in risks { risk.lower == 0 or not is_safe[at] }
+  require is_chance_of(exact, mdp.nodes, driver), extreme == :lowest or driver == strategy
+  require chances.size == mdp.nodes.size, is_safe.size == mdp.nodes.size
+  require every at, node in mdp.nodes { holds_at(chances, at, node, strategy, extreme) }
+  require every at, bounds in chances { bounds.lower == 0 or not is_safe[at] }
   require match extreme {
     :lowest => is_largest_haven(is_safe, mdp.nodes, stranded_in(mdp.nodes))
     :highest => is_largest_trap(is_safe, mdp.nodes, stranded_in(mdp.nodes), strategy)
   }
 
-  claim every at, risk in risks { risk.lower * exact.whole <= part_at(exact, at) }
+  claim every at, bounds in chances { bounds.lower * exact.whole <= part_at(exact, at) }
 
-  floor_is_below(lowers(risks), exact, mdp, driver)
+  floor_is_below(lowers(chances), exact, mdp, driver)
 }
 
 proof fn upper_bounds_hold(
   mdp: Mdp,
   extreme: Extreme,
-  risks: [Bounds],
+  chances: [Bounds],
   strategy: [Size?],
   driver: [Size?],
   exact: Exact,
 ) {
-  require is_risk_of(exact, mdp.nodes, driver), extreme == :highest or driver == strategy
-  require risks.size == mdp.nodes.size
-  require every at, node in mdp.nodes { holds_at(risks, at, node, strategy, extreme) }
-  claim every at, risk in risks { part_at(exact, at) <= risk.upper * exact.whole }
+  require is_chance_of(exact, mdp.nodes, driver), extreme == :highest or driver == strategy
+  require chances.size == mdp.nodes.size
+  require every at, node in mdp.nodes { holds_at(chances, at, node, strategy, extreme) }
+  claim every at, bounds in chances { part_at(exact, at) <= bounds.upper * exact.whole }
 
-  ceiling_is_above(uppers(risks), exact, mdp, driver)
+  ceiling_is_above(uppers(chances), exact, mdp, driver)
 }

@@ -9,7 +9,7 @@ import ./mdp { Strategy, can_always_end, count_on_the_road, start }
 import ./meaning { is_graph_of }
 import ./model { Claim, Deadline, Model, Topic, are_topics_of }
 import ./solver { Analysis, is_analysis_of }
-import ./truth { Exact, is_risk_of, part_at }
+import ./truth { Exact, is_chance_of, part_at }
 import ./verdict { Ratio, Verdict, judge, meets, pass_covers_lower_risks, verdict_never_misleads }
 
 pub data Study { topic: Topic, space: StateSpace, analysis: Analysis }
@@ -145,7 +145,7 @@ pub proof fn verdict_holds_for_drivers(
   exact: Exact,
 ) {
   require findings.topics.has(asked.topic), asked.topic.deadline is none
-  require is_risk_of(exact, findings.study_of(asked.topic).space.mdp.nodes, driver)
+  require is_chance_of(exact, findings.study_of(asked.topic).space.mdp.nodes, driver)
 
   spec worst = findings.study_of(asked.topic).solution(:worst)
   spec risk = Ratio { part: part_at(exact, start), whole: exact.whole * certainty }

@@ -32,7 +32,7 @@ pub fn visits(
     if not is_visited { continue }
     :running(values) = space.states.key_at(at) else continue
     choices = space.mdp.nodes[at].choices
-    matters = choices.size > 1 and outlooks[at] is :at_risk | :avoidable
+    matters = choices.size > 1 and outlooks[at] is :left_to_chance | :avoidable
     found.push(Visit {
       situation: values[..battery] + values[battery + 1..],
       level: values[battery],

@@ -26,14 +26,14 @@ spec fn encloses_at(bounds: Bounds, exact: Exact, at: Int) -> Bool {
   bounds.lower * exact.whole <= part_at(exact, at) <= bounds.upper * exact.whole
 }
 
-spec fn encloses(risks: [Bounds], exact: Exact) -> Bool {
-  exact.whole > 0 and every at, bounds in risks { encloses_at(bounds, exact, at) }
+spec fn encloses(chances: [Bounds], exact: Exact) -> Bool {
+  exact.whole > 0 and every at, bounds in chances { encloses_at(bounds, exact, at) }
 }
 
 // Tightens the bounds of a group of nodes until they stop moving or the sweeps run out, and returns
 // whether they stopped.
 pub fn tighten(
-  edit risks: [Bounds],
+  edit chances: [Bounds],
   nodes: [Node],
   extreme: Extreme,
   group: [Int],
@@ -41,61 +41,61 @@ pub fn tighten(
 ) -> Bool {
   // Exact chances that start within the bounds stay within them.
   claim every exact: Exact {
-    if solves(exact, nodes, extreme) and encloses(old risks, exact) { encloses(risks, exact) }
+    if solves(exact, nodes, extreme) and encloses(old chances, exact) { encloses(chances, exact) }
   }
 
   for _ in 0..max_sweeps {
-    if not sweep(edit risks, nodes, extreme, group) { return true }
+    if not sweep(edit chances, nodes, extreme, group) { return true }
   }
 
   false
 }
 
 // Returns whether any bound moved.
-fn sweep(edit risks: [Bounds], nodes: [Node], extreme: Extreme, group: [Int]) -> Bool {
+fn sweep(edit chances: [Bounds], nodes: [Node], extreme: Extreme, group: [Int]) -> Bool {
   claim every exact: Exact {
-    if solves(exact, nodes, extreme) and encloses(old risks, exact) { encloses(risks, exact) }
+    if solves(exact, nodes, extreme) and encloses(old chances, exact) { encloses(chances, exact) }
   }
 
   var has_moved = false
   for at in group {
-    risk = risk_of_node(risks, at, nodes[at].choices, extreme)
-    if risk != risks[at] { has_moved = true }
-    risks[at] = risk
+    bounds = chance_of_node(chances, at, nodes[at].choices, extreme)
+    if bounds != chances[at] { has_moved = true }
+    chances[at] = bounds
   }
 
   has_moved
 }
 
-fn risk_of_node(risks: [Bounds], at: Int, choices: [Choice], extreme: Extreme) -> Bounds {
+fn chance_of_node(chances: [Bounds], at: Int, choices: [Choice], extreme: Extreme) -> Bounds {
   require choices.size > 0
   claim every exact: Exact {
-    if solves_at(exact, at, choices, extreme) and encloses(risks, exact) {
+    if solves_at(exact, at, choices, extreme) and encloses(chances, exact) {
       encloses_at(result, exact, at)
     }
   }
 
-  var risk = risk_of_choice(risks, at, choices[0])
+  var bounds = chance_of_choice(chances, at, choices[0])
   for index in 1..choices.size {
     // One bound is right after any choice. Both are, once the choice that sets the chance is in.
     invariant every exact: Exact {
-      if solves_at(exact, at, choices, extreme) and encloses(risks, exact) {
-        (extreme == :highest or part_at(exact, at) <= risk.upper * exact.whole)
-          and (extreme == :lowest or risk.lower * exact.whole <= part_at(exact, at))
+      if solves_at(exact, at, choices, extreme) and encloses(chances, exact) {
+        (extreme == :highest or part_at(exact, at) <= bounds.upper * exact.whole)
+          and (extreme == :lowest or bounds.lower * exact.whole <= part_at(exact, at))
           and every earlier in 0..index {
-            if drift(exact, at, choices[earlier].outcomes) == 0 { encloses_at(risk, exact, at) }
+            if drift(exact, at, choices[earlier].outcomes) == 0 { encloses_at(bounds, exact, at) }
           }
       }
     }
 
-    other = risk_of_choice(risks, at, choices[index])
-    risk = Bounds {
-      lower: extreme.pick(risk.lower, other.lower),
-      upper: extreme.pick(risk.upper, other.upper),
+    other = chance_of_choice(chances, at, choices[index])
+    bounds = Bounds {
+      lower: extreme.pick(bounds.lower, other.lower),
+      upper: extreme.pick(bounds.upper, other.upper),
     }
   }
 
-  risk
+  bounds
 }
 
 fn Extreme.pick(self, a: Chance, b: Chance) -> Chance {
@@ -107,15 +107,15 @@ fn Extreme.pick(self, a: Chance, b: Chance) -> Chance {
 
 // The risk of making this choice until it leads somewhere else. Leaving out the outcomes that stay
 // put settles a retry loop in one step, however unlikely each try is to succeed.
-pub fn risk_of_choice(risks: [Bounds], at: Int, choice: Choice) -> Bounds {
+pub fn chance_of_choice(chances: [Bounds], at: Int, choice: Choice) -> Bounds {
   claim every exact: Exact {
-    if encloses(risks, exact) and drift(exact, at, choice.outcomes) <= 0 {
+    if encloses(chances, exact) and drift(exact, at, choice.outcomes) <= 0 {
       result.lower * exact.whole <= part_at(exact, at)
     }
   }
 
   claim every exact: Exact {
-    if encloses(risks, exact) and drift(exact, at, choice.outcomes) >= 0 {
+    if encloses(chances, exact) and drift(exact, at, choice.outcomes) >= 0 {
       part_at(exact, at) <= result.upper * exact.whole
     }
   }
@@ -123,7 +123,7 @@ pub fn risk_of_choice(risks: [Bounds], at: Int, choice: Choice) -> Bounds {
   var weight: i128 = 0, lower: i128 = 0, upper: i128 = 0
   for index, outcome in choice.outcomes {
     invariant every exact: Exact {
-      if encloses(risks, exact) {
+      if encloses(chances, exact) {
         lower * exact.whole
           <= drift(exact, at, choice.outcomes[..index]) + weight * part_at(exact, at)
           <= upper * exact.whole
@@ -132,10 +132,10 @@ pub fn risk_of_choice(risks: [Bounds], at: Int, choice: Choice) -> Bounds {
 
     if outcome.target == at { continue }
     weight += outcome.weight
-    lower += i128(outcome.weight) * risks[outcome.target].lower
-    upper += i128(outcome.weight) * risks[outcome.target].upper
+    lower += i128(outcome.weight) * chances[outcome.target].lower
+    upper += i128(outcome.weight) * chances[outcome.target].upper
   }
 
-  if weight == 0 { return risks[at] }
+  if weight == 0 { return chances[at] }
   Bounds { lower: Int(lower / weight), upper: Int((upper + weight - 1) / weight) }
 }

@@ -4,14 +4,14 @@ import ./mdp {
   Mdp, Node, Strategy, is_haven, is_largest_haven, is_largest_trap, is_trap, keeps_to, stranded_in,
 }
 import ./truth {
-  Exact, drift, floor_is_below, guess, is_complete, is_risk_of, part_at, picked, trap_is_haven,
+  Exact, drift, floor_is_below, guess, is_complete, is_chance_of, part_at, picked, trap_is_haven,
 }
 
 pub type Outlook =
-  | certain     // Every driver is stranded, with probability one.
-  | at_risk     // Every driver runs some risk, but some have a chance of escaping.
-  | avoidable   // Some drivers run no risk, and others do.
-  | impossible  // No driver runs any risk.
+  | certain         // Every driver is stranded, with probability one.
+  | left_to_chance  // Every driver runs some bounds, but some have a chance of escaping.
+  | avoidable       // Some drivers run no bounds, and others do.
+  | impossible      // No driver runs any bounds.
 
 // The nodes where stranding is impossible are all those that no driver can be stranded from. With
 // those where it's avoidable, they're all the nodes among which a driver can stay safe. It's
@@ -45,14 +45,14 @@ pub fn classify(mdp: Mdp) -> List<Outlook> {
 table outlook(is_impossible: Bool, is_avoidable: Bool, is_hopeless: Bool) -> Outlook {
   true  | _     | _     => :impossible
   false | true  | _     => :avoidable
-  false | false | false => :at_risk
+  false | false | false => :left_to_chance
   false | false | true  => :certain
 }
 
 // Where stranding is called certain, every driver's true chance is one. Where it's called
 // impossible, every driver's is zero.
 pub proof fn outlooks_never_mislead(outlooks: [Outlook], mdp: Mdp, driver: Strategy, exact: Exact) {
-  require are_outlooks_of(outlooks, mdp.nodes), is_risk_of(exact, mdp.nodes, driver)
+  require are_outlooks_of(outlooks, mdp.nodes), is_chance_of(exact, mdp.nodes, driver)
 
   claim every at, each in outlooks {
     if each == :certain { part_at(exact, at) >= certainty * exact.whole }
@@ -87,7 +87,7 @@ pub proof fn avoidable_is_avoided(outlooks: [Outlook], mdp: Mdp) {
   spec driver = keeping_to(is_safe, mdp)
   claim is_complete(driver, mdp.nodes)
   claim every exact: Exact {
-    if is_risk_of(exact, mdp.nodes, driver) {
+    if is_chance_of(exact, mdp.nodes, driver) {
       every at, each in outlooks {
         if each == :avoidable { part_at(exact, at) == 0 }
       }

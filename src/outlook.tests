@@ -9,7 +9,7 @@ test "each outlook is found" {
     choosing([[(0, 1), (1, 1)]]),
     choosing([[(4, 999_999), (1, 1)]]),  // A tiny risk that's run again and again is a certainty.
   ])
-  expect classify(mdp) == [:impossible, :certain, :avoidable, :at_risk, :certain]
+  expect classify(mdp) == [:impossible, :certain, :avoidable, :left_to_chance, :certain]
 }
 
 test "outlooks agree with the exact chances" {

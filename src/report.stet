@@ -104,10 +104,10 @@ fn outlook_section(study: Study) -> Text {
 }
 
 table meaning(outlook: Outlook) -> Str {
-  :certain    => "where stranding is certain, whatever the driver does"
-  :at_risk    => "where it isn't certain, but no driver can rule it out"
-  :avoidable  => "where it's avoidable, by the right decisions"
-  :impossible => "where it can't happen"
+  :certain        => "where stranding is certain, whatever the driver does"
+  :left_to_chance => "where it isn't certain, but no driver can rule it out"
+  :avoidable      => "where it's avoidable, by the right decisions"
+  :impossible     => "where it can't happen"
 }
 
 fn claims_section(findings: Findings) -> Text {

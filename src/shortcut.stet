@@ -16,7 +16,7 @@ const hair = 1_000_000
 
 // The driver's bounds come out just as they do from `tighten`, and the others at least as close.
 pub fn close_in(
-  edit risks: [Bounds],
+  edit chances: [Bounds],
   nodes: [Node],
   extreme: Extreme,
   group: [Int],
@@ -24,7 +24,7 @@ pub fn close_in(
 ) {
   // Most groups are a single node, which one sweep settles.
   if group.size == 1 {
-    _ = tighten(edit risks, nodes, extreme, group, min(1, max_sweeps))
+    _ = tighten(edit chances, nodes, extreme, group, min(1, max_sweeps))
     return
   }
 
@@ -32,15 +32,15 @@ pub fn close_in(
   while done < max_sweeps {
     // Each round is as long as all those before it, so a bound that only just lags can catch up.
     count = min(max(done, first_round), max_sweeps - done)
-    has_stopped = tighten(edit risks, nodes, extreme, group, count)
-    if has_stopped and group.all(at => risks[at].upper - risks[at].lower <= hair) { return }
+    has_stopped = tighten(edit chances, nodes, extreme, group, count)
+    if has_stopped and group.all(at => chances[at].upper - chances[at].lower <= hair) { return }
 
     done += count
-    own = group.map(at => if extreme == :lowest { risks[at].upper } else { risks[at].lower })
+    own = group.map(at => if extreme == :lowest { chances[at].upper } else { chances[at].lower })
     if has_stopped or own == before {
       left = max_sweeps - done
-      if not restart(edit risks, nodes, extreme, group, min(done, left)) {
-        _ = tighten(edit risks, nodes, extreme, group, left)
+      if not restart(edit chances, nodes, extreme, group, min(done, left)) {
+        _ = tighten(edit chances, nodes, extreme, group, left)
       }
 
       return
@@ -52,28 +52,28 @@ pub fn close_in(
 
 // Returns whether the bounds stopped moving. If not, they may be false, so they're put back.
 fn restart(
-  edit risks: [Bounds],
+  edit chances: [Bounds],
   nodes: [Node],
   extreme: Extreme,
   group: [Int],
   max_sweeps: Size,
 ) -> Bool {
-  known = group.map(at => risks[at])
+  known = group.map(at => chances[at])
 
   // Going round may gain too little to move the driver's bound. The other then needs a margin.
   for margin in [0, hair / 1000, hair] {
-    for index, at in group { risks[at] = narrowed(known[index], extreme, margin) }
-    if tighten(edit risks, nodes, extreme, group, max_sweeps) { return true }
+    for index, at in group { chances[at] = narrowed(known[index], extreme, margin) }
+    if tighten(edit chances, nodes, extreme, group, max_sweeps) { return true }
   }
 
-  for index, at in group { risks[at] = known[index] }
+  for index, at in group { chances[at] = known[index] }
   false
 }
 
 // Brings the other bound to within the margin of the driver's.
-fn narrowed(risk: Bounds, extreme: Extreme, margin: Chance) -> Bounds {
+fn narrowed(bounds: Bounds, extreme: Extreme, margin: Chance) -> Bounds {
   match extreme {
-    :lowest => Bounds { ..risk, lower: max(risk.lower, risk.upper - margin) }
-    :highest => Bounds { ..risk, upper: min(risk.upper, risk.lower + margin) }
+    :lowest => Bounds { ..bounds, lower: max(bounds.lower, bounds.upper - margin) }
+    :highest => Bounds { ..bounds, upper: min(bounds.upper, bounds.lower + margin) }
   }
 }

@@ -3,7 +3,7 @@ import ./mdp { Choice, Outcome }
 import ./oracle { extreme_chances, large_mdp }
 import ./samples { arrived, choosing, stranded }
 
-fn starting_risks(nodes: [Node]) -> List<Bounds> {
+fn starting_chances(nodes: [Node]) -> List<Bounds> {
   nodes.map(node => {
     if not node.choices.is_empty() { return Bounds.unknown() }
     Bounds.exactly(if node.is_stranded { certainty } else { 0 })
@@ -39,16 +39,16 @@ test "the driver's bounds are those of plain sweeps, and the others are true and
     nodes = with_rests(seed)
     exact = extreme_chances(nodes, extreme)
     for max_sweeps in [0, 33, 70, 600] {
-      var plain = starting_risks(nodes), quick = starting_risks(nodes)
+      var plain = starting_chances(nodes), quick = starting_chances(nodes)
       _ = tighten(edit plain, nodes, extreme, on_the_road(nodes), max_sweeps)
       close_in(edit quick, nodes, extreme, on_the_road(nodes), max_sweeps)
-      for at, risk in quick {
-        expect exact.is_within(at, risk)
-        expect plain[at].lower <= risk.lower and risk.upper <= plain[at].upper
+      for at, bounds in quick {
+        expect exact.is_within(at, bounds)
+        expect plain[at].lower <= bounds.lower and bounds.upper <= plain[at].upper
         expect if extreme == :lowest {
-          risk.upper == plain[at].upper
+          bounds.upper == plain[at].upper
         } else {
-          risk.lower == plain[at].lower
+          bounds.lower == plain[at].lower
         }
       }
 
@@ -70,9 +70,9 @@ fn depot_risk(gain: Int) -> Bounds {
     arrived(),
     stranded(),
   ]
-  var risks = starting_risks(nodes)
-  close_in(edit risks, nodes, :lowest, [2, 1, 0], 1000)
-  risks[0]
+  var chances = starting_chances(nodes)
+  close_in(edit chances, nodes, :lowest, [2, 1, 0], 1000)
+  chances[0]
 }
 
 test "a rest that gains nothing leaves the chance exact" {

@@ -39,10 +39,10 @@ fn solve_lowest(mdp: Mdp, collapsed: Collapsed, outlooks: [Outlook], max_sweeps:
   claim is_right(result, mdp.nodes, :lowest)
 
   settled = outlooks.map(each => settle(each is :avoidable | :impossible, each == :certain))
-  risks = bound_the_rest(mdp, settled, :lowest, max_sweeps)
-  var strategy = pick_choices(mdp, risks, :lowest)
+  chances = bound_the_rest(mdp, settled, :lowest, max_sweeps)
+  var strategy = pick_choices(mdp, chances, :lowest)
   prefer_arriving(mdp, collapsed, edit strategy)
-  audited(mdp, :lowest, risks, strategy)
+  audited(mdp, :lowest, chances, strategy)
 }
 
 fn solve_highest(original: Mdp, collapsed: Collapsed, max_sweeps: Size) -> Solution {
@@ -54,13 +54,13 @@ fn solve_highest(original: Mdp, collapsed: Collapsed, max_sweeps: Size) -> Solut
   // Every trip in this graph ends, so a driver who never becomes safe is sure to be stranded.
   is_lost = mdp.can_avoid(is_safe)
   settled = List.filled_by(mdp.nodes.size, at => settle(is_safe[at], is_lost[at]))
-  risks = bound_the_rest(mdp, settled, :highest, max_sweeps)
-  strategy = collapsed.expand(original, pick_choices(mdp, risks, :highest))
-  audited(original, :highest, collapsed.merged_into.map(merged => risks[merged]), strategy)
+  chances = bound_the_rest(mdp, settled, :highest, max_sweeps)
+  strategy = collapsed.expand(original, pick_choices(mdp, chances, :highest))
+  audited(original, :highest, collapsed.merged_into.map(merged => chances[merged]), strategy)
 }
 
-fn audited(mdp: Mdp, extreme: Extreme, risks: [Bounds], take strategy: Strategy) -> Solution {
-  audit.confirm(mdp, extreme, risks, strategy) else panic("the solver's answer failed its audit")
+fn audited(mdp: Mdp, extreme: Extreme, chances: [Bounds], take strategy: Strategy) -> Solution {
+  audit.confirm(mdp, extreme, chances, strategy) else panic("the solver's answer failed its audit")
 }
 
 fn settle(is_safe: Bool, is_lost: Bool) -> Bounds {
@@ -71,11 +71,11 @@ fn settle(is_safe: Bool, is_lost: Bool) -> Bounds {
 // Works back from the end of the trip, so that only the nodes on a loop need many sweeps.
 fn bound_the_rest(
   mdp: Mdp,
-  take risks: List<Bounds>,
+  take chances: List<Bounds>,
   extreme: Extreme,
   max_sweeps: Size,
 ) -> List<Bounds> {
-  is_open = risks.map(risk => risk.lower < risk.upper)
+  is_open = chances.map(bounds => bounds.lower < bounds.upper)
   var groups = mdp.graph_of((at, _) => is_open[at]).strongly_connected_components().to_lists()
   groups.retain(group => is_open[group[0]])
 
@@ -83,26 +83,30 @@ fn bound_the_rest(
   // sweep.
   for edit group in groups { group.sort_by_int(at => -at) }
   for group in groups {
-    shortcut.close_in(edit risks, mdp.nodes, extreme, group, max_sweeps)
+    shortcut.close_in(edit chances, mdp.nodes, extreme, group, max_sweeps)
   }
 
-  risks
+  chances
 }
 
 // The lowest chance goes by upper bounds and the highest by lower bounds. That keeps the strategy's
 // own risk within the bounds, even if they're still far apart.
-fn pick_choices(mdp: Mdp, risks: [Bounds], extreme: Extreme) -> Strategy {
+fn pick_choices(mdp: Mdp, chances: [Bounds], extreme: Extreme) -> Strategy {
   // Where that bound is still at 100% or 0%, it can't tell a slim chance from none. So from there
   // the driver heads for a node where it has moved.
-  has_moved =
-    risks.map(risk => if extreme == :lowest { risk.upper < certainty } else { risk.lower > 0 })
+  has_moved = chances.map(bounds => if extreme == :lowest {
+    bounds.upper < certainty
+  } else {
+    bounds.lower > 0
+  })
+
   approach = mdp.head_for(has_moved, mdp.all_choices())
   List.filled_by(mdp.nodes.size, at => {
     if approach[at] is some(pick) { return pick }
-    options = mdp.nodes[at].choices.map(choice => iteration.risk_of_choice(risks, at, choice))
+    options = mdp.nodes[at].choices.map(choice => iteration.chance_of_choice(chances, at, choice))
     match extreme {
-      :lowest => options.find_min_by(risk => risk.upper)
-      :highest => options.find_max_by(risk => risk.lower)
+      :lowest => options.find_min_by(bounds => bounds.upper)
+      :highest => options.find_max_by(bounds => bounds.lower)
     }
   })
 }

@@ -7,8 +7,8 @@ import ./samples {
 
 const plenty = 1_000_000
 
-fn encloses(risk: Bounds, chance: ExactChance) -> Bool {
-  chance.compare(risk.lower, certainty) >= 0 and chance.compare(risk.upper, certainty) <= 0
+fn encloses(bounds: Bounds, chance: ExactChance) -> Bool {
+  chance.compare(bounds.lower, certainty) >= 0 and chance.compare(bounds.upper, certainty) <= 0
 }
 
 fn check(mdp: Mdp, solution: Solution, exact: ExactChance, max_sweeps: Size) {

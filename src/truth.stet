@@ -25,7 +25,7 @@ pub spec fn is_complete(driver: [Size?], nodes: [Node]) -> Bool {
 // These are the driver's true chances. A stranded truck's is one, and one that the driver can never
 // strand has none. Any other is the average over the outcomes of the driver's choice. If the driver
 // is complete, these equations have exactly one solution.
-pub spec fn is_risk_of(exact: Exact, nodes: [Node], driver: [Size?]) -> Bool {
+pub spec fn is_chance_of(exact: Exact, nodes: [Node], driver: [Size?]) -> Bool {
   exact.whole > 0
     and exact.parts.size == nodes.size
     and is_zero_in_traps(exact, nodes, driver)
@@ -50,7 +50,7 @@ spec fn is_zero_in_traps(exact: Exact, nodes: [Node], driver: [Size?]) -> Bool {
 
 // A driver who can't leave a trap is one who keeps to it.
 pub proof fn trap_is_haven(region: [Bool], exact: Exact, nodes: [Node], driver: [Size?]) {
-  require is_risk_of(exact, nodes, driver)
+  require is_chance_of(exact, nodes, driver)
 
   claim if is_trap(region, nodes, stranded_in(nodes), driver) {
     is_haven(region, nodes, stranded_in(nodes))
@@ -63,7 +63,7 @@ pub spec fn guess(chances: [Int]) -> Exact { Exact { parts: chances, whole: 1 } 
 // A guess is too low, or right, if it's zero wherever this driver can't be stranded, and the
 // driver's choices never lower it on average.
 pub proof fn floor_is_below(floor: [Int], exact: Exact, mdp: Mdp, driver: [Size?]) {
-  require is_risk_of(exact, mdp.nodes, driver), floor.size == mdp.nodes.size
+  require is_chance_of(exact, mdp.nodes, driver), floor.size == mdp.nodes.size
   require every at, node in mdp.nodes {
     if picked(driver, at, node) is some(choice) {
       drift(guess(floor), at, choice.outcomes) >= 0
@@ -97,7 +97,7 @@ pub proof fn floor_is_below(floor: [Int], exact: Exact, mdp: Mdp, driver: [Size?
 // A guess is too high, or right, if it's one wherever a truck is stranded, and the driver's choices
 // never raise it on average.
 pub proof fn ceiling_is_above(ceiling: [Int], exact: Exact, mdp: Mdp, driver: [Size?]) {
-  require is_risk_of(exact, mdp.nodes, driver), ceiling.size == mdp.nodes.size
+  require is_chance_of(exact, mdp.nodes, driver), ceiling.size == mdp.nodes.size
   require every at, node in mdp.nodes {
     ceiling[at] >= (if node.is_stranded { certainty } else { 0 })
       and if picked(driver, at, node) is some(choice) {
@@ -195,10 +195,10 @@ proof fn falls_from_peak(low: Exact, high: Exact, at: Int, outcomes: [Outcome]) 
   }
 }
 
-// Claims about true chances would say nothing if no chances could meet `is_risk_of`. So here's one
-// that does: a driver who retries a road that's twice as likely to arrive as to strand risks a
+// Claims about true chances would say nothing if no chances could meet `is_chance_of`. So here's
+// one that does: a driver who retries a road that's twice as likely to arrive as to strand risks a
 // third.
-pub proof fn a_retry_has_a_risk(nodes: [Node], retry: Choice) {
+pub proof fn a_retry_has_a_chance(nodes: [Node], retry: Choice) {
   require nodes.size == 3, nodes[0].choices == [retry], nodes[1].has_arrived(), nodes[2].is_stranded
   require retry.outcomes == [
     Outcome { target: 0, weight: 7 },
@@ -206,5 +206,5 @@ pub proof fn a_retry_has_a_risk(nodes: [Node], retry: Choice) {
     Outcome { target: 2, weight: 1 },
   ]
 
-  claim is_risk_of(Exact { parts: [certainty, 0, 3 * certainty], whole: 3 }, nodes, [some(0)])
+  claim is_chance_of(Exact { parts: [certainty, 0, 3 * certainty], whole: 3 }, nodes, [some(0)])
 }
