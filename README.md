@@ -235,7 +235,7 @@ below relies on are only tested:
 
 In the proofs, a *driver* makes the same choice whenever the truck is in the same state, which for a
 deadline includes the time. A driver's true chances are the solution of the equations in
-src/truth.stet and src/arrival.stet. Two textbook results are taken for granted: those equations
+src/truth.stet. Two textbook results are taken for granted: those equations
 always have a solution, and remembering the past or tossing coins can't beat the best case or the
 worst.
 

@@ -2,19 +2,22 @@
 // check is proved, so a slip in the solver can stop a run, but can't give a wrong chance.
 import ./bounds { Bounds, certainty }
 import ./iteration { Extreme }
-import ./mdp { Choice, Mdp, Node, Strategy, is_largest_haven, is_largest_trap, start, stranded_in }
+import ./mdp {
+  Choice, Fate, Mdp, Node, Strategy, ending_in, is_largest_haven, is_largest_trap, start,
+}
 import ./truth {
-  Exact, ceiling_is_above, drift, floor_is_below, guess, is_complete, is_chance_of, part_at, picked,
+  Exact, ceiling_is_above, drift, floor_is_below, guess, is_chance_of, is_complete, part_at, picked,
 }
 
 pub data Solution { chance: Bounds, strategy: Strategy }
 
-// A driver who follows the strategy runs a risk that's within the bounds. No driver's risk is below
-// the bounds on the lowest, or above those on the highest. So they hold the true extreme.
-pub spec fn is_right(solution: Solution, nodes: [Node], extreme: Extreme) -> Bool {
+// A driver who follows the strategy has a chance of the fate that's within the bounds. No driver's
+// chance is below the bounds on the lowest, or above those on the highest. So they hold the true
+// extreme.
+pub spec fn is_right(solution: Solution, nodes: [Node], fate: Fate, extreme: Extreme) -> Bool {
   is_complete(solution.strategy, nodes) and every driver: Strategy {
     every exact: Exact {
-      if is_chance_of(exact, nodes, driver) {
+      if is_chance_of(exact, nodes, fate, driver) {
         (if extreme == :lowest or driver == solution.strategy {
           solution.chance.lower * exact.whole <= part_at(exact, start)
         })
@@ -30,47 +33,50 @@ pub spec fn is_right(solution: Solution, nodes: [Node], extreme: Extreme) -> Boo
 // bounds at the start.
 pub fn confirm(
   mdp: Mdp,
+  fate: Fate,
   extreme: Extreme,
   chances: [Bounds],
   take strategy: Strategy,
 ) -> Solution? {
   require chances.size == mdp.nodes.size, strategy.size == mdp.nodes.size
-  claim if result is some(solution) { is_right(solution, mdp.nodes, extreme) }
+  claim if result is some(solution) { is_right(solution, mdp.nodes, fate, extreme) }
 
-  is_stranded = mdp.nodes.map(node => node.is_stranded)
-  is_safe = match extreme {
-    :lowest => mdp.can_avoid(is_stranded)
-    :highest => mdp.cannot_reach(is_stranded, strategy)
+  is_target = mdp.nodes.map(node => node.fate == fate)
+  is_clear = match extreme {
+    :lowest => mdp.can_avoid(is_target)
+    :highest => mdp.cannot_reach(is_target, strategy)
   }
 
   for at, node in mdp.nodes {
     invariant every done in 0..at {
-      holds_at(chances, done, mdp.nodes[done], strategy, extreme)
-        and (chances[done].lower == 0 or not is_safe[done])
+      holds_at(chances, done, mdp.nodes[done], strategy, fate, extreme)
+        and (chances[done].lower == 0 or not is_clear[done])
     }
 
-    if is_safe[at] and chances[at].lower > 0 { return none }
-    if not check_node(chances, at, node, strategy, extreme) { return none }
+    if is_clear[at] and chances[at].lower > 0 { return none }
+    if not check_node(chances, at, node, strategy, fate, extreme) { return none }
   }
 
   prove every driver: Strategy {
     every exact: Exact {
-      if is_chance_of(exact, mdp.nodes, driver) and (extreme == :lowest or driver == strategy) {
+      if is_chance_of(exact, mdp.nodes, fate, driver)
+          and (extreme == :lowest or driver == strategy) {
         every at, bounds in chances { bounds.lower * exact.whole <= part_at(exact, at) }
       }
     }
   } by {
-    lower_bounds_hold(mdp, extreme, chances, strategy, is_safe, driver, exact)
+    lower_bounds_hold(mdp, fate, extreme, chances, strategy, is_clear, driver, exact)
   }
 
   prove every driver: Strategy {
     every exact: Exact {
-      if is_chance_of(exact, mdp.nodes, driver) and (extreme == :highest or driver == strategy) {
+      if is_chance_of(exact, mdp.nodes, fate, driver)
+          and (extreme == :highest or driver == strategy) {
         every at, bounds in chances { part_at(exact, at) <= bounds.upper * exact.whole }
       }
     }
   } by {
-    upper_bounds_hold(mdp, extreme, chances, strategy, driver, exact)
+    upper_bounds_hold(mdp, fate, extreme, chances, strategy, driver, exact)
   }
 
   Solution { chance: chances[start], strategy }
@@ -87,10 +93,11 @@ spec fn holds_at(
   at: Int,
   node: Node,
   strategy: [Size?],
+  fate: Fate,
   extreme: Extreme,
 ) -> Bool {
-  (not node.is_stranded or part_at(guess(uppers(chances)), at) == certainty)
-    and (not node.has_arrived() or part_at(guess(lowers(chances)), at) == 0)
+  (node.fate != fate or part_at(guess(uppers(chances)), at) == certainty)
+    and (node.choices.size > 0 or node.fate == fate or part_at(guess(lowers(chances)), at) == 0)
     and (node.choices.size == 0 or picked(strategy, at, node) is not none)
     and every index, choice in node.choices {
       is_picked = strategy.get(at) is some(some(pick)) and pick == index
@@ -103,11 +110,18 @@ spec fn holds_at(
     }
 }
 
-fn check_node(chances: [Bounds], at: Int, node: Node, strategy: [Size?], extreme: Extreme) -> Bool {
-  claim if result { holds_at(chances, at, node, strategy, extreme) }
+fn check_node(
+  chances: [Bounds],
+  at: Int,
+  node: Node,
+  strategy: [Size?],
+  fate: Fate,
+  extreme: Extreme,
+) -> Bool {
+  claim if result { holds_at(chances, at, node, strategy, fate, extreme) }
 
-  if node.is_stranded { return chances[at].upper == certainty }
-  if node.has_arrived() { return chances[at].lower == 0 }
+  if node.fate == fate { return chances[at].upper == certainty }
+  if node.choices.is_empty() { return chances[at].lower == 0 }
 
   pick = strategy[at] else return false
   for index, choice in node.choices {
@@ -138,39 +152,41 @@ fn drifts(chances: [Bounds], at: Int, choice: Choice) -> (i128, i128) {
 
 proof fn lower_bounds_hold(
   mdp: Mdp,
+  fate: Fate,
   extreme: Extreme,
   chances: [Bounds],
   strategy: [Size?],
-  is_safe: [Bool],
+  is_clear: [Bool],
   driver: [Size?],
   exact: Exact,
 ) {
-  require is_chance_of(exact, mdp.nodes, driver), extreme == :lowest or driver == strategy
-  require chances.size == mdp.nodes.size, is_safe.size == mdp.nodes.size
-  require every at, node in mdp.nodes { holds_at(chances, at, node, strategy, extreme) }
-  require every at, bounds in chances { bounds.lower == 0 or not is_safe[at] }
+  require is_chance_of(exact, mdp.nodes, fate, driver), extreme == :lowest or driver == strategy
+  require chances.size == mdp.nodes.size, is_clear.size == mdp.nodes.size
+  require every at, node in mdp.nodes { holds_at(chances, at, node, strategy, fate, extreme) }
+  require every at, bounds in chances { bounds.lower == 0 or not is_clear[at] }
   require match extreme {
-    :lowest => is_largest_haven(is_safe, mdp.nodes, stranded_in(mdp.nodes))
-    :highest => is_largest_trap(is_safe, mdp.nodes, stranded_in(mdp.nodes), strategy)
+    :lowest => is_largest_haven(is_clear, mdp.nodes, ending_in(mdp.nodes, fate))
+    :highest => is_largest_trap(is_clear, mdp.nodes, ending_in(mdp.nodes, fate), strategy)
   }
 
   claim every at, bounds in chances { bounds.lower * exact.whole <= part_at(exact, at) }
 
-  floor_is_below(lowers(chances), exact, mdp, driver)
+  floor_is_below(lowers(chances), exact, mdp, fate, driver)
 }
 
 proof fn upper_bounds_hold(
   mdp: Mdp,
+  fate: Fate,
   extreme: Extreme,
   chances: [Bounds],
   strategy: [Size?],
   driver: [Size?],
   exact: Exact,
 ) {
-  require is_chance_of(exact, mdp.nodes, driver), extreme == :highest or driver == strategy
+  require is_chance_of(exact, mdp.nodes, fate, driver), extreme == :highest or driver == strategy
   require chances.size == mdp.nodes.size
-  require every at, node in mdp.nodes { holds_at(chances, at, node, strategy, extreme) }
+  require every at, node in mdp.nodes { holds_at(chances, at, node, strategy, fate, extreme) }
   claim every at, bounds in chances { part_at(exact, at) <= bounds.upper * exact.whole }
 
-  ceiling_is_above(uppers(chances), exact, mdp, driver)
+  ceiling_is_above(uppers(chances), exact, mdp, fate, driver)
 }

@@ -10,7 +10,7 @@ fn depot(can_circle: Bool) -> Mdp {
 fn is_confirmed(mdp: Mdp, extreme: Extreme, pick: Size?, percents: (Int, Int)) -> Bool {
   bounds = Bounds { lower: certainty / 100 * percents.0, upper: certainty / 100 * percents.1 }
   chances = [bounds, bounds, Bounds.exactly(0), Bounds.exactly(certainty)]
-  confirm(mdp, extreme, chances, [pick, 0, none, none]) is not none
+  confirm(mdp, :stranded, extreme, chances, [pick, 0, none, none]) is not none
 }
 
 test "bounds are confirmed just when they hold the case's chance and the strategy's own" {
@@ -37,5 +37,10 @@ test "a strategy has to pick a choice that exists" {
 
 test "the ends of a trip have to have their own chances" {
   chances = List.filled(4, Bounds.exactly(each(0, certainty)))
-  expect confirm(depot(can_circle: false), each(Extreme.all), chances, [0, 0, none, none]) is none
+  expect confirm(depot(can_circle: false), :stranded, each(Extreme.all), chances, [
+    0,
+    0,
+    none,
+    none,
+  ]) is none
 }

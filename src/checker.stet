@@ -1,6 +1,5 @@
 // Checks a model: builds and solves a state graph for each policy and each deadline, and judges the
 // claims.
-import ./arrival { is_arrival_analysis_of, is_arrival_chance_of }
 import ./audit { Solution }
 import ./bounds { certainty }
 import ./explorer { StateCount, StateSpace }
@@ -56,9 +55,9 @@ spec fn is_study_of(study: Study, model: Model, topic: Topic) -> Bool {
   study.topic == topic
     and is_space_of(study.space, model, topic)
     and if topic.deadline is none {
-      is_analysis_of(study.analysis, study.space.mdp.nodes)
+      is_analysis_of(study.analysis, study.space.mdp.nodes, :stranded)
     } else {
-      is_arrival_analysis_of(study.analysis, study.space.mdp.nodes)
+      is_analysis_of(study.analysis, study.space.mdp.nodes, :arrived)
     }
 }
 
@@ -106,12 +105,7 @@ pub fn check(take model: Model, max_sweeps: Size, max_states: StateCount) -> Fin
     invariant every at, study in studies { is_study_of(study, model, topics.key_at(at)) }
 
     topic = topics.key_at(index)
-    analysis = if topic.deadline is none {
-      solver.analyze(space.mdp, max_sweeps)
-    } else {
-      arrival.analyze(space.mdp, max_sweeps)
-    }
-
+    analysis = solver.analyze(space.mdp, topic.fate(), max_sweeps)
     study = Study { topic, space, analysis }
     prove is_study_of(study, model, topic)
     studies.push(study)
@@ -145,7 +139,7 @@ pub proof fn verdict_holds_for_drivers(
   exact: Exact,
 ) {
   require findings.topics.has(asked.topic), asked.topic.deadline is none
-  require is_chance_of(exact, findings.study_of(asked.topic).space.mdp.nodes, driver)
+  require is_chance_of(exact, findings.study_of(asked.topic).space.mdp.nodes, :stranded, driver)
 
   spec worst = findings.study_of(asked.topic).solution(:worst)
   spec risk = Ratio { part: part_at(exact, start), whole: exact.whole * certainty }
@@ -167,7 +161,7 @@ pub proof fn deadline_verdict_holds_for_drivers(
   on_time: Exact,
 ) {
   require findings.topics.has(asked.topic), asked.topic.deadline is not none
-  require is_arrival_chance_of(on_time, findings.study_of(asked.topic).space.mdp.nodes, driver)
+  require is_chance_of(on_time, findings.study_of(asked.topic).space.mdp.nodes, :arrived, driver)
 
   spec worst = findings.study_of(asked.topic).solution(:worst)
   spec whole = on_time.whole * certainty

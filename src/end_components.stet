@@ -1,12 +1,13 @@
 // An end component is a set of nodes in which a driver can stay forever, and get from any one to
 // any other, as by waiting at a depot. For the highest chance, its nodes would hold each other's
-// upper bounds at one. They all have the risk of its riskiest way out, so each component is merged
-// into one node.
+// upper bounds at one. They all have the chance of its likeliest way out, so each component is
+// merged into one node.
 import graph { Components }
-import ./mdp { Choice, ChoiceFlags, ChoiceId, Mdp, Node, Outcome, Strategy }
+import ./mdp { Choice, ChoiceFlags, ChoiceId, Fate, Mdp, Node, Outcome, Strategy }
 
+// A component that has no way out becomes a node with no choices and no fate.
 pub type Collapsed {
-  pub readonly mdp: Mdp,                // It has no end components, so every trip in it ends.
+  pub readonly mdp: Mdp,                // It has no end components, so every trip in it stops.
   pub readonly merged_into: List<u32>,  // for each original node, its node in `mdp`
   exits: List<List<ChoiceId>>,          // for each choice in `mdp`, the original one
   stays_inside: ChoiceFlags,
@@ -19,7 +20,7 @@ pub fn collapse(original: Mdp) -> Collapsed {
   var exits = List.filled(components.count, List<ChoiceId>())
   for at, node in original.nodes {
     merged = labels[at]
-    if node.is_stranded { nodes[merged] = node }
+    if node.fate is not none { nodes[merged] = node }
     for index, choice in node.choices {
       if not may_leave(choice, merged, labels) { continue }
       outcomes =
@@ -32,8 +33,8 @@ pub fn collapse(original: Mdp) -> Collapsed {
   Collapsed { mdp: Mdp(nodes), merged_into: labels, exits, stays_inside }
 }
 
-// Turns a strategy for the collapsed graph into one for the original, with the same risk. Inside a
-// component, the driver heads for the exit that was picked.
+// Turns a strategy for the collapsed graph into one for the original, with the same chance. Inside
+// a component, the driver heads for the exit that was picked.
 pub fn Collapsed.expand(self, original: Mdp, strategy: Strategy) -> Strategy {
   var picked: Strategy = List.filled(original.nodes.size, none)
   for merged, pick in strategy {
@@ -49,15 +50,12 @@ pub fn Collapsed.expand(self, original: Mdp, strategy: Strategy) -> Strategy {
   })
 }
 
-// Flags the original nodes from which some driver is sure to arrive. Every trip in the collapsed
-// graph ends, so it's enough to avoid being stranded, or caught in a component that has no exit.
-pub fn Collapsed.can_surely_arrive(self, original: Mdp) -> List<Bool> {
-  var is_bad_end = @mdp.nodes.map(node => node.choices.is_empty())
-  for at, node in original.nodes {
-    if node.has_arrived() { is_bad_end[@merged_into[at]] = false }
-  }
-
-  is_sure = @mdp.can_avoid(is_bad_end)
+// Flags the original nodes from which some driver is sure to end the trip with another fate. Every
+// trip in the collapsed graph stops, so it's enough to avoid all the other places where one can.
+pub fn Collapsed.can_surely_end_without(self, fate: Fate) -> List<Bool> {
+  is_unwanted =
+    @mdp.nodes.map(node => node.choices.is_empty() and not node.has_fate_other_than(fate))
+  is_sure = @mdp.can_avoid(is_unwanted)
   @merged_into.map(merged => is_sure[merged])
 }
 

@@ -24,8 +24,8 @@ test "collapsing keeps the worst case, and leaves no way to go on forever" {
     nodes = collapsed.mdp.nodes
     expect not collapsed.mdp.can_avoid(nodes.map(node => node.choices.is_empty())).has(true)
 
-    (_, before) = exact_extremes(original.nodes, 0)
-    (_, after) = exact_extremes(nodes, collapsed.merged_into[0])
+    (_, before) = exact_extremes(original.nodes, :stranded, 0)
+    (_, after) = exact_extremes(nodes, :stranded, collapsed.merged_into[0])
     expect before.compare(after.part, after.whole) == 0
   }
 }

@@ -1,6 +1,6 @@
 // Builds the graph of all the states that a trip can come to.
 import ./fraction { Whole }
-import ./mdp { Choice, Mdp, Node, Outcome, can_always_end, count_on_the_road, start }
+import ./mdp { Choice, Fate, Mdp, Node, Outcome, can_always_end, count_on_the_road, start }
 import ./meaning {
   are_allowed, follow, has_odds_of, has_right_targets, has_shares, is_graph_of, is_node_for,
   possible_branches,
@@ -160,8 +160,8 @@ fn expand(model: Model, policy: Policy, state: State, edit states: Set<State>) -
   claim if succeeds { (result.choices.size > 0) == is_on_the_road(model, state) }
   claim extends(states, old states)
 
-  :running(values) = state else return Node { is_stranded: true }
-  if ending(model, values) is some(node) { return node }
+  :running(values) = state else return Node { fate: if state == :late { :late } else { :stranded } }
+  if fate_at(model, values) is some(fate) { return Node { fate } }
 
   var choices = List<Choice>()
   allowed = allowed_actions(model, policy, values)
@@ -179,16 +179,16 @@ fn expand(model: Model, policy: Policy, state: State, edit states: Set<State>) -
   Node { choices }
 }
 
-// The node for a state in which the model says that the trip is over.
-fn ending(model: Model, values: [Whole]) -> Node? {
-  if any_holds(model.stranded_when, values) { return Node { is_stranded: true } }
-  if any_holds(model.arrived_when, values) { Node {} } else { none }
+// It's none unless the model says that the trip is over.
+fn fate_at(model: Model, values: [Whole]) -> Fate? {
+  if any_holds(model.stranded_when, values) { return :stranded }
+  if any_holds(model.arrived_when, values) { :arrived } else { none }
 }
 
 // A mistake is left for `expand` to meet in its turn, with the trip that comes to it.
 fn is_on_the_road(model: Model, state: State) -> Bool {
   :running(values) = state else return false
-  (ending(model, values) is none) catch _ { false }
+  (fate_at(model, values) is none) catch _ { false }
 }
 
 // The positions of the actions that the driver can choose from.

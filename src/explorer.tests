@@ -31,7 +31,7 @@ test "an outcome that has no chance doesn't happen" {
 test "a trip ends on arrival, and being stranded comes first" {
   model =
     declarations.parse("battery: 0..1 = 0 arrived when battery == 0 stranded when battery < 1")
-  expect explore(model, Policy {}, 1000, 0).mdp.nodes == [Node { is_stranded: true }]
+  expect explore(model, Policy {}, 1000, 0).mdp.nodes == [Node { fate: :stranded }]
   expect states_of(`action go { 1: use 1 } arrived when battery == 4`) == "battery = 5; battery = 4"
 }
 

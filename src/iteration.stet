@@ -1,4 +1,4 @@
-// Interval iteration: closes in on each node's chance of being stranded, from above and from below.
+// Interval iteration: closes in on each node's chance, from above and from below.
 // Lower bounds are always rounded down and upper bounds up, so it's safe to stop at any point.
 import ./bounds { Bounds, Chance }
 import ./mdp { Choice, Node }
@@ -105,8 +105,8 @@ fn Extreme.pick(self, a: Chance, b: Chance) -> Chance {
   }
 }
 
-// The risk of making this choice until it leads somewhere else. Leaving out the outcomes that stay
-// put settles a retry loop in one step, however unlikely each try is to succeed.
+// The chance for a driver who makes this choice until it leads somewhere else. Leaving out the
+// outcomes that stay put settles a retry loop in one step, however unlikely each try is to succeed.
 pub fn chance_of_choice(chances: [Bounds], at: Int, choice: Choice) -> Bounds {
   claim every exact: Exact {
     if encloses(chances, exact) and drift(exact, at, choice.outcomes) <= 0 {

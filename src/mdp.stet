@@ -11,10 +11,12 @@ pub const start = 0  // Every trip begins at this node.
 pub data Outcome { target: Size, weight: Positive }
 pub data Choice { action: Size, outcomes: List<Outcome> }
 
-// A trip ends at a node that has no choices. In a deadline's graph, a late truck counts as
-// stranded.
-pub data Node { choices: List<Choice> = [], is_stranded: Bool = false }
-  where not is_stranded or choices.is_empty()
+// How a trip ends. Only a deadline's graph has late trucks, and any that arrives there is on time.
+pub type Fate = arrived | stranded | late
+
+// A trip stops at a node that has no choices, and only such a node has a fate.
+pub data Node { choices: List<Choice> = [], fate: Fate? = none }
+  where fate is none or choices.is_empty()
 
 pub data ChoiceId { node: Size, index: Size }
 
@@ -34,9 +36,7 @@ pub type Mdp {
 // A region is a flag for each node.
 pub spec fn is_in(region: [Bool], at: Int) -> Bool { region.get(at) == true }
 
-pub spec fn stranded_in(nodes: [Node]) -> [Bool] { nodes.map(node => node.is_stranded) }
-
-pub spec fn arrived_in(nodes: [Node]) -> [Bool] { nodes.map(node => node.has_arrived()) }
+pub spec fn ending_in(nodes: [Node], fate: Fate) -> [Bool] { nodes.map(node => node.fate == fate) }
 
 pub spec fn is_part_of(region: [Bool], larger: [Bool]) -> Bool {
   every at, flag in larger { flag or not is_in(region, at) }
@@ -101,7 +101,7 @@ pub spec fn is_largest_haven(haven: [Bool], nodes: [Node], is_target: [Bool]) ->
   }
 }
 
-pub fn Node.has_arrived(self) -> Bool { @choices.is_empty() and not @is_stranded }
+pub fn Node.has_fate_other_than(self, fate: Fate) -> Bool { @fate is some(own) and own != fate }
 
 pub fn count_on_the_road(nodes: [Node]) -> Size { nodes.count(node => not node.choices.is_empty()) }
 
@@ -119,23 +119,6 @@ pub fn Mdp.new(take nodes: List<Node>) -> Mdp {
   }
 
   Mdp { nodes, sources }
-}
-
-// The nodes are the same, but for a trip that arrives in one being stranded in the other.
-pub spec fn has_ends_swapped(swapped: [Node], nodes: [Node]) -> Bool {
-  swapped.size == nodes.size and every at, node in nodes {
-    swapped[at].choices == node.choices and swapped[at].is_stranded == node.has_arrived()
-  }
-}
-
-// The chance of being stranded in that graph is the chance of arriving in this one.
-pub fn Mdp.with_ends_swapped(self) -> Mdp {
-  claim has_ends_swapped(result.nodes, @nodes)
-
-  Mdp {
-    nodes: @nodes.map(node => Node { choices: node.choices, is_stranded: node.has_arrived() }),
-    sources: @sources,
-  }
 }
 
 // The graph of the choices that pass `should_keep`, which is given a node and a choice's index.
@@ -349,7 +332,7 @@ pub fn Mdp.visited_by(self, strategy: Strategy) -> List<Bool> {
   @graph_following(strategy).descendants(List.filled_by(@nodes.size, at => at == start))
 }
 
-// Whether a driver who follows the strategy has some chance of neither arriving nor being stranded.
+// Whether a driver who follows the strategy has some chance of going on forever.
 pub fn Mdp.may_never_end(self, strategy: Strategy) -> Bool {
   moves = @graph_following(strategy)
   can_end = moves.ancestors(@nodes.map(node => node.choices.is_empty()))

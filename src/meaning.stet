@@ -22,11 +22,10 @@ spec fn is_initial(state: State, variables: [Variable]) -> Bool {
 // A trip ends just where the model says so. Elsewhere the driver has a choice for each action
 // that's open and that the policy doesn't forbid, and no others.
 pub spec fn is_node_for(node: Node, state: State, model: Model, policy: Policy) -> Bool {
-  :running(values) = state else return node.is_stranded
-  if is_any_met(model.stranded_when, values) { return node.is_stranded }
-  if is_any_met(model.arrived_when, values) {
-    return node.choices.size == 0 and not node.is_stranded
-  }
+  if state == :late { return node.fate == :late }
+  :running(values) = state else return node.fate == :stranded
+  if is_any_met(model.stranded_when, values) { return node.fate == :stranded }
+  if is_any_met(model.arrived_when, values) { return node.fate == :arrived }
 
   node.choices.size > 0
     and are_allowed(node.choices.map(choice => choice.action), model, policy, values)

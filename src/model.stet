@@ -3,6 +3,7 @@ import ./bounds { Bounds, certainty }
 import ./distribution { DistributionError, Weight, is_share }
 import ./expression { Condition, Number }
 import ./fraction { ArithmeticError, Fraction, Whole }
+import ./mdp { Fate }
 import ./mistake { Position }
 import ./verdict { Ratio, Threshold, Verdict, judge, meets }
 
@@ -49,6 +50,11 @@ pub const free_choice = 0  // The first policy has no name, and forbids nothing.
 // What a claim or a section of the report is about: whether the drivers under a policy are on time
 // for a deadline, or if there's none, whether they're stranded.
 pub data Topic { policy: Size, deadline: Deadline? = none }
+
+// The fate whose chance the topic is about.
+pub fn Topic.fate(self) -> Fate {
+  if @deadline is none { :stranded } else { :arrived }
+}
 
 pub data Claim { title: Text, topic: Topic, threshold: Threshold, position: Position }
 

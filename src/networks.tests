@@ -221,8 +221,7 @@ pub data Stop { spot: Spot, elapsed: Int }
 // Each stop has the position of its node, and a trip starts at the first.
 pub data Timetable { stops: List<Stop>, nodes: List<Node> }
 
-// The stops that a trip can come to. The nodes that are marked as stranded are those where it has
-// arrived on time, so that's what the oracle gives the chance of.
+// The stops that a trip can come to.
 pub fn Network.timetable(self, policy: Int, deadline: Int) -> Timetable {
   var stops = Set.of([Stop { spot: @start, elapsed: 0 }]), nodes = List<Node>()
   untimed = @nodes(policy)
@@ -231,11 +230,11 @@ pub fn Network.timetable(self, policy: Int, deadline: Int) -> Timetable {
     node = untimed[@node_of(stop.spot)]
     nodes.push(
       if stop.elapsed > deadline {
-        Node {}
+        Node { fate: :late }
       } else {
         choices =
           node.choices.map(choice => @timed_choice(stop, choice.action, deadline, edit stops))
-        Node { choices, is_stranded: node == arrived() }
+        Node { choices, fate: node.fate }
       }
     )
   }

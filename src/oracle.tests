@@ -4,10 +4,10 @@ import big { Integer }
 import random
 import ./bounds { Bounds, certainty }
 import ./iteration { Extreme }
-import ./mdp { Choice, Mdp, Node, Strategy }
+import ./mdp { Choice, Fate, Mdp, Node, Strategy }
 import ./samples { arrived, choosing, exact_extremes, leads_to, random_mdp, stranded }
 
-// The chance of being stranded from a node is `parts[node] / whole`.
+// The chance of a fate from a node is `parts[node] / whole`.
 pub data Chances { parts: List<Integer>, whole: Integer }
 
 // Returns -1, 0 or 1, as the chance at a node is below, at or above part / whole.
@@ -40,11 +40,11 @@ pub fn large_mdp(seed: Int, max_size: Size = 30) -> Mdp {
   }))
 }
 
-// The least or the greatest chance of being stranded, from each node.
-pub fn extreme_chances(nodes: [Node], extreme: Extreme) -> Chances {
-  var strategy = cautious_strategy(nodes)
+// The least or the greatest chance of a fate, from each node.
+pub fn extreme_chances(nodes: [Node], fate: Fate, extreme: Extreme) -> Chances {
+  var strategy = cautious_strategy(nodes, fate)
   loop {
-    chances = chances_under(nodes, strategy)
+    chances = chances_under(nodes, fate, strategy)
     before = copy strategy
     for at, node in nodes {
       better = node.choices.find_where(choice => {
@@ -58,16 +58,16 @@ pub fn extreme_chances(nodes: [Node], extreme: Extreme) -> Chances {
   }
 }
 
-// Runs no risk wherever that's possible. Improving one choice at a time could miss such a plan.
-fn cautious_strategy(nodes: [Node]) -> Strategy {
-  var is_safe = nodes.map(node => not node.is_stranded)
+// Avoids the fate wherever that's possible. Improving one choice at a time could miss such a plan.
+fn cautious_strategy(nodes: [Node], fate: Fate) -> Strategy {
+  var is_clear = nodes.map(node => node.fate != fate)
   var strategy: Strategy = List.filled(nodes.size, none)
   for _ in nodes {
     for at, node in nodes {
       if node.choices.is_empty() { continue }
-      safe = node.choices.find_where(choice => choice.outcomes.all(each => is_safe[each.target]))
-      is_safe[at] = safe is not none
-      strategy[at] = safe else 0
+      clear = node.choices.find_where(choice => choice.outcomes.all(each => is_clear[each.target]))
+      is_clear[at] = clear is not none
+      strategy[at] = clear else 0
     }
   }
 
@@ -84,8 +84,8 @@ fn trend(chances: Chances, at: Int, choice: Choice) -> Int {
   total.sign()
 }
 
-pub fn chances_under(nodes: [Node], strategy: Strategy) -> Chances {
-  is_possible = leads_to(nodes, strategy, node => node.is_stranded)
+pub fn chances_under(nodes: [Node], fate: Fate, strategy: Strategy) -> Chances {
+  is_possible = leads_to(nodes, strategy, node => node.fate == fate)
   solve(List.filled_by(nodes.size, at => {
     var row = List.filled(nodes.size + 1, 0)
     if strategy[at] is some(pick) and is_possible[at] {
@@ -95,7 +95,7 @@ pub fn chances_under(nodes: [Node], strategy: Strategy) -> Chances {
       }
     } else {
       row[at] = 1
-      if nodes[at].is_stranded { row[nodes.size] = 1 }
+      if nodes[at].fate == fate { row[nodes.size] = 1 }
     }
 
     row.map(number => Integer.from_int(number))
@@ -103,7 +103,7 @@ pub fn chances_under(nodes: [Node], strategy: Strategy) -> Chances {
 }
 
 // Bareiss's algorithm, on rows that end with their right-hand sides. Every pivot is positive, since
-// each node that's left to solve has a way to be stranded.
+// each node that's left to solve has a way to the fate.
 fn solve(take rows: List<List<Integer>>) -> Chances {
   size = rows.size
   var pivot = Integer.from_int(1)
@@ -136,8 +136,8 @@ fn divided(number: Integer, pivot: Integer) -> Integer {
 test "improving a strategy gives the same chances as trying them all" {
   for seed in 0..300 {
     nodes = random_mdp(seed).nodes
-    (best, worst) = exact_extremes(nodes, 0)
-    expect extreme_chances(nodes, :lowest).compare(0, best.part, best.whole) == 0
-    expect extreme_chances(nodes, :highest).compare(0, worst.part, worst.whole) == 0
+    (lowest, highest) = exact_extremes(nodes, :stranded, 0)
+    expect extreme_chances(nodes, :stranded, :lowest).compare(0, lowest.part, lowest.whole) == 0
+    expect extreme_chances(nodes, :stranded, :highest).compare(0, highest.part, highest.whole) == 0
   }
 }

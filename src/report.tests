@@ -88,8 +88,8 @@ test "each verdict follows the worst case of the claim's own policy, however the
     network = random_network(edit rng)
     from = network.node_of(network.start)
     graphs = List.filled_by(policy_names.size, policy => network.nodes(policy))
-    best = graphs.map(nodes => extreme_chances(nodes, :lowest))
-    worst = graphs.map(nodes => extreme_chances(nodes, :highest))
+    best = graphs.map(nodes => extreme_chances(nodes, :stranded, :lowest))
+    worst = graphs.map(nodes => extreme_chances(nodes, :stranded, :highest))
     claims = (best + worst).flat_map(chances => claims_near(chances, from, edit rng))
     var text = network.text()
     for index, asked in claims { text += asked.text("claim {index}") }
@@ -170,7 +170,7 @@ test "a driver who follows a case's rows runs the risk that's shown for it" {
       advice = advice_in(section_on(policy, report), case)
       nodes = advice.followed(network, policy)
       for elsewhere in Extreme.all {
-        expect extreme_chances(nodes, elsewhere).is_within(from, advice.risk)
+        expect extreme_chances(nodes, :stranded, elsewhere).is_within(from, advice.risk)
       }
 
       if advice.rows.size > 1 and 0 < advice.risk.lower < certainty { mattered_count += 1 }
@@ -201,7 +201,8 @@ test "the counts of certain and avoidable states agree with the exact chances" {
     network = random_network(edit rng)
     policy = rng.below(policy_names.size)
     nodes = network.nodes(policy)
-    (best, worst) = (extreme_chances(nodes, :lowest), extreme_chances(nodes, :highest))
+    (best, worst) =
+      (extreme_chances(nodes, :stranded, :lowest), extreme_chances(nodes, :stranded, :highest))
     phrases = on_the_road(nodes, network.node_of(network.start)).map(at => {
       if worst.compare(at, 0, 1) == 0 { return "can't happen" }
       if best.compare(at, 0, 1) == 0 { return "avoidable" }
@@ -257,7 +258,8 @@ test "a deadline's verdict follows the lowest chance of being on time" {
   for seed in 0..60 {
     delivery = random_delivery(seed)
     nodes = delivery.timetable.nodes
-    (best, worst) = (extreme_chances(nodes, :highest), extreme_chances(nodes, :lowest))
+    (best, worst) =
+      (extreme_chances(nodes, :arrived, :highest), extreme_chances(nodes, :arrived, :lowest))
     var claims = Map<Text, (Bool, Int)>()
     for offset in -1..=1 {
       millionths = (nearest_millionths(worst, 0) + offset).clamp(0, million)
@@ -326,7 +328,8 @@ test "a deadline's rows cover just the stops that matter, and give the chance th
     nodes = delivery.timetable.nodes
     expect lines[0] == "  States on the road: {on_the_road(nodes, 0).size}"
 
-    (best, worst) = (extreme_chances(nodes, :highest), extreme_chances(nodes, :lowest))
+    (best, worst) =
+      (extreme_chances(nodes, :arrived, :highest), extreme_chances(nodes, :arrived, :lowest))
     matters = List.filled_by(nodes.size, at => {
       nodes[at].choices.size > 1 and best.compare(at, 0, 1) != 0 and worst.compare(at, 1, 1) != 0
     })
@@ -342,7 +345,7 @@ test "a deadline's rows cover just the stops that matter, and give the chance th
       })
 
       for elsewhere in Extreme.all {
-        expect extreme_chances(followed, elsewhere).is_within(0, advice.risk)
+        expect extreme_chances(followed, :arrived, elsewhere).is_within(0, advice.risk)
       }
 
       is_visited = delivery.visited(findings, case)

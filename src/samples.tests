@@ -1,11 +1,12 @@
 // Small state graphs for tests, and a slow, exact solver to compare the real one with. It tries
 // every strategy, solves each one's linear equations, and calls none of the code that it checks.
 import random
-import ./mdp { Choice, Mdp, Node, Outcome, Strategy }
+import ./bounds { Bounds, certainty }
+import ./mdp { Choice, Fate, Mdp, Node, Outcome, Strategy }
 
-pub fn stranded() -> Node { Node { is_stranded: true } }
+pub fn stranded() -> Node { Node { fate: :stranded } }
 
-pub fn arrived() -> Node { Node {} }
+pub fn arrived() -> Node { Node { fate: :arrived } }
 
 // Each choice is a list of (target, weight).
 pub fn choosing(choices: [List<(Int, Int)>]) -> Node {
@@ -39,9 +40,13 @@ pub fn ExactChance.compare(self, part: Int, whole: Int) -> Int {
   Int((i128(@part) * whole - i128(part) * @whole).sign())
 }
 
-// The least and the greatest chance of being stranded, from one node.
-pub fn exact_extremes(nodes: [Node], from: Int) -> (ExactChance, ExactChance) {
-  var chances = all_strategies(nodes).map(strategy => exact_chance(nodes, strategy, from))
+pub fn ExactChance.is_within(self, bounds: Bounds) -> Bool {
+  @compare(bounds.lower, certainty) >= 0 and @compare(bounds.upper, certainty) <= 0
+}
+
+// The least and the greatest chance of a fate, from one node.
+pub fn exact_extremes(nodes: [Node], fate: Fate, from: Int) -> (ExactChance, ExactChance) {
+  var chances = all_strategies(nodes).map(strategy => exact_chance(nodes, fate, strategy, from))
   chances.sort_with((a, b) => a.compare(b.part, b.whole) < 0)
   (chances[0], chances[chances.size - 1])
 }
@@ -53,9 +58,9 @@ pub fn all_strategies(nodes: [Node]) -> List<Strategy> {
   all_strategies(nodes[..nodes.size - 1]).flat_map(earlier => picks.map(pick => earlier + [pick]))
 }
 
-// The chance of being stranded under one strategy, by Cramer's rule.
-pub fn exact_chance(nodes: [Node], strategy: Strategy, from: Int) -> ExactChance {
-  is_possible = leads_to(nodes, strategy, node => node.is_stranded)
+// The chance of a fate under one strategy, by Cramer's rule.
+pub fn exact_chance(nodes: [Node], fate: Fate, strategy: Strategy, from: Int) -> ExactChance {
+  is_possible = leads_to(nodes, strategy, node => node.fate == fate)
   var matrix = List.filled(nodes.size, List.filled(nodes.size, 0))
   for at, node in nodes {
     if strategy[at] is some(pick) and is_possible[at] {
@@ -70,7 +75,7 @@ pub fn exact_chance(nodes: [Node], strategy: Strategy, from: Int) -> ExactChance
 
   whole = determinant(matrix)
   for at, node in nodes {
-    matrix[at][from] = if node.is_stranded { 1 } else { 0 }
+    matrix[at][from] = if node.fate == fate { 1 } else { 0 }
   }
 
   ExactChance { part: determinant(matrix), whole }

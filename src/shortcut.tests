@@ -6,7 +6,7 @@ import ./samples { arrived, choosing, stranded }
 fn starting_chances(nodes: [Node]) -> List<Bounds> {
   nodes.map(node => {
     if not node.choices.is_empty() { return Bounds.unknown() }
-    Bounds.exactly(if node.is_stranded { certainty } else { 0 })
+    Bounds.exactly(if node.fate == :stranded { certainty } else { 0 })
   })
 }
 
@@ -37,7 +37,7 @@ test "the driver's bounds are those of plain sweeps, and the others are true and
   var closer_count = 0
   for seed in 0..200 {
     nodes = with_rests(seed)
-    exact = extreme_chances(nodes, extreme)
+    exact = extreme_chances(nodes, :stranded, extreme)
     for max_sweeps in [0, 33, 70, 600] {
       var plain = starting_chances(nodes), quick = starting_chances(nodes)
       _ = tighten(edit plain, nodes, extreme, on_the_road(nodes), max_sweeps)

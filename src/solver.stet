@@ -1,10 +1,12 @@
-// Finds the lowest and highest chance of being stranded on a trip, and a strategy that produces
-// each. The graph settles the nodes whose chance is exactly 0 or 1, and iteration bounds the rest.
+// Finds the lowest and highest chance that a trip meets a fate, and a strategy that produces each.
+// The graph settles the nodes whose chance is exactly 0 or 1, and iteration bounds the rest.
+//
+// A trip that never ends meets no fate, so one fate's chance can't be had from the others'.
 import ./audit { Solution, is_right }
 import ./bounds { Bounds, certainty }
 import ./end_components { Collapsed }
 import ./iteration { Extreme }
-import ./mdp { Mdp, Node, Strategy }
+import ./mdp { Fate, Mdp, Node, Strategy }
 import ./outlook { Outlook, are_outlooks_of }
 import ./shortcut
 
@@ -17,55 +19,68 @@ pub fn Analysis.solution(self, extreme: Extreme) -> read Solution {
   }
 }
 
-pub spec fn is_analysis_of(analysis: Analysis, nodes: [Node]) -> Bool {
-  are_outlooks_of(analysis.outlooks, nodes)
-    and is_right(analysis.lowest, nodes, :lowest)
-    and is_right(analysis.highest, nodes, :highest)
+pub spec fn is_analysis_of(analysis: Analysis, nodes: [Node], fate: Fate) -> Bool {
+  are_outlooks_of(analysis.outlooks, nodes, fate)
+    and is_right(analysis.lowest, nodes, fate, :lowest)
+    and is_right(analysis.highest, nodes, fate, :highest)
 }
 
-pub fn analyze(mdp: Mdp, max_sweeps: Size) -> Analysis {
+pub fn analyze(mdp: Mdp, fate: Fate, max_sweeps: Size) -> Analysis {
   // The outlooks are proved outright. The two solutions are right because each is audited on every
   // call.
-  claim is_analysis_of(result, mdp.nodes)
+  claim is_analysis_of(result, mdp.nodes, fate)
 
-  outlooks = outlook.classify(mdp)
+  outlooks = outlook.classify(mdp, fate)
   collapsed = end_components.collapse(mdp)
-  lowest = solve_lowest(mdp, collapsed, outlooks, max_sweeps)
-  Analysis { outlooks, lowest, highest: solve_highest(mdp, collapsed, max_sweeps) }
+  lowest = solve_lowest(mdp, fate, collapsed, outlooks, max_sweeps)
+  Analysis { outlooks, lowest, highest: solve_highest(mdp, fate, collapsed, max_sweeps) }
 }
 
-// A driver can stay safe in an end component, so none is left among the nodes that are at risk.
-fn solve_lowest(mdp: Mdp, collapsed: Collapsed, outlooks: [Outlook], max_sweeps: Size) -> Solution {
-  claim is_right(result, mdp.nodes, :lowest)
+// A driver can avoid the fate in an end component, so none is left among the nodes that are open.
+fn solve_lowest(
+  mdp: Mdp,
+  fate: Fate,
+  collapsed: Collapsed,
+  outlooks: [Outlook],
+  max_sweeps: Size,
+) -> Solution {
+  claim is_right(result, mdp.nodes, fate, :lowest)
 
   settled = outlooks.map(each => settle(each is :avoidable | :impossible, each == :certain))
   chances = bound_the_rest(mdp, settled, :lowest, max_sweeps)
   var strategy = pick_choices(mdp, chances, :lowest)
-  prefer_arriving(mdp, collapsed, edit strategy)
-  audited(mdp, :lowest, chances, strategy)
+  prefer_ending(mdp, fate, collapsed, edit strategy)
+  audited(mdp, fate, :lowest, chances, strategy)
 }
 
-fn solve_highest(original: Mdp, collapsed: Collapsed, max_sweeps: Size) -> Solution {
-  claim is_right(result, original.nodes, :highest)
+fn solve_highest(original: Mdp, fate: Fate, collapsed: Collapsed, max_sweeps: Size) -> Solution {
+  claim is_right(result, original.nodes, fate, :highest)
 
   mdp = collapsed.mdp
-  is_safe = mdp.cannot_reach(mdp.nodes.map(node => node.is_stranded))
+  is_zero = mdp.cannot_reach(mdp.nodes.map(node => node.fate == fate))
 
-  // Every trip in this graph ends, so a driver who never becomes safe is sure to be stranded.
-  is_lost = mdp.can_avoid(is_safe)
-  settled = List.filled_by(mdp.nodes.size, at => settle(is_safe[at], is_lost[at]))
+  // Every trip in this graph stops, so a driver who always keeps some chance is sure of the fate.
+  is_one = mdp.can_avoid(is_zero)
+  settled = List.filled_by(mdp.nodes.size, at => settle(is_zero[at], is_one[at]))
   chances = bound_the_rest(mdp, settled, :highest, max_sweeps)
   strategy = collapsed.expand(original, pick_choices(mdp, chances, :highest))
-  audited(original, :highest, collapsed.merged_into.map(merged => chances[merged]), strategy)
+  audited(original, fate, :highest, collapsed.merged_into.map(merged => chances[merged]), strategy)
 }
 
-fn audited(mdp: Mdp, extreme: Extreme, chances: [Bounds], take strategy: Strategy) -> Solution {
-  audit.confirm(mdp, extreme, chances, strategy) else panic("the solver's answer failed its audit")
+fn audited(
+  mdp: Mdp,
+  fate: Fate,
+  extreme: Extreme,
+  chances: [Bounds],
+  take strategy: Strategy,
+) -> Solution {
+  audit.confirm(mdp, fate, extreme, chances, strategy)
+    else panic("the solver's answer failed its audit")
 }
 
-fn settle(is_safe: Bool, is_lost: Bool) -> Bounds {
-  if is_safe { return Bounds.exactly(0) }
-  if is_lost { Bounds.exactly(certainty) } else { Bounds.unknown() }
+fn settle(is_zero: Bool, is_one: Bool) -> Bounds {
+  if is_zero { return Bounds.exactly(0) }
+  if is_one { Bounds.exactly(certainty) } else { Bounds.unknown() }
 }
 
 // Works back from the end of the trip, so that only the nodes on a loop need many sweeps.
@@ -90,7 +105,7 @@ fn bound_the_rest(
 }
 
 // The lowest chance goes by upper bounds and the highest by lower bounds. That keeps the strategy's
-// own risk within the bounds, even if they're still far apart.
+// own chance within the bounds, even if they're still far apart.
 fn pick_choices(mdp: Mdp, chances: [Bounds], extreme: Extreme) -> Strategy {
   // Where that bound is still at 100% or 0%, it can't tell a slim chance from none. So from there
   // the driver heads for a node where it has moved.
@@ -111,14 +126,15 @@ fn pick_choices(mdp: Mdp, chances: [Bounds], extreme: Extreme) -> Strategy {
   })
 }
 
-// Waiting forever is as safe as arriving, but it's poor advice. So wherever a driver can be sure to
-// arrive, this picks the choices that do.
-fn prefer_arriving(mdp: Mdp, collapsed: Collapsed, edit strategy: Strategy) {
-  is_sure = collapsed.can_surely_arrive(mdp)
+// Waiting forever avoids the fate, but it's poor advice. So wherever a driver can be sure to end
+// the trip in another way, as by arriving where the fate is stranding, this picks the choices that
+// do.
+fn prefer_ending(mdp: Mdp, fate: Fate, collapsed: Collapsed, edit strategy: Strategy) {
+  is_sure = collapsed.can_surely_end_without(fate)
   allowed = mdp.nodes.map(node => {
     node.choices.map(choice => choice.outcomes.all(outcome => is_sure[outcome.target]))
   })
 
-  way_home = mdp.head_for(mdp.nodes.map(node => node.has_arrived()), allowed)
-  for at, pick in way_home { strategy[at] = pick else strategy[at] }
+  way_out = mdp.head_for(mdp.nodes.map(node => node.has_fate_other_than(fate)), allowed)
+  for at, pick in way_out { strategy[at] = pick else strategy[at] }
 }

@@ -1,53 +1,40 @@
 import random
 import ./mdp { Choice, Node, Outcome, start }
 import ./oracle { chances_under, extreme_chances, large_mdp }
-import ./samples {
-  ExactChance, arrived, choosing, exact_chance, exact_extremes, random_mdp, stranded,
-}
+import ./samples { arrived, choosing, exact_chance, exact_extremes, random_mdp, stranded }
 
-const plenty = 1_000_000
+const plenty = 100_000
 
-fn encloses(bounds: Bounds, chance: ExactChance) -> Bool {
-  chance.compare(bounds.lower, certainty) >= 0 and chance.compare(bounds.upper, certainty) <= 0
-}
-
-fn check(mdp: Mdp, solution: Solution, exact: ExactChance, max_sweeps: Size) {
-  expect encloses(solution.chance, exact)
-  for at, node in mdp.nodes {
-    expect (solution.strategy[at] is none) == node.choices.is_empty()
+// Compares both solutions with the exact chances, after each number of sweeps.
+fn check(mdp: Mdp, fate: Fate) {
+  (lowest, highest) = exact_extremes(mdp.nodes, fate, start)
+  for max_sweeps in [0, 1, 2, 5, plenty] {
+    analysis = analyze(mdp, fate, max_sweeps)
+    for (solution, exact) in [(analysis.lowest, lowest), (analysis.highest, highest)] {
+      Solution { chance, strategy } = solution
+      for at, node in mdp.nodes { expect (strategy[at] is none) == node.choices.is_empty() }
+      expect exact.is_within(chance)
+      expect exact_chance(mdp.nodes, fate, strategy, start).is_within(chance)
+      if exact.part == 0 { expect chance == Bounds.exactly(0) }
+      if exact.part == exact.whole { expect chance == Bounds.exactly(certainty) }
+      if max_sweeps == plenty { expect chance.upper - chance.lower < 1000 }
+    }
   }
-
-  expect encloses(solution.chance, exact_chance(mdp.nodes, solution.strategy, start))
-  if exact.part == 0 { expect solution.chance == Bounds.exactly(0) }
-  if exact.part == exact.whole { expect solution.chance == Bounds.exactly(certainty) }
-  if max_sweeps == plenty { expect solution.chance.upper - solution.chance.lower < 1000 }
 }
 
 test "the bounds hold the exact chances and the strategies' own, however early iteration stops" {
-  for seed in 0..2000 {
-    mdp = random_mdp(seed)
-    (lowest, highest) = exact_extremes(mdp.nodes, start)
-    for max_sweeps in [0, 1, 2, 5, plenty] {
-      analysis = analyze(mdp, max_sweeps)
-      check(mdp, analysis.lowest, lowest, max_sweeps)
-      check(mdp, analysis.highest, highest, max_sweeps)
-    }
-  }
+  for seed in 0..2000 { check(random_mdp(seed), :stranded) }
 }
 
 test "if any driver is sure to arrive, the best case's driver is" {
   for seed in 0..1000 {
     mdp = random_mdp(seed)
-
-    // With the two ends swapped, the exact solver gives the chance of arriving.
-    var swapped = copy mdp.nodes
-    swapped.swap(swapped.size - 2, swapped.size - 1)
-    (_, likeliest) = exact_extremes(swapped, start)
-    strategy = analyze(mdp, plenty).lowest.strategy
-    arrival = exact_chance(swapped, strategy, start)
+    (_, likeliest) = exact_extremes(mdp.nodes, :arrived, start)
+    strategy = analyze(mdp, :stranded, plenty).lowest.strategy
+    arrival = exact_chance(mdp.nodes, :arrived, strategy, start)
     expect (arrival.part == arrival.whole) == (likeliest.part == likeliest.whole)
 
-    risk = exact_chance(mdp.nodes, strategy, start)
+    risk = exact_chance(mdp.nodes, :stranded, strategy, start)
     expect mdp.may_never_end(strategy) == (arrival.compare(risk.whole - risk.part, risk.whole) < 0)
   }
 }
@@ -55,7 +42,7 @@ test "if any driver is sure to arrive, the best case's driver is" {
 test "a fair walk among 100 levels has the odds of the gambler's ruin" {
   walk = List.filled_by(99, step => choosing([[(step + 1, 1), (step + 3, 1)], [(step + 2, 1)]]))
   mdp = Mdp([choosing([[(31, 1)]]), stranded()] + walk + [arrived()])
-  analysis = analyze(mdp, plenty)
+  analysis = analyze(mdp, :stranded, plenty)
   expect "{analysis.highest.chance.rounded(12)}" == "69.9999999999% to 70.0000000001%"
   expect analysis.lowest.chance == Bounds.exactly(0) and mdp.may_never_end(analysis.lowest.strategy)
 }
@@ -65,13 +52,13 @@ test "on large graphs too, the bounds hold the exact chances and the strategies'
   var unsettled_count = 0
   for seed in 0..1000 {
     mdp = large_mdp(seed)
-    exact = extreme_chances(mdp.nodes, extreme)
+    exact = extreme_chances(mdp.nodes, :stranded, extreme)
     is_settled = exact.compare(start, 0, 1) == 0 or exact.compare(start, 1, 1) == 0
     if not is_settled { unsettled_count += 1 }
     for max_sweeps in [0, 2, 300] {
-      Solution { chance, strategy } = analyze(mdp, max_sweeps).solution(extreme)
+      Solution { chance, strategy } = analyze(mdp, :stranded, max_sweeps).solution(extreme)
       expect exact.is_within(start, chance)
-      expect chances_under(mdp.nodes, strategy).is_within(start, chance)
+      expect chances_under(mdp.nodes, :stranded, strategy).is_within(start, chance)
       if is_settled { expect chance.lower == chance.upper }
     }
   }
@@ -84,7 +71,7 @@ test "on large graphs too, the bounds hold the exact chances and the strategies'
 test "answers pass their audit on graphs of up to 2,000 nodes, and more sweeps only tighten them" {
   for seed in 0..25 {
     mdp = large_mdp(seed, 2000)
-    (early, late) = (analyze(mdp, 1), analyze(mdp, 20))
+    (early, late) = (analyze(mdp, :stranded, 1), analyze(mdp, :stranded, 20))
     for (wide, narrow) in [
       (early.lowest.chance, late.lowest.chance),
       (early.highest.chance, late.highest.chance),
@@ -116,8 +103,11 @@ test "a case's driver is sure to be safe, or to be stranded, just where that's t
   (extreme, max_sweeps) = (each(Extreme.all), each(300, 2, 0))
   for seed in 0..300 {
     mdp = lopsided(seed)
-    strategy = analyze(mdp, max_sweeps).solution(extreme).strategy
-    (own, exact) = (chances_under(mdp.nodes, strategy), extreme_chances(mdp.nodes, extreme))
+    strategy = analyze(mdp, :stranded, max_sweeps).solution(extreme).strategy
+    (own, exact) = (
+      chances_under(mdp.nodes, :stranded, strategy),
+      extreme_chances(mdp.nodes, :stranded, extreme),
+    )
     for at in 0..mdp.nodes.size {
       for chance in [0, 1] {
         expect own.compare(at, chance, 1) == exact.compare(at, chance, 1)
@@ -155,9 +145,21 @@ test "a loop that a case's driver has no use for doesn't keep its bounds apart" 
   (extreme, mishap) = each((Extreme.lowest, stranded()), (Extreme.highest, arrived()))
   for seed in 0..200 {
     mdp = route_with_rests(seed, mishap)
-    Solution { chance, strategy } = analyze(mdp, 2000).solution(extreme)
-    expect extreme_chances(mdp.nodes, extreme).is_within(start, chance)
-    expect chances_under(mdp.nodes, strategy).is_within(start, chance)
+    Solution { chance, strategy } = analyze(mdp, :stranded, 2000).solution(extreme)
+    expect extreme_chances(mdp.nodes, :stranded, extreme).is_within(start, chance)
+    expect chances_under(mdp.nodes, :stranded, strategy).is_within(start, chance)
     expect chance.upper - chance.lower < 1000
   }
+}
+
+test "a driver who may circle forever has no chance of arriving in the worst case" {
+  depot = choosing([[(2, 9), (3, 1)], [(1, 1)]])
+  analysis = analyze(Mdp([depot, choosing([[(0, 1)]]), arrived(), stranded()]), :arrived, 1)
+  expect analysis.highest.chance == Bounds.exactly(certainty / 10 * 9)
+  expect analysis.lowest.chance == Bounds.exactly(0)
+  expect analysis.highest.strategy[start] == 0 and analysis.lowest.strategy[start] == 1
+}
+
+test "the bounds hold the exact chances of arriving, however early iteration stops" {
+  for seed in 0..500 { check(random_mdp(seed), :arrived) }
 }

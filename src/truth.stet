@@ -1,6 +1,6 @@
-// Defines a driver's true chance of being stranded. Only claims use this, so none of it runs.
+// Defines a driver's true chance of meeting a fate. Only claims use this, so none of it runs.
 import ./bounds { certainty }
-import ./mdp { Choice, Mdp, Node, Outcome, is_haven, is_in, is_trap, keeps_to, stranded_in }
+import ./mdp { Choice, Fate, Mdp, Node, Outcome, ending_in, is_haven, is_in, is_trap, keeps_to }
 
 // Exact chances, for proofs. The chance at a node is `parts[node] / whole`, in steps of 10^-18.
 pub spec data Exact { parts: List<Int>, whole: Int }
@@ -22,25 +22,26 @@ pub spec fn is_complete(driver: [Size?], nodes: [Node]) -> Bool {
   }
 }
 
-// These are the driver's true chances. A stranded truck's is one, and one that the driver can never
-// strand has none. Any other is the average over the outcomes of the driver's choice. If the driver
-// is complete, these equations have exactly one solution.
-pub spec fn is_chance_of(exact: Exact, nodes: [Node], driver: [Size?]) -> Bool {
+// These are the driver's true chances of the fate. A truck that has met it has a chance of one, and
+// a truck that the driver can never bring there has none. Any other is the average over the
+// outcomes of the driver's choice. If the driver is complete, these equations have exactly one
+// solution.
+pub spec fn is_chance_of(exact: Exact, nodes: [Node], fate: Fate, driver: [Size?]) -> Bool {
   exact.whole > 0
     and exact.parts.size == nodes.size
-    and is_zero_in_traps(exact, nodes, driver)
+    and is_zero_in_traps(exact, nodes, fate, driver)
     and every at, node in nodes {
       if node.choices.size == 0 {
-        part_at(exact, at) == if node.is_stranded { certainty * exact.whole } else { 0 }
+        part_at(exact, at) == if node.fate == fate { certainty * exact.whole } else { 0 }
       } else {
         picked(driver, at, node) is some(choice) and drift(exact, at, choice.outcomes) == 0
       }
     }
 }
 
-spec fn is_zero_in_traps(exact: Exact, nodes: [Node], driver: [Size?]) -> Bool {
+spec fn is_zero_in_traps(exact: Exact, nodes: [Node], fate: Fate, driver: [Size?]) -> Bool {
   every region: List<Bool> {
-    if is_trap(region, nodes, stranded_in(nodes), driver) {
+    if is_trap(region, nodes, ending_in(nodes, fate), driver) {
       every at in 0..nodes.size {
         if is_in(region, at) { part_at(exact, at) == 0 }
       }
@@ -49,31 +50,37 @@ spec fn is_zero_in_traps(exact: Exact, nodes: [Node], driver: [Size?]) -> Bool {
 }
 
 // A driver who can't leave a trap is one who keeps to it.
-pub proof fn trap_is_haven(region: [Bool], exact: Exact, nodes: [Node], driver: [Size?]) {
-  require is_chance_of(exact, nodes, driver)
+pub proof fn trap_is_haven(
+  region: [Bool],
+  exact: Exact,
+  nodes: [Node],
+  fate: Fate,
+  driver: [Size?],
+) {
+  require is_chance_of(exact, nodes, fate, driver)
 
-  claim if is_trap(region, nodes, stranded_in(nodes), driver) {
-    is_haven(region, nodes, stranded_in(nodes))
+  claim if is_trap(region, nodes, ending_in(nodes, fate), driver) {
+    is_haven(region, nodes, ending_in(nodes, fate))
   }
 }
 
 // A guess at each node's chance, in whole steps of 10^-18.
 pub spec fn guess(chances: [Int]) -> Exact { Exact { parts: chances, whole: 1 } }
 
-// A guess is too low, or right, if it's zero wherever this driver can't be stranded, and the
+// A guess is too low, or right, if it's zero wherever this driver can't meet the fate, and the
 // driver's choices never lower it on average.
-pub proof fn floor_is_below(floor: [Int], exact: Exact, mdp: Mdp, driver: [Size?]) {
-  require is_chance_of(exact, mdp.nodes, driver), floor.size == mdp.nodes.size
+pub proof fn floor_is_below(floor: [Int], exact: Exact, mdp: Mdp, fate: Fate, driver: [Size?]) {
+  require is_chance_of(exact, mdp.nodes, fate, driver), floor.size == mdp.nodes.size
   require every at, node in mdp.nodes {
     if picked(driver, at, node) is some(choice) {
       drift(guess(floor), at, choice.outcomes) >= 0
     } else {
-      floor[at] <= if node.is_stranded { certainty } else { 0 }
+      floor[at] <= if node.fate == fate { certainty } else { 0 }
     }
   }
 
   require every region: List<Bool> {
-    if is_trap(region, mdp.nodes, stranded_in(mdp.nodes), driver) {
+    if is_trap(region, mdp.nodes, ending_in(mdp.nodes, fate), driver) {
       every at, chance in floor {
         if is_in(region, at) { chance == 0 }
       }
@@ -91,15 +98,15 @@ pub proof fn floor_is_below(floor: [Int], exact: Exact, mdp: Mdp, driver: [Size?
     }
   }
 
-  stays_below(low, exact, mdp, driver)
+  stays_below(low, exact, mdp, fate, driver)
 }
 
-// A guess is too high, or right, if it's one wherever a truck is stranded, and the driver's choices
-// never raise it on average.
-pub proof fn ceiling_is_above(ceiling: [Int], exact: Exact, mdp: Mdp, driver: [Size?]) {
-  require is_chance_of(exact, mdp.nodes, driver), ceiling.size == mdp.nodes.size
+// A guess is too high, or right, if it's one wherever a truck has met the fate, and the driver's
+// choices never raise it on average.
+pub proof fn ceiling_is_above(ceiling: [Int], exact: Exact, mdp: Mdp, fate: Fate, driver: [Size?]) {
+  require is_chance_of(exact, mdp.nodes, fate, driver), ceiling.size == mdp.nodes.size
   require every at, node in mdp.nodes {
-    ceiling[at] >= (if node.is_stranded { certainty } else { 0 })
+    ceiling[at] >= (if node.fate == fate { certainty } else { 0 })
       and if picked(driver, at, node) is some(choice) {
         drift(guess(ceiling), at, choice.outcomes) <= 0
       }
@@ -116,7 +123,7 @@ pub proof fn ceiling_is_above(ceiling: [Int], exact: Exact, mdp: Mdp, driver: [S
     }
   }
 
-  stays_below(exact, high, mdp, driver)
+  stays_below(exact, high, mdp, fate, driver)
 }
 
 spec fn scaled(chances: [Int], whole: Int) -> Exact {
@@ -146,7 +153,7 @@ spec fn widest_gap(low: Exact, high: Exact, count: Int) -> Int {
 
 // The maximum principle. If `low` were anywhere above `high`, the nodes where it's furthest above
 // would be a trap for this driver.
-proof fn stays_below(low: Exact, high: Exact, mdp: Mdp, driver: [Size?]) {
+proof fn stays_below(low: Exact, high: Exact, mdp: Mdp, fate: Fate, driver: [Size?]) {
   require low.parts.size == mdp.nodes.size, high.parts.size == mdp.nodes.size
   require every at, node in mdp.nodes {
     part_at(low, at) <= part_at(high, at)
@@ -155,7 +162,7 @@ proof fn stays_below(low: Exact, high: Exact, mdp: Mdp, driver: [Size?]) {
   }
 
   require every region: List<Bool> {
-    if is_trap(region, mdp.nodes, stranded_in(mdp.nodes), driver) {
+    if is_trap(region, mdp.nodes, ending_in(mdp.nodes, fate), driver) {
       every at in 0..mdp.nodes.size {
         if is_in(region, at) { part_at(low, at) <= part_at(high, at) }
       }
@@ -178,7 +185,7 @@ proof fn stays_below(low: Exact, high: Exact, mdp: Mdp, driver: [Size?]) {
     }
 
     // But `low` is never above `high` in a trap, so there's no such gap.
-    prove is_trap(peak, mdp.nodes, stranded_in(mdp.nodes), driver)
+    prove is_trap(peak, mdp.nodes, ending_in(mdp.nodes, fate), driver)
   }
 }
 
@@ -199,12 +206,24 @@ proof fn falls_from_peak(low: Exact, high: Exact, at: Int, outcomes: [Outcome]) 
 // one that does: a driver who retries a road that's twice as likely to arrive as to strand risks a
 // third.
 pub proof fn a_retry_has_a_chance(nodes: [Node], retry: Choice) {
-  require nodes.size == 3, nodes[0].choices == [retry], nodes[1].has_arrived(), nodes[2].is_stranded
+  require nodes.size == 3, nodes[0].choices == [retry]
+  require nodes[1].fate == :arrived, nodes[2].fate == :stranded
   require retry.outcomes == [
     Outcome { target: 0, weight: 7 },
     Outcome { target: 1, weight: 2 },
     Outcome { target: 2, weight: 1 },
   ]
 
-  claim is_chance_of(Exact { parts: [certainty, 0, 3 * certainty], whole: 3 }, nodes, [some(0)])
+  spec a_third = Exact { parts: [certainty, 0, 3 * certainty], whole: 3 }
+  claim is_chance_of(a_third, nodes, :stranded, [some(0)])
+}
+
+// On a road that's twice as likely to arrive as to be late, the chance of arriving is two thirds.
+pub proof fn a_road_has_a_chance(nodes: [Node], road: Choice) {
+  require nodes.size == 3, nodes[0].choices == [road]
+  require nodes[1].fate == :arrived, nodes[2].fate == :late
+  require road.outcomes == [Outcome { target: 1, weight: 2 }, Outcome { target: 2, weight: 1 }]
+
+  spec two_thirds = Exact { parts: [2 * certainty, 3 * certainty, 0], whole: 3 }
+  claim is_chance_of(two_thirds, nodes, :arrived, [some(0)])
 }
