@@ -109,6 +109,14 @@ pub fn Model.topics(self) -> Set<Topic> {
   topics
 }
 
+// What the claim says, such as "stranded <= 1%".
+pub fn Claim.statement(self) -> Text {
+  match @topic.deadline {
+    none => "stranded {@threshold.as_ceiling()}"
+    some(deadline) => "arrived within {deadline} {@threshold.as_floor()}"
+  }
+}
+
 // Takes bounds on the chance of being on time if the claim has a deadline, and otherwise on that of
 // being stranded.
 pub fn Claim.verdict_given(self, chance: Bounds) -> Verdict {

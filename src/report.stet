@@ -6,7 +6,7 @@ import ./checker { Case, Findings, Study }
 import ./decisions { Decision }
 import ./fraction { Whole }
 import ./mdp { Strategy, count_on_the_road }
-import ./model { Claim, Deadline, Model, Topic, Variable, battery_name }
+import ./model { Claim, Model, Topic, Variable, battery_name }
 import ./outlook { Outlook }
 import ./time_runs { Span }
 import ./verdict { Threshold, Verdict, judge }
@@ -14,11 +14,7 @@ import ./verdict { Threshold, Verdict, judge }
 const usual_digits = 6
 
 pub fn render(findings: Findings, is_brief: Bool) -> Text {
-  studies = findings.studies.map(study => match study.topic.deadline {
-    none => stranding_section(findings.model, study, is_brief)
-    some(deadline) => deadline_section(findings.model, study, deadline, is_brief)
-  })
-
+  studies = findings.studies.map(study => study_section(findings.model, study, is_brief))
   (studies + [claims_section(findings)]).join("\n")
 }
 
@@ -27,38 +23,44 @@ fn who(model: Model, topic: Topic) -> Text {
   if policy.name is some(name) { "who follow {name}" } else { "who choose freely" }
 }
 
-fn stranding_section(model: Model, study: Study, is_brief: Bool) -> Text {
-  best = case_section(:best, model, study, is_brief)
-  worst = case_section(:worst, model, study, is_brief)
-  warning = if study.space.mdp.may_never_end(study.solution(:best).strategy) {
-    "  Warning: this driver may never arrive, and a trip that never ends counts as safe.\n"
-  } else {
-    ""
+// The parts in which a section on stranding differs from one on a deadline.
+data Phrasing {
+  aim: Text = "",  // ends the heading
+  fate: Str,
+  outlook_counts: Text = "",
+  warning: Str = "",  // on the best case
+}
+
+fn phrasing_of(study: Study) -> Phrasing {
+  match study.topic.deadline {
+    none => Phrasing {
+      fate: "stranded",
+      outlook_counts: outlook_table(study),
+      warning: endless_warning(study),
+    }
+    some(deadline) => Phrasing { aim: ", to arrive within {deadline}", fate: "on time" }
+  }
+}
+
+fn study_section(model: Model, study: Study, is_brief: Bool) -> Text {
+  phrasing = phrasing_of(study)
+  state_count = count_on_the_road(study.space.mdp.nodes)
+  var body = section("States on the road: {state_count.with_commas()}", phrasing.outlook_counts)
+  for case in Case.all {
+    solution = study.solution(case)
+    body += section(
+      "{case.label} case: {solution.chance.rounded(usual_digits)} chance of being {phrasing.fate}",
+      if is_brief { "" } else { decision_table(model, study, solution.strategy) },
+    )
+    if case == :best { body += phrasing.warning }
   }
 
-  section("Drivers {who(model, study.topic)}", "{outlook_section(study)}{best}{warning}{worst}")
+  section("Drivers {who(model, study.topic)}{phrasing.aim}", body)
 }
 
-fn deadline_section(model: Model, study: Study, deadline: Deadline, is_brief: Bool) -> Text {
-  best = case_section(:best, model, study, is_brief)
-  worst = case_section(:worst, model, study, is_brief)
-  section(
-    "Drivers {who(model, study.topic)}, to arrive within {deadline}",
-    "{count_line(study)}\n{best}{worst}",
-  )
-}
-
-fn count_line(study: Study) -> Text {
-  "States on the road: {count_on_the_road(study.space.mdp.nodes).with_commas()}"
-}
-
-fn case_section(case: Case, model: Model, study: Study, is_brief: Bool) -> Text {
-  solution = study.solution(case)
-  fate = if study.topic.deadline is none { "stranded" } else { "on time" }
-  section(
-    "{case.label} case: {solution.chance.rounded(usual_digits)} chance of being {fate}",
-    if is_brief { "" } else { decision_table(model, study, solution.strategy) },
-  )
+fn endless_warning(study: Study) -> Str {
+  if not study.space.mdp.may_never_end(study.solution(:best).strategy) { return "" }
+  "  Warning: this driver may never arrive, and a trip that never ends counts as safe.\n"
 }
 
 fn decision_table(model: Model, study: Study, strategy: Strategy) -> Text {
@@ -89,7 +91,7 @@ fn cells_of(situation: [Whole], variables: [Variable]) -> List<Text> {
 }
 
 // Leaves out the states in which the trip is already over.
-fn outlook_section(study: Study) -> Text {
+fn outlook_table(study: Study) -> Text {
   var on_the_road = List<Outlook>()
   for at, node in study.space.mdp.nodes {
     if not node.choices.is_empty() { on_the_road.push(study.analysis.outlooks[at]) }
@@ -100,7 +102,7 @@ fn outlook_section(study: Study) -> Text {
     rows.push([on_the_road.count(each => each == outlook).with_commas(), meaning(outlook)])
   }
 
-  section(count_line(study), unicode.format_table(rows, [:right]))
+  unicode.format_table(rows, [:right])
 }
 
 table meaning(outlook: Outlook) -> Str {
@@ -124,13 +126,8 @@ fn claims_section(findings: Findings) -> Text {
 fn claim_section(findings: Findings, asked: Claim) -> Text {
   study = findings.study_of(asked.topic)
   verdict = findings.verdict_on(asked)
-  claimed = match asked.topic.deadline {
-    none => "stranded {asked.threshold.as_ceiling()}"
-    some(deadline) => "arrived within {deadline} {asked.threshold.as_floor()}"
-  }
-
   rows: List<List<Text>> = [
-    ["claimed", "{claimed}, for drivers {who(findings.model, asked.topic)}"],
+    ["claimed", "{asked.statement()}, for drivers {who(findings.model, asked.topic)}"],
     case_row("worst case", study.solution(:worst).chance, asked),
     case_row("best case", study.solution(:best).chance, asked),
   ]
