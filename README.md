@@ -174,8 +174,8 @@ A trip starts at time 0, and only `spend` moves it on. Expressions can't read th
 nothing about stranding. A deadline is a constant whole number from 0 up, and needs an `arrived` line
 and a `spend` effect somewhere in the model, even if it's only `spend 0`. A trip is on time if it
 arrives having spent at most the deadline, counting all of its last outcome. One that's late, is
-stranded or never ends isn't on time. So a driver who may idle forever has a worst case of 0%, even if
-idling takes no time.
+stranded or never ends isn't on time. So a driver who may wait forever has a worst case of 0%, even if
+waiting takes no time.
 
 Each pair of policy and deadline that a claim names gets a section, after those on stranding.
 

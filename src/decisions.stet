@@ -1,29 +1,67 @@
-// Turns a strategy into decisions that a planner can read.
+// Turns a strategy into a table of decisions that a planner can read. A table on stranding has the
+// same shape as a deadline's, with every truck at time 0.
 import ./explorer { StateSpace }
 import ./fraction { Whole }
 import ./mdp { Strategy }
-import ./model { Action }
+import ./model { Action, Model, clock_slot, battery_name }
 import ./outlook { Outlook }
 
-// What the driver does in one situation, at each battery level that the trip can bring there.
-pub data Decision {
-  situation: [Whole],  // the values of the variables other than the battery
-  lowest: Whole,
-  highest: Whole,
-  action: Str,  // its name, since actions that share one are the same decision
+// Where a state has each part of a table's row. A truck's situation is the values of the model's
+// own variables, other than the battery.
+pub data Layout { situation: List<Size>, clock: Size?, battery: Size }
+
+pub fn Layout.of(model: Model) -> Layout {
+  battery = model.slot_of(battery_name) else panic("a model without a battery is refused")
+  clock = clock_slot(model.variables)
+  slots: List<Size> = List.filled_by(model.variables.size, slot => slot)
+  Layout { situation: slots.filter(slot => slot != battery and slot != clock), clock, battery }
 }
 
-// A state that the driver comes to. It has no action if the truck is idle, which means that it has
-// no decision to make.
-pub data Visit { situation: List<Whole>, level: Whole, action: Str? }
+// A state that the driver comes to.
+pub data Visit {
+  situation: List<Whole>,
+  time: Whole,
+  level: Whole,
+  action: Str?,  // none if the truck has no decision to make
+}
 
-// The states that a driver who follows the strategy may come to, by situation and then by level. A
-// truck is idle if it has only one action, or if stranding, or for a deadline being on time, is
-// already certain or can't happen.
+// It includes both its ends.
+pub data Span { lowest: Whole, highest: Whole }
+
+pub Span is Shown {
+  fn text(self) -> Text {
+    if @lowest == @highest { "{@lowest}" } else { "{@lowest}..{@highest}" }
+  }
+}
+
+pub fn Span.spanning(self, other: Span) -> Span {
+  Span { lowest: min(@lowest, other.lowest), highest: max(@highest, other.highest) }
+}
+
+// An action goes by its name, since actions that share one are the same decision.
+pub data Row { levels: Span, action: Str }
+
+// What the driver does in one situation, at one time or at several successive ones.
+pub data Run {
+  situation: List<Whole>,
+  times: Span,
+  rows: List<Row>,  // from the lowest battery level up
+}
+
+pub fn Run.actions(self) -> List<Str> { @rows.map(row => row.action) }
+
+// All the trucks that the driver may have in one situation at one time.
+pub data Snapshot {
+  run: Run,                    // those that have a decision to make, if any do
+  silent_levels: List<Whole>,  // the others, which no row may cover
+}
+
+// The states that a driver who follows the strategy may come to, by situation, time and level. A
+// truck has no decision to make if it has only one action, or if its fate is settled.
 pub fn visits(
   space: StateSpace,
   actions: [Action],
-  battery: Size,
+  layout: Layout,
   outlooks: [Outlook],
   strategy: Strategy,
 ) -> List<Visit> {
@@ -34,8 +72,9 @@ pub fn visits(
     choices = space.mdp.nodes[at].choices
     matters = choices.size > 1 and outlooks[at] is :left_to_chance | :avoidable
     found.push(Visit {
-      situation: values[..battery] + values[battery + 1..],
-      level: values[battery],
+      situation: layout.situation.map(slot => values[slot]),
+      time: if layout.clock is some(slot) { values[slot] } else { 0 },
+      level: values[layout.battery],
       action: if matters and strategy[at] is some(pick) {
         actions[choices[pick].action].name[..]
       } else {
@@ -45,7 +84,7 @@ pub fn visits(
   }
 
   found.sort_with((a, b) => if a.situation == b.situation {
-    a.level < b.level
+    (a.time, a.level) < (b.time, b.level)
   } else {
     a.situation < b.situation
   })
@@ -53,18 +92,29 @@ pub fn visits(
   found
 }
 
-// Gathers neighboring levels that have the same action, and leaves out the idle trucks.
-pub fn list(found: [Visit]) -> List<Decision> {
-  var decisions = List<Decision>()
-  for run in found.chunks_by(visit => (visit.situation[..], visit.action)) {
-    action = run[0].action else continue
-    decisions.push(Decision {
-      situation: run[0].situation,
-      lowest: run[0].level,
-      highest: run[run.size - 1].level,
-      action,
-    })
+// Takes the visits in the order that `visits` gives them. Neighboring levels that have the same
+// action share a row.
+pub fn snapshots(take found: List<Visit>) -> List<Snapshot> {
+  var taken = List<Snapshot>(), action_below: Str? = none
+  for Visit { situation, time, level, action } in take found {
+    times = Span { lowest: time, highest: time }
+    if not (taken.last() is some(last)
+        and last.run.times == times
+        and last.run.situation == situation) {
+      taken.push(Snapshot { run: Run { situation, times, rows: [] }, silent_levels: [] })
+      action_below = none
+    }
+
+    edit snapshot = taken[taken.size - 1]
+    edit rows = snapshot.run.rows
+    match action {
+      none => snapshot.silent_levels.push(level)
+      some(_) if action == action_below => rows[rows.size - 1].levels.highest = level
+      some(name) => rows.push(Row { levels: Span { lowest: level, highest: level }, action: name })
+    }
+
+    action_below = action
   }
 
-  decisions
+  taken
 }

@@ -10,9 +10,11 @@ fn at_fork(actions: Str, case: Case) -> List<(Int, Int, Text)> {
       + "}{actions}"
   )
   study = checker.check(model, 100, 1000).studies[0]
-  solution = study.solution(case)
-  list(visits(study.space, model.actions, 1, study.analysis.outlooks, solution.strategy))
-    .map(each => (each.lowest, each.highest, "{each.action}"))
+  strategy = study.solution(case).strategy
+  found = visits(study.space, model.actions, Layout.of(model), study.analysis.outlooks, strategy)
+  snapshots(found)
+    .flat_map(snapshot => snapshot.run.rows)
+    .map(row => (row.levels.lowest, row.levels.highest, "{row.action}"))
 }
 
 test "neighboring levels share a row, and levels where nothing can change are left out" {

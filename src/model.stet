@@ -152,6 +152,10 @@ pub fn Model.with_clock(self, deadline: Deadline?) -> Model {
   Model { variables, actions: @actions, arrived_when: @arrived_when, stranded_when: @stranded_when }
 }
 
+pub fn clock_slot(variables: [Variable]) -> Size? {
+  variables.find_where(variable => variable.is_clock)
+}
+
 // The variable that the effect changes. Where there's no clock, `spend` changes none.
 pub fn Effect.slot_in(self, variables: [Variable]) -> Size? {
   claim if @change != :spend { result == @slot }
@@ -163,7 +167,7 @@ pub fn Effect.slot_in(self, variables: [Variable]) -> Size? {
     }
   }
 
-  @slot else variables.find_where(variable => variable.is_clock)
+  @slot else clock_slot(variables)
 }
 
 // Whether the effect charges or sets the battery, even by nothing or to a lower level.

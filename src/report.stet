@@ -3,12 +3,11 @@ import printf
 import unicode
 import ./bounds { Bounds }
 import ./checker { Case, Findings, Study }
-import ./decisions { Decision }
-import ./fraction { Whole }
+import ./decisions { Layout, Row, Run }
 import ./mdp { Strategy, count_on_the_road }
 import ./model { Claim, Model, Topic, Variable, battery_name }
 import ./outlook { Outlook }
-import ./time_runs { Span }
+import ./time_runs
 import ./verdict { Threshold, Verdict, judge }
 
 const usual_digits = 6
@@ -64,30 +63,30 @@ fn endless_warning(study: Study) -> Str {
 }
 
 fn decision_table(model: Model, study: Study, strategy: Strategy) -> Text {
-  battery = model.slot_of(battery_name) else panic("a model without a battery is refused")
-  visits = decisions.visits(study.space, model.actions, battery, study.analysis.outlooks, strategy)
+  timed = model.with_clock(study.topic.deadline)
+  layout = Layout.of(timed)
+  visits = decisions.visits(study.space, model.actions, layout, study.analysis.outlooks, strategy)
   if visits.all(visit => visit.action is none) { return "No decision makes a difference." }
 
-  variables = model.with_clock(study.topic.deadline).variables
-  others = variables[..battery] + variables[battery + 1..]
-  var rows: List<List<Text>> = [others.map(variable => variable.name) + [battery_name, "decision"]]
-  if study.topic.deadline is none {
-    for Decision { situation, lowest, highest, action } in decisions.list(visits) {
-      levels = Span { lowest, highest }
-      rows.push(cells_of(situation, others) + ["{levels}", "{action}"])
-    }
-  } else {
-    for run in time_runs.merged(time_runs.by_time(visits)) {
-      cells = cells_of(run.situation, others) + ["{run.times}"]
-      for row in run.rows { rows.push(cells + ["{row.levels}", "{row.action}"]) }
-    }
+  var headings = layout.situation.map(slot => timed.variables[slot].name)
+  if layout.clock is some(slot) { headings.push(timed.variables[slot].name) }
+
+  var lines: List<List<Text>> = [headings + [battery_name, "decision"]]
+  for run in time_runs.runs_for(decisions.snapshots(visits), layout) {
+    for row in run.rows { lines.push(cells_of(run, row, layout, timed.variables)) }
   }
 
-  unicode.format_table(rows, [])
+  unicode.format_table(lines, [])
 }
 
-fn cells_of(situation: [Whole], variables: [Variable]) -> List<Text> {
-  List.filled_by(situation.size, column => variables[column].show(situation[column]))
+fn cells_of(run: Run, row: Row, layout: Layout, variables: [Variable]) -> List<Text> {
+  var cells = List<Text>()
+  cells.reserve(variables.size + 1)
+  for column, slot in layout.situation { cells.push(variables[slot].show(run.situation[column])) }
+  if layout.clock is not none { cells.push("{run.times}") }
+  cells.push("{row.levels}")
+  cells.push(row.action)
+  cells
 }
 
 // Leaves out the states in which the trip is already over.

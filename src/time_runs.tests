@@ -1,19 +1,21 @@
 import random { Rng }
-import ./decisions { Decision }
+import ./decisions { Visit, snapshots }
 
 const names: [Str; 2] = ["0", "1"]
 
-// Takes each span of trucks as (time, lowest, highest, action), where idle ones have no action.
+// Takes each span of trucks as (time, lowest, highest, action), with no action for those that have
+// no decision.
 fn shown(spans: [(Int, Int, Int, Size?)]) -> List<Text> {
   visits = spans.flat_map(((time, lowest, highest, action)) => {
     List.filled_by(highest - lowest + 1, i => Visit {
-      situation: [time],
+      situation: [],
+      time,
       level: lowest + i,
       action: action.map(at => names[at]),
     })
   })
 
-  merged(by_time(visits))
+  merged(snapshots(visits))
     .flat_map(run => run.rows.map(row => "{run.times} {row.levels} {row.action}"))
 }
 
@@ -35,7 +37,7 @@ test "different decisions may have neighboring ranges, and an overlap starts a n
   ]) == ["1..2 1..3 0", "1..2 4..6 1", "3..4 4..5 0", "3..4 7..9 1"]
 }
 
-test "rows that give the same decision don't grow over the idle truck between them" {
+test "rows that give the same decision don't grow over a truck between them that has none" {
   expect shown([
     (1, 1, 1, 0),
     (1, 2, 2, none),
@@ -46,7 +48,7 @@ test "rows that give the same decision don't grow over the idle truck between th
   ]) == ["1 1 0", "1 3 0", "2 4 0", "2 6 0"]
 }
 
-test "an idle truck ends a run once a row would reach it, and means nothing to the next run" {
+test "a truck with no decision ends a run once a row would reach it, and means nothing to the next run" {
   expect shown([
     (1, 4, 4, 0),
     (2, 1, 1, none),
@@ -72,13 +74,13 @@ fn random_visits(edit rng: Rng) -> List<Visit> {
         level += rng.below(6)
         if rng.below(4) == 0 {
           level += 1
-          visits.push(Visit { situation: [place, time], level, action: none })
+          visits.push(Visit { situation: [place], time, level, action: none })
         }
 
         if not has_rows { continue }
         for _ in 0..=rng.below(3) {
           level += 1
-          visits.push(Visit { situation: [place, time], level, action: names[action] })
+          visits.push(Visit { situation: [place], time, level, action: names[action] })
         }
       }
     }
@@ -90,26 +92,38 @@ fn random_visits(edit rng: Rng) -> List<Visit> {
 // One line of a table, with the first and last of its times and of its levels.
 data Line { place: Int, times: (Int, Int), levels: (Int, Int), action: Str }
 
+// The lines that no time shares with another: one for each stretch of levels that has one decision.
+fn slow_lines(visits: [Visit]) -> List<Line> {
+  visits.chunks_by(visit => (visit.situation[0], visit.time, visit.action)).filter_map(alike => {
+    (first, last) = (alike[0], alike[alike.size - 1])
+    Line {
+      place: first.situation[0],
+      times: (first.time, first.time),
+      levels: (first.level, last.level),
+      action: try first.action,
+    }
+  })
+}
+
 // The lines that would replace the lists of several times. It's none if those lists differ, or if a
 // line would cover a truck that has another decision, or none.
-fn slow_run(lists: [[Decision]], visits: [Visit]) -> List<Line>? {
-  keys = lists.map(list => list.map(each => (each.situation[0], each.action)))
+fn slow_run(lists: [[Line]], visits: [Visit]) -> List<Line>? {
+  keys = lists.map(list => list.map(line => (line.place, line.action)))
   if keys.any(key => key != keys[0]) { return none }
 
   lines = List.filled_by(lists[0].size, at => {
-    ends = lists.flat_map(list => [list[at].lowest, list[at].highest]).sorted()
+    ends = lists.flat_map(list => [list[at].levels.0, list[at].levels.1]).sorted()
     Line {
-      place: lists[0][at].situation[0],
-      times: (lists[0][at].situation[1], lists[lists.size - 1][at].situation[1]),
+      ..lists[0][at],
+      times: (lists[0][at].times.0, lists[lists.size - 1][at].times.1),
       levels: (ends[0], ends[ends.size - 1]),
-      action: lists[0][at].action,
     }
   })
 
-  for Visit { situation, level, action } in visits {
+  for Visit { situation, time, level, action } in visits {
     for line in lines {
       is_covered = line.place == situation[0]
-        and line.times.0 <= situation[1] <= line.times.1
+        and line.times.0 <= time <= line.times.1
         and line.levels.0 <= level <= line.levels.1
       if is_covered and action != line.action { return none }
     }
@@ -119,7 +133,7 @@ fn slow_run(lists: [[Decision]], visits: [Visit]) -> List<Line>? {
 }
 
 // Tries every length for the first run, from the longest down.
-fn slow_table(lists: [[Decision]], visits: [Visit]) -> List<Line> {
+fn slow_table(lists: [[Line]], visits: [Visit]) -> List<Line> {
   for size in reverse 1..lists.size + 1 {
     if slow_run(lists[..size], visits) is some(lines) {
       return lines + slow_table(lists[size..], visits)
@@ -134,15 +148,15 @@ test "runs match a slow model's" {
   for seed in 0..500 {
     var rng = random.new(u64(seed))
     visits = random_visits(edit rng)
-    listed = decisions.list(visits)
-    lines = merged(by_time(visits)).flat_map(run => run.rows.map(row => Line {
+    listed = slow_lines(visits)
+    lines = merged(snapshots(visits)).flat_map(run => run.rows.map(row => Line {
       place: run.situation[0],
       times: (run.times.lowest, run.times.highest),
       levels: (row.levels.lowest, row.levels.highest),
       action: row.action,
     }))
 
-    expect lines == slow_table(listed.chunks_by(each => each.situation[..]), visits)
+    expect lines == slow_table(listed.chunks_by(line => (line.place, line.times)), visits)
     expect lines.size <= listed.size
     saved_count += listed.size - lines.size
   }
