@@ -1,11 +1,23 @@
 // Interval iteration: closes in on each node's chance, from above and from below.
-// Lower bounds are always rounded down and upper bounds up, so it's safe to stop at any point.
+//
+// Lower bounds are always rounded down and upper bounds up, so bounds that start out true are still
+// true wherever the sweeps stop. A restart in convergence.stet starts from a guess, and its bounds
+// can't be trusted until they've stopped moving.
 import ./bounds { Bounds, Chance }
 import ./mdp { Choice, Node }
 import ./truth { Exact, drift, part_at }
 
 // Whether the driver makes the chance as low or as high as it can be.
 pub type Extreme = lowest | highest
+
+// The bound that the driver goes by. That keeps the driver's own chance within the bounds, even if
+// they're still far apart.
+pub fn Extreme.own_bound(self, bounds: Bounds) -> Chance {
+  match self {
+    :lowest => bounds.upper
+    :highest => bounds.lower
+  }
+}
 
 // Bellman's equation, which the true chances satisfy: a node's chance is the average over the
 // outcomes of the choice that makes it lowest, or highest.

@@ -4,11 +4,11 @@
 // A trip that never ends meets no fate, so one fate's chance can't be had from the others'.
 import ./audit { Solution, is_right }
 import ./bounds { Bounds, certainty }
+import ./convergence
 import ./end_components { Collapsed }
 import ./iteration { Extreme }
 import ./mdp { Fate, Mdp, Node, Strategy }
 import ./outlook { Outlook, are_outlooks_of }
-import ./shortcut
 
 pub data Analysis { outlooks: List<Outlook>, lowest: Solution, highest: Solution }
 
@@ -98,31 +98,31 @@ fn bound_the_rest(
   // sweep.
   for edit group in groups { group.sort_by_int(at => -at) }
   for group in groups {
-    shortcut.close_in(edit chances, mdp.nodes, extreme, group, max_sweeps)
+    // Most groups are a single node, which one sweep settles.
+    if group.size == 1 {
+      _ = iteration.tighten(edit chances, mdp.nodes, extreme, group, min(1, max_sweeps))
+    } else {
+      convergence.close_in(edit chances, mdp.nodes, extreme, group, max_sweeps)
+    }
   }
 
   chances
 }
 
-// The lowest chance goes by upper bounds and the highest by lower bounds. That keeps the strategy's
-// own chance within the bounds, even if they're still far apart.
+// At each node, picks the choice that does best by the driver's own bound.
 fn pick_choices(mdp: Mdp, chances: [Bounds], extreme: Extreme) -> Strategy {
   // Where that bound is still at 100% or 0%, it can't tell a slim chance from none. So from there
   // the driver heads for a node where it has moved.
-  has_moved = chances.map(bounds => if extreme == :lowest {
-    bounds.upper < certainty
-  } else {
-    bounds.lower > 0
-  })
-
+  unmoved = extreme.own_bound(Bounds.unknown())
+  has_moved = chances.map(bounds => extreme.own_bound(bounds) != unmoved)
   approach = mdp.head_for(has_moved, mdp.all_choices())
   List.filled_by(mdp.nodes.size, at => {
     if approach[at] is some(pick) { return pick }
-    options = mdp.nodes[at].choices.map(choice => iteration.chance_of_choice(chances, at, choice))
-    match extreme {
-      :lowest => options.find_min_by(bounds => bounds.upper)
-      :highest => options.find_max_by(bounds => bounds.lower)
-    }
+
+    // The best choice is the one that moves it furthest.
+    mdp.nodes[at].choices.find_max_by(choice => {
+      (extreme.own_bound(iteration.chance_of_choice(chances, at, choice)) - unmoved).abs()
+    })
   })
 }
 
