@@ -2,12 +2,13 @@
 // claims.
 import ./audit { Solution }
 import ./bounds { certainty }
-import ./explorer { StateCount, StateSpace }
+import ./explorer { StateSpace }
 import ./iteration { Extreme }
 import ./mdp { Strategy, can_always_end, count_on_the_road, start }
 import ./meaning { is_graph_of }
 import ./model { Claim, Deadline, Model, Topic, are_topics_of }
 import ./solver { Analysis, is_analysis_of }
+import ./state_limit { StateCount }
 import ./truth { Exact, is_chance_of, part_at }
 import ./verdict { Ratio, Verdict, judge, meets, pass_covers_lower_risks, verdict_never_misleads }
 

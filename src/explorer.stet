@@ -1,17 +1,14 @@
 // Builds the graph of all the states that a trip can come to.
 import ./fraction { Whole }
-import ./mdp { Choice, Fate, Mdp, Node, Outcome, can_always_end, count_on_the_road, start }
+import ./mdp { Choice, Mdp, Node, Outcome, can_always_end, count_on_the_road }
 import ./meaning {
   are_allowed, follow, has_odds_of, has_right_targets, has_shares, is_graph_of, is_node_for,
   possible_branches,
 }
-import ./mistake { Mistake }
-import ./model { Action, Model, Policy, Variable, any_holds, is_banned, is_met }
+import ./model { Action, Model, Policy, Variable, is_banned, is_met }
+import ./refusals
 import ./state { State, fits, is_in_range }
-
-const max_steps_shown = 20
-
-pub type StateCount = Int where it >= 0
+import ./state_limit { StateCount, Tally, is_on_the_road, is_tally_of, is_up_to_date, road_flags }
 
 // Each state has the position of its node.
 pub data StateSpace { states: Set<State>, mdp: Mdp }
@@ -54,12 +51,12 @@ pub fn explore(
 
     // A state counts as soon as it's found, since far more may be waiting than have nodes.
     if not tally.catch_up(model, states) {
-      fail too_large(model.variables, states, tally.seen, max_states)
+      fail refusals.too_large(model.variables, states, tally.seen, max_states)
     }
 
     state = copy states.key_at(nodes.size)
     node = expand(model, policy, state, edit states) catch mistake {
-      fail Mistake { ..mistake, trip: describe_trip(model, states, nodes) }
+      fail refusals.with_trip(mistake, model, states, nodes)
     }
 
     nodes.push(node)
@@ -69,84 +66,10 @@ pub fn explore(
 
   // A truck that's parked for good would count as safe, so it could make a claim pass.
   if not model.arrived_when.is_empty() and mdp.first_endless() is some(at) {
-    fail Mistake {
-      message: "{culprit(policy)} lets a truck come to a state from which its trip can never end",
-      trip: describe_trip(model, states, mdp.nodes[..at]),
-    }
+    fail refusals.with_trip(refusals.no_way_to_end(policy), model, states, mdp.nodes[..at])
   }
 
   StateSpace { states, mdp }
-}
-
-// Of the first `seen` states, `on_the_road` are on the road, and there's room for `room`.
-data Tally { room: StateCount, seen: Size = 0, on_the_road: Size = 0 }
-
-// Counts the new states, and returns false at the first that there's no room for. None needs
-// looking at while there's room for them all.
-fn Tally.catch_up(edit self, model: Model, states: Set<State>) -> Bool {
-  claim @room == old @room
-  claim if result and is_tally_of(old self, model, states) {
-    is_tally_of(self, model, states) and is_up_to_date(self, states)
-  }
-
-  while states.size > @room and @seen < states.size {
-    invariant if is_tally_of(old self, model, states) { is_tally_of(self, model, states) }
-
-    if is_on_the_road(model, states.key_at(@seen)) { @on_the_road += 1 }
-    @seen += 1
-    if @on_the_road > @room { return false }
-  }
-
-  true
-}
-
-spec fn is_tally_of(tally: Tally, model: Model, states: Set<State>) -> Bool {
-  tally.seen <= states.size
-    and tally.on_the_road == road_flags(model, states, tally.seen).count(flag => flag)
-    and tally.on_the_road <= tally.room
-}
-
-spec fn is_up_to_date(tally: Tally, states: Set<State>) -> Bool {
-  states.size <= tally.room or tally.seen == states.size
-}
-
-// For each of the first `count` states, whether it's on the road.
-spec fn road_flags(model: Model, states: Set<State>, count: Int) -> [Bool] {
-  states.keys().first_items(max(count, 0)).map(state => is_on_the_road(model, state))
-}
-
-// Names the variable that has the most different values in the first `seen` states.
-fn too_large(variables: [Variable], states: Set<State>, seen: Size, limit: StateCount) -> Mistake {
-  value_counts = List.filled_by(variables.size, slot => {
-    var taken = Set<Whole>()
-    for at in 0..seen {
-      if states.key_at(at) is :running(values) { taken.add(values[slot]) }
-    }
-
-    taken.size
-  })
-
-  slot = value_counts.find_max_by(count => count) else panic("every model has a battery")
-  Mistake {
-    message: """
-      the model has more than {limit.with_commas()} states on the road, in all its sections together
-      `{variables[slot].name}` had taken the most different values, so try making it coarser.
-      --max-states raises the limit.
-      """,
-  }
-}
-
-fn culprit(policy: Policy) -> Text {
-  if policy.name is some(name) { "policy `{name}`" } else { "the model" }
-}
-
-spec fn extends(states: Set<State>, earlier: Set<State>) -> Bool {
-  earlier.size <= states.size
-    and every at in 0..earlier.size { states.key_at(at) == earlier.key_at(at) }
-}
-
-spec fn all_in_range(states: Set<State>, variables: [Variable]) -> Bool {
-  every state in states { is_in_range(state, variables) }
 }
 
 // Makes a state's node, and adds the states that it leads to.
@@ -161,7 +84,7 @@ fn expand(model: Model, policy: Policy, state: State, edit states: Set<State>) -
   claim extends(states, old states)
 
   :running(values) = state else return Node { fate: if state == :late { :late } else { :stranded } }
-  if fate_at(model, values) is some(fate) { return Node { fate } }
+  if model.fate_at(values) is some(fate) { return Node { fate } }
 
   var choices = List<Choice>()
   allowed = allowed_actions(model, policy, values)
@@ -177,18 +100,6 @@ fn expand(model: Model, policy: Policy, state: State, edit states: Set<State>) -
   }
 
   Node { choices }
-}
-
-// It's none unless the model says that the trip is over.
-fn fate_at(model: Model, values: [Whole]) -> Fate? {
-  if any_holds(model.stranded_when, values) { return :stranded }
-  if any_holds(model.arrived_when, values) { :arrived } else { none }
-}
-
-// A mistake is left for `expand` to meet in its turn, with the trip that comes to it.
-fn is_on_the_road(model: Model, state: State) -> Bool {
-  :running(values) = state else return false
-  (fate_at(model, values) is none) catch _ { false }
 }
 
 // The positions of the actions that the driver can choose from.
@@ -207,12 +118,7 @@ fn allowed_actions(model: Model, policy: Policy, values: [Whole]) -> List<Size> 
     if not policy.forbids(model.actions[at], values) { allowed.push(at) }
   }
 
-  if allowed.is_empty() {
-    fail Mistake {
-      message: "{culprit(policy)} leaves no action to a truck that hasn't arrived and isn't stranded",
-    }
-  }
-
+  if allowed.is_empty() { fail refusals.no_action(policy) }
   allowed
 }
 
@@ -225,7 +131,7 @@ fn open_actions(model: Model, values: [Whole]) -> List<Size> {
   for index, action in model.actions {
     if not action.is_open(values) { continue }
     if open.any(other => model.actions[other].name == action.name) {
-      fail action.position.mistake("two actions named `{action.name}` are open at once")
+      fail refusals.open_twice(action)
     }
 
     open.push(index)
@@ -270,27 +176,11 @@ fn outcomes_of(
   outcomes
 }
 
-// The last steps of a shortest trip to the first state after those of `nodes`.
-fn describe_trip(model: Model, states: Set<State>, nodes: [Node]) -> List<Text> {
-  var at = nodes.size
-  var steps: List<Text> = [states.key_at(at).describe(model.variables)]
-  while at != start and steps.size < max_steps_shown {
-    (from, action) = first_step_to(at, nodes)
-    steps.push("{states.key_at(from).describe(model.variables)}, then {model.actions[action].name}")
-    at = from
-  }
-
-  if at != start { steps.push("...") }
-  steps.reversed()
+spec fn extends(states: Set<State>, earlier: Set<State>) -> Bool {
+  earlier.size <= states.size
+    and every at in 0..earlier.size { states.key_at(at) == earlier.key_at(at) }
 }
 
-// The node and the action by which the search first came to a state.
-fn first_step_to(target: Size, nodes: [Node]) -> (Size, Size) {
-  for at, node in nodes {
-    for choice in node.choices {
-      if choice.outcomes.any(outcome => outcome.target == target) { return (at, choice.action) }
-    }
-  }
-
-  panic("each state but the first was found from an earlier one")
+spec fn all_in_range(states: Set<State>, variables: [Variable]) -> Bool {
+  every state in states { is_in_range(state, variables) }
 }

@@ -1,5 +1,6 @@
 import ./declarations
 import ./model { Deadline }
+import ./refusals { max_steps_shown }
 
 // The states of a model with a battery of 2..9 that starts at 5, or else its mistake.
 fn states_of(lines: Str) -> Text {

@@ -3,9 +3,9 @@ import cli
 import io
 import ./checker
 import ./declarations
-import ./explorer { StateCount }
 import ./mistake { Mistake }
 import ./report
+import ./state_limit { StateCount }
 import ./verdict { Verdict }
 
 const bad_input = 2

@@ -77,6 +77,12 @@ pub fn Model.slot_of(self, name: Str) -> Size? {
   @variables.find_where(variable => variable.name == name)
 }
 
+// It's none unless the model says that the trip is over. Being stranded comes before arriving.
+pub fn Model.fate_at(self, values: [Whole]) -> Fate? {
+  if any_holds(@stranded_when, values) { return :stranded }
+  if any_holds(@arrived_when, values) { :arrived } else { none }
+}
+
 pub spec fn are_topics_of(topics: Set<Topic>, model: Model) -> Bool {
   starts_with_policies(topics, model.policies.size)
     and every asked in model.claims { topics.has(asked.topic) }
