@@ -9,7 +9,10 @@ pub fn runs_for(take snapshots: List<Snapshot>, layout: Layout) -> List<Run> {
   if layout.clock is not none { return merged(snapshots) }
 
   var runs = List<Run>()
-  for snapshot in take snapshots { runs.push(take snapshot.run) }
+  for snapshot in take snapshots {
+    if not snapshot.run.rows.is_empty() { runs.push(take snapshot.run) }
+  }
+
   runs
 }
 
