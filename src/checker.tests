@@ -3,9 +3,9 @@ import ./bounds { Bounds, certainty }
 import ./declarations
 import ./mistake { Mistake }
 import ./networks { idling_network, policy_names }
+import ./samples { plenty_of_states }
 
 const capacity = 9
-const plenty = 100_000
 
 type Energy = Int where 0 <= it <= capacity
 type Tenths = Int where 0 <= it <= 10
@@ -61,7 +61,7 @@ test "a route's chances and verdict match a plain calculation" (
   limit: Tenths,
 ) {
   text = model_text(route, level) + "claim \"a\": stranded <= {limit}/10"
-  findings = check(declarations.parse(text), 1, plenty)
+  findings = check(declarations.parse(text), 1, plenty_of_states)
   (best, worst) = plain_risks(route)[level]
   expect findings.studies[0].solution(:best).chance == Bounds.exactly(best)
   expect findings.studies[0].solution(:worst).chance == Bounds.exactly(worst)
@@ -110,13 +110,13 @@ test "a reserve counts just before each refill and at an outcome's end, with or 
       claim "a": safe >= 100%
       claim "b": arrived within 9 >= 100%
       """
-    findings = check(declarations.parse(text), 1, plenty)
+    findings = check(declarations.parse(text), 1, plenty_of_states)
     verdict: Verdict = if is_caught(steps, reserve) { :failed } else { :passed }
     expect findings.model.claims.map(asked => findings.verdict_on(asked)) == [verdict, verdict]
   }
 }
 
-fn refusal_of(text: Str, max_states: StateCount = plenty) -> Mistake? {
+fn refusal_of(text: Str, max_states: StateCount = plenty_of_states) -> Mistake? {
   _ = check(declarations.parse(text), 0, max_states) catch mistake { return mistake }
   none
 }

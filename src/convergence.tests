@@ -10,7 +10,7 @@ fn starting_chances(nodes: [Node]) -> List<Bounds> {
   })
 }
 
-fn on_the_road(nodes: [Node]) -> List<Int> {
+fn with_choices(nodes: [Node]) -> List<Int> {
   List.filled_by(nodes.size, at => at).filter(at => not nodes[at].choices.is_empty())
 }
 
@@ -18,7 +18,7 @@ fn on_the_road(nodes: [Node]) -> List<Int> {
 // trip either way, so no driver can go on forever.
 fn with_rests(seed: Int) -> List<Node> {
   var nodes = copy large_mdp(seed, 12).nodes
-  road = on_the_road(nodes)
+  road = with_choices(nodes)
   ends = List.filled_by(2, i => Outcome { target: nodes.size + i, weight: 1 })
   for index, at in road {
     onward = Outcome { target: road[(index + 1) % road.size], weight: 10.pow(seed % 19) }
@@ -40,8 +40,8 @@ test "the driver's bounds are those of plain sweeps, and the others are true and
     exact = extreme_chances(nodes, :stranded, extreme)
     for max_sweeps in [0, 33, 70, 600] {
       var plain = starting_chances(nodes), quick = starting_chances(nodes)
-      _ = tighten(edit plain, nodes, extreme, on_the_road(nodes), max_sweeps)
-      close_in(edit quick, nodes, extreme, on_the_road(nodes), max_sweeps)
+      _ = tighten(edit plain, nodes, extreme, with_choices(nodes), max_sweeps)
+      close_in(edit quick, nodes, extreme, with_choices(nodes), max_sweeps)
       for at, bounds in quick {
         expect exact.is_within(at, bounds)
         expect plain[at].lower <= bounds.lower and bounds.upper <= plain[at].upper

@@ -1,5 +1,5 @@
 import ./oracle { large_mdp }
-import ./samples { arrived, choosing, exact_extremes, random_mdp, stranded }
+import ./samples { arrived, choosing, exact_extremes, random_mdp, steps_from, stranded }
 
 test "nodes that a driver can circle among become one, and the driver heads for its exit" {
   original = Mdp([
@@ -30,30 +30,22 @@ test "collapsing keeps the worst case, and leaves no way to go on forever" {
   }
 }
 
-// Whether the choices lead from one node to another, for each pair.
-fn reach_in(choices: [List<Choice>]) -> List<List<Bool>> {
-  List.filled_by(choices.size, from => {
-    var is_reached = List.filled(choices.size, false), pending: List<Int> = [from]
-    while pending.pop() is some(at) {
-      if is_reached[at] { continue }
-      is_reached[at] = true
-      for choice in choices[at] {
-        for outcome in choice.outcomes { pending.push(outcome.target) }
-      }
-    }
-
-    is_reached
-  })
-}
-
-// The same, by the choices that a driver can always come back from.
-fn circling_in(choices: [List<Choice>]) -> List<List<Bool>> {
-  reach = reach_in(choices)
-  kept = List.filled_by(choices.size, at => {
-    choices[at].filter(choice => choice.outcomes.all(outcome => reach[outcome.target][at]))
+// For each pair of nodes, whether a driver can get from one to the other by choices that there's
+// always a way back from.
+fn circling_in(nodes: [Node]) -> List<List<Bool>> {
+  reach = List.filled_by(nodes.size, from => {
+    steps = steps_from(nodes, from)
+    List.filled_by(nodes.size, to => steps.has(to))
   })
 
-  if kept == choices { reach } else { circling_in(kept) }
+  kept = List.filled_by(nodes.size, at => Node {
+    ..nodes[at],
+    choices: nodes[at].choices.filter(
+      choice => choice.outcomes.all(each => reach[each.target][at])
+    ),
+  })
+
+  if kept == nodes { reach } else { circling_in(kept) }
 }
 
 test "two nodes are merged just if a driver can circle between them forever" {
@@ -61,7 +53,7 @@ test "two nodes are merged just if a driver can circle between them forever" {
   for seed in 0..1000 {
     for original in [random_mdp(seed), large_mdp(seed)] {
       collapsed = collapse(original)
-      for from, row in circling_in(original.nodes.map(node => node.choices)) {
+      for from, row in circling_in(original.nodes) {
         expect collapsed.merged_into.map(merged => merged == collapsed.merged_into[from]) == row
       }
 

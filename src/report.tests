@@ -9,12 +9,11 @@ import ./networks {
   Network, Spot, Timetable, action_names, places, policy_names, random_network, weathers,
 }
 import ./oracle { Chances, extreme_chances }
-import ./samples { steps_from }
+import ./samples { on_the_road, plenty_of_states, plenty_of_sweeps, steps_from }
 
-const plenty = 100_000
 const million = 1_000_000
 
-fn findings_on(take text: Text, max_sweeps: Size, max_states: Size = plenty) -> Findings {
+fn findings_on(take text: Text, max_sweeps: Size, max_states: Size = plenty_of_states) -> Findings {
   checker.check(declarations.parse(text), max_sweeps, max_states)
 }
 
@@ -81,7 +80,7 @@ fn claims_near(chances: Chances, at: Int, edit rng: Rng) -> List<Asked> {
 
 test "each verdict follows the worst case of the claim's own policy, however the claim is worded" {
   set_time_limit(120s)
-  max_sweeps = each(1, plenty)
+  max_sweeps = each(1, plenty_of_sweeps)
   var seen = Set<(Wording, Verdict)>()
   for seed in 0..60 {
     var rng = random.new(u64(seed))
@@ -100,7 +99,9 @@ test "each verdict follows the worst case of the claim's own policy, however the
       shown = bounds_in(lines[1])
       expect worst[asked.policy].is_within(from, shown)
       expect best[asked.policy].is_within(from, bounds_in(lines[2]))
-      if max_sweeps == plenty { expect shown.upper - shown.lower <= 2 * certainty / million }
+      if max_sweeps == plenty_of_sweeps {
+        expect shown.upper - shown.lower <= 2 * certainty / million
+      }
 
       var verdict = Verdict.failed
       if asked.is_true_of(shown.lower) { verdict = :undecided }
@@ -159,7 +160,7 @@ fn Advice.followed(self, network: Network, policy: Int) -> List<Node> {
 
 test "a driver who follows a case's rows runs the risk that's shown for it" {
   set_time_limit(120s)
-  (case, max_sweeps) = (each(Case.all), each(1, plenty))
+  (case, max_sweeps) = (each(Case.all), each(1, plenty_of_sweeps))
   var mattered_count = 0
   for seed in 0..110 {
     var rng = random.new(u64(seed))
@@ -178,20 +179,6 @@ test "a driver who follows a case's rows runs the risk that's shown for it" {
   }
 
   expect mattered_count >= 75
-}
-
-// The nodes that a trip can come to, and where it isn't over.
-fn on_the_road(nodes: [Node], from: Int) -> List<Int> {
-  var found: List<Int> = [from], done = 0
-  while done < found.size {
-    for choice in nodes[found[done]].choices {
-      for outcome in choice.outcomes { found.push_unique(outcome.target) }
-    }
-
-    done += 1
-  }
-
-  found.filter(at => not nodes[at].choices.is_empty())
 }
 
 test "the counts of certain and avoidable states agree with the exact chances" {
@@ -268,13 +255,15 @@ test "a deadline's verdict follows the lowest chance of being on time" {
     }
 
     text = delivery.network.text() + claims.map((title, _) => delivery.claim_text(title)).join("")
-    for max_sweeps in [1, plenty] {
+    for max_sweeps in [1, plenty_of_sweeps] {
       report = render(findings_on(text, max_sweeps), true)
       for title, (is_strict, enough) in claims {
         lines = lines_after(report, ": {title}")
         shown = bounds_in(lines[1])
         expect worst.is_within(0, shown) and best.is_within(0, bounds_in(lines[2]))
-        if max_sweeps == plenty { expect shown.upper - shown.lower <= 2 * certainty / million }
+        if max_sweeps == plenty_of_sweeps {
+          expect shown.upper - shown.lower <= 2 * certainty / million
+        }
 
         var verdict = Verdict.failed
         if shown.upper >= enough { verdict = :undecided }
@@ -316,7 +305,7 @@ fn Delivery.visited(self, findings: Findings, case: Case) -> List<Bool> {
 
 test "a deadline's rows cover just the stops that matter, and give the chance that's shown" {
   set_time_limit(120s)
-  max_sweeps = each(1, plenty)
+  max_sweeps = each(1, plenty_of_sweeps)
   var mattered_count = 0
 
   // With the last three, like times lie on both sides of a stop where no decision matters.

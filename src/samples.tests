@@ -4,6 +4,10 @@ import random
 import ./bounds { Bounds, certainty }
 import ./mdp { Choice, Fate, Mdp, Node, Outcome, Strategy }
 
+// Limits for a test that isn't about running into them.
+pub const plenty_of_sweeps = 100_000
+pub const plenty_of_states = 100_000
+
 pub fn stranded() -> Node { Node { fate: :stranded } }
 
 pub fn arrived() -> Node { Node { fate: :arrived } }
@@ -109,6 +113,11 @@ pub fn steps_from(nodes: [Node], from: Int) -> Map<Int, Int> {
   }
 
   steps
+}
+
+// The nodes that a trip can come to from this one, and where it isn't over.
+pub fn on_the_road(nodes: [Node], from: Int) -> List<Int> {
+  steps_from(nodes, from).keys().filter(at => not nodes[at].choices.is_empty())
 }
 
 // Bareiss's algorithm, whose divisions are exact.

@@ -1,14 +1,14 @@
 import random
 import ./mdp { Choice, Node, Outcome, start }
 import ./oracle { chances_under, extreme_chances, large_mdp }
-import ./samples { arrived, choosing, exact_chance, exact_extremes, random_mdp, stranded }
-
-const plenty = 100_000
+import ./samples {
+  arrived, choosing, exact_chance, exact_extremes, plenty_of_sweeps, random_mdp, stranded,
+}
 
 // Compares both solutions with the exact chances, after each number of sweeps.
 fn check(mdp: Mdp, fate: Fate) {
   (lowest, highest) = exact_extremes(mdp.nodes, fate, start)
-  for max_sweeps in [0, 1, 2, 5, plenty] {
+  for max_sweeps in [0, 1, 2, 5, plenty_of_sweeps] {
     analysis = analyze(mdp, fate, max_sweeps)
     for (solution, exact) in [(analysis.lowest, lowest), (analysis.highest, highest)] {
       Solution { chance, strategy } = solution
@@ -17,7 +17,7 @@ fn check(mdp: Mdp, fate: Fate) {
       expect exact_chance(mdp.nodes, fate, strategy, start).is_within(chance)
       if exact.part == 0 { expect chance == Bounds.exactly(0) }
       if exact.part == exact.whole { expect chance == Bounds.exactly(certainty) }
-      if max_sweeps == plenty { expect chance.upper - chance.lower < 1000 }
+      if max_sweeps == plenty_of_sweeps { expect chance.upper - chance.lower < 1000 }
     }
   }
 }
@@ -30,7 +30,7 @@ test "if any driver is sure to arrive, the best case's driver is" {
   for seed in 0..1000 {
     mdp = random_mdp(seed)
     (_, likeliest) = exact_extremes(mdp.nodes, :arrived, start)
-    strategy = analyze(mdp, :stranded, plenty).lowest.strategy
+    strategy = analyze(mdp, :stranded, plenty_of_sweeps).lowest.strategy
     arrival = exact_chance(mdp.nodes, :arrived, strategy, start)
     expect (arrival.part == arrival.whole) == (likeliest.part == likeliest.whole)
 
@@ -42,7 +42,7 @@ test "if any driver is sure to arrive, the best case's driver is" {
 test "a fair walk among 100 levels has the odds of the gambler's ruin" {
   walk = List.filled_by(99, step => choosing([[(step + 1, 1), (step + 3, 1)], [(step + 2, 1)]]))
   mdp = Mdp([choosing([[(31, 1)]]), stranded()] + walk + [arrived()])
-  analysis = analyze(mdp, :stranded, plenty)
+  analysis = analyze(mdp, :stranded, plenty_of_sweeps)
   expect "{analysis.highest.chance.rounded(12)}" == "69.9999999999% to 70.0000000001%"
   expect analysis.lowest.chance == Bounds.exactly(0) and mdp.may_never_end(analysis.lowest.strategy)
 }
