@@ -1,81 +1,23 @@
 // These tests read the report on a random model as a planner would, and compare what it says with
 // the exact chances in a plain graph of that model.
-import random { Rng }
+import random
 import ./bounds { certainty }
 import ./declarations
 import ./iteration { Extreme }
 import ./mdp { Node }
-import ./networks {
-  Network, Spot, Timetable, action_names, places, policy_names, random_network, weathers,
+import ./networks { Network, Spot, action_names, policy_names, random_network }
+import ./oracle { extreme_chances }
+import ./random_claims {
+  Delivery, Wording, claims_near, million, nearest_millionths, random_delivery,
 }
-import ./oracle { Chances, extreme_chances }
+import ./report_reader {
+  Advice, advice_in, bounds_in, covers, has_many_times, lines_after, section_on,
+}
+import ./ridges { random_ridge, ridge_text }
 import ./samples { on_the_road, plenty_of_states, plenty_of_sweeps, steps_from }
-
-const million = 1_000_000
 
 fn findings_on(take text: Text, max_sweeps: Size, max_states: Size = plenty_of_states) -> Findings {
   checker.check(declarations.parse(text), max_sweeps, max_states)
-}
-
-// Reads the percentages in a line, such as "12.5%" or "1% to 2%".
-fn bounds_in(line: Str) -> Bounds {
-  chances = line.replace(",", "").words().filter_map(word => {
-    (units, decimals) = (try word.strip_suffix("%")).cut('.')
-    "{units}{(decimals else "").pad_end(16, '0')}".to_int()
-  })
-
-  Bounds { lower: chances[0], upper: chances[chances.size - 1] }
-}
-
-// What follows the first line that ends with this.
-fn lines_after(text: Str, ending: Str) -> List<Text> {
-  (_, some(rest)) = text.cut_text("{ending}\n") else panic("no line ends with {ending}")
-  rest.lines().map(line => "{line}")
-}
-
-table Wording | words: Str {
-  at_most     | "stranded <="
-  below       | "stranded <"
-  safe_enough | "safe >="
-  safer       | "safe >"
-}
-
-data Asked { policy: Int, wording: Wording, millionths: Int }
-
-fn Asked.text(self, title: Str) -> Text {
-  under = if @policy == 0 { "" } else { "under {policy_names[@policy]}" }
-  percent = "{@millionths / 10_000}.{(@millionths % 10_000).zero_pad(4)}%"
-  "claim \"{title}\" {under}: {@wording.words} {percent}\n"
-}
-
-fn Asked.is_true_of(self, chance: Int) -> Bool {
-  written = certainty / million * @millionths
-  match @wording {
-    :at_most => chance <= written
-    :below => chance < written
-    :safe_enough => certainty - chance >= written
-    :safer => certainty - chance > written
-  }
-}
-
-fn nearest_millionths(chances: Chances, at: Int) -> Int {
-  chance = chances.parts[at].divide_to_float(chances.whole) else panic("a chance is finite")
-  (chance * F64(million)).round().to_int_clamped(0, million)
-}
-
-// Claims on or right beside a chance, under every policy and in every wording.
-fn claims_near(chances: Chances, at: Int, edit rng: Rng) -> List<Asked> {
-  nearest = nearest_millionths(chances, at)
-  var claims = List<Asked>()
-  for policy in 0..policy_names.size {
-    for wording in Wording.all {
-      limit = (nearest + rng.between(-1, 1)).clamp(0, million)
-      millionths = if wording is :at_most | :below { limit } else { million - limit }
-      claims.push(Asked { policy, wording, millionths })
-    }
-  }
-
-  claims
 }
 
 test "each verdict follows the worst case of the claim's own policy, however the claim is worded" {
@@ -114,40 +56,11 @@ test "each verdict follows the worst case of the claim's own policy, however the
   expect seen.size == Wording.all.size * Verdict.all.size
 }
 
-fn section_on(policy: Int, report: Str) -> List<Text> {
-  drivers = if policy == 0 { "choose freely" } else { "follow {policy_names[policy]}" }
-  lines_after(report, "Drivers who {drivers}")
-}
-
-// A case as it's printed. Each row gives its cells by their headings.
-data Advice { risk: Bounds, rows: List<Map<Text, Text>> }
-
-fn advice_in(lines: [Text], case: Case) -> Advice {
-  heading = if case == :best { "  Best case:" } else { "  Worst case:" }
-  top = lines.find_where(line => line.starts_with(heading)) else panic("each case is shown")
-  below = lines[top + 1..]
-  size = below.find_where(line => not line.starts_with("    ") or line.contains("Warning"))
-  cells = below[..size else below.size].map(line => line.words().map(word => "{word}"))
-  rows = cells[1..].map(row => Map.of_pairs(List.filled_by(row.size, i => (cells[0][i], row[i]))))
-  Advice { risk: bounds_in(lines[top]), rows }
-}
-
-fn is_in(cell: Str, value: Int) -> Bool {
-  ends = cell.split_text("..").filter_map(end => end.to_int())
-  ends[0] <= value <= ends[ends.size - 1]
-}
-
-fn covers(row: Map<Text, Text>, spot: Spot) -> Bool {
-  row["at"] == places[spot.place]
-    and row["weather"] == weathers[spot.weather]
-    and is_in(row["battery"], spot.level)
-}
-
 // The graph for a driver who does what the rows say, and anything at all where they're silent.
-fn Advice.followed(self, network: Network, policy: Int) -> List<Node> {
+fn following(advice: Advice, network: Network, policy: Int) -> List<Node> {
   var nodes = network.nodes(policy)
   for at, spot in network.spots() {
-    for row in @rows {
+    for row in advice.rows {
       if not covers(row, spot) { continue }
       choices = nodes[at].choices.filter(choice => action_names[choice.action] == row["decision"])
       expect choices.size == 1 and nodes[at].choices.size > 1
@@ -169,12 +82,12 @@ test "a driver who follows a case's rows runs the risk that's shown for it" {
     report = render(findings_on(network.text(), max_sweeps), false)
     for policy in 0..policy_names.size {
       advice = advice_in(section_on(policy, report), case)
-      nodes = advice.followed(network, policy)
+      nodes = following(advice, network, policy)
       for elsewhere in Extreme.all {
-        expect extreme_chances(nodes, :stranded, elsewhere).is_within(from, advice.risk)
+        expect extreme_chances(nodes, :stranded, elsewhere).is_within(from, advice.chance)
       }
 
-      if advice.rows.size > 1 and 0 < advice.risk.lower < certainty { mattered_count += 1 }
+      if advice.rows.size > 1 and 0 < advice.chance.lower < certainty { mattered_count += 1 }
     }
   }
 
@@ -224,21 +137,6 @@ test "a limit on states refuses just the models that pass it, and changes no rep
   }
 }
 
-// A random model whose outcomes take time, with one of its policies and a deadline.
-data Delivery { network: Network, policy: Int, deadline: Int, timetable: Timetable }
-
-fn random_delivery(seed: Int) -> Delivery {
-  var rng = random.new(u64(seed))
-  network = random_network(edit rng).with_times(edit rng)
-  (policy, deadline) = (rng.below(policy_names.size), rng.below(5))
-  Delivery { network, policy, deadline, timetable: network.timetable(policy, deadline) }
-}
-
-fn Delivery.claim_text(self, threshold: Str) -> Text {
-  under = if @policy == 0 { "" } else { "under {policy_names[@policy]}" }
-  "claim \"{threshold}\" {under}: arrived within {@deadline} {threshold}\n"
-}
-
 test "a deadline's verdict follows the lowest chance of being on time" {
   set_time_limit(120s)
   var seen = Set<(Bool, Verdict)>()
@@ -277,20 +175,11 @@ test "a deadline's verdict follows the lowest chance of being on time" {
   expect seen.size == 2 * Verdict.all.size
 }
 
-// The row of a deadline's table that covers a truck, if any.
-fn Advice.row_for(self, spot: Spot, elapsed: Int) -> Map<Text, Text>? {
-  rows = @rows.filter(row => covers(row, spot) and is_in(row["elapsed"], elapsed))
-  expect rows.size <= 1
-  rows.first().map(row => copy row)
-}
-
-fn has_many_times(row: Map<Text, Text>) -> Bool { row["elapsed"].contains("..") }
-
 // Flags the stops that a case's driver comes to. The report doesn't say what that driver does where
 // its fate is settled, so this asks the findings.
-fn Delivery.visited(self, findings: Findings, case: Case) -> List<Bool> {
+fn visited_stops(delivery: Delivery, findings: Findings, case: Case) -> List<Bool> {
   study = findings.studies[findings.studies.size - 1]
-  variables = findings.model.with_clock(@deadline).variables
+  variables = findings.model.with_clock(delivery.deadline).variables
   var states = Set<Text>()
   for at, is_visited in study.space.mdp.visited_by(study.solution(case).strategy) {
     if is_visited {
@@ -298,8 +187,8 @@ fn Delivery.visited(self, findings: Findings, case: Case) -> List<Bool> {
     }
   }
 
-  @timetable.stops.map(
-    stop => states.has("{@network.describe(stop.spot)}, elapsed = {stop.elapsed}")
+  delivery.timetable.stops.map(
+    stop => states.has("{delivery.network.describe(stop.spot)}, elapsed = {stop.elapsed}")
   )
 }
 
@@ -334,10 +223,10 @@ test "a deadline's rows cover just the stops that matter, and give the chance th
       })
 
       for elsewhere in Extreme.all {
-        expect extreme_chances(followed, :arrived, elsewhere).is_within(0, advice.risk)
+        expect extreme_chances(followed, :arrived, elsewhere).is_within(0, advice.chance)
       }
 
-      is_visited = delivery.visited(findings, case)
+      is_visited = visited_stops(delivery, findings, case)
       expect is_visited[0]
       for at, _ in steps_from(followed, 0) {
         if advised[at] is some(row) {
@@ -347,63 +236,21 @@ test "a deadline's rows cover just the stops that matter, and give the chance th
         }
       }
 
-      if advice.rows.size > 1 and 0 < advice.risk.lower < certainty { mattered_count += 1 }
+      if advice.rows.size > 1 and 0 < advice.chance.lower < certainty { mattered_count += 1 }
     }
   }
 
   expect mattered_count >= 20
 }
 
-// What a truck with some battery level finds at the ridge. Each action takes it home in its hours.
-data Ridge { drive_hours: Int, detour_hours: Int, detour: Detour }
-
-type Detour = open | closed | forbidden | trip_is_over
-
-// The trucks come to the ridge at these times and levels.
-fn ridge_text(trucks: [(Int, Int)], ridges: [Ridge]) -> Text {
-  var drive_hours = "", detour_hours = ""
-  for level, ridge in ridges {
-    drive_hours += "if battery == {level} then {ridge.drive_hours} else "
-    detour_hours += "if battery == {level} then {ridge.detour_hours} else "
-  }
-
-  ways =
-    trucks.map(((time, level)) => "1/{trucks.size}: spend {time}, battery = {level}, at = ridge")
-  """
-    battery: 0..9 = 9 var at: \{yard, ridge, home} = yard var weather: \{mild} = mild
-    action leave when at == yard \{ {ways.join("; ")} }
-    action drive when at == ridge \{ 1: spend ({drive_hours} 0), at = home }
-    action detour when at == ridge and not ({where_detour_is(:closed, ridges)}) \{
-      1: spend ({detour_hours} 0), at = home
-    }
-    arrived when at == home or {where_detour_is(:trip_is_over, ridges)}
-    policy careful \{ forbid detour when {where_detour_is(:forbidden, ridges)} }
-    claim "a" under careful: arrived within 6 > 0
-    """
-}
-
-fn where_detour_is(detour: Detour, ridges: [Ridge]) -> Text {
-  var condition = "battery < 0"
-  for level, ridge in ridges {
-    if ridge.detour == detour { condition += " or battery == {level}" }
-  }
-
-  condition
-}
-
-// The networks above seldom join times, and never close an action between two levels where it's
+// The random networks seldom join times, and never close an action between two levels where it's
 // open.
 test "a truck is in a row just if it has a decision to make, and is then told the right one" {
   case = each(Case.all)
   var joined_count = 0
   for seed in 0..400 {
     var rng = random.new(u64(seed))
-    ridges = List.filled_by(6, _ => Ridge {
-      drive_hours: rng.between(0, 4),
-      detour_hours: rng.between(3, 8),
-      detour: if rng.below(2) == 0 { :open } else { Detour.all[rng.below(Detour.all.size)] },
-    })
-
+    ridges = List.filled_by(6, _ => random_ridge(edit rng))
     trucks = List.filled_by(rng.between(3, 10), _ => (rng.below(5), rng.below(ridges.size)))
     report = render(findings_on(ridge_text(trucks, ridges), 1), false)
     advice = advice_in(lines_after(report, "within 6"), case)
