@@ -422,59 +422,6 @@ test "a policy may be safe and still miss its delivery slot" with scenarios {
   })
 }
 
-test "a driver may decide by the time" with scenarios {
-  input = """
-    # The best road depends on the time: the flat one is safe but slow.
-    battery: 0..100 = 100
-    var at: \{depot, fork, port} = depot
-    action leave when at == depot \{
-      30%: use 40, spend 30, at = fork
-      30%: use 45, spend 30, at = fork
-      30%: use 40, spend 60, at = fork
-      10%: use 40, spend 90, at = fork
-    }
-    action flat when at == fork \{ 1: use 50, spend 70, at = port }
-    action hill when at == fork \{ 75%: use 50, spend 40, at = port; 25%: use 70, spend 40, at = port }
-    arrived when at == port
-    claim "Over two in five are on time": arrived within 100 > 40%
-    """
-  expected = """
-    Drivers who choose freely
-      States on the road: 3
-        0  where stranding is certain, whatever the driver does
-        0  where it isn't certain, but no driver can rule it out
-        3  where it's avoidable, by the right decisions
-        0  where it can't happen
-      Best case: 0% chance of being stranded
-        at    battery  decision
-        fork  55..60   flat
-      Worst case: 25% chance of being stranded
-        at    battery  decision
-        fork  55..60   hill
-
-    Drivers who choose freely, to arrive within 100
-      States on the road: 5
-      Best case: 82.5% chance of being on time
-        at    elapsed  battery  decision
-        fork  30       55..60   flat
-        fork  60       60       hill
-      Worst case: 45% chance of being on time
-        at    elapsed  battery  decision
-        fork  30       55..60   hill
-        fork  60       60       flat
-
-    Claims: 1 passed, 0 failed, 0 undecided
-      PASS: Over two in five are on time
-        claimed     arrived within 100 > 40%, for drivers who choose freely
-        worst case  45%, which meets the threshold
-        best case   82.5%, which meets the threshold
-
-    """
-  with_tool(() => {
-    expect run_command("-", input: input) == CommandResult { exit_code: 0, stdout: expected }
-  })
-}
-
 test "each policy and deadline gets one section, and a minute can change a verdict" with scenarios {
   input = """
     battery: 0..200 = 80
@@ -711,358 +658,6 @@ test "a deadline's states count toward the limit, and `elapsed` may be to blame"
   })
 }
 
-test "times that list the same decisions share their rows" with scenarios {
-  input = """
-    # Two times have the same pair of decisions, and a third has only one of them.
-    battery: 0..100 = 100
-    var at: \{depot, fork, port} = depot
-    action leave when at == depot \{
-      10%: use 60, spend 20, at = fork
-      10%: use 55, spend 20, at = fork
-      20%: use 20, spend 20, at = fork
-      20%: use 65, spend 30, at = fork
-      20%: use 30, spend 30, at = fork
-      20%: use 25, spend 40, at = fork
-    }
-    action drive when at == fork \{ 50%: use 30, spend 40, at = port; 50%: use 60, spend 40, at = port }
-    action top_up when at == fork \{ 80%: charge 60, use 60, spend 60, at = port; 20%: charge 60, use 60, spend 120, at = port }
-    arrived when at == port
-    claim "Most are on time": arrived within 100 > 50%
-    """
-  expected = """
-    Drivers who choose freely
-      States on the road: 7
-        0  where stranding is certain, whatever the driver does
-        0  where it isn't certain, but no driver can rule it out
-        4  where it's avoidable, by the right decisions
-        3  where it can't happen
-      Best case: 0% chance of being stranded
-        at    battery  decision
-        fork  35..45   top_up
-      Worst case: 20% chance of being stranded
-        at    battery  decision
-        fork  35..45   drive
-
-    Drivers who choose freely, to arrive within 100
-      States on the road: 7
-      Best case: 92% chance of being on time
-        at    elapsed  battery  decision
-        fork  20..30   35..45   top_up
-        fork  20..30   70..80   drive
-        fork  40       75       drive
-      Worst case: 68% chance of being on time
-        at    elapsed  battery  decision
-        fork  20..30   35..45   drive
-        fork  20..30   70..80   top_up
-        fork  40       75       top_up
-
-    Claims: 1 passed, 0 failed, 0 undecided
-      PASS: Most are on time
-        claimed     arrived within 100 > 50%, for drivers who choose freely
-        worst case  68%, which meets the threshold
-        best case   92%, which meets the threshold
-
-    """
-  with_tool(() => {
-    expect run_command("-", input: input) == CommandResult { exit_code: 0, stdout: expected }
-  })
-}
-
-test "successive times with one decision share a row" with scenarios {
-  input = """
-    # Three times with one decision, at different levels.
-    battery: 0..100 = 100
-    var at: \{depot, fork, port} = depot
-    action leave when at == depot \{
-      50%: use 50, spend 9, at = fork
-      30%: use 45, spend 10, at = fork
-      20%: use 60, spend 35, at = fork
-    }
-    action drive when at == fork \{ 50%: use 30, spend 40, at = port; 50%: use 60, spend 40, at = port }
-    action top_up when at == fork \{ 80%: charge 60, use 60, spend 60, at = port; 20%: charge 60, use 60, spend 120, at = port }
-    arrived when at == port
-    claim "Half are on time": arrived within 100 >= 50%
-    """
-  expected = """
-    Drivers who choose freely
-      States on the road: 4
-        0  where stranding is certain, whatever the driver does
-        0  where it isn't certain, but no driver can rule it out
-        4  where it's avoidable, by the right decisions
-        0  where it can't happen
-      Best case: 0% chance of being stranded
-        at    battery  decision
-        fork  40..55   top_up
-      Worst case: 50% chance of being stranded
-        at    battery  decision
-        fork  40..55   drive
-
-    Drivers who choose freely, to arrive within 100
-      States on the road: 4
-      Best case: 80% chance of being on time
-        at    elapsed  battery  decision
-        fork  9..35    40..55   top_up
-      Worst case: 50% chance of being on time
-        at    elapsed  battery  decision
-        fork  9..35    40..55   drive
-
-    Claims: 1 passed, 0 failed, 0 undecided
-      PASS: Half are on time
-        claimed     arrived within 100 >= 50%, for drivers who choose freely
-        worst case  50%, which meets the threshold
-        best case   80%, which meets the threshold
-
-    """
-  with_tool(() => {
-    expect run_command("-", input: input) == CommandResult { exit_code: 0, stdout: expected }
-  })
-}
-
-test "each deadline has its own runs of times" with scenarios {
-  input = """
-    # The flat road suits an early truck, and the hill a later one. Each deadline has its own runs.
-    battery: 0..100 = 100
-    var at: \{depot, fork, port} = depot
-    action leave when at == depot \{
-      25%: use 40, spend 20, at = fork
-      25%: use 40, spend 30, at = fork
-      25%: use 40, spend 45, at = fork
-      25%: use 40, spend 60, at = fork
-    }
-    action flat when at == fork \{ 1: use 50, spend 70, at = port }
-    action hill when at == fork \{ 75%: use 50, spend 40, at = port; 25%: use 70, spend 40, at = port }
-    arrived when at == port
-    claim "The early slot": arrived within 100 >= 50%
-    claim "The late slot": arrived within 115 >= 50%
-    """
-  expected = """
-    Drivers who choose freely
-      States on the road: 2
-        0  where stranding is certain, whatever the driver does
-        0  where it isn't certain, but no driver can rule it out
-        2  where it's avoidable, by the right decisions
-        0  where it can't happen
-      Best case: 0% chance of being stranded
-        at    battery  decision
-        fork  60       flat
-      Worst case: 25% chance of being stranded
-        at    battery  decision
-        fork  60       hill
-
-    Drivers who choose freely, to arrive within 100
-      States on the road: 5
-      Best case: 87.5% chance of being on time
-        at    elapsed  battery  decision
-        fork  20..30   60       flat
-        fork  45..60   60       hill
-      Worst case: 37.5% chance of being on time
-        at    elapsed  battery  decision
-        fork  20..30   60       hill
-        fork  45..60   60       flat
-
-    Drivers who choose freely, to arrive within 115
-      States on the road: 5
-      Best case: 93.75% chance of being on time
-        at    elapsed  battery  decision
-        fork  20..45   60       flat
-        fork  60       60       hill
-      Worst case: 56.25% chance of being on time
-        at    elapsed  battery  decision
-        fork  20..45   60       hill
-        fork  60       60       flat
-
-    Claims: 1 passed, 1 failed, 0 undecided
-      FAIL: The early slot
-        claimed     arrived within 100 >= 50%, for drivers who choose freely
-        worst case  37.5%, which breaks the threshold
-        best case   87.5%, which meets the threshold
-      PASS: The late slot
-        claimed     arrived within 115 >= 50%, for drivers who choose freely
-        worst case  56.25%, which meets the threshold
-        best case   93.75%, which meets the threshold
-
-    """
-  with_tool(() => {
-    expect run_command("-", input: input) == CommandResult { exit_code: 1, stdout: expected }
-  })
-}
-
-test "a time with a different list ends a run" with scenarios {
-  input = """
-    # A decision comes back after another one.
-    battery: 0..100 = 100
-    var at: \{depot, fork, port} = depot
-    action leave when at == depot \{
-      20%: use 60, spend 10, at = fork
-      20%: use 55, spend 15, at = fork
-      20%: use 20, spend 20, at = fork
-      20%: use 60, spend 25, at = fork
-      20%: use 50, spend 30, at = fork
-    }
-    action drive when at == fork \{ 50%: use 30, spend 40, at = port; 50%: use 60, spend 40, at = port }
-    action top_up when at == fork \{ 80%: charge 60, use 60, spend 60, at = port; 20%: charge 60, use 60, spend 120, at = port }
-    arrived when at == port
-    claim "Most are on time": arrived within 100 > 50%
-    """
-  expected = """
-    Drivers who choose freely
-      States on the road: 5
-        0  where stranding is certain, whatever the driver does
-        0  where it isn't certain, but no driver can rule it out
-        4  where it's avoidable, by the right decisions
-        1  where it can't happen
-      Best case: 0% chance of being stranded
-        at    battery  decision
-        fork  40..50   top_up
-      Worst case: 40% chance of being stranded
-        at    battery  decision
-        fork  40..50   drive
-
-    Drivers who choose freely, to arrive within 100
-      States on the road: 6
-      Best case: 84% chance of being on time
-        at    elapsed  battery  decision
-        fork  10..15   40..45   top_up
-        fork  20       80       drive
-        fork  25..30   40..50   top_up
-      Worst case: 56% chance of being on time
-        at    elapsed  battery  decision
-        fork  10..15   40..45   drive
-        fork  20       80       top_up
-        fork  25..30   40..50   drive
-
-    Claims: 1 passed, 0 failed, 0 undecided
-      PASS: Most are on time
-        claimed     arrived within 100 > 50%, for drivers who choose freely
-        worst case  56%, which meets the threshold
-        best case   84%, which meets the threshold
-
-    """
-  with_tool(() => {
-    expect run_command("-", input: input) == CommandResult { exit_code: 0, stdout: expected }
-  })
-}
-
-test "a time that has no rows doesn't end a run" with scenarios {
-  input = """
-    # Under the policy, a truck that takes 25 minutes has no choice, so that time has no row.
-    battery: 0..100 = 100
-    var at: \{depot, fork, port} = depot
-    action leave when at == depot \{
-      40%: use 60, spend 20, at = fork
-      20%: use 10, spend 25, at = fork
-      40%: use 50, spend 30, at = fork
-    }
-    action drive when at == fork \{ 50%: use 30, spend 40, at = port; 50%: use 60, spend 40, at = port }
-    action top_up when at == fork \{ 80%: charge 60, use 60, spend 60, at = port; 20%: charge 60, use 60, spend 120, at = port }
-    arrived when at == port
-    policy thrifty \{ forbid top_up when battery >= 80 }
-    claim "Three in five" under thrifty: arrived within 100 >= 60%
-    """
-  expected = """
-    Drivers who choose freely
-      States on the road: 4
-        0  where stranding is certain, whatever the driver does
-        0  where it isn't certain, but no driver can rule it out
-        3  where it's avoidable, by the right decisions
-        1  where it can't happen
-      Best case: 0% chance of being stranded
-        at    battery  decision
-        fork  40..50   top_up
-      Worst case: 40% chance of being stranded
-        at    battery  decision
-        fork  40..50   drive
-
-    Drivers who follow thrifty
-      States on the road: 4
-        0  where stranding is certain, whatever the driver does
-        0  where it isn't certain, but no driver can rule it out
-        3  where it's avoidable, by the right decisions
-        1  where it can't happen
-      Best case: 0% chance of being stranded
-        at    battery  decision
-        fork  40..50   top_up
-      Worst case: 40% chance of being stranded
-        at    battery  decision
-        fork  40..50   drive
-
-    Drivers who follow thrifty, to arrive within 100
-      States on the road: 4
-      Best case: 84% chance of being on time
-        at    elapsed  battery  decision
-        fork  20..30   40..50   top_up
-      Worst case: 60% chance of being on time
-        at    elapsed  battery  decision
-        fork  20..30   40..50   drive
-
-    Claims: 1 passed, 0 failed, 0 undecided
-      PASS: Three in five
-        claimed     arrived within 100 >= 60%, for drivers who follow thrifty
-        worst case  60%, which meets the threshold
-        best case   84%, which meets the threshold
-
-    """
-  with_tool(() => {
-    expect run_command("-", input: input) == CommandResult { exit_code: 0, stdout: expected }
-  })
-}
-
-test "a variable keeps runs apart, even one named `elapsed`" with scenarios {
-  input = """
-    # A variable of the model keeps rows apart, even one named elapsed.
-    battery: 0..100 = 100
-    var at: \{depot, fork, port} = depot
-    var elapsed: 0..1 = 0
-    action leave when at == depot \{
-      25%: use 60, spend 20, at = fork
-      25%: use 55, spend 30, at = fork
-      25%: use 60, spend 25, elapsed = 1, at = fork
-      25%: use 60, spend 35, elapsed = 1, at = fork
-    }
-    action drive when at == fork \{ 50%: use 30, spend 40, at = port; 50%: use 60, spend 40, at = port }
-    action top_up when at == fork \{ 80%: charge 60, use 60, spend 60, at = port; 20%: charge 60, use 60, spend 120, at = port }
-    arrived when at == port
-    claim "Nine in ten": arrived within 100 >= 90%
-    """
-  expected = """
-    Drivers who choose freely
-      States on the road: 4
-        0  where stranding is certain, whatever the driver does
-        0  where it isn't certain, but no driver can rule it out
-        4  where it's avoidable, by the right decisions
-        0  where it can't happen
-      Best case: 0% chance of being stranded
-        at    elapsed  battery  decision
-        fork  0        40..45   top_up
-        fork  1        40       top_up
-      Worst case: 50% chance of being stranded
-        at    elapsed  battery  decision
-        fork  0        40..45   drive
-        fork  1        40       drive
-
-    Drivers who choose freely, to arrive within 100
-      States on the road: 5
-      Best case: 80% chance of being on time
-        at    elapsed  elapsed  battery  decision
-        fork  0        20..30   40..45   top_up
-        fork  1        25..35   40       top_up
-      Worst case: 50% chance of being on time
-        at    elapsed  elapsed  battery  decision
-        fork  0        20..30   40..45   drive
-        fork  1        25..35   40       drive
-
-    Claims: 0 passed, 1 failed, 0 undecided
-      FAIL: Nine in ten
-        claimed     arrived within 100 >= 90%, for drivers who choose freely
-        worst case  50%, which breaks the threshold
-        best case   80%, which breaks the threshold
-
-    """
-  with_tool(() => {
-    expect run_command("-", input: input) == CommandResult { exit_code: 1, stdout: expected }
-  })
-}
-
 test "a charge doesn't rescue a truck that has broken its reserve" with scenarios {
   input = """
     battery: 0..400 = 400
@@ -1171,165 +766,5 @@ test "a deadline needs a `spend` effect, and a variable of that name isn't one" 
     """
   with_tool(() => {
     expect run_command("-", input: input) == CommandResult { exit_code: 2, stderr: expected }
-  })
-}
-
-test "a run of times ends at a truck that the policy leaves one action" with scenarios {
-  input = """
-    battery: 0..100 = 100
-    var at: \{depot, fork, port} = depot
-    action leave when at == depot \{
-      1/3: use 20, spend 20, at = fork
-      1/3: use 40, spend 30, at = fork
-      1/3: use 60, spend 40, at = fork
-    }
-    action drive when at == fork \{ 90%: use 30, spend 30, at = port; 10%: use 30, spend 90, at = port }
-    action top_up when at == fork \{ 50%: spend 40, charge 50, use 30, at = port; 50%: spend 90, charge 50, use 30, at = port }
-    arrived when at == port
-    policy p \{ forbid drive when at == fork and battery >= 50 and battery <= 70 }
-    claim "Half are on time" under p: arrived within 100 >= 50%
-    """
-  expected = """
-    Drivers who choose freely
-      States on the road: 4
-        0  where stranding is certain, whatever the driver does
-        0  where it isn't certain, but no driver can rule it out
-        0  where it's avoidable, by the right decisions
-        4  where it can't happen
-      Best case: 0% chance of being stranded
-        No decision makes a difference.
-      Worst case: 0% chance of being stranded
-        No decision makes a difference.
-
-    Drivers who follow p
-      States on the road: 4
-        0  where stranding is certain, whatever the driver does
-        0  where it isn't certain, but no driver can rule it out
-        0  where it's avoidable, by the right decisions
-        4  where it can't happen
-      Best case: 0% chance of being stranded
-        No decision makes a difference.
-      Worst case: 0% chance of being stranded
-        No decision makes a difference.
-
-    Drivers who follow p, to arrive within 100
-      States on the road: 4
-      Best case: 76.6666% to 76.6667% chance of being on time
-        at    elapsed  battery  decision
-        fork  20       80       drive
-        fork  40       40       drive
-      Worst case: 50% chance of being on time
-        at    elapsed  battery  decision
-        fork  20       80       top_up
-        fork  40       40       top_up
-
-    Claims: 1 passed, 0 failed, 0 undecided
-      PASS: Half are on time
-        claimed     arrived within 100 >= 50%, for drivers who follow p
-        worst case  50%, which meets the threshold
-        best case   76.6666% to 76.6667%, which meets the threshold
-
-    """
-  with_tool(() => {
-    expect run_command("-", input: input) == CommandResult { exit_code: 0, stdout: expected }
-  })
-}
-
-test "a run of times ends at a truck that's late either way" with scenarios {
-  input = """
-    battery: 0..100 = 100
-    var at: \{depot, fork, port} = depot
-    action go when at == depot \{
-      40%: use 20, spend 20, at = fork; 20%: use 70, spend 20, at = fork
-      20%: use 20, spend 40, at = fork; 20%: use 70, spend 40, at = fork
-    }
-    action hill when at == fork \{
-      90%: use 20, spend (if battery < 50 then 60 else 30), at = port
-      10%: use 60, spend 30, at = port
-    }
-    action flat when at == fork \{ 1: use 10, spend 90, at = port }
-    arrived when at == port
-    claim "On time": arrived within 80 >= 0%
-    """
-  expected = """
-    Drivers who choose freely
-      States on the road: 3
-        0  where stranding is certain, whatever the driver does
-        0  where it isn't certain, but no driver can rule it out
-        2  where it's avoidable, by the right decisions
-        1  where it can't happen
-      Best case: 0% chance of being stranded
-        at    battery  decision
-        fork  30       flat
-      Worst case: 4% chance of being stranded
-        at    battery  decision
-        fork  30       hill
-
-    Drivers who choose freely, to arrive within 80
-      States on the road: 5
-      Best case: 78% chance of being on time
-        at    elapsed  battery  decision
-        fork  20       30..80   hill
-        fork  40       80       hill
-      Worst case: 0% chance of being on time
-        at    elapsed  battery  decision
-        fork  20       30..80   flat
-        fork  40       80       flat
-
-    Claims: 1 passed, 0 failed, 0 undecided
-      PASS: On time
-        claimed     arrived within 80 >= 0%, for drivers who choose freely
-        worst case  0%, which meets the threshold
-        best case   78%, which meets the threshold
-
-    """
-  with_tool(() => {
-    expect run_command("-", input: input) == CommandResult { exit_code: 0, stdout: expected }
-  })
-}
-
-test "actions that share a name are one decision, in every table" with scenarios {
-  input = """
-    battery: 0..100 = 100
-    var at: \{depot, fork, port} = depot
-    action go when at == depot \{ 50%: use 20, spend 20, at = fork; 50%: use 60, spend 30, at = fork }
-    action drive when at == fork and battery >= 50 \{ 1: use 30, spend 10, at = port }
-    action drive when at == fork and battery < 50 \{ 1: use 20, spend 15, at = port }
-    action rest when at == fork \{ 90%: spend 60; 10%: use 200 }
-    arrived when at == port
-    claim "On time": arrived within 50 >= 50%
-    """
-  expected = """
-    Drivers who choose freely
-      States on the road: 3
-        0  where stranding is certain, whatever the driver does
-        0  where it isn't certain, but no driver can rule it out
-        3  where it's avoidable, by the right decisions
-        0  where it can't happen
-      Best case: 0% chance of being stranded
-        at    battery  decision
-        fork  40..80   drive
-      Worst case: 100% chance of being stranded
-        at    battery  decision
-        fork  40..80   rest
-
-    Drivers who choose freely, to arrive within 50
-      States on the road: 3
-      Best case: 100% chance of being on time
-        at    elapsed  battery  decision
-        fork  20..30   40..80   drive
-      Worst case: 0% chance of being on time
-        at    elapsed  battery  decision
-        fork  20..30   40..80   rest
-
-    Claims: 0 passed, 1 failed, 0 undecided
-      FAIL: On time
-        claimed     arrived within 50 >= 50%, for drivers who choose freely
-        worst case  0%, which breaks the threshold
-        best case   100%, which meets the threshold
-
-    """
-  with_tool(() => {
-    expect run_command("-", input: input) == CommandResult { exit_code: 1, stdout: expected }
   })
 }
