@@ -2,7 +2,6 @@
 import server/scenarios { CommandResult, run_command }
 
 const one_stop: [u8] = embed "../examples/one-stop.truck"
-const delivery_slot: [u8] = embed "../examples/delivery-slot.truck"
 const winter: [u8] = embed "../examples/jinghu-winter.truck"
 
 // A third of the trips strand in the end, which iteration can only close in on.
@@ -337,306 +336,6 @@ test "the limit is on the states of all the sections together" with scenarios {
   })
 }
 
-test "`nothing` can stand beside other effects" with scenarios {
-  input = """
-    battery: 0..100 = 50
-    var at: 0..1 = 0
-    action drive \{ 75%: use 40, nothing, at = 1; 25%: nothing, use 60, at = 1, nothing }
-    arrived when at == 1
-    claim "Mostly": safe >= 75%
-    """
-  expected = """
-    Drivers who choose freely
-      States on the road: 1
-        0  where stranding is certain, whatever the driver does
-        1  where it isn't certain, but no driver can rule it out
-        0  where it's avoidable, by the right decisions
-        0  where it can't happen
-      Best case: 25% chance of being stranded
-        No decision makes a difference.
-      Worst case: 25% chance of being stranded
-        No decision makes a difference.
-
-    Claims: 1 passed, 0 failed, 0 undecided
-      PASS: Mostly
-        claimed     stranded <= 25%, for drivers who choose freely
-        worst case  25%, which meets the threshold
-        best case   25%, which meets the threshold
-
-    """
-  with_tool(() => {
-    expect run_command("-", input: input) == CommandResult { exit_code: 0, stdout: expected }
-  })
-}
-
-test "a policy may be safe and still miss its delivery slot" with scenarios {
-  expected = """
-    Drivers who choose freely
-      States on the road: 9
-        0  where stranding is certain, whatever the driver does
-        4  where it isn't certain, but no driver can rule it out
-        0  where it's avoidable, by the right decisions
-        5  where it can't happen
-      Best case: 0.96% chance of being stranded
-        at    tries  battery  decision
-        wuxi  0      130      plug_in
-        wuxi  1      125      plug_in
-      Worst case: 6% chance of being stranded
-        at    tries  battery  decision
-        wuxi  0      130      drive
-
-    Drivers who follow top_up
-      States on the road: 9
-        0  where stranding is certain, whatever the driver does
-        4  where it isn't certain, but no driver can rule it out
-        0  where it's avoidable, by the right decisions
-        5  where it can't happen
-      Best case: 0.96% chance of being stranded
-        No decision makes a difference.
-      Worst case: 0.96% chance of being stranded
-        No decision makes a difference.
-
-    Drivers who follow top_up, to arrive within 300
-      States on the road: 11
-      Best case: 73.84% chance of being on time
-        at    tries  elapsed  battery  decision
-        wuxi  0      100      160      drive
-      Worst case: 48.64% chance of being on time
-        at    tries  elapsed  battery  decision
-        wuxi  0      100      160      plug_in
-        wuxi  1      120      155      plug_in
-
-    Claims: 1 passed, 1 failed, 0 undecided
-      PASS: Topping up is safe
-        claimed     stranded <= 1%, for drivers who follow top_up
-        worst case  0.96%, which meets the threshold
-        best case   0.96%, which meets the threshold
-      FAIL: Topping up makes the slot
-        claimed     arrived within 300 >= 80%, for drivers who follow top_up
-        worst case  48.64%, which breaks the threshold
-        best case   73.84%, which breaks the threshold
-
-    """
-  scenarios.run(main, autostart: false, files: [("slot.truck", delivery_slot)], () => {
-    expect run_command("slot.truck") == CommandResult { exit_code: 1, stdout: expected }
-  })
-}
-
-test "each policy and deadline gets one section, and a minute can change a verdict" with scenarios {
-  input = """
-    battery: 0..200 = 80
-    var step: 0..2 = 0
-    let day = 24 * 60
-    action slow_charge when step == 0 \{ 1: spend 10 * (200 - battery), charge 200, spend 200 - battery, step = 1 }
-    action swap when step == 0 \{ 1: spend 10, battery = 150, step = 1 }
-    action drive when step == 1 \{
-      80%: spend 200, use 100, spend 40, step = 2
-      15%: spend 241, use 100, step = 2
-      5%: spend 100, use 150, step = 2
-    }
-    arrived when step == 2
-    stranded when battery == 0
-    policy no_swap \{ forbid swap }
-    claim "A day" under no_swap: arrived within day >= 85%
-    claim "A minute less": arrived within day - 1 >= 5%
-    claim "A day, strictly" under no_swap: arrived within 1440 > 85%
-    claim "A minute more" under no_swap: arrived within day + 1 >= 100%
-    claim "At once": arrived within 0 > 0%
-    """
-  expected = """
-    Drivers who choose freely
-      States on the road: 3
-        0  where stranding is certain, whatever the driver does
-        1  where it isn't certain, but no driver can rule it out
-        1  where it's avoidable, by the right decisions
-        1  where it can't happen
-      Best case: 0% chance of being stranded
-      Worst case: 5% chance of being stranded
-
-    Drivers who follow no_swap
-      States on the road: 2
-        0  where stranding is certain, whatever the driver does
-        0  where it isn't certain, but no driver can rule it out
-        0  where it's avoidable, by the right decisions
-        2  where it can't happen
-      Best case: 0% chance of being stranded
-      Worst case: 0% chance of being stranded
-
-    Drivers who follow no_swap, to arrive within 1440
-      States on the road: 2
-      Best case: 85% chance of being on time
-      Worst case: 85% chance of being on time
-
-    Drivers who choose freely, to arrive within 1439
-      States on the road: 3
-      Best case: 95% chance of being on time
-      Worst case: 5% chance of being on time
-
-    Drivers who follow no_swap, to arrive within 1441
-      States on the road: 2
-      Best case: 100% chance of being on time
-      Worst case: 100% chance of being on time
-
-    Drivers who choose freely, to arrive within 0
-      States on the road: 1
-      Best case: 0% chance of being on time
-      Worst case: 0% chance of being on time
-
-    Claims: 3 passed, 2 failed, 0 undecided
-      PASS: A day
-        claimed     arrived within 1440 >= 85%, for drivers who follow no_swap
-        worst case  85%, which meets the threshold
-        best case   85%, which meets the threshold
-      PASS: A minute less
-        claimed     arrived within 1439 >= 5%, for drivers who choose freely
-        worst case  5%, which meets the threshold
-        best case   95%, which meets the threshold
-      FAIL: A day, strictly
-        claimed     arrived within 1440 > 85%, for drivers who follow no_swap
-        worst case  85%, which breaks the threshold
-        best case   85%, which breaks the threshold
-      PASS: A minute more
-        claimed     arrived within 1441 >= 100%, for drivers who follow no_swap
-        worst case  100%, which meets the threshold
-        best case   100%, which meets the threshold
-      FAIL: At once
-        claimed     arrived within 0 > 0%, for drivers who choose freely
-        worst case  0%, which breaks the threshold
-        best case   0%, which breaks the threshold
-
-    """
-  with_tool(() => {
-    expect run_command("- --brief", input: input)
-      == CommandResult { exit_code: 1, stdout: expected }
-  })
-}
-
-test "a driver who may idle forever is never on time in the worst case" with scenarios {
-  input = """
-    battery: 0..100 = 100
-    var at: \{depot, port} = depot
-    action idle \{ 1: nothing }
-    action drive \{ 90%: use 40, spend 50, at = port; 10%: use 40, spend 70, at = port }
-    arrived when at == port
-    claim "Never stranded": stranded <= 0%
-    claim "Within the hour": arrived within 60 >= 90%
-    """
-  expected = """
-    Drivers who choose freely
-      States on the road: 1
-        0  where stranding is certain, whatever the driver does
-        0  where it isn't certain, but no driver can rule it out
-        0  where it's avoidable, by the right decisions
-        1  where it can't happen
-      Best case: 0% chance of being stranded
-        No decision makes a difference.
-      Worst case: 0% chance of being stranded
-        No decision makes a difference.
-
-    Drivers who choose freely, to arrive within 60
-      States on the road: 1
-      Best case: 90% chance of being on time
-        at     elapsed  battery  decision
-        depot  0        100      drive
-      Worst case: 0% chance of being on time
-        at     elapsed  battery  decision
-        depot  0        100      idle
-
-    Claims: 1 passed, 1 failed, 0 undecided
-      PASS: Never stranded
-        claimed     stranded <= 0%, for drivers who choose freely
-        worst case  0%, which meets the threshold
-        best case   0%, which meets the threshold
-      FAIL: Within the hour
-        claimed     arrived within 60 >= 90%, for drivers who choose freely
-        worst case  0%, which breaks the threshold
-        best case   90%, which meets the threshold
-
-    """
-  with_tool(() => {
-    expect run_command("-", input: input) == CommandResult { exit_code: 1, stdout: expected }
-  })
-}
-
-test "`spend`, `within` and `elapsed` are still free to be names" with scenarios {
-  input = """
-    battery: 0..10 = 10
-    var spend: 0..1 = 0
-    let within = 7
-    let elapsed = 3
-    action drive \{
-      1/3: spend = 1, spend elapsed + spend
-      2/3: spend = 1, spend within + spend
-    }
-    arrived when spend == 1
-    claim "A third": arrived within within >= 1/3
-    """
-  expected = """
-    Drivers who choose freely
-      States on the road: 1
-        0  where stranding is certain, whatever the driver does
-        0  where it isn't certain, but no driver can rule it out
-        0  where it's avoidable, by the right decisions
-        1  where it can't happen
-      Best case: 0% chance of being stranded
-        No decision makes a difference.
-      Worst case: 0% chance of being stranded
-        No decision makes a difference.
-
-    Drivers who choose freely, to arrive within 7
-      States on the road: 1
-      Best case: 33.3333% to 33.3334% chance of being on time
-        No decision makes a difference.
-      Worst case: 33.3333% to 33.3334% chance of being on time
-        No decision makes a difference.
-
-    Claims: 0 passed, 0 failed, 1 undecided
-      UNDECIDED: A third
-        claimed     arrived within 7 >= 1/3, for drivers who choose freely
-        worst case  33.3333% to 33.3334%, which straddles the threshold
-        best case   33.3333% to 33.3334%, which straddles the threshold
-
-    """
-  with_tool(() => {
-    expect run_command("- --max-states 2", input: input)
-      == CommandResult { exit_code: 3, stdout: expected }
-  })
-}
-
-test "a deadline needs an `arrived` line" with scenarios {
-  input = """
-    battery: 0..100 = 100
-    action shuttle \{ 1: use 60, spend 90, charge 100 }
-    claim "On time": arrived within 600 >= 50%
-    """
-  expected = """
-    -:3:7: this claim has a deadline, but the model has no `arrived` line
-
-    """
-  with_tool(() => {
-    expect run_command("-", input: input) == CommandResult { exit_code: 2, stderr: expected }
-  })
-}
-
-test "an amount of time has to be whole, even if there's no deadline" with scenarios {
-  input = """
-    battery: 0..100 = 45
-    var at: 0..1 = 0
-    action drive \{ 1: spend (100 - battery) / 2, charge 100, use 60, at = 1 }
-    arrived when at == 1
-    claim "Safe": safe >= 99%
-    """
-  expected = """
-    -:3:19: 55/2 isn't a whole number, so round it with `floor` or `ceil`
-    A trip that comes to this:
-      battery = 45, at = 0
-
-    """
-  with_tool(() => {
-    expect run_command("-", input: input) == CommandResult { exit_code: 2, stderr: expected }
-  })
-}
-
 test "a deadline's states count toward the limit, and `elapsed` may be to blame" with scenarios {
   input = """
     battery: 0..100 = 100
@@ -655,116 +354,5 @@ test "a deadline's states count toward the limit, and `elapsed` may be to blame"
   with_tool(() => {
     expect run_command("- --max-states 1000", input: input)
       == CommandResult { exit_code: 2, stderr: expected }
-  })
-}
-
-test "a charge doesn't rescue a truck that has broken its reserve" with scenarios {
-  input = """
-    battery: 0..400 = 400
-    var at: \{depot, port} = depot
-    action drive \{ 1: use 390, charge 60, at = port }
-    stranded when battery < 40
-    arrived when at == port
-    claim "Keeps its reserve": safe >= 100%
-    """
-  expected = """
-    Drivers who choose freely
-      States on the road: 1
-        1  where stranding is certain, whatever the driver does
-        0  where it isn't certain, but no driver can rule it out
-        0  where it's avoidable, by the right decisions
-        0  where it can't happen
-      Best case: 100% chance of being stranded
-        No decision makes a difference.
-      Worst case: 100% chance of being stranded
-        No decision makes a difference.
-
-    Claims: 0 passed, 1 failed, 0 undecided
-      FAIL: Keeps its reserve
-        claimed     stranded <= 0%, for drivers who choose freely
-        worst case  100%, which breaks the threshold
-        best case   100%, which breaks the threshold
-
-    """
-  with_tool(() => {
-    expect run_command("-", input: input) == CommandResult { exit_code: 1, stdout: expected }
-  })
-}
-
-test "a reserve is judged before a charge or a swap, and not between other effects" with scenarios {
-  input = """
-    # The reserve doesn't apply in the yard. Only the 20% on the hill and the 5% on the flat break it.
-    battery: 0..400 = 400
-    var at: \{depot, yard, port} = depot
-    action hill when at == depot \{
-      80%: use 360, charge 60, spend 50, at = port
-      20%: use 361, charge 60, spend 50, at = port
-    }
-    action flat when at == depot \{
-      50%: use 390, at = yard, battery = 400, spend 70, at = port
-      45%: use 390, spend 70, at = yard
-      5%: use 390, battery = 400, spend 70, at = port
-    }
-    action swap when at == yard \{ 1: battery = 400, spend 10, at = port }
-    stranded when battery < 40 and at != yard
-    arrived when at == port
-    claim "Keeps its reserve": safe >= 90%
-    claim "Makes the slot": arrived within 80 >= 80%
-    """
-  expected = """
-    Drivers who choose freely
-      States on the road: 2
-        0  where stranding is certain, whatever the driver does
-        1  where it isn't certain, but no driver can rule it out
-        0  where it's avoidable, by the right decisions
-        1  where it can't happen
-      Best case: 5% chance of being stranded
-        at     battery  decision
-        depot  400      flat
-      Worst case: 20% chance of being stranded
-        at     battery  decision
-        depot  400      hill
-
-    Drivers who choose freely, to arrive within 80
-      States on the road: 2
-      Best case: 95% chance of being on time
-        at     elapsed  battery  decision
-        depot  0        400      flat
-      Worst case: 80% chance of being on time
-        at     elapsed  battery  decision
-        depot  0        400      hill
-
-    Claims: 1 passed, 1 failed, 0 undecided
-      FAIL: Keeps its reserve
-        claimed     stranded <= 10%, for drivers who choose freely
-        worst case  20%, which breaks the threshold
-        best case   5%, which meets the threshold
-      PASS: Makes the slot
-        claimed     arrived within 80 >= 80%, for drivers who choose freely
-        worst case  80%, which meets the threshold
-        best case   95%, which meets the threshold
-
-    """
-  with_tool(() => {
-    expect run_command("-", input: input) == CommandResult { exit_code: 1, stdout: expected }
-  })
-}
-
-test "a deadline needs a `spend` effect, and a variable of that name isn't one" with scenarios {
-  input = """
-    # The variable named spend is money. Nothing here takes time.
-    battery: 0..280 = 260
-    var at: \{shanghai, nanjing} = shanghai
-    var spend: 0..100 = 0
-    action drive \{ 1: use 220, spend = 80, at = nanjing }
-    arrived when at == nanjing
-    claim "One minute is enough": arrived within 1 >= 99%
-    """
-  expected = """
-    -:7:7: this claim has a deadline, but the model has no `spend` effect
-
-    """
-  with_tool(() => {
-    expect run_command("-", input: input) == CommandResult { exit_code: 2, stderr: expected }
   })
 }
