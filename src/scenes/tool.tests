@@ -5,6 +5,16 @@ import ../main
 
 const saved_reports = embed "reports/"
 
+// A third of the trips strand in the end, which iteration can only close in on.
+pub const circuit = """
+  battery: 0..1 = 1
+  var at: \{yard, road, home} = yard
+  action leave when at == yard \{ 1: at = road }
+  action drive when at == road \{ 10%: use 2; 20%: at = home; 70%: at = yard }
+  arrived when at == home
+
+  """
+
 // Gives the command a model on its standard input.
 pub fn run_on(model: Str, options: Str = "") -> CommandResult {
   var ended = CommandResult {}

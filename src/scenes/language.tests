@@ -1,8 +1,13 @@
-// What an outcome's effects do, and when a reserve is judged.
+// What a model's text means: its lines, its effects and its reserves.
 import server/scenarios
-import ./tool { checked_report, excerpt }
+import ./tool { checked_report, circuit, excerpt, run_on }
 
 with scenarios
+
+test "a comment that ends with a lone CR doesn't hide the next line" {
+  model = "{circuit}# The road is closed.\rstranded when at == road\nclaim \"a\": stranded <= 40%"
+  expect run_on(model).exit_code == 1
+}
 
 test "`nothing` can stand beside other effects" {
   model = """
