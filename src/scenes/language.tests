@@ -1,8 +1,12 @@
-// What a model's text means: its lines, its effects and its reserves.
+// What a model's text means: its lines, its effects and its reserves, and the slips that are
+// refused.
 import server/scenarios
-import ./tool { checked_report, circuit, excerpt, run_on }
+import ./tool { checked_report, circuit, excerpt, refusal_of, run_on }
 
 with scenarios
+
+// It has its own file, since Stet refuses full-width braces in source code.
+const full_width: Str = embed "full-width.truck"
 
 test "a comment that ends with a lone CR doesn't hide the next line" {
   model = "{circuit}# The road is closed.\rstranded when at == road\nclaim \"a\": stranded <= 40%"
@@ -71,4 +75,67 @@ test "a reserve is judged before a charge or a swap, and not between other effec
       at     battery  decision
       depot  400      hill
     """
+}
+
+test "a model may have Chinese names and full-width digits and punctuation" {
+  report = checked_report("full-width", full_width)
+  expect excerpt(report, ["Best case"]) == """
+    Best case: 0% chance of being stranded
+      位置  battery  decision
+      无锡  130      充电
+    """
+  expect excerpt(report, ["PASS"]) == """
+    PASS: 冬季，满载
+      claimed     stranded <= 5%, for drivers who choose freely
+      worst case  5%, which meets the threshold
+      best case   0%, which meets the threshold
+    """
+}
+
+test "probabilities that add up at the start are still checked after it" {
+  model = """
+    # These add up to one with a full battery, and not after the first leg.
+    battery: 0..100 = 100
+    var leg: 0..2 = 0
+    action drive \{ battery / 200: use 20, leg = leg + 1; 50%: use 20, leg = leg + 1 }
+    arrived when leg == 2
+    """
+  expect refusal_of(model) == """
+    -:4:8: in `drive`, the probabilities add up to 9/10, and have to add up to exactly 1
+    A trip that comes to this:
+      battery = 100, leg = 0, then drive
+      battery = 80, leg = 1
+
+    """
+}
+
+test "setting the battery above its range is refused" {
+  model = """
+    battery: 0..100 = 70
+    var at: \{depot, port} = depot
+    action swap when battery < 100 \{ 1: battery = battery + 20 }
+    action drive \{ 1: use 60, at = port }
+    arrived when at == port
+    """
+  expect refusal_of(model) == """
+    -:3:37: this sets `battery` to 110, outside its range 0..100
+    A trip that comes to this:
+      battery = 70, at = depot, then swap
+      battery = 90, at = depot
+
+    """
+}
+
+test "a percentage isn't a level, even under a name" {
+  model = """
+    battery: 0..400 = 400
+    var at: \{depot, port} = depot
+    let reserve = 20%
+    action drive \{ 1: use 390, at = port }
+    stranded when battery < reserve
+    arrived when at == port
+    claim "Keeps its reserve": safe >= 100%
+    """
+  expect refusal_of(model)
+    == "-:5:25: a percentage isn't a level. Say what it's a share of, as in `20% * 400`\n"
 }

@@ -234,3 +234,60 @@ test "a run of times ends at a truck that's late either way" {
       fork  40       80       hill
     """
 }
+
+test "a time starts a new run if the level at which the decision changes has moved" {
+  model = """
+    # An emptier truck takes longer to charge, so one with 40 has time to at 20, but not at 30.
+    battery: 0..100 = 100
+    var at: \{depot, fork, port} = depot
+    action leave when at == depot \{
+      10%: use 70, spend 20, at = fork
+      20%: use 60, spend 20, at = fork
+      30%: use 60, spend 30, at = fork
+      40%: use 50, spend 30, at = fork
+    }
+    action drive when at == fork \{ 50%: use 30, at = port; 50%: use 60, at = port }
+    action top_up when at == fork \{ 1: spend 100 - battery, charge 100, use 60, at = port }
+    arrived when at == port
+    claim "A third are on time": arrived within 80 >= 1/3
+    """
+  report = checked_report("moving-level", model, exit_code: 1)
+  expect excerpt(report, ["within 80", "Best case"]) == """
+    Best case: 80% chance of being on time
+      at    elapsed  battery  decision
+      fork  20       30       drive
+      fork  20       40       top_up
+      fork  30       40       drive
+      fork  30       50       top_up
+    """
+}
+
+test "rows go by time and level, wherever the battery is declared and however low it goes" {
+  model = """
+    # The battery is declared last and its range goes below 0. The trip is over at 6, and at -2 it's stranded too.
+    var leg: 0..2 = 0
+    var load: \{light, heavy} = heavy
+    battery: -2..9 = 9
+    action leave when leg == 0 \{
+      10%: leg = 1, spend 10, use 5
+      20%: leg = 1, spend 9, use 1
+      20%: leg = 1, spend 9, use 2
+      20%: leg = 1, spend 9, use 3
+      20%: leg = 1, spend 9, use 4
+      10%: leg = 2, spend 9, use 11
+    }
+    action hurry when leg == 1 \{ 1: leg = 2 }
+    action dawdle when leg == 1 \{ 1: leg = 2, spend 2 }
+    arrived when leg == 2 or battery == 6
+    stranded when battery < 0
+    claim "One in five": arrived within 10 >= 20%
+    """
+  report = checked_report("battery-declared-last", model)
+  expect excerpt(report, ["within 10", "Best case"]) == """
+    Best case: 90% chance of being on time
+      leg  load   elapsed  battery  decision
+      1    heavy  9        5        hurry
+      1    heavy  9        7..8     hurry
+      1    heavy  10       4        hurry
+    """
+}

@@ -1,6 +1,6 @@
 // Verdicts, and the bounds that they rest on.
 import server/scenarios
-import ./tool { circuit, run_on }
+import ./tool { checked_report, circuit, excerpt, run_on }
 
 with scenarios
 
@@ -37,4 +37,43 @@ test "the worst case takes the risky decision, even if that risk is only 10^-20"
   expect run_on(model).stdout.cut_text("Worst case") is (best, some(worst))
     and best.contains("290      plug_in")
     and worst.contains("290      drive")
+}
+
+// One trip in six is stranded in the end.
+const short_circuit = """
+  battery: 0..1 = 1
+  var at: \{yard, road, home} = yard
+  action leave when at == yard \{ 1: at = road }
+  action drive when at == road \{ 10%: use 2; 50%: at = home; 40%: at = yard }
+  arrived when at == home
+
+  """
+
+test "a few sweeps leave both cases as bounds" {
+  model = short_circuit + `claim "One in five": stranded <= 20%`
+  report = checked_report("few-sweeps", model, exit_code: 3, options: "--brief --max-sweeps 3")
+  expect excerpt(report, ["UNDECIDED"]) == """
+    UNDECIDED: One in five
+      claimed     stranded <= 20%, for drivers who choose freely
+      worst case  15.6% to 22%, which straddles the threshold
+      best case   15.6% to 22%, which straddles the threshold
+    """
+}
+
+test "each claim gets the digits that its own verdict needs" {
+  model = short_circuit
+    + `claim "Just over": stranded < 16.666667% `
+    + `claim "Just under": safe >= 83.33334%`
+  report = checked_report("close-calls", model, exit_code: 1, options: "--brief")
+  expect excerpt(report, ["Claims"]) == """
+    Claims: 1 passed, 1 failed, 0 undecided
+      PASS: Just over
+        claimed     stranded < 16.666667%, for drivers who choose freely
+        worst case  16.6666666% to 16.6666667%, which meets the threshold
+        best case   16.6666666% to 16.6666667%, which meets the threshold
+      FAIL: Just under
+        claimed     stranded <= 16.66666%, for drivers who choose freely
+        worst case  16.666666% to 16.666667%, which breaks the threshold
+        best case   16.666666% to 16.666667%, which breaks the threshold
+    """
 }
