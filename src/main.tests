@@ -4,6 +4,7 @@ import ./scenes/tool { saved_report }
 
 const one_stop: [u8] = embed "../examples/one-stop.truck"
 const winter: [u8] = embed "../examples/jinghu-winter.truck"
+const readme: [u8] = embed "../README.md"
 
 with scenarios
 
@@ -19,6 +20,10 @@ test "the example's report" {
     expect run_command("one-stop.truck")
       == CommandResult { exit_code: 1, stdout: saved_report("one-stop") }
   })
+}
+
+test "README.md shows the example and its report as they are" {
+  expect readme.contains(one_stop) and readme.contains(saved_report("one-stop"))
 }
 
 test "a model in Chinese gets its verdicts, and its tables line up" {
