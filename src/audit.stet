@@ -48,6 +48,7 @@ pub fn confirm(
   }
 
   for at, node in mdp.nodes {
+    // These two facts about each node are all that the lemmas below need.
     invariant every done in 0..at {
       holds_at(chances, done, mdp.nodes[done], strategy, fate, extreme)
         and (chances[done].lower == 0 or not is_clear[done])

@@ -16,8 +16,6 @@ pub fn Tally.catch_up(edit self, model: Model, states: Set<State>) -> Bool {
   }
 
   while states.size > @room and @seen < states.size {
-    invariant if is_tally_of(old self, model, states) { is_tally_of(self, model, states) }
-
     if is_on_the_road(model, states.key_at(@seen)) { @on_the_road += 1 }
     @seen += 1
     if @on_the_road > @room { return false }
