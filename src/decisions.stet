@@ -92,29 +92,31 @@ pub fn visits(
   found
 }
 
-// Takes the visits in the order that `visits` gives them. Neighboring levels that have the same
-// action share a row.
-pub fn snapshots(take found: List<Visit>) -> List<Snapshot> {
-  var taken = List<Snapshot>(), action_below: Str? = none
-  for Visit { situation, time, level, action } in take found {
-    times = Span { lowest: time, highest: time }
-    if not (taken.last() is some(last)
-        and last.run.times == times
-        and last.run.situation == situation) {
-      taken.push(Snapshot { run: Run { situation, times, rows: [] }, silent_levels: [] })
-      action_below = none
-    }
-
-    edit snapshot = taken[taken.size - 1]
-    edit rows = snapshot.run.rows
-    match action {
-      none => snapshot.silent_levels.push(level)
-      some(_) if action == action_below => rows[rows.size - 1].levels.highest = level
-      some(name) => rows.push(Row { levels: Span { lowest: level, highest: level }, action: name })
-    }
-
-    action_below = action
+// Takes visits in the order that `visits` gives them.
+pub fn snapshots(found: [Visit]) -> List<Snapshot> {
+  var taken = List<Snapshot>()
+  for trucks in found.chunks_by(visit => (visit.time, visit.situation[..])) {
+    silent_levels =
+      trucks.filter_map(truck => if truck.action is none { truck.level } else { none })
+    taken.push(Snapshot { run: run_of(trucks), silent_levels })
   }
 
   taken
+}
+
+// Takes the trucks in one situation at one time. Neighboring levels that have the same action share
+// a row.
+pub fn run_of(trucks: [Visit]) -> Run {
+  var rows = List<Row>()
+  for at, Visit { level, action, .. } in trucks {
+    name = action else continue
+    if at > 0 and trucks[at - 1].action == action {
+      rows[rows.size - 1].levels.highest = level
+    } else {
+      rows.push(Row { levels: Span { lowest: level, highest: level }, action: name })
+    }
+  }
+
+  times = Span { lowest: trucks[0].time, highest: trucks[0].time }
+  Run { situation: trucks[0].situation, times, rows }
 }

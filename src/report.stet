@@ -72,8 +72,10 @@ fn decision_table(model: Model, study: Study, strategy: Strategy) -> Text {
   if layout.clock is some(slot) { headings.push(timed.variables[slot].name) }
 
   var lines: List<List<Text>> = [headings + [battery_name, "decision"]]
-  for run in time_runs.runs_for(decisions.snapshots(visits), layout) {
-    for row in run.rows { lines.push(cells_of(run, row, layout, timed.variables)) }
+  for trucks in visits.chunks_by(visit => visit.situation[..]) {
+    for run in time_runs.runs_for(trucks) {
+      for row in run.rows { lines.push(cells_of(run, row, layout, timed.variables)) }
+    }
   }
 
   unicode.format_table(lines, [])

@@ -1,19 +1,14 @@
 // Gathers decisions into runs of times that list the same ones.
-import ./decisions { Layout, Row, Run, Snapshot, Span }
+import ./decisions { Row, Run, Snapshot, Span, Visit }
 import ./fraction { Whole }
 import ./levels { Levels }
 
-// The runs of a table. Without a clock, each situation has one snapshot, so there's nothing to
-// join.
-pub fn runs_for(take snapshots: List<Snapshot>, layout: Layout) -> List<Run> {
-  if layout.clock is not none { return merged(snapshots) }
-
-  var runs = List<Run>()
-  for snapshot in take snapshots {
-    if not snapshot.run.rows.is_empty() { runs.push(take snapshot.run) }
-  }
-
-  runs
+// The runs for the trucks in one situation, which come in order of time. Joining is skipped where
+// there's only one time, as there always is without a clock.
+pub fn runs_for(trucks: [Visit]) -> List<Run> {
+  if trucks.all(truck => truck.action is none) { return [] }
+  if trucks[0].time == trucks[trucks.size - 1].time { return [decisions.run_of(trucks)] }
+  merged(decisions.snapshots(trucks))
 }
 
 // Joins each time that has rows to the run before it, wherever it can.

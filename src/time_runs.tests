@@ -15,8 +15,7 @@ fn shown(spans: [(Int, Int, Int, Size?)]) -> List<Text> {
     })
   })
 
-  merged(snapshots(visits))
-    .flat_map(run => run.rows.map(row => "{run.times} {row.levels} {row.action}"))
+  runs_for(visits).flat_map(run => run.rows.map(row => "{run.times} {row.levels} {row.action}"))
 }
 
 test "the same decisions in another order end a run" {
@@ -149,7 +148,11 @@ test "runs match a slow model's" {
     var rng = random.new(u64(seed))
     visits = random_visits(edit rng)
     listed = slow_lines(visits)
-    lines = merged(snapshots(visits)).flat_map(run => run.rows.map(row => Line {
+    var runs = List<Run>()
+    for trucks in visits.chunks_by(visit => visit.situation[0]) { runs += runs_for(trucks) }
+    expect runs == merged(snapshots(visits))
+
+    lines = runs.flat_map(run => run.rows.map(row => Line {
       place: run.situation[0],
       times: (run.times.lowest, run.times.highest),
       levels: (row.levels.lowest, row.levels.highest),
