@@ -159,6 +159,10 @@ fn outcomes_of(
 
   var outcomes = List<Outcome>()
   weights = action.weights(values)
+
+  // A list would otherwise have room for several, which spreads the graph out and slows its
+  // searches.
+  if weights.size == 1 { outcomes.reserve_exact(1) }
   for index, weight in weights {
     spec done = possible_branches(action.branches[..index], values)
 
