@@ -1,9 +1,9 @@
 // Builds the graph of all the states that a trip can come to.
 import ./fraction { Whole }
-import ./mdp { Choice, Mdp, Node, Outcome, can_always_end, count_on_the_road }
+import ./mdp { Choice, Mdp, Node, Outcome, can_always_end, count_on_the_road, start }
 import ./meaning {
-  are_allowed, follow, has_odds_of, has_right_targets, has_shares, is_graph_of, is_node_for,
-  possible_branches,
+  are_allowed, follow, has_odds_of, has_right_targets, has_shares, is_graph_of, is_initial,
+  is_node_for, possible_branches,
 }
 import ./model { Action, Model, Policy, Variable, is_banned, is_met }
 import ./refusals
@@ -39,6 +39,8 @@ pub fn explore(
   var tally = Tally { room: max_states - earlier_count }
   states.put(State.initial(model.variables))
   while nodes.size < states.size {
+    // Without the first of these, the proof takes a long search.
+    invariant states.size > 0 and is_initial(states.key_at(start), model.variables)
     invariant nodes.size <= states.size
     invariant every at, node in nodes { is_node_for(node, states.key_at(at), model, policy) }
     invariant every at, node in nodes {

@@ -15,7 +15,7 @@ pub spec fn is_graph_of(nodes: [Node], states: Set<State>, model: Model, policy:
     }
 }
 
-spec fn is_initial(state: State, variables: [Variable]) -> Bool {
+pub spec fn is_initial(state: State, variables: [Variable]) -> Bool {
   state is :running(values) and values == variables.map(variable => variable.initial)
 }
 
